@@ -1,0 +1,138 @@
+// One nap at the carnival: when the eyes open and shut, what that costs, and what it leaves behind.
+// Time passes in ticks, so the same presses give the same picture at any frame rate.
+
+pub const tick_ms = 10
+
+// A stare slows the parade to a tenth of its pace, or everything would smear beyond recognition.
+pub const staring_tick_ms = 1
+
+// After this many ticks an impression is as strong as it gets, and only smears further.
+pub const full_stare = 80
+
+// After this many ticks the lids fall shut by themselves.
+pub const longest_stare = 400
+
+pub const fully_fresh = 1_000_000
+
+pub type Stare = Int where 1 <= it <= longest_stare
+pub type Freshness = Int where 0 <= it <= fully_fresh
+
+// What one opening of the eyes leaves. `from` is the parade's clock as they opened.
+pub data Impression { from: Int, stare: Stare = 1, freshness: Freshness = fully_fresh }
+
+// An impression loses half of its strength in about 28 seconds.
+fn Impression.faded(self) -> Impression {
+  Impression { ..self, freshness: @freshness * 3999 / 4000 }
+}
+
+spec fn has_only_faded(earlier: Impression, later: Impression) -> Bool {
+  later.from == earlier.from
+    and later.stare == earlier.stare
+    and (later.freshness < earlier.freshness or later.freshness == 0)
+}
+
+// Once the dozer is awake, the picture is finished and nothing changes it.
+pub type Phase = shut | open | awake
+
+pub type Doze {
+  pub readonly allowance: Int,
+  pub readonly glimpses_left: Int,
+  pub readonly phase: Phase = :shut,
+  // How far the parade has come, in milliseconds.
+  pub readonly clock: Int = 0,
+  pub readonly impressions: List<Impression> = [],
+}
+  // Each glimpse is either unspent, or has left exactly one impression.
+  claim @glimpses_left >= 0 and @glimpses_left + @impressions.size == @allowance
+  // Nobody is left asleep with nothing to do.
+  claim if @phase == :shut { @glimpses_left > 0 }
+  claim if @phase == :open { @impressions.size > 0 }
+  // An older impression is never fresher than a newer one.
+  claim every i in 1..@impressions.size {
+    @impressions[i - 1].freshness <= @impressions[i].freshness
+  }
+
+pub fn Doze.new(glimpses: Int) -> Doze {
+  require glimpses > 0
+  claim result.glimpses_left == glimpses and result.phase == :shut
+
+  Doze { allowance: glimpses, glimpses_left: glimpses }
+}
+
+pub fn Doze.open_eyes(edit self) {
+  claim if old @phase == :shut {
+    @phase == :open
+      and @glimpses_left == old @glimpses_left - 1
+      and @impressions == old @impressions + [Impression { from: @clock }]
+  } else {
+    identical(self, old self)
+  }
+
+  if @phase != :shut { return }
+  @phase = :open
+  @glimpses_left -= 1
+  @impressions.push(Impression { from: @clock })
+}
+
+// Shutting the eyes on the last glimpse finishes the picture.
+pub fn Doze.shut_eyes(edit self) {
+  claim identical(self, Doze { ..old self, phase: @phase })
+  claim @phase != :open
+  claim (@phase == :awake) == (old @phase == :awake or @glimpses_left == 0)
+
+  if @phase == :open {
+    @phase = if @glimpses_left == 0 { :awake } else { :shut }
+  }
+}
+
+// Finishes the picture as it is, with any glimpses that are left unspent.
+pub fn Doze.wake(edit self) {
+  claim identical(self, Doze { ..old self, phase: :awake })
+
+  @phase = :awake
+}
+
+pub fn Doze.tick(edit self) {
+  spec before = old @impressions
+
+  // Time alone never spends a glimpse, nor opens the eyes.
+  claim @glimpses_left == old @glimpses_left and @impressions.size == before.size
+  claim if old @phase != :open { @phase == old @phase }
+
+  // Nothing is added while the eyes are shut.
+  claim if old @phase == :shut {
+    every i in 0..before.size { has_only_faded(before[i], @impressions[i]) }
+  }
+
+  claim if old @phase == :awake { identical(self, old self) }
+
+  // While they stay open, the newest stare grows and the older impressions fade.
+  claim if @phase == :open {
+    @impressions[before.size - 1].stare == before[before.size - 1].stare + 1
+      and every i in 0..before.size - 1 { has_only_faded(before[i], @impressions[i]) }
+  }
+
+  match @phase {
+    :shut => {
+      @clock += tick_ms
+      @impressions = @impressions.map(impression => impression.faded())
+    }
+    :open => @keep_staring()
+    :awake => return
+  }
+}
+
+fn Doze.keep_staring(edit self) {
+  require @phase == :open
+
+  last = @impressions.size - 1
+  newest = @impressions[last]
+  if newest.stare == longest_stare {
+    @shut_eyes()
+    return
+  }
+
+  @clock += staring_tick_ms
+  @impressions = @impressions.map(impression => impression.faded())
+  @impressions[last] = Impression { from: newest.from, stare: newest.stare + 1 }
+}
