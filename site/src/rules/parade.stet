@@ -1,0 +1,60 @@
+// A parade of kites that goes round and round, and the streaks that they leave in an open eye.
+import json { Json }
+import ./colors { Dye }
+import ./doze { Freshness, Impression, Stare, staring_tick_ms }
+import ./shapes { Shape }
+import ./sight
+
+// The player can see this far to each side, which is further than the dozer can.
+pub const stage_half_width = 680
+
+// A kite is at `x` when the parade's clock reads `due`, and again on each later lap. Its speed is
+// in units a second, and is negative if it goes to the left.
+pub data Kite { shape: Shape, dye: Dye, size: Int, x: Int, y: Int, speed: Int, due: Int = 0 }
+
+pub data Parade { lap_ms: Int, kites: List<Kite> } where lap_ms > 0
+
+// What one kite leaves in one glimpse. It starts at `x`, and moves by `drift` at each tick.
+pub data Streak {
+  shape: Shape,
+  dye: Dye,
+  size: F64,
+  x: F64,
+  y: F64,
+  drift: F64,
+  stare: Stare,
+  freshness: Freshness,
+}
+
+Streak is Json
+
+pub fn Parade.x_of(self, kite: Kite, clock: Int) -> F64 {
+  // A kite goes back to the start half a lap after it's due, when it's far off the stage.
+  half_lap = @lap_ms / 2
+  overdue_ms = (clock - kite.due + half_lap).floor_mod(@lap_ms) - half_lap
+  F64(kite.x) + F64(kite.speed * overdue_ms) / 1000.0
+}
+
+// Gives none if the kite was out of view for the whole glimpse.
+pub fn Parade.streak_of(self, kite: Kite, impression: Impression) -> Streak? {
+  x = @x_of(kite, impression.from)
+  drift = F64(kite.speed * staring_tick_ms) / 1000.0
+  last_x = x + drift * F64(impression.stare - 1)
+  edge = F64(sight.half_width) + F64(kite.size) / 2.0
+  if min(x, last_x) >= edge or max(x, last_x) <= -edge { return none }
+
+  Streak {
+    shape: kite.shape,
+    dye: kite.dye,
+    size: F64(kite.size),
+    x,
+    y: F64(kite.y),
+    drift,
+    stare: impression.stare,
+    freshness: impression.freshness,
+  }
+}
+
+pub fn Parade.streaks(self, impressions: [Impression]) -> List<Streak> {
+  impressions.flat_map(impression => @kites.filter_map(kite => @streak_of(kite, impression)))
+}
