@@ -1,0 +1,86 @@
+// Judges a picture against its target, pixel by pixel. All the light in both pictures is at stake,
+// so a stray mark costs as much as a missing one. To count, light has to be in the right position,
+// then of the right color, and then of the right strength.
+import ./colors { Color }
+import ./picture { Picture, pixel_count }
+
+// Two hues have nothing in common once any of their channels are this far apart, out of 255.
+const clashing_gap = 128
+
+pub type Percent = Int where 0 <= it <= 100
+
+// Each of the three parts is a share of the light that passed the part before, so they multiply to
+// give `overall`, apart from rounding.
+pub data Likeness { overall: Percent, position: Percent, color: Percent, strength: Percent }
+
+data Tally { light: Int, placed: Int, colored: Int, matched: Int }
+  where 0 <= matched <= colored <= placed <= light
+
+pub fn judge(painted: Picture, target: Picture) -> Likeness {
+  // Neither color nor position can make up for the other.
+  claim result.overall <= result.position and result.overall <= result.color
+  claim if painted == target and not target.is_blank() { result.overall == 100 }
+  claim if every i in 0..pixel_count { share_nothing(painted.pixels[i], target.pixels[i]) } {
+    result.overall == 0
+  }
+
+  var total = Tally { light: 0, placed: 0, colored: 0, matched: 0 }
+  for i in 0..pixel_count {
+    invariant if painted == target { total.matched == total.light }
+    invariant total.light > 0 or every j in 0..i { target.pixels[j] == colors.black }
+
+    here = tally(painted.pixels[i], target.pixels[i])
+    total = Tally {
+      light: total.light + here.light,
+      placed: total.placed + here.placed,
+      colored: total.colored + here.colored,
+      matched: total.matched + here.matched,
+    }
+  }
+
+  Likeness {
+    overall: percent(total.matched, total.light),
+    position: percent(total.placed, total.light),
+    color: percent(total.colored, total.placed),
+    strength: percent(total.matched, total.colored),
+  }
+}
+
+spec fn share_nothing(a: Color, b: Color) -> Bool {
+  a == colors.black or b == colors.black or hue_gap(a, b) >= clashing_gap
+}
+
+fn tally(a: Color, b: Color) -> Tally {
+  dimmer = Int(min(a.brightness(), b.brightness()))
+  brighter = Int(max(a.brightness(), b.brightness()))
+  light = dimmer + brighter
+  if dimmer == 0 { return Tally { light, placed: 0, colored: 0, matched: 0 } }
+
+  colored = light * max(clashing_gap - hue_gap(a, b), 0) / clashing_gap
+  Tally { light, placed: light, colored, matched: colored * dimmer / brighter }
+}
+
+// How different two colors would be if both were turned up to full brightness.
+fn hue_gap(a: Color, b: Color) -> Int {
+  red = (turned_up(a.red, a) - turned_up(b.red, b)).abs()
+  green = (turned_up(a.green, a) - turned_up(b.green, b)).abs()
+  blue = (turned_up(a.blue, a) - turned_up(b.blue, b)).abs()
+  max(red, max(green, blue))
+}
+
+fn turned_up(channel: u8, color: Color) -> Int {
+  Int(channel) * 255 / max(Int(color.brightness()), 1)
+}
+
+fn percent(part: Int, whole: Int) -> Percent {
+  require 0 <= part <= whole
+
+  if whole == 0 { 0 } else { part * 100 / whole }
+}
+
+pub table stars(overall: Percent) -> Int {
+  80..=100 => 3
+  60..=79  => 2
+  40..=59  => 1
+  else     => 0
+}
