@@ -1,0 +1,57 @@
+// One try at a request. It turns presses and frames, which can come in any order, into a doze.
+import ./doze { Doze, tick_ms }
+import ./parade { Streak }
+import ./request { Request }
+
+// A hidden or busy tab gets no frames, and the parade shouldn't leap ahead when it comes back.
+const longest_frame_ms = 250.0
+
+// What's holding the button down.
+pub type Holder = key(Text) | pointer(Int)
+
+pub type Round {
+  pub readonly request: Request,
+  pub readonly doze: Doze,
+  holder: Holder? = none,
+  // Time that has passed, but doesn't yet make a whole tick.
+  spare_ms: F64 = 0.0,
+}
+
+pub fn Round.new(request: Request) -> Round { Round { request, doze: request.new_doze() } }
+
+pub fn Round.press(edit self, holder: Holder) {
+  // A second finger or a repeating key never costs a glimpse.
+  claim if old @holder is not none { identical(self, old self) }
+  claim @doze.glimpses_left
+    == old @doze.glimpses_left
+      - (if old @doze.phase == :shut and @doze.phase == :open { 1 } else { 0 })
+
+  if @holder is not none { return }
+  @holder = holder
+  @doze.open_eyes()
+}
+
+pub fn Round.release(edit self, holder: Holder) {
+  if @holder == holder { @release_all() }
+}
+
+pub fn Round.release_all(edit self) {
+  if @holder.take() is not none { @doze.shut_eyes() }
+}
+
+pub fn Round.wake(edit self) { @doze.wake() }
+
+pub fn Round.advance(edit self, elapsed_ms: F64) {
+  @spare_ms += elapsed_ms.clamp(0.0, longest_frame_ms)
+  while @spare_ms >= F64(tick_ms) {
+    @spare_ms -= F64(tick_ms)
+    @doze.tick()
+  }
+}
+
+// The parade's clock with its part of a tick, so that kites glide evenly from frame to frame.
+pub fn Round.smooth_clock(self) -> Int {
+  @doze.clock + (if @doze.phase == :shut { @spare_ms.to_int_clamped(0, tick_ms) } else { 0 })
+}
+
+pub fn Round.afterimage(self) -> List<Streak> { @request.parade.streaks(@doze.impressions) }
