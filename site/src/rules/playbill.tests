@@ -1,4 +1,3 @@
-import ./doze { fully_fresh }
 import ./likeness { judge, stars }
 import ./parade { Streak, stage_half_width }
 import ./picture { develop }

@@ -33,6 +33,16 @@ const stencils: List<Stencil> = Shape.all.map(shape => Stencil.parse(pattern(sha
 
 pub fn Shape.stencil(self) -> read Stencil { stencils[Int(self)] }
 
+// How far a shape hangs below its middle, as a share of its size.
+pub fn Shape.depth(self) -> F64 {
+  var lowest = 0.0
+  for outline in @stencil().outlines {
+    for point in outline { lowest = max(lowest, point.y) }
+  }
+
+  lowest / stencil_size
+}
+
 fn pattern(shape: Shape) -> Str {
   match shape {
     :balloon => """
