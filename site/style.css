@@ -1,5 +1,116 @@
 @import "stet/look";
 
-@palette { color: #f2b63d }
+@palette { color: #b06ab3 }
 
-.stage { display: block; width: 100%; aspect-ratio: 1360 / 630; }
+:root {
+  --ink: #2b1232;
+  --cream: #fdf3dc;
+  --brass: #f2b63d;
+  --street: #4a2350;
+  --background: #1f0d26;
+  --foreground: var(--cream);
+  --muted-foreground: #d3bccf;
+  --primary: var(--brass);
+  --primary-foreground: var(--ink);
+  --primary-text: var(--brass);
+  --ring: var(--cream);
+  --radius: 12px;
+  --font-heading: "Iowan Old Style", "Palatino Linotype", Palatino, Georgia, "Liberation Serif", serif;
+}
+
+.thumbnail { display: block; width: 100%; height: auto; }
+
+/* The play screen is as wide as it can be while the stage and its controls fit the window. */
+.play {
+  width: min(100% - 2rem, max(62rem, (100dvh - 18rem) * 1360 / 630));
+  margin: 0 auto 1rem;
+  outline: none;
+}
+
+.wish {
+  display: grid;
+  grid-template-columns: 8.5rem 1fr auto;
+  gap: 1.25rem;
+  align-items: center;
+  padding: 0.55rem 1.5rem 0.4rem 1.25rem;
+  border-bottom: 3px solid var(--ink);
+  border-radius: 18px 18px 0 0;
+  background: var(--cream);
+  color: var(--ink);
+}
+.wish h1 { font-size: 1.65rem; line-height: 1.1; letter-spacing: 0; }
+.wish hgroup p { margin-top: 0.25rem; color: #664a66; }
+
+.glimpses { min-width: 6.5rem; text-align: center; font-weight: 600; white-space: nowrap; }
+.glimpses div { display: flex; justify-content: center; gap: 0.2rem; }
+.glimpses svg { width: 1.75rem; height: 1.75rem; }
+.glimpses .spent { opacity: 0.35; }
+
+.hold-area {
+  cursor: pointer;
+  touch-action: none;
+  user-select: none;
+  -webkit-user-select: none;
+  -webkit-touch-callout: none;
+  -webkit-tap-highlight-color: transparent;
+}
+.stage { display: block; width: 100%; aspect-ratio: 1360 / 630; background: var(--cream); }
+
+.controls {
+  display: grid;
+  grid-template-columns: 1fr auto 1fr;
+  gap: 1.25rem;
+  align-items: center;
+  min-height: 6.5rem;
+  padding: 0 1.5rem 0.9rem;
+  border-radius: 0 0 18px 18px;
+  background: var(--street);
+}
+
+.hold {
+  position: relative;
+  display: grid;
+  gap: 0;
+  place-content: center;
+  width: 18rem;
+  height: 4.25rem;
+  overflow: hidden;
+  border: 0;
+  border-radius: 3rem;
+  background: var(--brass);
+  box-shadow: 0 5px 0 #a9701a;
+  color: var(--ink);
+  font-variant-numeric: tabular-nums;
+}
+.hold.staring { translate: 0 4px; background: var(--cream); box-shadow: 0 1px 0 #a9701a; }
+.hold strong { position: relative; font-size: 1.2rem; }
+.hold small { position: relative; color: inherit; }
+.hold-fill { position: absolute; inset: 0 auto 0 0; background: var(--brass); }
+
+.color-key {
+  display: grid;
+  grid-template-columns: repeat(3, auto);
+  justify-content: start;
+  gap: 0.2rem 0.7rem;
+  margin: 0;
+  padding: 0;
+  font-size: 0.75rem;
+  white-space: nowrap;
+}
+.color-key li { display: flex; align-items: center; margin: 0; }
+.swatch { flex: none; width: 0.6rem; height: 0.95rem; border: 1px solid var(--cream); }
+.swatch:first-child { border-right: 0; border-radius: 1rem 0 0 1rem; }
+.swatch + .swatch { margin-right: 0.3rem; border-left: 0; border-radius: 0 1rem 1rem 0; }
+
+@media (max-width: 50rem) {
+  .play { width: 100%; }
+  .wish { grid-template-columns: 6.5rem 1fr; gap: 0.25rem 0.9rem; padding: 0.75rem 1rem; }
+  .wish hgroup { grid-area: 1 / 2 / 3; }
+  .wish h1 { font-size: 1.3rem; }
+  .glimpses { font-size: 0.8rem; }
+  .glimpses svg { width: 1.1rem; height: 1.1rem; }
+  .stage { aspect-ratio: 980 / 630; }
+  .controls { grid-template-columns: 1fr; padding: 0.5rem 1rem 1rem; }
+  .controls .hold-area { order: -1; }
+  .hold { width: 100%; height: 5.5rem; }
+}

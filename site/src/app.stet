@@ -2,5 +2,5 @@ import ./play { Play }
 import ./rules/playbill { Act }
 
 view Page() {
-  <Play request={Act.boat.request()}/>
+  <div class="dark"><Play request={Act.boat.request()}/></div>
 }

@@ -1,12 +1,16 @@
 // The screen where a request is painted.
+import ./controls { ColorKey, Glimpses, HoldArea, HoldButton }
 import ./rules/request { Request }
 import ./rules/round { Round }
 import ./stage { Stage }
+import ./thumbnail { Thumbnail }
 
 pub view Play(request: Request) {
   var round = Round(request)
 
   task keep_time {
+    run while @round.doze.phase != :awake
+
     var last_frame = await Window.next_frame()
     loop {
       now = await Window.next_frame()
@@ -15,8 +19,36 @@ pub view Play(request: Request) {
     }
   }
 
-  <main class="play">
-    <h1>{request.wish}</h1>
-    <Stage round={@round}/>
+  // A key or a button that's let go in another window is never reported.
+  task shut_eyes_when_away {
+    loop {
+      await Window.wait_for(["blur", "visibilitychange"])
+      @round.release_all()
+    }
+  }
+
+  // Space always works the eyes, even when another button has the focus.
+  fn press_key(event: KeyEvent) {
+    if event.key != " " { return }
+    event.prevent_default()
+    if not event.repeat { @round.press(:key(event.key)) }
+  }
+
+  fn release_key(event: KeyEvent) {
+    if event.key == " " { event.prevent_default() }
+    @round.release(:key(event.key))
+  }
+
+  <main class="play" on.keydown={press_key(event)} on.keyup={release_key(event)}>
+    <header class="wish">
+      <Thumbnail streaks={@round.target} label="The picture to paint"/>
+      <hgroup><h1>{request.wish}</h1><p>{request.hint}</p></hgroup>
+      <Glimpses doze={@round.doze}/>
+    </header>
+    <HoldArea round={edit @round}><Stage round={@round}/></HoldArea>
+    <footer class="controls">
+      <ColorKey/>
+      <HoldButton round={edit @round}/>
+    </footer>
   </main>
 }

@@ -1,25 +1,36 @@
 // The canvas that the game is played on.
 import browser
 import ./draw/carnival
+import ./draw/eye
 import ./draw/people
+import ./draw/plate { Plate }
+import ./rules/doze { Impression }
 import ./rules/round { Round }
+
+const blink_ms = 90.0
 
 pub view Stage(round: Round) {
   fn animate(canvas: HTMLCanvasElement) {
     pen = canvas.get_context("2d") else return
+    var lid = Lid {}
+    var last_frame = await Window.next_frame()
     loop {
-      _ = await Window.next_frame()
       fit(pen)
-      draw(pen, round)
+      draw_scene(pen, round)
+      lid.draw(pen, round)
+      now = await Window.next_frame()
+      lid.follow(round, now - last_frame)
+      last_frame = now
     }
   }
 
-  <canvas
-    class="stage"
-    role="img"
-    aria-label="A parade of kites"
-    on.mount={await animate(element)}
-  ></canvas>
+  label = if round.doze.phase == :open {
+    "The parade, through an open eye"
+  } else {
+    "The parade, behind a shut eye"
+  }
+
+  <canvas class="stage" role="img" aria-label={label} on.mount={await animate(element)}></canvas>
 }
 
 // Keeps the canvas sharp and the scene's whole height in view. A narrow screen loses the sides.
@@ -39,13 +50,58 @@ fn fit(pen: CanvasRenderingContext2D) {
   pen.line_join = :round
 }
 
-fn draw(pen: CanvasRenderingContext2D, round: Round) {
+fn draw_scene(pen: CanvasRenderingContext2D, round: Round) {
   parade = round.request.parade
   clock = round.smooth_clock()
   seconds = F64(clock) / 1000.0
   carnival.draw_fairground(pen, seconds)
-  people.draw_marchers(pen, parade, clock)
-  people.draw_kites(pen, parade, clock)
-  people.draw_tags(pen, parade, clock)
-  people.draw_dozer(pen, seconds, is_asleep: round.doze.phase == :shut)
+  if round.doze.phase != :awake {
+    people.draw_marchers(pen, parade, clock)
+    people.draw_kites(pen, parade, clock)
+    people.draw_tags(pen, parade, clock)
+  }
+
+  people.draw_dozer(pen, seconds, is_asleep: round.doze.phase != :open)
+}
+
+// Developing is too slow to do on every frame. But all impressions fade at the same rate, so a
+// plate is made once after each glimpse, and then dimmed as much as its newest impression has.
+type Developed { plate: Plate, impressions: List<Impression> }
+
+fn Developed.shine(self, pen: CanvasRenderingContext2D, round: Round) {
+  newest = @impressions.size - 1
+  now = round.doze.impressions.get(newest) else return
+  @plate.shine(pen, F64(now.freshness) / F64(@impressions[newest].freshness))
+}
+
+type Lid { openness: F64 = 0.0, developed: Developed? = none }
+
+fn Lid.follow(edit self, round: Round, elapsed_ms: F64) {
+  is_open = round.doze.phase == :open
+  step = elapsed_ms / blink_ms
+  @openness = (@openness + (if is_open { step } else { -step })).clamp(0.0, 1.0)
+
+  impressions = round.doze.impressions
+  if not is_open and @developed.map(it => it.impressions.size) != impressions.size {
+    @developed = Developed { plate: Plate(round.afterimage()), impressions }
+  }
+}
+
+fn Lid.draw(self, pen: CanvasRenderingContext2D, round: Round) {
+  parade = round.request.parade
+  if @openness > 0.0 { eye.draw_view(pen, parade, round.smooth_clock()) }
+
+  pen.save()
+  eye.clip_to_lid(pen, @openness)
+  eye.draw_darkness(pen)
+  if round.doze.phase != :awake {
+    eye.draw_shadows(pen, parade, round.smooth_clock())
+    eye.draw_outlines(pen, round.target)
+  }
+
+  if @developed is some(developed) { developed.shine(pen, round) }
+  pen.restore()
+
+  eye.draw_rim(pen, @openness)
+  if round.doze.phase == :open { eye.draw_stare_gauge(pen, round.stare_percent()) }
 }

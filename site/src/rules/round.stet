@@ -1,5 +1,5 @@
 // One try at a request. It turns presses and frames, which can come in any order, into a doze.
-import ./doze { Doze, tick_ms }
+import ./doze { Doze, full_stare, tick_ms }
 import ./parade { Streak }
 import ./request { Request }
 
@@ -11,13 +11,16 @@ pub type Holder = key(Text) | pointer(Int)
 
 pub type Round {
   pub readonly request: Request,
+  pub readonly target: List<Streak>,
   pub readonly doze: Doze,
   holder: Holder? = none,
   // Time that has passed, but doesn't yet make a whole tick.
   spare_ms: F64 = 0.0,
 }
 
-pub fn Round.new(request: Request) -> Round { Round { request, doze: request.new_doze() } }
+pub fn Round.new(request: Request) -> Round {
+  Round { request, target: request.target(), doze: request.new_doze() }
+}
 
 pub fn Round.press(edit self, holder: Holder) {
   // A second finger or a repeating key never costs a glimpse.
@@ -55,3 +58,9 @@ pub fn Round.smooth_clock(self) -> Int {
 }
 
 pub fn Round.afterimage(self) -> List<Streak> { @request.parade.streaks(@doze.impressions) }
+
+// How near the latest stare came to full strength.
+pub fn Round.stare_percent(self) -> Int {
+  newest = @doze.impressions.last() else return 0
+  min(newest.stare, full_stare) * 100 / full_stare
+}

@@ -1,0 +1,71 @@
+// The small parts around the stage.
+import icons { Icon }
+import ./rules/colors { Color, Dye }
+import ./rules/doze { Doze }
+import ./rules/round { Round }
+
+// Holding a pointer down anywhere in this keeps the eyes open.
+pub view HoldArea(edit round: Round, children: view()) {
+  <div
+    class="hold-area"
+    on.pointerdown={if event.button == 0 { @round.press(:pointer(event.id)) }}
+    // Listening for moves makes the area follow a pointer that slides off it.
+    on.pointermove={}
+    on.pointerup={@round.release(:pointer(event.id))}
+    on.pointercancel={@round.release(:pointer(event.id))}
+    on.contextmenu.prevent={}
+  >
+    children()
+  </div>
+}
+
+pub view HoldButton(edit round: Round) {
+  is_open = @round.doze.phase == :open
+  percent = if is_open { @round.stare_percent() } else { 0 }
+
+  <HoldArea round={edit @round}>
+    <button
+      id="hold"
+      class="hold"
+      class.staring={is_open}
+      autofocus
+      on.keydown.enter={if not event.repeat { @round.press(:key(event.key)) }}
+    >
+      <span class="hold-fill" style.width="{percent}%"></span>
+      <strong>
+        if is_open { "Staring: {percent}%" } else { "Hold to open your eyes" }
+      </strong>
+      <small>
+        if is_open { "let go to shut them" } else { "or hold Space, or the picture" }
+      </small>
+    </button>
+  </HoldArea>
+}
+
+pub view Glimpses(doze: Doze) {
+  <div class="glimpses">
+    <div>
+      for glimpse in 0..doze.allowance {
+        is_spent = glimpse >= doze.glimpses_left
+        <span class.spent={is_spent}>
+          <Icon name={if is_spent { icons.eye_closed } else { icons.eye }}/>
+        </span>
+      }
+    </div>
+    <p role="status">"{doze.glimpses_left.with_noun("glimpse", "glimpses")} left"</p>
+  </div>
+}
+
+pub view ColorKey() {
+  <ul class="color-key" aria-label="What each kite leaves">
+    for dye in Dye.all {
+      <li>
+        <Swatch color={dye.color}/><Swatch color={dye.color.opposite()}/>"{dye.name} → {dye.leaves}"
+      </li>
+    }
+  </ul>
+}
+
+view Swatch(color: Color) {
+  <span class="swatch" style.background-color="rgb({color.red} {color.green} {color.blue})"></span>
+}

@@ -1,0 +1,123 @@
+import test_tabs { BrowserTab, TestColor, css, open_tab, wait }
+
+with test_tabs
+
+// A low frame rate keeps these quick, and changes nothing about the game.
+pub fn open_game(address: Str) -> BrowserTab {
+  tab = open_tab(address)
+  tab.set_frame_rate(10)
+  tab
+}
+
+pub fn stare(tab: BrowserTab, time: Duration) {
+  tab.key_down("space")
+  wait(time)
+  tab.key_up("space")
+}
+
+pub fn glimpses_left(tab: BrowserTab) -> Text { tab.texts(css(".glimpses p"))[0] }
+
+fn is_open(tab: BrowserTab) -> Bool {
+  tab.name_of(css(".stage")) == "The parade, through an open eye"
+}
+
+// The color at a point of the scene, which is 1360 wide, with the eye's middle 290 from its top.
+fn color_at(tab: BrowserTab, x: F64, y: F64) -> TestColor {
+  scale = tab.bounding_box(css(".stage")).width / 1360.0
+  tab.color_at(css(".stage"), (x + 680.0) * scale, (y + 290.0) * scale)
+}
+
+fn moon_color(tab: BrowserTab) -> TestColor { color_at(tab, 78.0, -112.0) }
+
+pub fn is_dark(color: TestColor) -> Bool { max(color.r, max(color.g, color.b)) < 100 }
+
+test "a blue moon leaves a yellow one, which then fades" {
+  tab = open_game("/")
+  expect tab.texts(css("h1")) == ["A red boat under a yellow moon"]
+  wait(6500ms)
+  expect is_dark(moon_color(tab)) and glimpses_left(tab) == "2 glimpses left"
+
+  tab.key_down("space")
+  wait(1s)
+  expect moon_color(tab) == TestColor { r: 0, g: 35, b: 200, a: 255 }
+  expect tab.is_visible("Staring: 100%") and glimpses_left(tab) == "1 glimpse left"
+
+  tab.key_up("space")
+  wait(300ms)
+  fresh = moon_color(tab)
+  expect fresh.r > 245 and fresh.g > 210 and fresh.b < 100
+
+  // The moon passes again meanwhile, behind the shut lid, and doesn't top it up.
+  wait(28s)
+  expect 125 < moon_color(tab).r < 160
+}
+
+test "a whole lap with the eyes shut adds nothing and costs nothing" {
+  tab = open_game("/")
+  wait(500ms)
+  before = (moon_color(tab), color_at(tab, -30.0, 120.0))
+  wait(18s)
+  expect (moon_color(tab), color_at(tab, -30.0, 120.0)) == before
+  expect is_dark(before.0) and glimpses_left(tab) == "2 glimpses left"
+}
+
+test "half a stare leaves half as much" {
+  tab = open_game("/")
+  wait(6500ms)
+  stare(tab, 400ms)
+  wait(300ms)
+  expect 125 < moon_color(tab).r < 160
+}
+
+test "a repeating key and a click during a stare cost nothing more" {
+  tab = open_game("/")
+  tab.key_down("space")
+  tab.key_repeat("space")
+  tab.click(css("#hold"))
+  expect is_open(tab) and glimpses_left(tab) == "1 glimpse left"
+
+  wait(4500ms)
+  tab.key_repeat("space")
+  expect not is_open(tab) and glimpses_left(tab) == "1 glimpse left"
+}
+
+test "Enter holds the button too" {
+  tab = open_game("/")
+  tab.key_down("enter")
+  expect is_open(tab)
+  tab.key_up("enter")
+  expect not is_open(tab) and glimpses_left(tab) == "1 glimpse left"
+}
+
+test "a pointer that slides off the button still shuts the eyes when it's let go" {
+  tab = open_game("/")
+  tab.hover(css("#hold"))
+  tab.pointer_down()
+  tab.point_at(css("h1"), 5.0, 5.0)
+  expect is_open(tab)
+  tab.pointer_up()
+  expect not is_open(tab) and glimpses_left(tab) == "1 glimpse left"
+}
+
+test "a second finger costs nothing, and an interrupted touch shuts the eyes" {
+  tab = open_game("/")
+  tab.finger_down(css(".stage"), 100.0, 100.0)
+  tab.finger_down(css(".stage"), 200.0, 100.0, finger: 2)
+  tab.finger_up(finger: 2)
+  expect is_open(tab)
+  tab.cancel_touch()
+  expect not is_open(tab) and glimpses_left(tab) == "1 glimpse left"
+}
+
+test "leaving the tab shuts the eyes" {
+  tab = open_game("/")
+  tab.key_down("space")
+  tab.hide()
+  tab.show()
+  expect not is_open(tab) and glimpses_left(tab) == "1 glimpse left"
+}
+
+test "the color key says what each kite leaves" {
+  expect open_game("/").texts(css(".color-key li")).join(", ")
+    == "teal → red, blue → yellow, magenta → green, gold → blue, green → violet, red → aqua, black → white"
+}
