@@ -102,6 +102,38 @@
 .swatch:first-child { border-right: 0; border-radius: 1rem 0 0 1rem; }
 .swatch + .swatch { margin-right: 0.3rem; border-left: 0; border-radius: 0 1rem 1rem 0; }
 
+.tools { display: grid; grid-template-columns: auto auto; justify-content: end; gap: 0.4rem; }
+.tools > :not(.primary) { border-color: #7d5483; background: #5b2f62; }
+.tools > :not(.primary, :disabled):hover { background: #6d3c75; }
+
+.controls.finished { grid-template-columns: 1fr auto; }
+.verdict {
+  display: grid;
+  grid-template-columns: auto 1fr auto;
+  gap: 0.75rem 1.5rem;
+  align-items: center;
+  outline: none;
+}
+.verdict h2 { font-size: 1.4rem; letter-spacing: 0; }
+.score { display: grid; justify-items: center; font-size: 1.4rem; line-height: 1; }
+.score strong { font: bold 2.9rem / 1 var(--font-heading); }
+
+.stars { color: rgb(150 120 150 / 0.45); white-space: nowrap; }
+.stars .earned { color: #eda412; }
+
+.parts { min-width: 13rem; font-size: 0.85rem; }
+.part { display: grid; grid-template-columns: 4rem 1fr 2.8rem; align-items: center; }
+.part > :last-child { text-align: end; }
+.bar { height: 0.45rem; overflow: hidden; border-radius: 1rem; background: rgb(0 0 0 / 0.3); }
+.bar div { height: 100%; background: var(--brass); }
+
+@media (prefers-reduced-motion: no-preference) {
+  .score .earned { display: inline-block; animation: pop 0.4s 0.2s backwards; }
+  .score .earned:nth-child(2) { animation-delay: 0.45s; }
+  .score .earned:nth-child(3) { animation-delay: 0.7s; }
+}
+@keyframes pop { from { scale: 0; } 70% { scale: 1.6; } }
+
 @media (max-width: 50rem) {
   .play { width: 100%; }
   .wish { grid-template-columns: 6.5rem 1fr; gap: 0.25rem 0.9rem; padding: 0.75rem 1rem; }
@@ -110,7 +142,9 @@
   .glimpses { font-size: 0.8rem; }
   .glimpses svg { width: 1.1rem; height: 1.1rem; }
   .stage { aspect-ratio: 980 / 630; }
-  .controls { grid-template-columns: 1fr; padding: 0.5rem 1rem 1rem; }
+  .controls, .controls.finished { grid-template-columns: 1fr; padding: 0.5rem 1rem 1rem; }
   .controls .hold-area { order: -1; }
   .hold { width: 100%; height: 5.5rem; }
+  .tools { grid-template-columns: 1fr 1fr; }
+  .parts { grid-column: 1 / -1; }
 }

@@ -1,12 +1,21 @@
 // The screen where a request is painted.
+import icons { Icon }
 import ./controls { ColorKey, Glimpses, HoldArea, HoldButton }
+import ./rules/likeness { Likeness }
 import ./rules/request { Request }
 import ./rules/round { Round }
 import ./stage { Stage }
 import ./thumbnail { Thumbnail }
+import ./verdict { Verdict }
 
 pub view Play(request: Request) {
   var round = Round(request)
+  var judged: Likeness? = none
+
+  fn start_over() {
+    @round = Round(request)
+    @judged = none
+  }
 
   task keep_time {
     run while @round.doze.phase != :awake
@@ -17,6 +26,12 @@ pub view Play(request: Request) {
       @round.advance(now - last_frame)
       last_frame = now
     }
+  }
+
+  task finish {
+    run while @round.doze.phase == :awake
+
+    @judged = @round.judge()
   }
 
   // A key or a button that's let go in another window is never reported.
@@ -46,9 +61,24 @@ pub view Play(request: Request) {
       <Glimpses doze={@round.doze}/>
     </header>
     <HoldArea round={edit @round}><Stage round={@round}/></HoldArea>
-    <footer class="controls">
-      <ColorKey/>
-      <HoldButton round={edit @round}/>
-    </footer>
+    if @judged is some(judged) {
+      <footer class="controls finished">
+        <Verdict judged={judged}/>
+        <div class="tools">
+          <button on.click={start_over()}><Icon name={icons.rotate_ccw}/>"Try again"</button>
+        </div>
+      </footer>
+    } else {
+      <footer class="controls">
+        <ColorKey/>
+        <HoldButton round={edit @round}/>
+        <div class="tools">
+          <button on.click={start_over()}><Icon name={icons.rotate_ccw}/>"Start over"</button>
+          <button disabled={@round.doze.impressions.is_empty()} on.click={@round.wake()}>
+            <Icon name={icons.check}/>"Finish now"
+          </button>
+        </div>
+      </footer>
+    }
   </main>
 }

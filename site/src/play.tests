@@ -121,3 +121,14 @@ test "the color key says what each kite leaves" {
   expect open_game("/").texts(css(".color-key li")).join(", ")
     == "teal → red, blue → yellow, magenta → green, gold → blue, green → violet, red → aqua, black → white"
 }
+
+test "Start over wipes the afterimage" {
+  tab = open_game("/")
+  wait(6500ms)
+  stare(tab, 800ms)
+  wait(300ms)
+  expect not is_dark(moon_color(tab))
+  tab.click("Start over")
+  wait(300ms)
+  expect is_dark(moon_color(tab))
+}

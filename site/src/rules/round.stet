@@ -1,6 +1,8 @@
 // One try at a request. It turns presses and frames, which can come in any order, into a doze.
 import ./doze { Doze, full_stare, tick_ms }
+import ./likeness { Likeness }
 import ./parade { Streak }
+import ./picture { develop }
 import ./request { Request }
 
 // A hidden or busy tab gets no frames, and the parade shouldn't leap ahead when it comes back.
@@ -64,3 +66,5 @@ pub fn Round.stare_percent(self) -> Int {
   newest = @doze.impressions.last() else return 0
   min(newest.stare, full_stare) * 100 / full_stare
 }
+
+pub fn Round.judge(self) -> Likeness { likeness.judge(develop(@afterimage()), develop(@target)) }

@@ -1,0 +1,58 @@
+// How well a finished picture matches its target.
+import ./rules/likeness { Likeness, Percent, stars }
+
+pub view Verdict(judged: Likeness) {
+  <section class="verdict" tabindex="-1" autofocus aria-label="Verdict">
+    <div class="score">
+      <strong>"{judged.overall}%"</strong>
+      <Stars overall={judged.overall}/>
+    </div>
+    <hgroup><h2>{headline(stars(judged.overall))}</h2><p>{advice(judged)}</p></hgroup>
+    <Parts judged={judged}/>
+  </section>
+}
+
+pub view Parts(judged: Likeness) {
+  <div class="parts">
+    <Part label="Position" percent={judged.position}/>
+    <Part label="Color" percent={judged.color}/>
+    <Part label="Strength" percent={judged.strength}/>
+  </div>
+}
+
+view Part(label: Str, percent: Percent) {
+  <div class="part">
+    <div>{label}</div>
+    <div class="bar"><div style.width="{percent}%"></div></div>
+    <div>"{percent}%"</div>
+  </div>
+}
+
+pub view Stars(overall: Percent) {
+  earned = stars(overall)
+
+  <span class="stars" role="img" aria-label="{earned} of 3 stars">
+    for star in 0..3 { <span class.earned={star < earned}>"★"</span> }
+  </span>
+}
+
+table headline(earned: Int) -> Str {
+  3    => "A dream of a likeness"
+  2    => "A good likeness"
+  1    => "A passing likeness"
+  else => "A different dream"
+}
+
+// A kite that's out of place also blurs the strength along its edges, so timing is blamed first.
+fn advice(judged: Likeness) -> Str {
+  if stars(judged.overall) == 3 { return "That's just what was asked for." }
+  if judged.color < min(judged.position, 80) {
+    return "Each kite leaves its opposite color, so check the key before you look."
+  }
+
+  if judged.position < 85 {
+    return "Open your eyes just as the shadows fill their outlines."
+  }
+
+  "A longer stare is stronger, and what you see first fades most."
+}

@@ -1,0 +1,67 @@
+import test_tabs { BrowserTab, css, wait }
+import ./play { glimpses_left, open_game, stare }
+
+with test_tabs
+
+// The moon is due at 6.5 seconds and the boat at 14. A stare costs the parade a tenth of its time.
+pub fn paint_the_boat(tab: BrowserTab, each_stare: Duration = 800ms) {
+  wait(6500ms)
+  stare(tab, each_stare)
+  wait(7400ms)
+  stare(tab, each_stare)
+}
+
+pub fn shown_score(tab: BrowserTab) -> Int { percent_in(tab.texts(css(".score strong"))[0]) }
+
+fn percent_in(text: Str) -> Int {
+  figure = text.words().list().last() else panic("there's no figure")
+  figure.replace("%", "").to_int() else panic("the figure isn't a number")
+}
+
+fn shown_part(tab: BrowserTab, label: Str) -> Int {
+  percent_in(tab.texts(css(".part", showing: label))[0])
+}
+
+test "two good glimpses earn three stars" {
+  tab = open_game("/")
+  paint_the_boat(tab)
+  expect shown_score(tab) >= 85 and tab.name_of(css(".score .stars")) == "3 of 3 stars"
+  expect tab.is_visible("A dream of a likeness")
+
+  // A third press has nothing to spend, and doesn't wipe the picture.
+  stare(tab, 1s)
+  expect glimpses_left(tab) == "0 glimpses left" and tab.is_visible("A dream of a likeness")
+}
+
+test "half stares lose on strength alone" {
+  tab = open_game("/")
+  paint_the_boat(tab, each_stare: 400ms)
+  expect shown_part(tab, "Position") > 90 and shown_part(tab, "Color") > 95
+  expect 45 < shown_part(tab, "Strength") < 56 and 42 < shown_score(tab) < 54
+  expect tab.name_of(css(".score .stars")) == "1 of 3 stars"
+  expect tab.has_text(css(".verdict"), "A longer stare is stronger")
+}
+
+test "finishing early judges what there is, and trying again starts afresh" {
+  tab = open_game("/")
+  expect tab.is_disabled("Finish now")
+  wait(6500ms)
+  stare(tab, 800ms)
+  tab.click("Finish now")
+  expect 15 < shown_part(tab, "Position") < 35 and shown_part(tab, "Color") > 95
+  expect tab.has_text(css(".verdict"), "just as the shadows fill")
+
+  tab.click("Try again")
+  expect glimpses_left(tab) == "2 glimpses left"
+  paint_the_boat(tab)
+  expect shown_score(tab) >= 75
+}
+
+test "after Start over, Space opens the eyes and doesn't press that button again" {
+  tab = open_game("/")
+  stare(tab, 200ms)
+  tab.click("Start over")
+  expect glimpses_left(tab) == "2 glimpses left"
+  stare(tab, 200ms)
+  expect glimpses_left(tab) == "1 glimpse left"
+}
