@@ -18,6 +18,64 @@
   --font-heading: "Iowan Old Style", "Palatino Linotype", Palatino, Georgia, "Liberation Serif", serif;
 }
 
+.masthead {
+  display: flex;
+  justify-content: space-between;
+  align-items: center;
+  gap: 0.5rem;
+  width: min(100% - 2rem, 69rem);
+  height: 3.4rem;
+  margin: auto;
+}
+.masthead a { color: var(--cream); text-decoration: none; }
+.masthead .name {
+  display: flex;
+  align-items: center;
+  gap: 0.5rem;
+  color: var(--brass);
+  font: italic bold clamp(0.95rem, 4vw, 1.35rem) / 1 var(--font-heading);
+}
+.masthead nav { display: flex; }
+.masthead nav a { padding: 0.4rem clamp(0.5rem, 2vw, 0.9rem); border-radius: 2rem; font-weight: 600; }
+.masthead nav a:is(:hover, [aria-current]) { background: var(--street); }
+
+/* The requests and the gallery are both walls of framed pictures. */
+.wall { width: min(100% - 2rem, 69rem); margin: 1.5rem auto 3rem; outline: none; }
+.wall h1 { font-size: 2.4rem; letter-spacing: 0; }
+.wall > header { display: flex; flex-wrap: wrap; justify-content: space-between; align-items: end; gap: 1rem; }
+.frames {
+  display: grid;
+  grid-template-columns: repeat(auto-fill, minmax(min(100%, 18rem), 1fr));
+  gap: 1.5rem;
+  margin: 1.5rem 0;
+  padding: 0;
+  list-style: none;
+}
+.frames li { display: grid; margin: 0; }
+.frame {
+  display: grid;
+  grid-template: auto 1fr auto / 100%;
+  align-items: start;
+  gap: 0.5rem;
+  height: auto;
+  padding: 1.5rem 1.5rem 1.25rem;
+  border: 0;
+  border-radius: 14px;
+  background:
+    linear-gradient(transparent 45%, var(--cream) 72%),
+    repeating-conic-gradient(at 50% 38%, #fae5b9 0 9deg, var(--cream) 0 18deg);
+  box-shadow: inset 0 0 0 7px var(--cream), inset 0 0 0 9px var(--brass);
+  color: var(--ink);
+  text-align: center;
+  text-decoration: none;
+  white-space: normal;
+  transition: translate 0.15s;
+}
+.frame:hover { translate: 0 -4px; }
+.frame strong { font: bold 1.15rem / 1.2 var(--font-heading); text-wrap: balance; }
+.caption { display: flex; justify-content: space-between; align-items: center; color: #664a66; }
+.caption .stars { font-size: 1.25rem; }
+
 .thumbnail { display: block; width: 100%; height: auto; }
 
 /* The play screen is as wide as it can be while the stage and its controls fit the window. */

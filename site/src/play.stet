@@ -2,6 +2,7 @@
 import icons { Icon }
 import ./controls { ColorKey, Glimpses, HoldArea, HoldButton }
 import ./rules/likeness { Likeness }
+import ./rules/playbill { Act }
 import ./rules/request { Request }
 import ./rules/round { Round }
 import ./stage { Stage }
@@ -66,6 +67,9 @@ pub view Play(request: Request) {
         <Verdict judged={judged}/>
         <div class="tools">
           <button on.click={start_over()}><Icon name={icons.rotate_ccw}/>"Try again"</button>
+          if Act.from_name(request.name)?.next() is some(next) {
+            <a class="button primary" href="/paint/{next.name}">"Next request"</a>
+          }
         </div>
       </footer>
     } else {

@@ -56,6 +56,7 @@ pub fn draw_shadows(pen: CanvasRenderingContext2D, parade: Parade, clock: Int) {
 // Marks where each kite should be as the eyes open.
 pub fn draw_outlines(pen: CanvasRenderingContext2D, target: [Streak]) {
   pen.save()
+  pen.global_composite_operation = :lighter
   pen.set_line_dash([0.1, 7.0])
   pen.line_width = 2.6
   for streak in target {

@@ -74,11 +74,11 @@ pub fn Act.plan(self) -> Plan {
           at: 6500,
           stare: 45,
           kites: [
-            kite(:green, :mountain, 390, (-55, 15), 130),
-            kite(:green, :mountain, 230, (140, 57), 165),
+            kite(:green, :mountain, 390, (-55, 15), -170),
+            kite(:green, :mountain, 230, (140, 57), 185),
           ],
         },
-        Tableau { at: 15_000, kites: [kite(:black, :bird, 180, (95, -95), 175)] },
+        Tableau { at: 15_000, kites: [kite(:black, :bird, 165, (60, -125), 175)] },
       ],
     }
     :cat => Plan {
@@ -115,7 +115,7 @@ pub fn Act.plan(self) -> Plan {
     }
     :flower => Plan {
       wish: "A yellow flower on a green stem",
-      hint: "There's no blue flower today. Light mixes, so lay a red one on a green one.",
+      hint: "There's no blue flower today. But afterimages mix, and green and red make yellow.",
       lap_ms: 18_000,
       tableaus: [
         Tableau {

@@ -1,0 +1,29 @@
+// The screen that lists every request.
+import ./rules/playbill { Act }
+import ./thumbnail { Thumbnail }
+
+pub view Requests() {
+  <main class="wall">
+    <header>
+      <hgroup>
+        <h1>"Requests"</h1>
+        <p>"Each of these was caught in its own parade, so each can be painted."</p>
+      </hgroup>
+    </header>
+    <ul class="frames">
+      for act in Act.all { <li><RequestCard act={act}/></li> }
+    </ul>
+  </main>
+}
+
+view RequestCard(act: Act) {
+  live request = act.request()
+
+  <a class="frame" href="/paint/{act.name}">
+    <Thumbnail streaks={@request.target()} label="Request {Int(act) + 1}"/>
+    <strong>{@request.wish}</strong>
+    <span class="caption">
+      <span>{@request.cues.size.with_noun("glimpse", "glimpses")}</span>
+    </span>
+  </a>
+}

@@ -1,0 +1,37 @@
+import test_tabs { BrowserTab, TestColor, css }
+import ./play { glimpses_left, is_dark, open_game, stare }
+
+with test_tabs
+
+// A thumbnail is 740 units wide, with the eye's middle 230 from its top.
+pub fn thumbnail_color(tab: BrowserTab, target: Str, x: F64, y: F64) -> TestColor {
+  scale = tab.bounding_box(target).width / 740.0
+  tab.color_at(target, (x + 370.0) * scale, (y + 230.0) * scale)
+}
+
+test "each request shows its target and its glimpses, and leads to its parade" {
+  tab = open_game("/requests")
+  expect tab.texts(css(".caption > :first-child"))
+    == [2, 2, 3, 2, 2, 3, 2, 4, 5].map(count => "{count} glimpses")
+
+  boat = css(".frames li:first-child canvas")
+  hull = thumbnail_color(tab, boat, -30.0, 115.0)
+  expect hull.r > 240 and hull.g < 110 and is_dark(thumbnail_color(tab, boat, 250.0, 0.0))
+
+  tab.click(css(".frame", showing: "A red cottage"))
+  expect tab.address() == "/paint/cottage" and glimpses_left(tab) == "3 glimpses left"
+  stare(tab, 200ms)
+  expect glimpses_left(tab) == "2 glimpses left"
+}
+
+test "Next request starts the next one afresh" {
+  tab = open_game("/paint/whale")
+  stare(tab, 200ms)
+  stare(tab, 200ms)
+  tab.click("Next request")
+  expect tab.address() == "/paint/cottage" and glimpses_left(tab) == "3 glimpses left"
+}
+
+test "a wrong address says so" {
+  expect open_game(each("/paint/dragon", "/nowhere")).is_visible("No parade comes this way")
+}
