@@ -43,6 +43,7 @@
 .wall { width: min(100% - 2rem, 69rem); margin: 1.5rem auto 3rem; outline: none; }
 .wall h1 { font-size: 2.4rem; letter-spacing: 0; }
 .wall > header { display: flex; flex-wrap: wrap; justify-content: space-between; align-items: end; gap: 1rem; }
+.tally { color: var(--brass); font: bold 1.4rem var(--font-heading); }
 .frames {
   display: grid;
   grid-template-columns: repeat(auto-fill, minmax(min(100%, 18rem), 1fr));

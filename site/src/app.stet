@@ -5,6 +5,7 @@ import router
 import ./play { Play }
 import ./requests { Requests }
 import ./rules/playbill { Act }
+import ./saved
 
 const title = "Painting With Your Eyelids"
 
@@ -25,8 +26,11 @@ view Layout(children: view()) {
 }
 
 view HomeScreen() at "/" in Layout {
+  // This is chosen once, so that earning a star doesn't whisk the picture away.
+  var act = saved.kept.suggested_act()
+
   <title>{title}</title>
-  <Play request={Act.boat.request()}/>
+  <Play request={@act.request()}/>
 }
 
 view PaintScreen(name: Text) at "/paint/{name}" in Layout {

@@ -5,6 +5,7 @@ import ./rules/likeness { Likeness }
 import ./rules/playbill { Act }
 import ./rules/request { Request }
 import ./rules/round { Round }
+import ./saved
 import ./stage { Stage }
 import ./thumbnail { Thumbnail }
 import ./verdict { Verdict }
@@ -32,7 +33,9 @@ pub view Play(request: Request) {
   task finish {
     run while @round.doze.phase == :awake
 
-    @judged = @round.judge()
+    outcome = @round.judge()
+    if @round.keepsake(outcome) is some(keepsake) { saved.keep(keepsake) }
+    @judged = outcome
   }
 
   // A key or a button that's let go in another window is never reported.

@@ -1,6 +1,8 @@
 // The screen that lists every request.
 import ./rules/playbill { Act }
+import ./saved
 import ./thumbnail { Thumbnail }
+import ./verdict { Stars }
 
 pub view Requests() {
   <main class="wall">
@@ -9,6 +11,7 @@ pub view Requests() {
         <h1>"Requests"</h1>
         <p>"Each of these was caught in its own parade, so each can be painted."</p>
       </hgroup>
+      <p class="tally">"{saved.kept.star_count()} of {3 * Act.all.size} stars"</p>
     </header>
     <ul class="frames">
       for act in Act.all { <li><RequestCard act={act}/></li> }
@@ -24,6 +27,11 @@ view RequestCard(act: Act) {
     <strong>{@request.wish}</strong>
     <span class="caption">
       <span>{@request.cues.size.with_noun("glimpse", "glimpses")}</span>
+      if saved.kept.best_for(act.name) is some(best) {
+        <span>"Best {best}% "<Stars overall={best}/></span>
+      } else {
+        <span>"Not painted yet"</span>
+      }
     </span>
   </a>
 }

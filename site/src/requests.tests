@@ -1,5 +1,8 @@
+import json
 import test_tabs { BrowserTab, TestColor, css }
 import ./play { glimpses_left, is_dark, open_game, stare }
+import ./rules/album { Album, sample_album }
+import ./verdict { paint_the_boat, shown_score }
 
 with test_tabs
 
@@ -34,4 +37,28 @@ test "Next request starts the next one afresh" {
 
 test "a wrong address says so" {
   expect open_game(each("/paint/dragon", "/nowhere")).is_visible("No parade comes this way")
+}
+
+pub fn open_with(kept: Album, address: Str) -> BrowserTab {
+  tab = open_game("/nowhere")
+  tab.store(:local, "album", json.encode(kept))
+  tab.visit(address)
+  tab
+}
+
+test "each request shows its best likeness, and the stars are added up" {
+  tab = open_with(sample_album(), "/requests")
+  expect tab.texts(css(".caption > :last-child"))[..4]
+      .map(text => Text(text.replace("★", "").trim()))
+    == ["Best 85%", "Best 12%", "Best 60%", "Not painted yet"]
+  expect tab.name_of(css("li:nth-child(3) .stars")) == "2 of 3 stars"
+  expect tab.texts(css(".tally")) == ["5 of 27 stars"]
+}
+
+test "once a request has a star, the page opens on the next" {
+  tab = open_game("/")
+  paint_the_boat(tab)
+  expect shown_score(tab) >= 85 and tab.texts(css("h1")) == ["A red boat under a yellow moon"]
+  tab.reload()
+  expect tab.texts(css("h1")) == ["A blue whale and a red balloon"]
 }

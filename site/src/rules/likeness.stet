@@ -1,6 +1,7 @@
 // Judges a picture against its target, pixel by pixel. All the light in both pictures is at stake,
 // so a stray mark costs as much as a missing one. To count, light has to be in the right position,
 // then of the right color, and then of the right strength.
+import json { Json }
 import ./colors { Color }
 import ./picture { Picture, pixel_count }
 
@@ -12,6 +13,8 @@ pub type Percent = Int where 0 <= it <= 100
 // Each of the three parts is a share of the light that passed the part before, so they multiply to
 // give `overall`, apart from rounding.
 pub data Likeness { overall: Percent, position: Percent, color: Percent, strength: Percent }
+
+pub Likeness is Json
 
 data Tally { light: Int, placed: Int, colored: Int, matched: Int }
   where 0 <= matched <= colored <= placed <= light

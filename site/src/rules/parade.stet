@@ -26,7 +26,7 @@ pub data Streak {
   freshness: Freshness,
 }
 
-Streak is Json
+pub Streak is Json
 
 pub fn Parade.x_of(self, kite: Kite, clock: Int) -> F64 {
   // A kite goes back to the start half a lap after it's due, when it's far off the stage.

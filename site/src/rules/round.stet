@@ -1,4 +1,5 @@
 // One try at a request. It turns presses and frames, which can come in any order, into a doze.
+import ./album { Keepsake }
 import ./doze { Doze, full_stare, tick_ms }
 import ./likeness { Likeness }
 import ./parade { Streak }
@@ -68,3 +69,10 @@ pub fn Round.stare_percent(self) -> Int {
 }
 
 pub fn Round.judge(self) -> Likeness { likeness.judge(develop(@afterimage()), develop(@target)) }
+
+// Gives none if the picture is blank.
+pub fn Round.keepsake(self, judged: Likeness) -> Keepsake? {
+  streaks = @afterimage()
+  if develop(streaks).is_blank() { return none }
+  Keepsake { request: @request.name, wish: @request.wish, judged, streaks }
+}

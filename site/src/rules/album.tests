@@ -1,0 +1,34 @@
+import ./picture { still_sun }
+
+pub fn keepsake_of(act: Act, overall: Percent) -> Keepsake {
+  judged = Likeness { overall, position: 97, color: 98, strength: 99 }
+  Keepsake { request: act.name, wish: act.plan().wish, judged, streaks: [still_sun] }
+}
+
+// The boat's best has three stars and the cottage's has two. The whale has none.
+pub fn sample_album() -> Album {
+  var album = Album()
+  album.keep(keepsake_of(:boat, 85))
+  album.keep(keepsake_of(:whale, 12))
+  album.keep(keepsake_of(:boat, 45))
+  album.keep(keepsake_of(:cottage, 60))
+  album
+}
+
+test "only each request's best counts, even after its picture is taken down" {
+  var album = sample_album()
+  album.take_down(1)
+  expect album.best_for("boat") == 85 and album.best_for("cat") is none
+  expect album.star_count() == 5 and album.suggested_act() == :whale
+}
+
+test "a picture that's put back returns to its place, and only once" {
+  var album = sample_album()
+  album.take_down(2)
+  album.keep(keepsake_of(:cat, 70))
+  expect album.newest_first() == [5, 4, 3, 1]
+  for _ in 0..2 { album.put_back(2, keepsake_of(:whale, 12)) }
+  expect album.newest_first() == [5, 4, 3, 2, 1]
+}
+
+expect json.decode<Album>(json.encode(sample_album())) == sample_album()
