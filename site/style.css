@@ -7,9 +7,8 @@
   --cream: #fdf3dc;
   --brass: #f2b63d;
   --street: #4a2350;
-  --background: #1f0d26;
   --foreground: var(--cream);
-  --muted-foreground: #d3bccf;
+  --muted-foreground: light-dark(#664a66, #d3bccf);
   --primary: var(--brass);
   --primary-foreground: var(--ink);
   --primary-text: var(--brass);
@@ -17,6 +16,8 @@
   --radius: 12px;
   --font-heading: "Iowan Old Style", "Palatino Linotype", Palatino, Georgia, "Liberation Serif", serif;
 }
+
+html, body, body > .dark { background: #1f0d26; }
 
 .masthead {
   display: flex;
@@ -76,6 +77,19 @@
 .frame strong { font: bold 1.15rem / 1.2 var(--font-heading); text-wrap: balance; }
 .caption { display: flex; justify-content: space-between; align-items: center; color: #664a66; }
 .caption .stars { font-size: 1.25rem; }
+
+.close-look { width: min(100% - 1.5rem, 56rem); max-width: none; background: var(--street); }
+.close-look h2 { font-size: 1.5rem; letter-spacing: 0; }
+.pair {
+  display: grid;
+  grid-template-columns: repeat(auto-fit, minmax(7rem, 1fr));
+  gap: 1rem;
+  padding: 1rem;
+  border-radius: 14px;
+  background: var(--cream);
+}
+.pair figure { margin: 0; }
+.pair figcaption { color: var(--ink); text-align: center; }
 
 .thumbnail { display: block; width: 100%; height: auto; }
 
@@ -162,8 +176,9 @@
 .swatch + .swatch { margin-right: 0.3rem; border-left: 0; border-radius: 0 1rem 1rem 0; }
 
 .tools { display: grid; grid-template-columns: auto auto; justify-content: end; gap: 0.4rem; }
-.tools > :not(.primary) { border-color: #7d5483; background: #5b2f62; }
-.tools > :not(.primary, :disabled):hover { background: #6d3c75; }
+.tools p { grid-column: 1 / -1; font-size: 0.85rem; text-align: center; }
+.tools button { border-color: #7d5483; background: #5b2f62; }
+.tools button:enabled:hover { background: #6d3c75; }
 
 .controls.finished { grid-template-columns: 1fr auto; }
 .verdict {

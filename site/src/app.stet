@@ -2,6 +2,8 @@
 import calls { CallError }
 import icons { Icon }
 import router
+import widgets/toasts
+import ./gallery { Gallery }
 import ./play { Play }
 import ./requests { Requests }
 import ./rules/playbill { Act }
@@ -10,19 +12,23 @@ import ./saved
 const title = "Painting With Your Eyelids"
 
 view Layout(children: view()) {
-  screen = router.segments().first() else ""
-
   <div class="dark">
     <header class="masthead">
       <a class="name" href="/"><Icon name={icons.eye_closed}/>{title}</a>
       <nav>
-        <a href="/requests" aria-current={if screen == "requests" { "page" }}>
-          "Requests"
-        </a>
+        <NavLink screen="requests" label="Requests"/>
+        <NavLink screen="gallery" label="Gallery"/>
       </nav>
     </header>
     children()
+    <toasts.ToastList/>
   </div>
+}
+
+view NavLink(screen: Str, label: Str) {
+  <a href="/{screen}" aria-current={if router.segments() == [screen] { "page" }}>
+    {label}
+  </a>
 }
 
 view HomeScreen() at "/" in Layout {
@@ -47,7 +53,12 @@ view RequestsScreen() at "/requests" in Layout {
   <Requests/>
 }
 
-view ErrorScreen(error: CallError) at else in Layout { <Lost/> }
+view GalleryScreen() at "/gallery" in Layout {
+  <title>"Gallery · {title}"</title>
+  <Gallery/>
+}
+
+view ErrorScreen(_: CallError) at else in Layout { <Lost/> }
 
 view Lost() {
   <title>{title}</title>

@@ -1,10 +1,9 @@
 // The screen where a request is painted.
 import icons { Icon }
 import ./controls { ColorKey, Glimpses, HoldArea, HoldButton }
-import ./rules/likeness { Likeness }
 import ./rules/playbill { Act }
 import ./rules/request { Request }
-import ./rules/round { Round }
+import ./rules/round { Outcome, Round }
 import ./saved
 import ./stage { Stage }
 import ./thumbnail { Thumbnail }
@@ -12,11 +11,11 @@ import ./verdict { Verdict }
 
 pub view Play(request: Request) {
   var round = Round(request)
-  var judged: Likeness? = none
+  var outcome: Outcome? = none
 
   fn start_over() {
     @round = Round(request)
-    @judged = none
+    @outcome = none
   }
 
   task keep_time {
@@ -33,9 +32,8 @@ pub view Play(request: Request) {
   task finish {
     run while @round.doze.phase == :awake
 
-    outcome = @round.judge()
-    if @round.keepsake(outcome) is some(keepsake) { saved.keep(keepsake) }
-    @judged = outcome
+    @outcome = @round.outcome()
+    if @outcome?.keepsake is some(keepsake) { saved.keep(keepsake) }
   }
 
   // A key or a button that's let go in another window is never reported.
@@ -65,16 +63,8 @@ pub view Play(request: Request) {
       <Glimpses doze={@round.doze}/>
     </header>
     <HoldArea round={edit @round}><Stage round={@round}/></HoldArea>
-    if @judged is some(judged) {
-      <footer class="controls finished">
-        <Verdict judged={judged}/>
-        <div class="tools">
-          <button on.click={start_over()}><Icon name={icons.rotate_ccw}/>"Try again"</button>
-          if Act.from_name(request.name)?.next() is some(next) {
-            <a class="button primary" href="/paint/{next.name}">"Next request"</a>
-          }
-        </div>
-      </footer>
+    if @outcome is some(outcome) {
+      <Finished request={request} outcome={outcome} on.retry={start_over()}/>
     } else {
       <footer class="controls">
         <ColorKey/>
@@ -88,4 +78,25 @@ pub view Play(request: Request) {
       </footer>
     }
   </main>
+}
+
+view Finished(request: Request, outcome: Outcome, on.retry) {
+  <footer class="controls finished">
+    <Verdict judged={outcome.judged}/>
+    <div class="tools">
+      <button on.click={on.retry()}><Icon name={icons.rotate_ccw}/>"Try again"</button>
+      if Act.from_name(request.name)?.next() is some(next) {
+        <a class="button primary" href="/paint/{next.name}">"Next request"</a>
+      }
+      <p>
+        if outcome.keepsake is none {
+          "It's blank, so it wasn't kept."
+        } else if saved.has_failed {
+          "It couldn't be saved."
+        } else {
+          <a href="/gallery">"Kept in your gallery"</a>
+        }
+      </p>
+    </div>
+  </footer>
 }

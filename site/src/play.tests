@@ -2,9 +2,10 @@ import test_tabs { BrowserTab, TestColor, css, open_tab, wait }
 
 with test_tabs
 
-// A low frame rate keeps these quick, and changes nothing about the game.
+// A small window and a low frame rate keep these quick, and change nothing about the game.
 pub fn open_game(address: Str) -> BrowserTab {
   tab = open_tab(address)
+  tab.resize(860, 700)
   tab.set_frame_rate(10)
   tab
 }

@@ -1,9 +1,21 @@
 // What the browser keeps from one visit to the next.
 import storage
+import widgets/toasts
 import ./rules/album { Album, Keepsake }
 
 live slot = storage.slot("album", Album())
 
 pub live kept = @slot.value
+pub live has_failed = @slot.has_failed
 
 pub fn keep(keepsake: Keepsake) { @slot.change(it => it.keep(keepsake)) }
+
+pub action take_down(number: Int) {
+  overlap if running
+
+  keepsake = copy @kept.keepsakes.get(number) else return
+  @slot.change(it => it.take_down(number))
+  if await toasts.show_with_button("Picture {number} was taken down.", "Undo") {
+    @slot.change(it => it.put_back(number, keepsake))
+  }
+}

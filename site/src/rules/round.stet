@@ -68,11 +68,15 @@ pub fn Round.stare_percent(self) -> Int {
   min(newest.stare, full_stare) * 100 / full_stare
 }
 
-pub fn Round.judge(self) -> Likeness { likeness.judge(develop(@afterimage()), develop(@target)) }
+// A blank picture makes no keepsake.
+pub data Outcome { judged: Likeness, keepsake: Keepsake? }
 
-// Gives none if the picture is blank.
-pub fn Round.keepsake(self, judged: Likeness) -> Keepsake? {
+pub fn Round.outcome(self) -> Outcome {
   streaks = @afterimage()
-  if develop(streaks).is_blank() { return none }
-  Keepsake { request: @request.name, wish: @request.wish, judged, streaks }
+  painted = develop(streaks)
+  judged = likeness.judge(painted, develop(@target))
+  if painted.is_blank() { return Outcome { judged, keepsake: none } }
+
+  keepsake = Keepsake { request: @request.name, wish: @request.wish, judged, streaks }
+  Outcome { judged, keepsake }
 }

@@ -1,0 +1,85 @@
+// The screen where finished pictures hang.
+import widgets/dialog
+import ./rules/album { Keepsake }
+import ./rules/playbill { Act }
+import ./saved
+import ./thumbnail { Thumbnail }
+import ./verdict { Parts, Stars }
+
+// Each picture takes a moment to develop, so a large gallery is hung a few at a time.
+const batch = 12
+
+pub view Gallery() {
+  var shown = batch
+  var chosen: Int? = none
+  live numbers = saved.kept.newest_first()
+
+  <main class="wall" tabindex="-1">
+    <header>
+      <hgroup><h1>"Gallery"</h1><p>"All that you've seen with your eyes shut."</p></hgroup>
+      <p class="tally">{@numbers.size.with_noun("picture", "pictures")}</p>
+    </header>
+    <ul class="frames">
+      if @numbers.is_empty() { <li><EmptyFrame/></li> }
+      for number in @numbers[..min(@shown, @numbers.size)] {
+        keepsake = saved.kept.keepsakes.get(number) else continue
+        <li><Frame number={number} keepsake={keepsake} on.choose={@chosen = number}/></li>
+      }
+    </ul>
+    if @numbers.size > @shown {
+      <button on.click={@shown += batch}>"Show older pictures"</button>
+    }
+    if @chosen is some(number) and saved.kept.keepsakes.get(number) is some(keepsake) {
+      <CloseLook number={number} keepsake={keepsake} on.close={@chosen = none}/>
+    }
+  </main>
+}
+
+view EmptyFrame() {
+  <a class="frame" href="/">
+    <Thumbnail streaks={[]} label="A blank eyelid"/>
+    <strong>"Nothing hangs here yet. Paint a picture!"</strong>
+  </a>
+}
+
+view Frame(number: Int, keepsake: Keepsake, on.choose) {
+  <button class="frame" on.click={on.choose()}>
+    <Thumbnail streaks={keepsake.streaks} label="Picture {number}"/>
+    <strong>{keepsake.wish}</strong>
+    <span class="caption">
+      <span>"No. {number}"</span>
+      <span>"{keepsake.judged.overall}% "<Stars overall={keepsake.judged.overall}/></span>
+    </span>
+  </button>
+}
+
+view CloseLook(number: Int, keepsake: Keepsake, on.close) {
+  <dialog.Dialog class="close-look" aria-label="A closer look" on.close={on.close()}>
+    <h2>{keepsake.wish}</h2>
+    <div class="pair">
+      <figure>
+        <Thumbnail streaks={keepsake.streaks} label="Your picture"/>
+        <figcaption>"What you saw: {keepsake.judged.overall}% alike"</figcaption>
+      </figure>
+      if Act.from_name(keepsake.request)?.request() is some(request) {
+        <figure>
+          <Thumbnail streaks={request.target()} label="The target"/>
+          <figcaption>"What was asked for"</figcaption>
+        </figure>
+      }
+    </div>
+    <Parts judged={keepsake.judged}/>
+    <footer class="row">
+      <button
+        on.click={
+          saved.take_down(number)
+          on.close()
+        }
+      >
+        "Take down"
+      </button>
+      <a class="button" href="/paint/{keepsake.request}">"Paint it again"</a>
+      <button class="primary" autofocus on.click={on.close()}>"Close"</button>
+    </footer>
+  </dialog.Dialog>
+}

@@ -1,0 +1,86 @@
+import test_tabs { BrowserTab, css, role, wait }
+import ./play { is_dark, open_game, stare }
+import ./requests { open_with, thumbnail_color }
+import ./rules/album { Album, keepsake_of, sample_album }
+import ./verdict { paint_the_boat, shown_score }
+
+with test_tabs
+
+fn captions(tab: BrowserTab) -> List<Text> {
+  tab.texts(css(".caption")).map(text => Text(text.replace("★", "").trim()))
+}
+
+test "a finished picture hangs in the gallery as it was painted, even after a reload" {
+  tab = open_game("/")
+  wait(6500ms)
+  stare(tab, 800ms)
+  tab.click("Finish now")
+  score = shown_score(tab)
+  tab.click("Kept in your gallery")
+  tab.reload()
+  expect captions(tab) == ["No. 1 {score}%"] and tab.texts(css(".tally")) == ["1 picture"]
+
+  // It has the moon, but not the target's boat.
+  tab.click(css(".frame"))
+  for painted in [role(:img, "Your picture"), css(".frame canvas")] {
+    expect thumbnail_color(tab, painted, 78.0, -112.0).g > 200
+    expect is_dark(thumbnail_color(tab, painted, -30.0, 115.0))
+  }
+
+  expect thumbnail_color(tab, role(:img, "The target"), -30.0, 115.0).r > 240
+}
+
+test "a blank picture isn't kept" {
+  tab = open_game("/paint/cat")
+
+  // This is a rare moment when no kite is in view.
+  wait(9s)
+  stare(tab, 100ms)
+  tab.click("Finish now")
+  expect tab.is_visible("It's blank, so it wasn't kept.")
+  tab.click("Gallery")
+  expect tab.is_visible("Nothing hangs here yet. Paint a picture!")
+}
+
+test "the page doesn't say that a picture was kept if the browser had no room" {
+  tab = open_game("/")
+  tab.set_storage_full(true)
+  paint_the_boat(tab)
+  expect tab.is_visible("It couldn't be saved.") and not tab.is_visible("Kept in your gallery")
+}
+
+test "a picture can be taken down, and Undo puts it back in its place" {
+  tab = open_with(sample_album(), "/gallery")
+  tab.click(css(".frame", showing: "No. 2"))
+  expect tab.texts(css(".part")) == ["Position 97%", "Color 98%", "Strength 99%"]
+  tab.click("Take down")
+  expect captions(tab) == ["No. 4 60%", "No. 3 45%", "No. 1 85%"]
+  tab.click("Undo")
+  expect captions(tab) == ["No. 4 60%", "No. 3 45%", "No. 2 12%", "No. 1 85%"]
+  expect tab.count(role(:dialog)) == 0
+}
+
+test "two tabs that finish together both keep their pictures" {
+  tabs = [open_game("/"), open_game("/")]
+  wait(6500ms)
+  for tab in tabs { stare(tab, 300ms) }
+  for tab in tabs { tab.click("Finish now") }
+  tabs[0].click("Gallery")
+  expect tabs[0].texts(css(".tally")) == ["2 pictures"]
+}
+
+test "older pictures are shown on request" {
+  var crowded = Album()
+  for _ in 0..13 { crowded.keep(keepsake_of(:cat, 50)) }
+  tab = open_with(crowded, "/gallery")
+  expect captions(tab).size == 12
+  tab.click("Show older pictures")
+  expect captions(tab).last() == "No. 1 50%" and not tab.is_visible("Show older pictures")
+}
+
+test "a saved album that can't be read leaves the gallery empty" {
+  tab = open_game("/gallery")
+  tab.store(:local, "album", "[oops")
+  tab.reload()
+  expect tab.texts(css(".tally")) == ["0 pictures"]
+}
