@@ -177,8 +177,8 @@ html, body, body > .dark { background: #1f0d26; }
 
 .tools { display: grid; grid-template-columns: auto auto; justify-content: end; gap: 0.4rem; }
 .tools p { grid-column: 1 / -1; font-size: 0.85rem; text-align: center; }
-.tools button { border-color: #7d5483; background: #5b2f62; }
-.tools button:enabled:hover { background: #6d3c75; }
+.tools button:not(.primary) { border-color: #7d5483; background: #5b2f62; }
+.tools button:not(.primary, :disabled):hover { background: #6d3c75; }
 
 .controls.finished { grid-template-columns: 1fr auto; }
 .verdict {

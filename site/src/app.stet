@@ -6,7 +6,7 @@ import widgets/toasts
 import ./gallery { Gallery }
 import ./play { Play }
 import ./requests { Requests }
-import ./rules/playbill { Act }
+import ./rules/catalog
 import ./saved
 
 const title = "Painting With Your Eyelids"
@@ -40,7 +40,7 @@ view HomeScreen() at "/" in Layout {
 }
 
 view PaintScreen(name: Text) at "/paint/{name}" in Layout {
-  if Act.from_name(name)?.request() is some(request) {
+  if catalog.find(name) is some(request) {
     <title>"{request.wish} · {title}"</title>
     <Play request={request}/>
   } else {

@@ -1,7 +1,7 @@
 // The screen where finished pictures hang.
 import widgets/dialog
 import ./rules/album { Keepsake }
-import ./rules/playbill { Act }
+import ./rules/catalog
 import ./saved
 import ./thumbnail { Thumbnail }
 import ./verdict { Parts, Stars }
@@ -61,7 +61,7 @@ view CloseLook(number: Int, keepsake: Keepsake, on.close) {
         <Thumbnail streaks={keepsake.streaks} label="Your picture"/>
         <figcaption>"What you saw: {keepsake.judged.overall}% alike"</figcaption>
       </figure>
-      if Act.from_name(keepsake.request)?.request() is some(request) {
+      if catalog.find(keepsake.request) is some(request) {
         <figure>
           <Thumbnail streaks={request.target()} label="The target"/>
           <figcaption>"What was asked for"</figcaption>

@@ -1,6 +1,7 @@
 // The screen where a request is painted.
 import icons { Icon }
 import ./controls { ColorKey, Glimpses, HoldArea, HoldButton }
+import ./requests { SurpriseButton }
 import ./rules/playbill { Act }
 import ./rules/request { Request }
 import ./rules/round { Outcome, Round }
@@ -87,6 +88,8 @@ view Finished(request: Request, outcome: Outcome, on.retry) {
       <button on.click={on.retry()}><Icon name={icons.rotate_ccw}/>"Try again"</button>
       if Act.from_name(request.name)?.next() is some(next) {
         <a class="button primary" href="/paint/{next.name}">"Next request"</a>
+      } else {
+        <SurpriseButton/>
       }
       <p>
         if outcome.keepsake is none {

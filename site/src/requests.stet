@@ -1,5 +1,8 @@
 // The screen that lists every request.
+import icons { Icon }
+import router
 import ./rules/playbill { Act }
+import ./rules/surprise
 import ./saved
 import ./thumbnail { Thumbnail }
 import ./verdict { Stars }
@@ -11,12 +14,24 @@ pub view Requests() {
         <h1>"Requests"</h1>
         <p>"Each of these was caught in its own parade, so each can be painted."</p>
       </hgroup>
-      <p class="tally">"{saved.kept.star_count()} of {3 * Act.all.size} stars"</p>
+      <div class="row">
+        <p class="tally">"{saved.kept.star_count()} of {3 * Act.all.size} stars"</p>
+        <SurpriseButton/>
+      </div>
     </header>
     <ul class="frames">
       for act in Act.all { <li><RequestCard act={act}/></li> }
     </ul>
   </main>
+}
+
+pub view SurpriseButton() {
+  <button
+    class="primary"
+    on.click={router.push("/paint/{surprise.name_prefix}{Random.below(1_000_000)}")}
+  >
+    <Icon name={icons.dices}/>"Surprise me"
+  </button>
 }
 
 view RequestCard(act: Act) {

@@ -62,3 +62,14 @@ test "once a request has a star, the page opens on the next" {
   tab.reload()
   expect tab.texts(css("h1")) == ["A blue whale and a red balloon"]
 }
+
+test "a surprise is the same for a friend, and leads on to another" {
+  tab = open_game("/requests")
+  tab.click("Surprise me")
+  wish = tab.texts(css("h1"))
+  expect open_game(tab.address()).texts(css("h1")) == wish
+
+  for _ in 0..3 { stare(tab, 100ms) }
+  tab.click("Surprise me")
+  expect tab.texts(css("h1")) != wish and glimpses_left(tab) == "3 glimpses left"
+}

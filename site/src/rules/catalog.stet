@@ -1,0 +1,13 @@
+import ./playbill { Act }
+import ./request { Request }
+import ./surprise
+
+// Finds a request by the name that's in its address, such as "boat" or "surprise-42".
+pub fn find(name: Str) -> Request? {
+  if Act.from_name(name) is some(act) { return act.request() }
+  digits = try name.strip_prefix(surprise.name_prefix)
+  surprise.request_for(try digits.to_int())
+}
+
+expect find("boat")?.name == "boat" and find("surprise-42")?.name == "surprise-42"
+expect find(each("", "dragon", "surprise-", "surprise-x")) is none
