@@ -160,6 +160,8 @@ html, body, body > .dark { background: #1f0d26; }
 .hold small { position: relative; color: inherit; }
 .hold-fill { position: absolute; inset: 0 auto 0 0; background: var(--brass); }
 
+.watching { min-width: 18rem; font: italic 1.4rem var(--font-heading); text-align: center; }
+
 .color-key {
   display: grid;
   grid-template-columns: repeat(3, auto);

@@ -14,8 +14,8 @@ pub view Play(request: Request) {
   var round = Round(request)
   var outcome: Outcome? = none
 
-  fn start_over() {
-    @round = Round(request)
+  fn start_over(is_demonstration: Bool = false) {
+    @round = Round(request, is_demonstration: is_demonstration)
     @outcome = none
   }
 
@@ -65,15 +65,22 @@ pub view Play(request: Request) {
     </header>
     <HoldArea round={edit @round}><Stage round={@round}/></HoldArea>
     if @outcome is some(outcome) {
-      <Finished request={request} outcome={outcome} on.retry={start_over()}/>
+      <Finished round={@round} outcome={outcome} on.retry={start_over()}/>
     } else {
       <footer class="controls">
         <ColorKey/>
-        <HoldButton round={edit @round}/>
+        if @round.is_demonstration {
+          <p class="watching">"Watch how it's done…"</p>
+        } else {
+          <HoldButton round={edit @round}/>
+        }
         <div class="tools">
           <button on.click={start_over()}><Icon name={icons.rotate_ccw}/>"Start over"</button>
           <button disabled={@round.doze.impressions.is_empty()} on.click={@round.wake()}>
             <Icon name={icons.check}/>"Finish now"
+          </button>
+          <button on.click={start_over(is_demonstration: true)}>
+            <Icon name={icons.play}/>"Show me"
           </button>
         </div>
       </footer>
@@ -81,18 +88,23 @@ pub view Play(request: Request) {
   </main>
 }
 
-view Finished(request: Request, outcome: Outcome, on.retry) {
+view Finished(round: Round, outcome: Outcome, on.retry) {
   <footer class="controls finished">
     <Verdict judged={outcome.judged}/>
     <div class="tools">
-      <button on.click={on.retry()}><Icon name={icons.rotate_ccw}/>"Try again"</button>
-      if Act.from_name(request.name)?.next() is some(next) {
+      <button on.click={on.retry()}>
+        <Icon name={icons.rotate_ccw}/>
+        if round.is_demonstration { "Your turn" } else { "Try again" }
+      </button>
+      if Act.from_name(round.request.name)?.next() is some(next) {
         <a class="button primary" href="/paint/{next.name}">"Next request"</a>
       } else {
         <SurpriseButton/>
       }
       <p>
-        if outcome.keepsake is none {
+        if round.is_demonstration {
+          "That was only a demonstration."
+        } else if outcome.keepsake is none {
           "It's blank, so it wasn't kept."
         } else if saved.has_failed {
           "It couldn't be saved."

@@ -65,3 +65,16 @@ test "after Start over, Space opens the eyes and doesn't press that button again
   stare(tab, 200ms)
   expect glimpses_left(tab) == "1 glimpse left"
 }
+
+test "Show me paints the target exactly, can't be interrupted by a press, and earns nothing" {
+  tab = open_game("/")
+  tab.click("Show me")
+  stare(tab, 1s)
+  expect glimpses_left(tab) == "2 glimpses left"
+  wait(16s)
+  expect shown_score(tab) == 100 and tab.stored(:local, "album") is none
+
+  tab.click("Your turn")
+  stare(tab, 200ms)
+  expect glimpses_left(tab) == "1 glimpse left"
+}

@@ -16,13 +16,15 @@ pub type Round {
   pub readonly request: Request,
   pub readonly target: List<Streak>,
   pub readonly doze: Doze,
+  // In a demonstration, the request's cues work the eyes and the player can't.
+  pub readonly is_demonstration: Bool,
   holder: Holder? = none,
   // Time that has passed, but doesn't yet make a whole tick.
   spare_ms: F64 = 0.0,
 }
 
-pub fn Round.new(request: Request) -> Round {
-  Round { request, target: request.target(), doze: request.new_doze() }
+pub fn Round.new(request: Request, is_demonstration: Bool = false) -> Round {
+  Round { request, target: request.target(), doze: request.new_doze(), is_demonstration }
 }
 
 pub fn Round.press(edit self, holder: Holder) {
@@ -32,7 +34,7 @@ pub fn Round.press(edit self, holder: Holder) {
     == old @doze.glimpses_left
       - (if old @doze.phase == :shut and @doze.phase == :open { 1 } else { 0 })
 
-  if @holder is not none { return }
+  if @holder is not none or @is_demonstration { return }
   @holder = holder
   @doze.open_eyes()
 }
@@ -51,6 +53,7 @@ pub fn Round.advance(edit self, elapsed_ms: F64) {
   @spare_ms += elapsed_ms.clamp(0.0, longest_frame_ms)
   while @spare_ms >= F64(tick_ms) {
     @spare_ms -= F64(tick_ms)
+    if @is_demonstration { @request.prompt(edit @doze) }
     @doze.tick()
   }
 }
@@ -68,14 +71,14 @@ pub fn Round.stare_percent(self) -> Int {
   min(newest.stare, full_stare) * 100 / full_stare
 }
 
-// A blank picture makes no keepsake.
+// A blank picture or a demonstration makes no keepsake.
 pub data Outcome { judged: Likeness, keepsake: Keepsake? }
 
 pub fn Round.outcome(self) -> Outcome {
   streaks = @afterimage()
   painted = develop(streaks)
   judged = likeness.judge(painted, develop(@target))
-  if painted.is_blank() { return Outcome { judged, keepsake: none } }
+  if @is_demonstration or painted.is_blank() { return Outcome { judged, keepsake: none } }
 
   keepsake = Keepsake { request: @request.name, wish: @request.wish, judged, streaks }
   Outcome { judged, keepsake }
