@@ -181,6 +181,9 @@ html, body, body > .dark { background: #1f0d26; }
 .tools p { grid-column: 1 / -1; font-size: 0.85rem; text-align: center; }
 .tools button:not(.primary) { border-color: #7d5483; background: #5b2f62; }
 .tools button:not(.primary, :disabled):hover { background: #6d3c75; }
+.toggles { display: flex; gap: 0.4rem; }
+.toggles button { flex: 1; }
+.toggles button[aria-pressed=true] { border-color: var(--brass); color: var(--brass); }
 
 .controls.finished { grid-template-columns: 1fr auto; }
 .verdict {

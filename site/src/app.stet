@@ -3,6 +3,7 @@ import calls { CallError }
 import icons { Icon }
 import router
 import widgets/toasts
+import widgets/tooltips
 import ./gallery { Gallery }
 import ./play { Play }
 import ./requests { Requests }
@@ -22,6 +23,7 @@ view Layout(children: view()) {
     </header>
     children()
     <toasts.ToastList/>
+    <tooltips.Tooltips/>
   </div>
 }
 

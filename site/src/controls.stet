@@ -3,6 +3,41 @@ import icons { Icon }
 import ./rules/colors { Color, Dye }
 import ./rules/doze { Doze }
 import ./rules/round { Round }
+import ./saved
+
+pub view Controls(edit round: Round, on.restart, on.demonstrate) {
+  <footer class="controls">
+    <ColorKey/>
+    if @round.is_demonstration {
+      <p class="watching">"Watch how it's done…"</p>
+    } else {
+      <HoldButton round={edit @round}/>
+    }
+    <div class="tools">
+      <button on.click={on.restart()}><Icon name={icons.rotate_ccw}/>"Start over"</button>
+      <button disabled={@round.doze.impressions.is_empty()} on.click={@round.wake()}>
+        <Icon name={icons.check}/>"Finish now"
+      </button>
+      <button on.click={on.demonstrate()}>
+        <Icon name={icons.play}/>"Show me"
+      </button>
+      <Toggles/>
+    </div>
+  </footer>
+}
+
+view Toggles() {
+  <div class="toggles">
+    <button
+      aria-label="Outlines"
+      aria-pressed={saved.shows_outlines}
+      data-tip="Outlines: hide them for a harder game"
+      on.click={saved.toggle_outlines()}
+    >
+      <Icon name={icons.circle_dashed}/>
+    </button>
+  </div>
+}
 
 // Holding a pointer down anywhere in this keeps the eyes open.
 pub view HoldArea(edit round: Round, children: view()) {
@@ -19,7 +54,7 @@ pub view HoldArea(edit round: Round, children: view()) {
   </div>
 }
 
-pub view HoldButton(edit round: Round) {
+view HoldButton(edit round: Round) {
   is_open = @round.doze.phase == :open
   percent = if is_open { @round.stare_percent() } else { 0 }
 
@@ -56,7 +91,7 @@ pub view Glimpses(doze: Doze) {
   </div>
 }
 
-pub view ColorKey() {
+view ColorKey() {
   <ul class="color-key" aria-label="What each kite leaves">
     for dye in Dye.all {
       <li>

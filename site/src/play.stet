@@ -1,6 +1,6 @@
 // The screen where a request is painted.
 import icons { Icon }
-import ./controls { ColorKey, Glimpses, HoldArea, HoldButton }
+import ./controls { Controls, Glimpses, HoldArea }
 import ./requests { SurpriseButton }
 import ./rules/playbill { Act }
 import ./rules/request { Request }
@@ -67,23 +67,11 @@ pub view Play(request: Request) {
     if @outcome is some(outcome) {
       <Finished round={@round} outcome={outcome} on.retry={start_over()}/>
     } else {
-      <footer class="controls">
-        <ColorKey/>
-        if @round.is_demonstration {
-          <p class="watching">"Watch how it's done…"</p>
-        } else {
-          <HoldButton round={edit @round}/>
-        }
-        <div class="tools">
-          <button on.click={start_over()}><Icon name={icons.rotate_ccw}/>"Start over"</button>
-          <button disabled={@round.doze.impressions.is_empty()} on.click={@round.wake()}>
-            <Icon name={icons.check}/>"Finish now"
-          </button>
-          <button on.click={start_over(is_demonstration: true)}>
-            <Icon name={icons.play}/>"Show me"
-          </button>
-        </div>
-      </footer>
+      <Controls
+        round={edit @round}
+        on.restart={start_over()}
+        on.demonstrate={start_over(is_demonstration: true)}
+      />
     }
   </main>
 }

@@ -133,3 +133,18 @@ test "Start over wipes the afterimage" {
   wait(300ms)
   expect is_dark(moon_color(tab))
 }
+
+// The boat's outline has a dotted red line along its deck.
+fn shows_deck(tab: BrowserTab) -> Bool {
+  List.filled_by(12, x => color_at(tab, F64(x), 92.6)).any(color => color.r > color.b + 60)
+}
+
+test "the outlines can be hidden, and stay hidden after a reload" {
+  tab = open_game("/")
+  wait(200ms)
+  expect shows_deck(tab)
+  tab.click("Outlines")
+  tab.reload()
+  wait(200ms)
+  expect not shows_deck(tab)
+}

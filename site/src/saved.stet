@@ -4,9 +4,13 @@ import widgets/toasts
 import ./rules/album { Album, Keepsake }
 
 live slot = storage.slot("album", Album())
+live outlines = storage.slot("outlines", true)
 
 pub live kept = @slot.value
 pub live has_failed = @slot.has_failed
+pub live shows_outlines = @outlines.value
+
+pub fn toggle_outlines() { @outlines.set(not @shows_outlines) }
 
 pub fn keep(keepsake: Keepsake) { @slot.change(it => it.keep(keepsake)) }
 

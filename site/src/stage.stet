@@ -6,6 +6,7 @@ import ./draw/people
 import ./draw/plate { Plate }
 import ./rules/doze { Impression }
 import ./rules/round { Round }
+import ./saved
 
 const blink_ms = 90.0
 
@@ -96,7 +97,7 @@ fn Lid.draw(self, pen: CanvasRenderingContext2D, round: Round) {
   eye.draw_darkness(pen)
   if round.doze.phase != :awake {
     eye.draw_shadows(pen, parade, round.smooth_clock())
-    eye.draw_outlines(pen, round.target)
+    if saved.shows_outlines { eye.draw_outlines(pen, round.target) }
   }
 
   if @developed is some(developed) { developed.shine(pen, round) }
