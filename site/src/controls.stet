@@ -1,5 +1,6 @@
 // The small parts around the stage.
 import icons { Icon }
+import ./music
 import ./rules/colors { Color, Dye }
 import ./rules/doze { Doze }
 import ./rules/round { Round }
@@ -35,6 +36,14 @@ view Toggles() {
       on.click={saved.toggle_outlines()}
     >
       <Icon name={icons.circle_dashed}/>
+    </button>
+    <button
+      aria-label="Music"
+      aria-pressed={music.is_on}
+      data-tip="Music"
+      on.click={music.toggle()}
+    >
+      <Icon name={if music.is_on { icons.volume_2 } else { icons.volume_x }}/>
     </button>
   </div>
 }

@@ -1,6 +1,7 @@
 // The screen where a request is painted.
 import icons { Icon }
 import ./controls { Controls, Glimpses, HoldArea }
+import ./music
 import ./requests { SurpriseButton }
 import ./rules/playbill { Act }
 import ./rules/request { Request }
@@ -35,6 +36,12 @@ pub view Play(request: Request) {
 
     @outcome = @round.outcome()
     if @outcome?.keepsake is some(keepsake) { saved.keep(keepsake) }
+  }
+
+  task keep_the_beat {
+    restart on music.beat_at(@round.doze.clock), @round.doze.phase
+
+    music.play(@round.doze.clock, is_staring: @round.doze.phase == :open)
   }
 
   // A key or a button that's let go in another window is never reported.

@@ -148,3 +148,15 @@ test "the outlines can be hidden, and stay hidden after a reload" {
   wait(200ms)
   expect not shows_deck(tab)
 }
+
+test "music is off at first, and the game goes on while it's turned on and off" {
+  tab = open_game("/")
+  for was_on in ["false", "true", "false"] {
+    expect tab.attribute("Music", "aria-pressed") == was_on
+    tab.click("Music")
+    wait(500ms)
+  }
+
+  stare(tab, 500ms)
+  expect glimpses_left(tab) == "1 glimpse left"
+}
