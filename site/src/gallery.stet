@@ -3,7 +3,7 @@ import widgets/dialog
 import ./rules/album { Keepsake }
 import ./rules/catalog
 import ./saved
-import ./thumbnail { Thumbnail }
+import ./thumbnail { Thumbnail, save_postcard }
 import ./verdict { Parts, Stars }
 
 // Each picture takes a moment to develop, so a large gallery is hung a few at a time.
@@ -77,6 +77,11 @@ view CloseLook(number: Int, keepsake: Keepsake, on.close) {
         }
       >
         "Take down"
+      </button>
+      <button
+        on.click={await save_postcard(keepsake.streaks, keepsake.wish, "afterimage-{number}.png")}
+      >
+        "Save as a postcard"
       </button>
       <a class="button" href="/paint/{keepsake.request}">"Paint it again"</a>
       <button class="primary" autofocus on.click={on.close()}>"Close"</button>

@@ -1,4 +1,4 @@
-import test_tabs { BrowserTab, css, role, wait }
+import test_tabs { BrowserTab, becomes_true, css, role, wait }
 import ./play { is_dark, open_game, stare }
 import ./requests { open_with, thumbnail_color }
 import ./rules/album { Album, keepsake_of, sample_album }
@@ -83,4 +83,16 @@ test "a saved album that can't be read leaves the gallery empty" {
   tab.store(:local, "album", "[oops")
   tab.reload()
   expect tab.texts(css(".tally")) == ["0 pictures"]
+}
+
+test "a picture can be saved as a PNG, or painted again" {
+  tab = open_with(sample_album(), "/gallery")
+  tab.click(css(".frame", showing: "No. 2"))
+  tab.click("Save as a postcard")
+  expect becomes_true(5s, () => tab.downloads().size == 1)
+  postcard = tab.downloads()[0]
+  expect postcard.name == "afterimage-2.png" and postcard.body[1..].starts_with("PNG")
+
+  tab.click("Paint it again")
+  expect tab.texts(css("h1")) == ["A blue whale and a red balloon"]
 }

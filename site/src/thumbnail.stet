@@ -1,6 +1,7 @@
 // A finished picture, on a shut eyelid.
 import browser
 import ./draw/eye
+import ./draw/pen { cream, ink }
 import ./draw/plate { Plate }
 import ./rules/parade { Streak }
 
@@ -38,4 +39,24 @@ fn draw_on_eyelid(pen: CanvasRenderingContext2D, streaks: [Streak]) {
   eye.draw_darkness(pen)
   Plate(streaks).shine(pen, 1.0)
   pen.restore()
+}
+
+// Downloads a picture as a PNG, with its caption underneath.
+pub fn save_postcard(streaks: [Streak], caption: Str, file_name: Str) {
+  canvas = document.create_element("canvas")
+  canvas.width = 1350
+  canvas.height = 960
+  pen = canvas.get_context("2d") else panic("a new canvas has no 2D context")
+  pen.fill_style = cream
+  pen.fill_rect(0, 0, canvas.width, canvas.height)
+  pen.set_transform(1.5, 0, 0, 1.5, canvas.width / 2, 410)
+  draw_on_eyelid(pen, streaks)
+
+  pen.fill_style = ink
+  pen.font = "italic bold 28px Georgia, serif"
+  pen.text_align = :center
+  pen.fill_text(caption, 0, 320, max_width: 840)
+
+  png = await canvas.blob("image/png") else panic("the browser couldn't make a PNG")
+  Files.download(File([png], file_name, type: "image/png"))
 }
