@@ -1,6 +1,6 @@
 @import "stet/look";
 
-@palette { color: #b06ab3 }
+@palette { color: #f2b63d }
 
 :root {
   --ink: #2b1232;
@@ -18,6 +18,8 @@
 }
 
 html, body, body > .dark { background: #1f0d26; }
+h2 { font-family: var(--font-heading); }
+.primary:hover { background: #ffd070; }
 
 .masthead {
   display: flex;
@@ -82,7 +84,7 @@ html, body, body > .dark { background: #1f0d26; }
 .close-look h2 { font-size: 1.5rem; letter-spacing: 0; }
 .pair {
   display: grid;
-  grid-template-columns: repeat(auto-fit, minmax(7rem, 1fr));
+  grid-template-columns: repeat(auto-fit, minmax(12rem, 1fr));
   gap: 1rem;
   padding: 1rem;
   border-radius: 14px;
@@ -95,8 +97,9 @@ html, body, body > .dark { background: #1f0d26; }
 
 /* The play screen is as wide as it can be while the stage and its controls fit the window. */
 .play {
-  width: min(100% - 2rem, max(62rem, (100dvh - 18rem) * 1360 / 630));
+  width: min(100% - 2rem, max(47rem, (100dvh - 18rem) * 1360 / 630));
   margin: 0 auto 1rem;
+  container-type: inline-size;
   outline: none;
 }
 
@@ -179,11 +182,11 @@ html, body, body > .dark { background: #1f0d26; }
 
 .tools { display: grid; grid-template-columns: auto auto; justify-content: end; gap: 0.4rem; }
 .tools p { grid-column: 1 / -1; font-size: 0.85rem; text-align: center; }
-.tools button:not(.primary) { border-color: #7d5483; background: #5b2f62; }
-.tools button:not(.primary, :disabled):hover { background: #6d3c75; }
+:is(.tools, .close-look) :is(button, .button):not(.primary) { background: #62346a; }
+:is(.tools, .close-look) :is(button, .button):not(.primary, :disabled):hover { background: #774380; }
 .toggles { display: flex; gap: 0.4rem; }
 .toggles button { flex: 1; }
-.toggles button[aria-pressed=true] { border-color: var(--brass); color: var(--brass); }
+.toggles button[aria-pressed=true] { box-shadow: inset 0 0 0 1px var(--brass); color: var(--brass); }
 
 .controls.finished { grid-template-columns: 1fr auto; }
 .verdict {
@@ -213,7 +216,25 @@ html, body, body > .dark { background: #1f0d26; }
 }
 @keyframes pop { from { scale: 0; } 70% { scale: 1.6; } }
 
-@media (max-width: 50rem) {
+@container (46rem <= width < 62rem) {
+  .wish { grid-template-columns: 7rem 1fr auto; }
+  .wish h1 { font-size: 1.35rem; }
+  .controls { gap: 0.75rem; padding-inline: 1rem; }
+  .color-key { grid-template-columns: auto auto; }
+  .hold, .watching { width: 15rem; min-width: 0; }
+  .hold strong { font-size: 1.05rem; }
+  .verdict { gap: 1rem; }
+  .verdict h2 { font-size: 1.15rem; }
+  .parts { min-width: 10rem; }
+}
+
+/* A phone on its side has room for the stage alone, which works as the button. */
+@media (max-height: 30rem) {
+  .play { border-radius: 20px; background: var(--street); }
+  .play > .hold-area { max-width: 135dvh; margin: auto; }
+}
+
+@media (max-width: 48rem) {
   .play { width: 100%; }
   .wish { grid-template-columns: 6.5rem 1fr; gap: 0.25rem 0.9rem; padding: 0.75rem 1rem; }
   .wish hgroup { grid-area: 1 / 2 / 3; }

@@ -30,6 +30,7 @@ pub view Controls(edit round: Round, on.restart, on.demonstrate) {
 view Toggles() {
   <div class="toggles">
     <button
+      class="icon"
       aria-label="Outlines"
       aria-pressed={saved.shows_outlines}
       data-tip="Outlines: hide them for a harder game"
@@ -38,6 +39,7 @@ view Toggles() {
       <Icon name={icons.circle_dashed}/>
     </button>
     <button
+      class="icon"
       aria-label="Music"
       aria-pressed={music.is_on}
       data-tip="Music"
@@ -80,7 +82,7 @@ view HoldButton(edit round: Round) {
         if is_open { "Staring: {percent}%" } else { "Hold to open your eyes" }
       </strong>
       <small>
-        if is_open { "let go to shut them" } else { "or hold Space, or the picture" }
+        if is_open { "let go to shut them" } else { "or hold Space, or the eye itself" }
       </small>
     </button>
   </HoldArea>

@@ -160,3 +160,11 @@ test "music is off at first, and the game goes on while it's turned on and off" 
   stare(tab, 500ms)
   expect glimpses_left(tab) == "1 glimpse left"
 }
+
+test "every screen fits a phone and a tablet" {
+  tab = open_game(each("/paint/lighthouse", "/requests", "/gallery"))
+  for width in [360, 780] {
+    tab.resize(width, 740)
+    expect not tab.overflows_horizontally(css("html"))
+  }
+}

@@ -1,7 +1,7 @@
 // The great eye in the middle of the stage. What's inside it is exactly what the dozer sees.
 // Its `openness` goes from 0, with the lid down, to 1, with the lid up.
 import browser
-import ./pen { brass, cream, ink, scarlet, stroke_line, trace_points, trace_shape }
+import ./pen { brass, cream, ink, scarlet, screen_pixel, stroke_line, trace_points, trace_shape }
 import ./people
 import ../rules/colors
 import ../rules/parade { Parade, Streak }
@@ -57,8 +57,8 @@ pub fn draw_shadows(pen: CanvasRenderingContext2D, parade: Parade, clock: Int) {
 pub fn draw_outlines(pen: CanvasRenderingContext2D, target: [Streak]) {
   pen.save()
   pen.global_composite_operation = :lighter
+  pen.line_width = max(3.0, 1.6 * screen_pixel(pen))
   pen.set_line_dash([0.1, 7.0])
-  pen.line_width = 2.6
   for streak in target {
     pen.stroke_style = streak.dye.color.opposite().css()
     trace_shape(pen, streak.shape, streak.x, streak.y, streak.size)

@@ -8,6 +8,12 @@ pub const cream = "#fdf3dc"
 pub const scarlet = "#d9482f"
 pub const brass = "#f2b63d"
 
+// How many of the scene's units a pixel on the screen covers, to keep fine things legible on a
+// phone.
+pub fn screen_pixel(pen: CanvasRenderingContext2D) -> F64 {
+  F64(pen.canvas.width) / F64(pen.canvas.client_width) / pen.get_transform().a
+}
+
 pub fn fill_circle(pen: CanvasRenderingContext2D, x: F64, y: F64, radius: F64) {
   pen.begin_path()
   pen.arc(x, y, radius, 0, tau)

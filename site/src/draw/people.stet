@@ -2,7 +2,9 @@
 import browser
 import math { tau }
 import ./carnival { street }
-import ./pen { brass, cream, fill_circle, fill_polygon, ink, scarlet, stroke_line, trace_shape }
+import ./pen {
+  brass, cream, fill_circle, fill_polygon, ink, scarlet, screen_pixel, stroke_line, trace_shape,
+}
 import ../rules/parade { Kite, Parade }
 
 pub fn draw_marchers(pen: CanvasRenderingContext2D, parade: Parade, clock: Int) {
@@ -53,14 +55,14 @@ pub fn fill_kite(pen: CanvasRenderingContext2D, kite: Kite, x: F64) {
 
 // A tag under each kite names its color, for anyone who can't tell them apart by eye.
 pub fn draw_tags(pen: CanvasRenderingContext2D, parade: Parade, clock: Int) {
-  pen.font = "bold 15px system-ui, sans-serif"
+  pen.font = "bold {max(16.0, 10.0 * screen_pixel(pen))}px system-ui, sans-serif"
   pen.text_align = :center
   pen.line_width = 6
   pen.stroke_style = cream
   pen.fill_style = ink
   for kite in parade.kites {
     x = parade.x_of(kite, clock)
-    y = F64(kite.y) + kite.shape.depth() * F64(kite.size) + 22.0
+    y = F64(kite.y) + kite.shape.depth() * F64(kite.size) + 24.0
     pen.stroke_text(kite.dye.name, x, y)
     pen.fill_text(kite.dye.name, x, y)
   }

@@ -14,7 +14,8 @@ pub fn Act.plan(self) -> Plan {
   match self {
     :boat => Plan {
       wish: "A red boat under a yellow moon",
-      hint: "Kites pass behind your eyelid. When their shadows fill an outline, open your eyes for a second.",
+      hint: "When the kites' shadows fill their outlines, open your eyes for a second. "
+        + "Each kite leaves its opposite color. If you miss one, it will come round again.",
       lap_ms: 18_000,
       has_twins: false,
       tableaus: [
