@@ -61,6 +61,8 @@ test "a picture can be taken down, and Undo puts it back in its place" {
 }
 
 test "two tabs that finish together both keep their pictures" {
+  set_time_limit(120s)
+
   tabs = [open_game("/"), open_game("/")]
   wait(6500ms)
   for tab in tabs { stare(tab, 300ms) }

@@ -33,6 +33,8 @@ fn moon_color(tab: BrowserTab) -> TestColor { color_at(tab, 78.0, -112.0) }
 pub fn is_dark(color: TestColor) -> Bool { max(color.r, max(color.g, color.b)) < 100 }
 
 test "a blue moon leaves a yellow one, which then fades" {
+  set_time_limit(120s)
+
   tab = open_game("/")
   expect tab.texts(css("h1")) == ["A red boat under a yellow moon"]
   wait(6500ms)
@@ -167,4 +169,10 @@ test "every screen fits a phone and a tablet" {
     tab.resize(width, 740)
     expect not tab.overflows_horizontally(css("html"))
   }
+}
+
+test "clicking about at random breaks nothing" {
+  set_time_limit(120s)
+
+  open_game("/").run_random_steps(40)
 }

@@ -1,5 +1,6 @@
 import test_tabs { BrowserTab, css, wait }
 import ./play { glimpses_left, open_game, stare }
+import ./rules/playbill { Act }
 
 with test_tabs
 
@@ -43,6 +44,8 @@ test "half stares lose on strength alone" {
 }
 
 test "finishing early judges what there is, and trying again starts afresh" {
+  set_time_limit(120s)
+
   tab = open_game("/")
   expect tab.is_disabled("Finish now")
   wait(6500ms)
@@ -77,4 +80,18 @@ test "Show me paints the target exactly, can't be interrupted by a press, and ea
   tab.click("Your turn")
   stare(tab, 200ms)
   expect glimpses_left(tab) == "1 glimpse left"
+}
+
+test "a twin in the right place loses on color" {
+  twin = Act.whale.request().parade.kites
+      .first_where(kite => kite.shape == :whale and kite.dye == :blue)
+    else panic("the whale has no twin")
+  tab = open_game("/paint/whale")
+
+  // The twin is due in the middle, and the outline is 70 to the left of that.
+  wait(Duration.from_ms(twin.due - 70_000 / twin.speed))
+  stare(tab, 800ms)
+  tab.click("Finish now")
+  expect shown_part(tab, "Position") > 70 and shown_part(tab, "Color") == 0
+  expect shown_score(tab) == 0 and tab.has_text(css(".verdict"), "leaves its opposite color")
 }

@@ -112,6 +112,11 @@ pub fn Doze.tick(edit self) {
       and every i in 0..before.size - 1 { has_only_faded(before[i], @impressions[i]) }
   }
 
+  // The lids fall only at the longest stare, and that leaves the impressions as they were.
+  claim if old @phase == :open and @phase != :open {
+    @impressions == before and before[before.size - 1].stare == longest_stare
+  }
+
   match @phase {
     :shut => {
       @clock += tick_ms

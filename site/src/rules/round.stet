@@ -50,6 +50,9 @@ pub fn Round.release_all(edit self) {
 pub fn Round.wake(edit self) { @doze.wake() }
 
 pub fn Round.advance(edit self, elapsed_ms: F64) {
+  // However long a player waits, it costs no glimpse.
+  claim @is_demonstration or @doze.glimpses_left == old @doze.glimpses_left
+
   @spare_ms += elapsed_ms.clamp(0.0, longest_frame_ms)
   while @spare_ms >= F64(tick_ms) {
     @spare_ms -= F64(tick_ms)

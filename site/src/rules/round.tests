@@ -32,3 +32,41 @@ test "after the lids fall, it takes a new press to open them" {
   round.press(:key(" "))
   expect (round.doze.phase, round.doze.glimpses_left) == (:open, 1)
 }
+
+type Step = press(Bool) | release(Bool) | look_away | wait(u8)
+
+fn holder_for(is_key: Bool) -> Holder {
+  if is_key { :key(" ") } else { :pointer(1) }
+}
+
+test "whatever a player does, each opening costs one glimpse, and no pixel brightens in the dark" (
+  steps: [Step; 8],
+) {
+  set_time_limit(120s)
+
+  var round = Round(Act.lighthouse.request()), openings = 0
+  for step in steps {
+    was_open = round.doze.phase == :open
+    before = develop(round.afterimage())
+    match step {
+      :press(is_key) => round.press(holder_for(is_key))
+      :release(is_key) => round.release(holder_for(is_key))
+      :look_away => round.release_all()
+      :wait(frames) => {
+        for _ in 0..frames { round.advance(25.0) }
+      }
+    }
+
+    if was_open { continue }
+    if round.doze.phase == :open {
+      openings += 1
+    } else {
+      for i, now in develop(round.afterimage()).pixels {
+        then = before.pixels[i]
+        expect now.red <= then.red and now.green <= then.green and now.blue <= then.blue
+      }
+    }
+  }
+
+  expect round.doze.glimpses_left == 5 - openings
+}
