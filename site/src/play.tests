@@ -55,6 +55,15 @@ test "a blue moon leaves a yellow one, which then fades" {
   expect 125 < moon_color(tab).r < 160
 }
 
+test "a kite's gray shadow crosses its outline when the kite is due" {
+  tab = open_game("/")
+  wait(5500ms)
+  expect moon_color(tab).g < 20
+  wait(1s)
+  shadow = moon_color(tab)
+  expect shadow.g > 35 and is_dark(shadow) and (shadow.b - shadow.r).abs() < 15
+}
+
 test "a whole lap with the eyes shut adds nothing and costs nothing" {
   tab = open_game("/")
   wait(500ms)

@@ -23,8 +23,11 @@ test "each request shows its target and its glimpses, and leads to its parade" {
 
   tab.click(css(".frame", showing: "A red cottage"))
   expect tab.address() == "/paint/cottage" and glimpses_left(tab) == "3 glimpses left"
+  roof = thumbnail_color(tab, css(".wish canvas"), 25.0, 10.0)
+  expect roof.r > 240 and roof.g < 110
   stare(tab, 200ms)
   expect glimpses_left(tab) == "2 glimpses left"
+  expect tab.count(css(".glimpses svg")) == 3 and tab.count(css(".glimpses .spent")) == 1
 }
 
 test "Next request starts the next one afresh" {
@@ -52,6 +55,7 @@ test "each request shows its best likeness, and the stars are added up" {
       .map(text => Text(text.replace("★", "").trim()))
     == ["Best 85%", "Best 12%", "Best 60%", "Not painted yet"]
   expect tab.name_of(css("li:nth-child(3) .stars")) == "2 of 3 stars"
+  expect tab.count(css("li:nth-child(3) .earned")) == 2
   expect tab.texts(css(".tally")) == ["5 of 27 stars"]
 }
 
