@@ -41,7 +41,7 @@ leaves. That no pixel of the whole picture brightens is only tested. The shadows
 lid are guides, and are no part of the picture.
 
 **Each opening spends exactly one glimpse.** It's proved that opening spends one and starts one
-impression, that shutting and waiting spend none, that a second finger or key during a hold changes
+impression, that shutting and waiting spend none, that a second press during a hold changes
 nothing, and that the count never goes below zero. That the page's events reach those rules is only
 tested.
 
