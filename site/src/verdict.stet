@@ -1,13 +1,13 @@
 // How well a finished picture matches its target.
 import ./rules/likeness { Likeness, Percent, stars }
 
-pub view Verdict(judged: Likeness) {
+pub view Verdict(judged: Likeness, advice: Str) {
   <section class="verdict" tabindex="-1" autofocus aria-label="Verdict">
     <div class="score">
       <strong>"{judged.overall}%"</strong>
       <Stars overall={judged.overall}/>
     </div>
-    <hgroup><h2>{headline(stars(judged.overall))}</h2><p>{advice(judged)}</p></hgroup>
+    <hgroup><h2>{headline(stars(judged.overall))}</h2><p>{advice}</p></hgroup>
     <Parts judged={judged}/>
   </section>
 }
@@ -41,18 +41,4 @@ table headline(earned: Int) -> Str {
   2    => "A good likeness"
   1    => "A passing likeness"
   else => "A different dream"
-}
-
-// A kite that's out of place also blurs the strength along its edges, so timing is blamed first.
-fn advice(judged: Likeness) -> Str {
-  if stars(judged.overall) == 3 { return "That's just what was asked for." }
-  if judged.color < min(judged.position, 80) {
-    return "Each kite leaves its opposite color, so check the key before you look."
-  }
-
-  if judged.position < 85 {
-    return "Open your eyes just as the shadows fill their outlines."
-  }
-
-  "A longer stare is stronger, and what you see first fades most."
 }

@@ -1,20 +1,11 @@
-import ./likeness { judge, stars }
+import ./likeness { stars }
 import ./parade { Streak, stage_half_width }
-import ./picture { develop }
 import ./request { Cue }
+import ./round { play }
 import ./sight
 
-// Plays by the doze's own controls, without the prompter that made the target.
-pub fn score(request: Request, presses: [Cue]) -> likeness.Percent {
-  var doze = request.new_doze()
-  for press in presses {
-    while doze.clock < press.at { doze.tick() }
-    doze.open_eyes()
-    for _ in 1..press.stare { doze.tick() }
-    doze.shut_eyes()
-  }
-
-  judge(develop(request.parade.streaks(doze.impressions)), develop(request.target())).overall
+fn score(request: Request, presses: [Cue]) -> likeness.Percent {
+  play(request, presses).judged.overall
 }
 
 fn is_wholly_in_view(streak: Streak) -> Bool {

@@ -1,4 +1,5 @@
 // One try at a request. It turns presses and frames, which can come in any order, into a doze.
+import ./advice { advise }
 import ./album { Keepsake }
 import ./doze { Doze, full_stare, tick_ms }
 import ./likeness { Likeness }
@@ -75,14 +76,15 @@ pub fn Round.stare_percent(self) -> Int {
 }
 
 // A blank picture or a demonstration makes no keepsake.
-pub data Outcome { judged: Likeness, keepsake: Keepsake? }
+pub data Outcome { judged: Likeness, advice: Text, keepsake: Keepsake? }
 
 pub fn Round.outcome(self) -> Outcome {
   streaks = @afterimage()
   painted = develop(streaks)
   judged = likeness.judge(painted, develop(@target))
-  if @is_demonstration or painted.is_blank() { return Outcome { judged, keepsake: none } }
+  advice = advise(judged)
+  if @is_demonstration or painted.is_blank() { return Outcome { judged, advice, keepsake: none } }
 
   keepsake = Keepsake { request: @request.name, wish: @request.wish, judged, streaks }
-  Outcome { judged, keepsake }
+  Outcome { judged, advice, keepsake }
 }

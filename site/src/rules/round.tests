@@ -1,4 +1,25 @@
 import ./playbill { Act }
+import ./request { Cue }
+
+// Plays by the player's controls, without the prompter that made the target, and then finishes.
+pub fn play(request: Request, presses: [Cue]) -> Outcome {
+  var round = Round(request)
+  for press in presses {
+    while round.doze.clock < press.at { round.advance(F64(tick_ms)) }
+    round.press(:key(" "))
+    for _ in 1..press.stare { round.advance(F64(tick_ms)) }
+    round.release(:key(" "))
+  }
+
+  round.wake()
+  round.outcome()
+}
+
+test "a target's own moments are just what was asked for" {
+  for act in Act.all {
+    expect play(act.request(), act.request().cues).advice == "That's just what was asked for."
+  }
+}
 
 test "the parade keeps the same time at any frame rate, and waits out a long gap" {
   var fast = Round(Act.boat.request()), slow = Round(Act.boat.request())
