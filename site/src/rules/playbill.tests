@@ -57,6 +57,12 @@ test "a human slip still earns three stars, and a whole second earns none" {
   }
 }
 
+test "a twentieth of a second late earns three stars, or two among the quick fish" {
+  for act in Act.all {
+    expect stars(score_when_late(act.request(), 50)) == if act == :reef { 2 } else { 3 }
+  }
+}
+
 test "order matters: the cat before the moon is a worse likeness" {
   expect score(Act.cat.request(), [Cue { at: 5000, stare: 80 }, Cue { at: 13_000, stare: 80 }]) < 80
 }
