@@ -1,7 +1,9 @@
 import ./doze { Stare }
+import ./picture { develop }
 import ./playbill { Act }
-import ./request { Cue }
+import ./request { Cue, Request }
 import ./round { play }
+import ./surprise
 
 fn stare_at(at: Int, ticks: Stare = 80) -> Cue { Cue { at, stare: ticks } }
 
@@ -29,4 +31,99 @@ test "a part that's a fifth of a second late, or a lap late, isn't missing" {
   late = play(Act.boat.request(), [stare_at(6700), stare_at(14_200)])
   expect late.judged.overall == 70 and not late.advice.contains("missing")
   expect stars(play(Act.boat.request(), [stare_at(6500), stare_at(32_000)]).judged.overall) == 3
+}
+
+type Slip = Int where -200 <= it <= 200
+
+// What a player does about one of the target's glimpses.
+type Attempt =
+  | caught(slip_ms: Slip, is_half_stare: Bool, is_lap_late: Bool)
+  | skipped
+  | tapped
+  | far_off(is_early: Bool)
+
+fn press_for(attempt: Attempt, cue: Cue, lap_ms: Int) -> Cue? {
+  match attempt {
+    :caught(slip_ms, is_half_stare, is_lap_late) => Cue {
+      at: cue.at + slip_ms + (if is_lap_late { lap_ms } else { 0 }),
+      stare: if is_half_stare { min(cue.stare, 80).ceil_div(2) } else { cue.stare },
+    }
+    :skipped => none
+    :tapped => Cue { ..cue, stare: 1 }
+    :far_off(is_early) => Cue { ..cue, at: cue.at + (if is_early { -1000 } else { 1000 }) }
+  }
+}
+
+fn expect_fair_verdict(request: Request, attempts: [Attempt]) {
+  var presses = List<Cue>()
+  for i, cue in request.cues {
+    if press_for(attempts[i], cue, request.parade.lap_ms) is some(press) { presses.push(press) }
+  }
+
+  outcome = play(request, presses.sorted_by(press => press.at))
+  for i, cue in request.cues {
+    for kite in request.parade.kites.filter(it => it.due == cue.at) {
+      is_named = outcome.advice.cut('.').0.contains("the {kite.dye.leaves} {kite.shape.name}")
+      expect is_named == (attempts[i] is not :caught(_, _, _))
+    }
+  }
+
+  wanted = request.cues.size
+  caught = attempts[..wanted].count(attempt => attempt is :caught(_, _, _))
+  if caught < wanted {
+    expect outcome.judged.overall < 80 and outcome.judged.overall * wanted <= 100 * caught
+  } else {
+    kept = outcome.keepsake else panic("a whole picture wasn't kept")
+    expect outcome.judged == likeness.judge(develop(kept.streaks), develop(request.target()))
+  }
+}
+
+type Choice = written(Act) | made_up(seed: Int)
+
+fn Choice.request(self) -> Request {
+  match self {
+    :written(act) => act.request()
+    :made_up(seed) => surprise.request_for(seed)
+  }
+}
+
+test "however parts are caught or lost, just the lost ones are named and cost their share" (
+  choice: Choice,
+  attempts: [Attempt; 5],
+) {
+  set_time_limit(120s)
+
+  expect_fair_verdict(choice.request(), attempts)
+}
+
+const on_cue = Attempt.caught(0, false, false)
+
+// Tries each part in turn in this way, with all the others on cue.
+fn try_on_each_part(request: Request, attempt: Attempt) {
+  for part in 0..request.cues.size {
+    var attempts = List.filled(request.cues.size, on_cue)
+    attempts[part] = attempt
+    expect_fair_verdict(request, attempts)
+  }
+}
+
+test "no request can spare any one of its parts" {
+  set_time_limit(120s)
+
+  lost = each(Attempt.skipped, Attempt.tapped, Attempt.far_off(true), Attempt.far_off(false))
+  for act in Act.all { try_on_each_part(act.request(), lost) }
+}
+
+test "no surprise can spare any one of its parts" (seed: Int) {
+  set_time_limit(120s)
+
+  try_on_each_part(surprise.request_for(seed), :skipped)
+}
+
+test "a part isn't lost by a slip of 0.2 seconds, half a stare and a lap's wait, even together" {
+  set_time_limit(120s)
+
+  sloppy = Attempt.caught(each(-200, 200), true, each(false, true))
+  for act in Act.all { try_on_each_part(act.request(), sloppy) }
+  for seed in 0..3 { try_on_each_part(surprise.request_for(seed), sloppy) }
 }

@@ -2,7 +2,7 @@
 import ./advice { advise }
 import ./album { Keepsake }
 import ./doze { Doze, full_stare, tick_ms }
-import ./likeness { Likeness }
+import ./likeness { Likeness, stars }
 import ./parade { Streak }
 import ./picture { develop }
 import ./request { Request }
@@ -79,6 +79,13 @@ pub fn Round.stare_percent(self) -> Int {
 pub data Outcome { judged: Likeness, advice: Text, keepsake: Keepsake? }
 
 pub fn Round.outcome(self) -> Outcome {
+  // No picture earns three stars without every one of its target's kites.
+  claim if stars(result.judged.overall) == 3 {
+    every wanted in @target {
+      any caught in @afterimage() { caught.shape == wanted.shape and caught.dye == wanted.dye }
+    }
+  }
+
   streaks = @afterimage()
   painted = develop(streaks)
   judged = likeness.judge(painted, develop(@target))
