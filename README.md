@@ -27,8 +27,16 @@ game harder. Space always works the eyes, so press the other buttons with Enter.
   long as you like, and waits while the tab is hidden.
 - You get as many glimpses as the target took. Shutting your eyes on the last one finishes the
   picture, and a likeness of 40%, 60% or 80% earns one, two or three stars.
+- What one of the target's glimpses catches is a *part*. A picture has a part if each of its kites
+  was caught **in its own color, within an eighth of the eye's width of its place, and with at least
+  a fifth of its strength in the target.** It's enough to come that near at any time in a stare, on
+  any lap, and several stares add up. Otherwise the part is missing.
+- A picture with a part missing scores at most the share of the parts that it has, and at most 79%.
+  Its verdict first names the missing kites, by the color that they leave and their shape. Then it
+  explains opposite colors if you caught a twin, which is the right shape in the wrong color.
 - Each picture of yours that isn't blank is kept in this browser's gallery, where you can save it as
   a postcard. Taking one down doesn't lose its stars. A picture that you leave unfinished is lost.
+  Saved pictures and best scores are never judged again.
 
 There are nine requests, and the page opens on the first of those with the fewest stars.
 **Surprise me** makes up more, and a surprise's address gives a friend the same parade.
@@ -58,6 +66,12 @@ proved, that pressing on those cues scores 100% on all nine requests and on gene
 isn't blank scores 100%, that the likeness is never above its Position or its Color figure, and that
 it's 0% if every pixel is dark in one picture or clashes in hue. Which hues clash, and the scores in
 between, are only tested.
+
+**A picture that lacks a part never earns three stars.** It's proved that three stars need a kite of
+every shape and color that the target has, that a picture in which a part isn't found gets fewer,
+and no more than its share, and that one in which all are found scores just as its pixels do. Finding
+the parts is only tested. That covers what's too faint or too far, and that a part is still found
+0.2 seconds off, at half strength or on the next lap. The verdict's words are only tested too.
 
 **The gallery keeps what's painted.** It's proved that adding a picture replaces no other, and lowers
 no best score. Saving to the browser, taking down and Undo are only tested.

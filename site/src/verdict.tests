@@ -60,6 +60,20 @@ test "finishing early judges what there is, and trying again starts afresh" {
   expect shown_score(tab) >= 75
 }
 
+test "a boat with no moon earns one star, here and in the gallery, and the moon is named" {
+  set_time_limit(120s)
+
+  tab = open_game("/")
+  wait(14s)
+  stare(tab, 800ms)
+  tab.click("Finish now")
+  expect shown_score(tab) == 50 and tab.name_of(css(".score .stars")) == "1 of 3 stars"
+  expect tab.texts(css(".verdict p"))[0].starts_with("It's missing the yellow moon")
+
+  tab.click("Kept in your gallery")
+  expect tab.has_text(css(".caption"), "50%")
+}
+
 test "after Start over, Space opens the eyes and doesn't press that button again" {
   tab = open_game("/")
   stare(tab, 200ms)

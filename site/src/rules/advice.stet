@@ -1,16 +1,50 @@
 // What the verdict tells the player.
 import ./likeness { Likeness, stars }
+import ./parade { Streak }
+import ./part { Part }
+import ./sight
+
+const check_the_key = "Each kite leaves its opposite color, so check the key before you look."
+const stare_longer = "Try a longer stare, and remember that what you see first fades most."
+
+pub fn advise(judged: Likeness, picture: [Streak], parts: [Part]) -> Text {
+  missing = parts.filter(part => not part.is_in(picture))
+  tip = tip_for(judged, picture, parts, missing)
+  if missing.is_empty() { tip } else { "It's missing {name_kites(missing)}. {tip}" }
+}
 
 // A kite that's out of place also blurs the strength along its edges, so timing is blamed first.
-pub fn advise(judged: Likeness) -> Str {
+fn tip_for(judged: Likeness, picture: [Streak], parts: [Part], missing: [Part]) -> Text {
   if stars(judged.overall) == 3 { return "That's just what was asked for." }
-  if judged.color < min(judged.position, 80) {
-    return "Each kite leaves its opposite color, so check the key before you look."
+  if picture.any(streak => is_twin(streak, parts)) { return check_the_key }
+  if missing.any(part => part.is_placed_in(picture)) {
+    return "A glimpse was too faint to make out. {stare_longer}"
   }
 
-  if judged.position < 85 {
+  if judged.color < min(judged.position, 80) { return check_the_key }
+  if judged.position < 85 or not missing.is_empty() {
     return "Open your eyes just as the shadows fill their outlines."
   }
 
   "A longer stare is stronger, and what you see first fades most."
+}
+
+// A twin whose tip only strayed into the corner of the eye doesn't count.
+fn is_twin(streak: Streak, parts: [Part]) -> Bool {
+  alike = parts.flat_map(part => part.streaks.filter(wanted => wanted.shape == streak.shape))
+  not alike.is_empty()
+    and alike.all(wanted => wanted.dye != streak.dye)
+    and streak.y.abs() < sight.reach_at(streak.x)
+}
+
+// As in "the green pines, the yellow sun and the red house".
+fn name_kites(parts: [Part]) -> Text {
+  var counts = Map<Text, Int>()
+  for streak in parts.flat_map(part => part.streaks) {
+    counts.get_or_insert("the {streak.dye.leaves} {streak.shape.name}", 0) += 1
+  }
+
+  var names = counts.map((name, count) => "{name}{if count > 1 { "s" } else { "" }}")
+  last = names.pop() else panic("a missing part has no kites")
+  if names.is_empty() { last } else { "{names.join(", ")} and {last}" }
 }

@@ -3,34 +3,63 @@ import ./picture { develop }
 import ./playbill { Act }
 import ./request { Cue, Request }
 import ./round { play }
+import ./staging { is_twin_of }
 import ./surprise
 
 fn stare_at(at: Int, ticks: Stare = 80) -> Cue { Cue { at, stare: ticks } }
 
 const no_moon = "It's missing the yellow moon and the yellow star. "
+const mind_the_time = "Open your eyes just as the shadows fill their outlines."
 
 test "a boat with no moon is half a picture" {
   outcome = play(Act.boat.request(), [stare_at(14_000)])
   expect outcome.judged.overall == 50
-  expect outcome.advice.starts_with(no_moon)
+  expect outcome.advice == no_moon + mind_the_time
 }
 
 test "a moon that can't be made out is missing" {
   outcome = play(Act.boat.request(), [stare_at(6500, ticks: 1), stare_at(14_000)])
   expect outcome.judged.overall == 50
-  expect outcome.advice.starts_with(no_moon)
+  expect outcome.advice.starts_with(no_moon + "A glimpse was too faint to make out. Try a longer")
 }
 
 test "four parts of five stop short of three stars" {
   outcome = play(Act.lighthouse.request(), [6000, 12_500, 24_500, 31_000].map(at => stare_at(at)))
   expect outcome.judged.overall == 79
-  expect outcome.advice.starts_with("It's missing the white boat. ")
+  expect outcome.advice == "It's missing the white boat. " + mind_the_time
 }
 
 test "a part that's a fifth of a second late, or a lap late, isn't missing" {
   late = play(Act.boat.request(), [stare_at(6700), stare_at(14_200)])
   expect late.judged.overall == 70 and not late.advice.contains("missing")
   expect stars(play(Act.boat.request(), [stare_at(6500), stare_at(32_000)]).judged.overall) == 3
+}
+
+test "several missing parts are listed in the target's order" {
+  expect play(Act.cottage.request(), []).advice
+    == "It's missing the green pines, the yellow sun and the red house. " + mind_the_time
+}
+
+test "a part that was left to fade away is missing" {
+  faded = play(Act.boat.request(), [stare_at(6500), stare_at(14_000 + 4 * 18_000)])
+  expect faded.judged.overall == 50 and faded.advice.starts_with(no_moon)
+}
+
+test "a player who caught any one twin is told what's missing, and then about opposite colors" {
+  set_time_limit(120s)
+
+  for act in Act.all {
+    request = act.request()
+    for i, tableau in act.plan().tableaus {
+      wanted = tableau.kites[0]
+      twin = request.parade.kites.first_where(kite => is_twin_of(kite, wanted)) else continue
+      var presses = request.cues
+      presses[i].at = (twin.due + wanted.x * 1000 / twin.speed).floor_mod(request.parade.lap_ms)
+      told = play(request, presses.sorted_by(press => press.at)).advice
+      expect told.starts_with("It's missing the {wanted.dye.leaves} {wanted.shape.name}")
+      expect told.contains("leaves its opposite color")
+    }
+  }
 }
 
 type Slip = Int where -200 <= it <= 200

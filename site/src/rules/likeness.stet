@@ -8,10 +8,12 @@ import ./picture { Picture, pixel_count }
 // Two hues have nothing in common once any of their channels are this far apart, out of 255.
 const clashing_gap = 128
 
+const three_stars = 80
+
 pub type Percent = Int where 0 <= it <= 100
 
-// Each of the three parts is a share of the light that passed the part before, so they multiply to
-// give `overall`, apart from rounding.
+// Position, color and strength are each a share of the light that passed the one before. So they
+// multiply to give `overall`, apart from rounding, unless a missing part has capped it.
 pub data Likeness { overall: Percent, position: Percent, color: Percent, strength: Percent }
 
 pub Likeness is Json
@@ -49,6 +51,13 @@ pub fn judge(painted: Picture, target: Picture) -> Likeness {
   }
 }
 
+// Holds a picture that lacks a part to the share of the parts that it has, and below three stars.
+pub fn Likeness.capped(self, parts_found: Int, parts_wanted: Int) -> Likeness {
+  if parts_found == parts_wanted { return self }
+  cap = min(percent(parts_found, parts_wanted), three_stars - 1)
+  Likeness { ..self, overall: min(@overall, cap) }
+}
+
 spec fn share_nothing(a: Color, b: Color) -> Bool {
   a == colors.black or b == colors.black or hue_gap(a, b) >= clashing_gap
 }
@@ -82,8 +91,8 @@ fn percent(part: Int, whole: Int) -> Percent {
 }
 
 pub table stars(overall: Percent) -> Int {
-  80..=100 => 3
-  60..=79  => 2
-  40..=59  => 1
-  else     => 0
+  three_stars..=100 => 3
+  60..=79           => 2
+  40..=59           => 1
+  else              => 0
 }

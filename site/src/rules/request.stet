@@ -2,6 +2,7 @@
 // opening their eyes on cue, in the same parade and by the same rules as the player.
 import ./doze { Doze, Stare }
 import ./parade { Parade, Streak }
+import ./part { Part }
 
 // A time on the parade's clock to open the eyes, and how long to keep them open.
 pub data Cue { at: Int, stare: Stare }
@@ -22,12 +23,14 @@ pub fn Request.prompt(self, edit doze: Doze) {
   }
 }
 
-pub fn Request.target(self) -> List<Streak> {
+pub fn Request.target(self) -> List<Streak> { @parts().flat_map(part => part.streaks) }
+
+pub fn Request.parts(self) -> List<Part> {
   var doze = @new_doze()
   while doze.phase != :awake {
     @prompt(edit doze)
     doze.tick()
   }
 
-  @parade.streaks(doze.impressions)
+  doze.impressions.map(impression => Part { streaks: @parade.streaks([impression]) })
 }

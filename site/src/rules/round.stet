@@ -4,6 +4,7 @@ import ./album { Keepsake }
 import ./doze { Doze, full_stare, tick_ms }
 import ./likeness { Likeness, stars }
 import ./parade { Streak }
+import ./part { Part }
 import ./picture { develop }
 import ./request { Request }
 
@@ -19,13 +20,17 @@ pub type Round {
   pub readonly doze: Doze,
   // In a demonstration, the request's cues work the eyes and the player can't.
   pub readonly is_demonstration: Bool,
+  parts: List<Part>,
   holder: Holder? = none,
   // Time that has passed, but doesn't yet make a whole tick.
   spare_ms: F64 = 0.0,
 }
+  claim identical(@target, @parts.flat_map(part => part.streaks))
 
 pub fn Round.new(request: Request, is_demonstration: Bool = false) -> Round {
-  Round { request, target: request.target(), doze: request.new_doze(), is_demonstration }
+  parts = request.parts()
+  target = parts.flat_map(part => part.streaks)
+  Round { request, target, parts, doze: request.new_doze(), is_demonstration }
 }
 
 pub fn Round.press(edit self, holder: Holder) {
@@ -79,6 +84,26 @@ pub fn Round.stare_percent(self) -> Int {
 pub data Outcome { judged: Likeness, advice: Text, keepsake: Keepsake? }
 
 pub fn Round.outcome(self) -> Outcome {
+  spec found = @parts.count(part => part.is_in(@afterimage()))
+  spec by_pixels = likeness.judge(develop(@afterimage()), develop(@target))
+
+  // A missing part costs at least its share, and the third star. A whole picture loses nothing.
+  claim if found < @parts.size {
+    result.judged.overall * @parts.size <= 100 * found and stars(result.judged.overall) < 3
+  } else {
+    result.judged == by_pixels
+  }
+
+  claim if identical(@afterimage(), @target)
+      and @afterimage() == @target
+      and not develop(@target).is_blank() {
+    result.judged.overall == 100
+  }
+
+  claim result.judged.overall <= by_pixels.overall
+  claim result.judged.overall <= min(result.judged.position, result.judged.color)
+  claim if result.keepsake is some(kept) { kept.judged == result.judged }
+
   // No picture earns three stars without every one of its target's kites.
   claim if stars(result.judged.overall) == 3 {
     every wanted in @target {
@@ -88,8 +113,22 @@ pub fn Round.outcome(self) -> Outcome {
 
   streaks = @afterimage()
   painted = develop(streaks)
-  judged = likeness.judge(painted, develop(@target))
-  advice = advise(judged)
+  parts_found = @parts.count(part => part.is_in(streaks))
+  prove every part in @parts {
+    every wanted in part.streaks {
+      any it in @target { identical(it, wanted) }
+    }
+  }
+
+  prove every wanted in @target {
+    any part in @parts {
+      any it in part.streaks { identical(it, wanted) }
+    }
+  }
+
+  prove (parts_found == @parts.size) == every part in @parts { part.is_in(streaks) }
+  judged = likeness.judge(painted, develop(@target)).capped(parts_found, @parts.size)
+  advice = advise(judged, streaks, @parts)
   if @is_demonstration or painted.is_blank() { return Outcome { judged, advice, keepsake: none } }
 
   keepsake = Keepsake { request: @request.name, wish: @request.wish, judged, streaks }
