@@ -40,17 +40,18 @@ fn catches_of(wanted: Streak, picture: [Streak]) -> List<Streak> {
   claim if has_copy_of(wanted, picture) { has_copy_of(wanted, result) }
   claim if has_copy_of(wanted, picture) { result.sum(strength) >= strength(wanted) }
 
-  prove not is_far_right_of(wanted, wanted)
+  prove gap(wanted, wanted) <= farthest
   picture.filter(caught => {
     (caught.shape, caught.dye, caught.size) == (wanted.shape, wanted.dye, wanted.size)
-      and not is_far_right_of(caught, wanted)
-      and not is_far_right_of(wanted, caught)
+      and gap(caught, wanted) <= farthest
   })
 }
 
-// A kite moves during a stare, so this compares the nearest ends of the two paths.
-fn is_far_right_of(a: Streak, b: Streak) -> Bool {
-  min(a.x, last_x(a)) > max(b.x, last_x(b)) + farthest
+// A kite moves during a stare, so this is the distance between the nearest points of two paths.
+fn gap(a: Streak, b: Streak) -> F64 {
+  first_end = min(max(a.x, last_x(a)), max(b.x, last_x(b)))
+  last_start = max(min(a.x, last_x(a)), min(b.x, last_x(b)))
+  if first_end < last_start { last_start - first_end } else { 0.0 }
 }
 
 fn last_x(streak: Streak) -> F64 { streak.x + streak.drift * F64(streak.stare - 1) }
