@@ -40,7 +40,7 @@ test "half stares lose on strength alone" {
   expect shown_part(tab, "Position") > 90 and shown_part(tab, "Color") > 95
   expect 45 < shown_part(tab, "Strength") < 56 and 42 < shown_score(tab) < 54
   expect tab.name_of(css(".score .stars")) == "1 of 3 stars"
-  expect tab.has_text(css(".verdict"), "A longer stare is stronger")
+  expect tab.has_text(css(".verdict"), "it's too faint. Try a longer stare")
 }
 
 test "finishing early judges what there is, and trying again starts afresh" {

@@ -10,6 +10,8 @@ fn stare_at(at: Int, ticks: Stare = 80) -> Cue { Cue { at, stare: ticks } }
 
 const no_moon = "It's missing the yellow moon and the yellow star. "
 const mind_the_time = "Open your eyes just as the shadows fill their outlines."
+const too_strong = "On the whole it's too strong. Try a shorter stare"
+const too_faint = "On the whole it's too faint. Try a longer stare"
 
 test "a boat with no moon is half a picture" {
   outcome = play(Act.boat.request(), [stare_at(14_000)])
@@ -60,6 +62,17 @@ test "a player who caught any one twin is told what's missing, and then about op
       expect told.contains("leaves its opposite color")
     }
   }
+}
+
+test "mountains that were given a full stare are too strong" {
+  outcome = play(Act.mountains.request(), [stare_at(6500), stare_at(15_000)])
+  expect outcome.advice.starts_with(too_strong) and not outcome.advice.contains("longer")
+}
+
+test "a boat and a moon at half a stare are too faint, and neither is missing" {
+  outcome = play(Act.boat.request(), [stare_at(6500, ticks: 40), stare_at(14_000, ticks: 40)])
+  expect stars(outcome.judged.overall) == 1
+  expect outcome.advice.starts_with(too_faint)
 }
 
 type Slip = Int where -200 <= it <= 200
