@@ -1,8 +1,8 @@
-import ./doze { Stare }
+import ./doze { Stare, longest_stare }
 import ./picture { develop }
 import ./playbill { Act }
 import ./request { Cue, Request }
-import ./round { play }
+import ./round { Outcome, play }
 import ./staging { is_twin_of }
 import ./surprise
 
@@ -168,4 +168,53 @@ test "a part isn't lost by a slip of 0.2 seconds, half a stare and a lap's wait,
   sloppy = Attempt.caught(each(-200, 200), true, each(false, true))
   for act in Act.all { try_on_each_part(act.request(), sloppy) }
   for seed in 0..3 { try_on_each_part(surprise.request_for(seed), sloppy) }
+}
+
+// Plays every cue with the same slip, and with each stare at a percent of the target's.
+fn play_scaled(request: Request, slip_ms: Int, percents: [Int]) -> Outcome {
+  var presses = request.cues
+  for i, edit press in presses {
+    press.at += slip_ms
+    press.stare = min(press.stare * percents[i] / 100, longest_stare)
+  }
+
+  play(request, presses)
+}
+
+type Shorter = Int where 25 <= it <= 100
+type Longer = Int where 100 <= it <= 500
+
+test "nobody is told to go further the way that they already erred" (
+  choice: Choice,
+  slip_ms: Slip,
+  shorter: [Shorter; 5],
+  longer: [Longer; 5],
+) {
+  set_time_limit(120s)
+
+  request = choice.request()
+  expect not play_scaled(request, slip_ms, shorter.map(it => Int(it))).advice.contains("shorter")
+  expect not play_scaled(request, slip_ms, longer.map(it => Int(it))).advice.contains("longer")
+}
+
+test "a picture at half its target's strength is too faint, and one at twice it is too strong" (
+  choice: Choice,
+) {
+  set_time_limit(120s)
+
+  request = choice.request()
+  full = Request { ..request, cues: request.cues.map(cue => stare_at(cue.at)) }
+  half = Request { ..request, cues: request.cues.map(cue => stare_at(cue.at, ticks: 40)) }
+  expect play(full, half.cues).advice.starts_with(too_faint)
+  expect play(half, full.cues).advice.starts_with(too_strong)
+}
+
+test "a player whose stares were right, but late, isn't told to change them" {
+  set_time_limit(120s)
+
+  late_ms = each(50, 100, 150)
+  for act in Act.all {
+    outcome = play_scaled(act.request(), late_ms, [100; 5])
+    expect stars(outcome.judged.overall) == 3 or outcome.advice == mind_the_time
+  }
 }
