@@ -43,6 +43,17 @@ test "half stares lose on strength alone" {
   expect tab.has_text(css(".verdict"), "it's too faint. Try a longer stare")
 }
 
+test "mountains at a full stare are called too strong" {
+  set_time_limit(120s)
+
+  tab = open_game("/paint/mountains")
+  wait(6500ms)
+  stare(tab, 800ms)
+  wait(8400ms)
+  stare(tab, 800ms)
+  expect tab.has_text(css(".verdict"), "it's too strong. Try a shorter stare")
+}
+
 test "finishing early judges what there is, and trying again starts afresh" {
   set_time_limit(120s)
 

@@ -5,28 +5,41 @@ import ./part { Part }
 import ./sight
 
 const check_the_key = "Each kite leaves its opposite color, so check the key before you look."
-const stare_longer = "Try a longer stare, and remember that what you see first fades most."
+const mind_the_outlines = "Open your eyes just as the shadows fill their outlines."
+const mind_the_order = "remember that what you see first fades most"
 
-pub fn advise(judged: Likeness, picture: [Streak], parts: [Part]) -> Text {
+// `light_percent` is all the light in the picture, as a percent of the target's.
+pub fn advise(judged: Likeness, picture: [Streak], parts: [Part], light_percent: Int) -> Text {
   missing = parts.filter(part => not part.is_in(picture))
-  tip = tip_for(judged, picture, parts, missing)
+  tip = tip_for(judged, picture, parts, missing, light_percent)
   if missing.is_empty() { tip } else { "It's missing {name_kites(missing)}. {tip}" }
 }
 
 // A kite that's out of place also blurs the strength along its edges, so timing is blamed first.
-fn tip_for(judged: Likeness, picture: [Streak], parts: [Part], missing: [Part]) -> Text {
+fn tip_for(
+  judged: Likeness,
+  picture: [Streak],
+  parts: [Part],
+  missing: [Part],
+  light_percent: Int,
+) -> Text {
   if stars(judged.overall) == 3 { return "That's just what was asked for." }
   if picture.any(streak => is_twin(streak, parts)) { return check_the_key }
   if missing.any(part => part.is_placed_in(picture)) {
-    return "A glimpse was too faint to make out. {stare_longer}"
+    return "A glimpse was too faint to make out. Try a longer stare, and {mind_the_order}."
   }
 
   if judged.color < min(judged.position, 80) { return check_the_key }
-  if judged.position < 85 or not missing.is_empty() {
-    return "Open your eyes just as the shadows fill their outlines."
-  }
+  if judged.position < 85 or not missing.is_empty() { return mind_the_outlines }
 
-  "A longer stare is stronger, and what you see first fades most."
+  // If the stares were right, that blur is all that's wrong with the strength.
+  if 95 <= light_percent <= 105 and parts.all(part => part.is_as_strong_in(picture)) {
+    mind_the_outlines
+  } else if light_percent < 100 {
+    "On the whole it's too faint. Try a longer stare, and {mind_the_order}."
+  } else {
+    "On the whole it's too strong. Try a shorter stare, and {mind_the_order}."
+  }
 }
 
 // A twin whose tip only strayed into the corner of the eye doesn't count.

@@ -75,6 +75,11 @@ test "a boat and a moon at half a stare are too faint, and neither is missing" {
   expect outcome.advice.starts_with(too_faint)
 }
 
+test "parts in the wrong order are blamed on strength, though their light adds up" {
+  told = play(Act.cat.request(), [stare_at(5000), stare_at(13_000)]).advice
+  expect told.starts_with("On the whole") and told.contains("what you see first fades most")
+}
+
 type Slip = Int where -200 <= it <= 200
 
 // What a player does about one of the target's glimpses.

@@ -36,6 +36,13 @@ pub fn Part.is_placed_in(self, picture: [Streak]) -> Bool {
   @streaks.all(wanted => not catches_of(wanted, picture).is_empty())
 }
 
+// Whether each of its kites is within a tenth of its strength in the target.
+pub fn Part.is_as_strong_in(self, picture: [Streak]) -> Bool {
+  @streaks.all(wanted => {
+    10 * (catches_of(wanted, picture).sum(strength) - strength(wanted)).abs() <= strength(wanted)
+  })
+}
+
 fn catches_of(wanted: Streak, picture: [Streak]) -> List<Streak> {
   claim if has_copy_of(wanted, picture) { has_copy_of(wanted, result) }
   claim if has_copy_of(wanted, picture) { result.sum(strength) >= strength(wanted) }

@@ -15,6 +15,8 @@ pub data Picture { pixels: List<Color> } where pixels.size == pixel_count
 
 pub fn Picture.is_blank(self) -> Bool { @pixels.all(pixel => pixel == colors.black) }
 
+pub fn Picture.light(self) -> Int { @pixels.sum(pixel => Int(pixel.brightness())) }
+
 pub fn develop(streaks: [Streak]) -> Picture {
   claim if streaks.is_empty() { result.is_blank() }
 

@@ -113,6 +113,7 @@ pub fn Round.outcome(self) -> Outcome {
 
   streaks = @afterimage()
   painted = develop(streaks)
+  asked_for = develop(@target)
   parts_found = @parts.count(part => part.is_in(streaks))
   prove every part in @parts {
     every wanted in part.streaks {
@@ -127,8 +128,8 @@ pub fn Round.outcome(self) -> Outcome {
   }
 
   prove (parts_found == @parts.size) == every part in @parts { part.is_in(streaks) }
-  judged = likeness.judge(painted, develop(@target)).capped(parts_found, @parts.size)
-  advice = advise(judged, streaks, @parts)
+  judged = likeness.judge(painted, asked_for).capped(parts_found, @parts.size)
+  advice = advise(judged, streaks, @parts, light_percent: painted.light() * 100 / asked_for.light())
   if @is_demonstration or painted.is_blank() { return Outcome { judged, advice, keepsake: none } }
 
   keepsake = Keepsake { request: @request.name, wish: @request.wish, judged, streaks }
