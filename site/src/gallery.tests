@@ -1,4 +1,4 @@
-import test_tabs { BrowserTab, becomes_true, css, role, wait }
+import test_tabs { BrowserTab, css, role, wait }
 import ./play { is_dark, open_game, stare }
 import ./requests { open_with, thumbnail_color }
 import ./rules/album { Album, keepsake_of, sample_album }
@@ -89,10 +89,18 @@ test "a saved album that can't be read leaves the gallery empty" {
 }
 
 test "a picture can be saved as a PNG, or painted again" {
+  set_time_limit(120s)
+
   tab = open_with(sample_album(), "/gallery")
   tab.click(css(".frame", showing: "No. 2"))
   tab.click("Save as a postcard")
-  expect becomes_true(5s, () => tab.downloads().size == 1)
+
+  // Chromium makes the PNG in real time, and one long wait would skip ahead without giving it any.
+  for _ in 0..500 {
+    if tab.downloads().is_empty() { wait(10ms) } else { break }
+  }
+
+  expect tab.downloads().size == 1
   postcard = tab.downloads()[0]
   expect postcard.name == "afterimage-2.png" and postcard.body[1..].starts_with("PNG")
 
