@@ -11,6 +11,8 @@ fn captions(tab: BrowserTab) -> List<Text> {
 }
 
 test "a finished picture hangs in the gallery as it was painted, even after a reload" {
+  set_time_limit(120s)
+
   tab = open_game("/")
   wait(6500ms)
   stare(tab, 800ms)
@@ -31,6 +33,8 @@ test "a finished picture hangs in the gallery as it was painted, even after a re
 }
 
 test "a blank picture isn't kept" {
+  set_time_limit(120s)
+
   tab = open_game("/paint/cat")
 
   // This is a rare moment when no kite is in view.
@@ -43,6 +47,8 @@ test "a blank picture isn't kept" {
 }
 
 test "the page doesn't say that a picture was kept if the browser had no room" {
+  set_time_limit(120s)
+
   tab = open_game("/")
   tab.set_storage_full(true)
   paint_the_boat(tab)

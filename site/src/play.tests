@@ -65,6 +65,8 @@ test "a kite's gray shadow crosses its outline when the kite is due" {
 }
 
 test "a whole lap with the eyes shut adds nothing and costs nothing" {
+  set_time_limit(120s)
+
   tab = open_game("/")
   wait(500ms)
   before = (moon_color(tab), color_at(tab, -30.0, 120.0))

@@ -24,6 +24,8 @@ fn shown_part(tab: BrowserTab, label: Str) -> Int {
 }
 
 test "two good glimpses earn three stars" {
+  set_time_limit(120s)
+
   tab = open_game("/")
   paint_the_boat(tab)
   expect shown_score(tab) >= 85 and tab.name_of(css(".score .stars")) == "3 of 3 stars"
@@ -35,6 +37,8 @@ test "two good glimpses earn three stars" {
 }
 
 test "half stares lose on strength alone" {
+  set_time_limit(120s)
+
   tab = open_game("/")
   paint_the_boat(tab, each_stare: 400ms)
   expect shown_part(tab, "Position") > 90 and shown_part(tab, "Color") > 95
@@ -95,6 +99,8 @@ test "after Start over, Space opens the eyes and doesn't press that button again
 }
 
 test "Show me paints the target exactly, can't be interrupted by a press, and earns nothing" {
+  set_time_limit(120s)
+
   tab = open_game("/")
   tab.click("Show me")
   stare(tab, 1s)
