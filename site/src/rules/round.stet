@@ -115,6 +115,8 @@ pub fn Round.outcome(self) -> Outcome {
   painted = develop(streaks)
   asked_for = develop(@target)
   parts_found = @parts.count(part => part.is_in(streaks))
+
+  // The parts hold just the kites that the target does, so to find them all is to find every kite.
   prove every part in @parts {
     every wanted in part.streaks {
       any it in @target { identical(it, wanted) }
