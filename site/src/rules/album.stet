@@ -16,6 +16,17 @@ pub type Album {
   best: Map<Text, Percent> = Map(),
 }
   claim every number, _ in @keepsakes { number <= @last_number }
+  // Nothing that's done to an album loses a player's stars, or frees a number for another picture.
+  claim every method {
+    every request, best in old @best { @best.get(request) is some(now) and now >= best }
+  }
+  claim every method { @last_number >= old @last_number }
+  // The only way to lose or change a picture is to take it down.
+  claim every method except [take_down] {
+    every number, _ in old @keepsakes {
+      identical(@keepsakes.get(number), old @keepsakes.get(number))
+    }
+  }
 
 pub Album is Json
 
@@ -24,13 +35,20 @@ pub fn Album.new() -> Album { Album {} }
 pub fn Album.best_for(self, request: Str) -> Percent? { @best.get(request) }
 
 pub fn Album.keep(edit self, keepsake: Keepsake) {
-  // A new picture never replaces an old one, and a bad try never lowers a best.
+  // The picture hangs under a new number, so it replaces no other.
+  claim @last_number == old @last_number + 1 and differ_only_at(@last_number, old self, self)
   claim @keepsakes.get(@last_number) is some(kept) and identical(kept, keepsake)
-  claim every number, _ in old @keepsakes {
-    identical(@keepsakes.get(number), old @keepsakes.get(number))
+
+  // A first or a better score becomes its request's best, and no other best changes.
+  claim if (old self).best_for(keepsake.request) is some(best) and best >= keepsake.judged.overall {
+    @best_for(keepsake.request) == best
+  } else {
+    @best_for(keepsake.request) == keepsake.judged.overall
   }
 
-  claim every request, best in old @best { @best.get(request) is some(now) and now >= best }
+  claim every other: Text {
+    other == keepsake.request or @best_for(other) == (old self).best_for(other)
+  }
 
   @last_number += 1
   @keepsakes[@last_number] = keepsake
@@ -38,13 +56,37 @@ pub fn Album.keep(edit self, keepsake: Keepsake) {
 }
 
 // The stars that the picture earned stay.
-pub fn Album.take_down(edit self, number: Int) { _ = @keepsakes.swap_remove(number) }
+pub fn Album.take_down(edit self, number: Int) {
+  claim not @keepsakes.has(number) and differ_only_at(number, old self, self)
+  claim identical(@best, old @best) and @last_number == old @last_number
+
+  _ = @keepsakes.swap_remove(number)
+}
 
 pub fn Album.put_back(edit self, number: Int, keepsake: Keepsake) {
+  claim if number <= old @last_number and not old @keepsakes.has(number) {
+    identical(@keepsakes.get(number), some(keepsake)) and differ_only_at(number, old self, self)
+  } else {
+    identical(self, old self)
+  }
+
+  claim identical(@best, old @best) and @last_number == old @last_number
+
   if number <= @last_number and not @keepsakes.has(number) { @keepsakes[number] = keepsake }
 }
 
-pub fn Album.newest_first(self) -> List<Int> { @keepsakes.keys().sorted().reversed() }
+spec fn differ_only_at(number: Int, before: Album, after: Album) -> Bool {
+  every other: Int {
+    other == number or identical(after.keepsakes.get(other), before.keepsakes.get(other))
+  }
+}
+
+pub fn Album.newest_first(self) -> List<Int> {
+  claim is_permutation(result, @keepsakes.keys())
+  claim every i in 1..result.size { result[i - 1] >= result[i] }
+
+  @keepsakes.keys().sorted().reversed()
+}
 
 fn Album.stars_for(self, act: Act) -> Int { stars(@best_for(act.name) else 0) }
 
@@ -52,5 +94,10 @@ pub fn Album.star_count(self) -> Int { Act.all.sum(act => @stars_for(act)) }
 
 // The first of the requests that have the fewest stars.
 pub fn Album.suggested_act(self) -> Act {
+  claim every act: Act { @stars_for(act) >= @stars_for(result) }
+  claim every act: Act {
+    Int(act) >= Int(result) or @stars_for(act) > @stars_for(result)
+  }
+
   Act.all.min_by(act => (@stars_for(act), Int(act))) else panic("there are no acts")
 }

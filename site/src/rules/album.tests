@@ -1,4 +1,6 @@
 import ./picture { still_sun }
+import ./request { Cue }
+import ./round { play }
 
 pub fn keepsake_of(act: Act, overall: Percent) -> Keepsake {
   judged = Likeness { overall, position: 97, color: 98, strength: 99 }
@@ -32,3 +34,11 @@ test "a picture that's put back returns to its place, and only once" {
 }
 
 expect json.decode<Album>(json.encode(sample_album())) == sample_album()
+
+test "a painted picture is read back from its saved text exactly" (act: Act, late_ms: u8) {
+  presses = act.request().cues.map(cue => Cue { ..cue, at: cue.at + late_ms })
+  var album = sample_album()
+  album.keep(play(act.request(), presses).keepsake else panic("a picture wasn't kept"))
+  album.take_down(1)
+  expect json.decode<Album>(json.encode(album)) == album
+}
