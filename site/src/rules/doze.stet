@@ -31,6 +31,24 @@ spec fn has_only_faded(earlier: Impression, later: Impression) -> Bool {
     and (later.freshness < earlier.freshness or later.freshness == 0)
 }
 
+pub spec fn have_all_faded(earlier: [Impression], later: [Impression]) -> Bool {
+  later.size == earlier.size and every i in 0..earlier.size { has_only_faded(earlier[i], later[i]) }
+}
+
+// These are the same impressions, and none is longer or fresher than it was.
+pub spec fn adds_nothing(earlier: [Impression], later: [Impression]) -> Bool {
+  later.size == earlier.size and every i in 0..earlier.size {
+    later[i].from == earlier[i].from
+      and later[i].stare == earlier[i].stare
+      and later[i].freshness <= earlier[i].freshness
+  }
+}
+
+// The last time on the parade's clock that an impression shows.
+pub spec fn end_of(impression: Impression) -> Int {
+  impression.from + (impression.stare - 1) * staring_tick_ms
+}
+
 // Once the dozer is awake, the picture is finished and nothing changes it.
 pub type Phase = shut | open | awake
 
@@ -51,10 +69,32 @@ pub type Doze {
   claim every i in 1..@impressions.size {
     @impressions[i - 1].freshness <= @impressions[i].freshness
   }
+  // Impressions show moments that have really passed, one after another, and open eyes see the
+  // present one.
+  claim @clock >= 0
+  claim every it in @impressions { 0 <= it.from and end_of(it) <= @clock }
+  claim every i in 1..@impressions.size { end_of(@impressions[i - 1]) <= @impressions[i].from }
+  claim if @phase == :open { end_of(@impressions[@impressions.size - 1]) == @clock }
+  // Whatever is done to a doze, just an opening spends a glimpse, and shut eyes gain nothing.
+  claim every method { spends_one_for_each_opening(old self, self) }
+  claim every method { adds_nothing_in_the_dark(old self, self) }
+
+pub spec fn spends_one_for_each_opening(before: Doze, after: Doze) -> Bool {
+  has_opened = before.phase != :open and after.phase == :open
+  after.allowance == before.allowance
+    and after.glimpses_left == before.glimpses_left - (if has_opened { 1 } else { 0 })
+}
+
+pub spec fn adds_nothing_in_the_dark(before: Doze, after: Doze) -> Bool {
+  before.phase == :open
+    or after.phase == :open
+    or adds_nothing(before.impressions, after.impressions)
+}
 
 pub fn Doze.new(glimpses: Int) -> Doze {
   require glimpses > 0
   claim result.glimpses_left == glimpses and result.phase == :shut
+  claim result.clock == 0 and result.impressions.is_empty()
 
   Doze { allowance: glimpses, glimpses_left: glimpses }
 }
@@ -106,9 +146,17 @@ pub fn Doze.tick(edit self) {
 
   claim if old @phase == :awake { identical(self, old self) }
 
+  // The parade goes by, and is slowed by a stare.
+  claim if old @phase == :shut { @clock == old @clock + tick_ms }
+  claim if old @phase == :open {
+    @clock == old @clock + (if @phase == :open { staring_tick_ms } else { 0 })
+  }
+
   // While they stay open, the newest stare grows and the older impressions fade.
   claim if @phase == :open {
     @impressions[before.size - 1].stare == before[before.size - 1].stare + 1
+      and @impressions[before.size - 1].from == before[before.size - 1].from
+      and @impressions[before.size - 1].freshness == fully_fresh
       and every i in 0..before.size - 1 { has_only_faded(before[i], @impressions[i]) }
   }
 

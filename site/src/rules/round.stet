@@ -1,7 +1,10 @@
 // One try at a request. It turns presses and frames, which can come in any order, into a doze.
 import ./advice { advise }
 import ./album { Keepsake }
-import ./doze { Doze, full_stare, tick_ms }
+import ./doze {
+  Doze, Impression, adds_nothing, adds_nothing_in_the_dark, full_stare, have_all_faded,
+  longest_stare, spends_one_for_each_opening, tick_ms,
+}
 import ./likeness { Likeness, stars }
 import ./parade { Streak }
 import ./part { Part }
@@ -26,8 +29,31 @@ pub type Round {
   spare_ms: F64 = 0.0,
 }
   claim identical(@target, @parts.flat_map(part => part.streaks))
+  claim @doze.allowance == @request.cues.size
+  // A player's eyes are open only while something holds them, so letting go always shuts them.
+  claim if @is_demonstration {
+    @holder is none
+  } else {
+    @doze.phase != :open or @holder is not none
+  }
+  claim 0.0 <= @spare_ms < F64(tick_ms)
+  // The page can only change a round by these methods, so nothing that it does breaks these rules.
+  claim every method {
+    @is_demonstration or spends_one_for_each_opening(old @doze, @doze)
+  }
+  claim every method {
+    @is_demonstration or adds_nothing_in_the_dark(old @doze, @doze)
+  }
+  claim every method { old @doze.phase != :awake or identical(@doze, old @doze) }
+  claim every method {
+    identical((@request, @parts, @is_demonstration), old (@request, @parts, @is_demonstration))
+  }
 
 pub fn Round.new(request: Request, is_demonstration: Bool = false) -> Round {
+  claim identical(result.request, request) and result.is_demonstration == is_demonstration
+  claim result.doze.phase == :shut and result.doze.impressions.is_empty()
+  claim result.doze.clock == 0 and result.holder is none
+
   parts = request.parts()
   target = parts.flat_map(part => part.streaks)
   Round { request, target, parts, doze: request.new_doze(), is_demonstration }
@@ -35,10 +61,14 @@ pub fn Round.new(request: Request, is_demonstration: Bool = false) -> Round {
 
 pub fn Round.press(edit self, holder: Holder) {
   // A second finger or a repeating key never costs a glimpse.
-  claim if old @holder is not none { identical(self, old self) }
-  claim @doze.glimpses_left
-    == old @doze.glimpses_left
-      - (if old @doze.phase == :shut and @doze.phase == :open { 1 } else { 0 })
+  claim if old @holder is not none or @is_demonstration { identical(self, old self) }
+
+  // Any other press opens shut eyes, on that very moment of the parade.
+  claim if old @holder is none and not @is_demonstration and old @doze.phase == :shut {
+    @doze.phase == :open
+      and @holder == holder
+      and @doze.impressions == old @doze.impressions + [Impression { from: old @doze.clock }]
+  }
 
   if @holder is not none or @is_demonstration { return }
   @holder = holder
@@ -46,25 +76,93 @@ pub fn Round.press(edit self, holder: Holder) {
 }
 
 pub fn Round.release(edit self, holder: Holder) {
+  claim if old @holder == holder { has_let_go(old self, self) } else { identical(self, old self) }
+
   if @holder == holder { @release_all() }
 }
 
 pub fn Round.release_all(edit self) {
+  claim if @is_demonstration { identical(self, old self) } else { has_let_go(old self, self) }
+
   if @holder.take() is not none { @doze.shut_eyes() }
 }
 
-pub fn Round.wake(edit self) { @doze.wake() }
+// The eyes are shut and ready for another press, and the picture is finished if no glimpse is left.
+spec fn has_let_go(before: Round, after: Round) -> Bool {
+  is_finished = before.doze.phase == :awake or before.doze.glimpses_left == 0
+  after.holder is none
+    and after.doze.phase == (if is_finished { :awake } else { :shut })
+    and after.doze.impressions == before.doze.impressions
+    and after.doze.clock == before.doze.clock
+}
+
+pub fn Round.wake(edit self) {
+  claim @doze.phase == :awake and @doze.impressions == old @doze.impressions
+
+  @doze.wake()
+}
 
 pub fn Round.advance(edit self, elapsed_ms: F64) {
+  require not elapsed_ms.is_nan()
+
   // However long a player waits, it costs no glimpse.
   claim @is_demonstration or @doze.glimpses_left == old @doze.glimpses_left
 
+  // A demonstration can blink within one frame, but it too gains nothing without a glimpse.
+  claim if old @doze.phase != :open and @doze.glimpses_left == old @doze.glimpses_left {
+    adds_nothing(old @doze.impressions, @doze.impressions)
+  }
+
+  // Behind shut eyes the parade goes on, and every impression fades.
+  claim if not @is_demonstration and old @doze.phase == :shut and elapsed_ms >= F64(tick_ms) {
+    has_dozed(old @doze, @doze)
+  }
+
+  // Held eyes stay open, and the stare grows, until it's as long as a stare can be.
+  claim if not @is_demonstration and old @doze.phase == :open and elapsed_ms >= F64(tick_ms) {
+    has_stared(old @doze, @doze)
+  }
+
   @spare_ms += elapsed_ms.clamp(0.0, longest_frame_ms)
+  spec var has_ticked = false
   while @spare_ms >= F64(tick_ms) {
+    invariant has_ticked or identical(@doze, old @doze)
+    invariant has_ticked or elapsed_ms < F64(tick_ms) or @spare_ms >= F64(tick_ms)
+    invariant if has_ticked and not @is_demonstration {
+      match old @doze.phase {
+        :shut => has_dozed(old @doze, @doze)
+        :open => has_stared(old @doze, @doze)
+        :awake => true
+      }
+    }
+
+    invariant @doze.glimpses_left <= old @doze.glimpses_left
+    invariant if old @doze.phase != :open and @doze.glimpses_left == old @doze.glimpses_left {
+      @doze.phase != :open and adds_nothing(old @doze.impressions, @doze.impressions)
+    }
+
+    spec has_ticked = true
     @spare_ms -= F64(tick_ms)
     if @is_demonstration { @request.prompt(edit @doze) }
     @doze.tick()
   }
+}
+
+spec fn has_dozed(before: Doze, after: Doze) -> Bool {
+  after.phase == :shut
+    and after.clock > before.clock
+    and have_all_faded(before.impressions, after.impressions)
+}
+
+spec fn has_stared(before: Doze, after: Doze) -> Bool {
+  earlier = before.impressions.last() else return false
+  later = after.impressions.last() else return false
+  later.from == earlier.from
+    and (if after.phase == :open {
+      later.stare > earlier.stare
+    } else {
+      later.stare == longest_stare
+    })
 }
 
 // The parade's clock with its part of a tick, so that kites glide evenly from frame to frame.

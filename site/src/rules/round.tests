@@ -30,6 +30,12 @@ test "the parade keeps the same time at any frame rate, and waits out a long gap
   expect slow.doze.clock == 1250
 }
 
+test "a frame that comes out of order neither turns the parade back nor holds it up" {
+  var round = Round(Act.boat.request())
+  for elapsed_ms in [100.0, -500.0, 0.0, 100.0] { round.advance(elapsed_ms) }
+  expect round.doze.clock == 200
+}
+
 test "only what opened the eyes can shut them" {
   var round = Round(Act.cottage.request())
   round.press(:pointer(1))
