@@ -35,8 +35,40 @@ pub fn Parade.x_of(self, kite: Kite, clock: Int) -> F64 {
   F64(kite.x) + F64(kite.speed * overdue_ms) / 1000.0
 }
 
+pub proof fn kites_keep_their_times(parade: Parade, kite: Kite, clock: Int, lap_later: Int) {
+  require lap_later == clock + parade.lap_ms
+
+  claim parade.x_of(kite, kite.due) == F64(kite.x)
+  claim identical(parade.x_of(kite, lap_later), parade.x_of(kite, clock))
+}
+
+// That very kite, where it really was as the eyes opened, and going at its own speed.
+pub spec fn Parade.trail(self, kite: Kite, impression: Impression) -> Streak {
+  Streak {
+    shape: kite.shape,
+    dye: kite.dye,
+    size: F64(kite.size),
+    x: @x_of(kite, impression.from),
+    y: F64(kite.y),
+    drift: F64(kite.speed * staring_tick_ms) / 1000.0,
+    stare: impression.stare,
+    freshness: impression.freshness,
+  }
+}
+
+// A kite goes unseen only if it's wholly beyond one corner of the eye, as it opens and as it shuts.
+pub spec fn Parade.is_seen(self, kite: Kite, impression: Impression) -> Bool {
+  first = @x_of(kite, impression.from)
+  last = first + F64(kite.speed * staring_tick_ms) / 1000.0 * F64(impression.stare - 1)
+  corner = F64(sight.half_width) + F64(kite.size) / 2.0
+  not (first >= corner and last >= corner) and not (first <= -corner and last <= -corner)
+}
+
 // Gives none if the kite was out of view for the whole glimpse.
 pub fn Parade.streak_of(self, kite: Kite, impression: Impression) -> Streak? {
+  claim (result is not none) == @is_seen(kite, impression)
+  claim if result is some(streak) { identical(streak, @trail(kite, impression)) }
+
   x = @x_of(kite, impression.from)
   drift = F64(kite.speed * staring_tick_ms) / 1000.0
   last_x = x + drift * F64(impression.stare - 1)
@@ -56,5 +88,23 @@ pub fn Parade.streak_of(self, kite: Kite, impression: Impression) -> Streak? {
 }
 
 pub fn Parade.streaks(self, impressions: [Impression]) -> List<Streak> {
+  // Nothing is made up, nothing that was seen is left out, and nothing counts twice.
+  claim every streak in result {
+    any impression in impressions {
+      any kite in @kites { identical(streak, @trail(kite, impression)) }
+    }
+  }
+
+  claim every impression in impressions {
+    every kite in @kites {
+      if @is_seen(kite, impression) {
+        any streak in result { identical(streak, @trail(kite, impression)) }
+      }
+    }
+  }
+
+  claim result.size
+    == impressions.sum(impression => @kites.count(kite => @is_seen(kite, impression)))
+
   impressions.flat_map(impression => @kites.filter_map(kite => @streak_of(kite, impression)))
 }

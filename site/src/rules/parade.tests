@@ -23,3 +23,17 @@ test "a kite that drifts into view during a stare is caught" {
   expect shapes_seen(5900, 80) == [:boat]
   expect shapes_seen(5900, 200) == [:boat, :moon]
 }
+
+test "a streak follows its kite through every tick of a stare" (from: u16, stare: Stare) {
+  for kite in harbor.kites {
+    streak = harbor.streak_of(kite, Impression { from, stare })
+    var was_in_view = false
+    for tick in 0..stare {
+      x = harbor.x_of(kite, Int(from) + tick)
+      if x.abs() < F64(360 + kite.size / 2) - 1e-9 { was_in_view = true }
+      if streak is some(seen) { expect (seen.x + seen.drift * F64(tick) - x).abs() < 1e-9 }
+    }
+
+    if was_in_view { expect streak is not none }
+  }
+}
