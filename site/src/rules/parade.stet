@@ -106,5 +106,12 @@ pub fn Parade.streaks(self, impressions: [Impression]) -> List<Streak> {
   claim result.size
     == impressions.sum(impression => @kites.count(kite => @is_seen(kite, impression)))
 
-  impressions.flat_map(impression => @kites.filter_map(kite => @streak_of(kite, impression)))
+  impressions.flat_map(impression => @glimpse(impression))
+}
+
+pub fn Parade.glimpse(self, impression: Impression) -> List<Streak> {
+  spec seen = @kites.filter(kite => @is_seen(kite, impression))
+  claim identical(result, seen.map(kite => @trail(kite, impression)))
+
+  @kites.filter_map(kite => @streak_of(kite, impression))
 }

@@ -1,6 +1,6 @@
 // A request for a picture. It holds no picture of its own: its target is whatever a dozer gets by
 // opening their eyes on cue, in the same parade and by the same rules as the player.
-import ./doze { Doze, Stare }
+import ./doze { Doze, Impression, Stare, end_of, tick_ms }
 import ./parade { Parade, Streak }
 import ./part { Part }
 
@@ -13,24 +13,100 @@ pub data Request { name: Text, wish: Text, hint: Text, parade: Parade, cues: Lis
 // The player gets as many glimpses as the target took.
 pub fn Request.new_doze(self) -> Doze { Doze(@cues.size) }
 
-// Opens or shuts the eyes, if the cues say that it's time to.
+// Opens or shuts the eyes, if the cues say that it's time to. For a tap, it does both.
 pub fn Request.prompt(self, edit doze: Doze) {
-  spent = doze.impressions.size
-  match doze.phase {
-    :shut if doze.clock >= @cues[spent].at => doze.open_eyes()
-    :open if doze.impressions[spent - 1].stare >= @cues[spent - 1].stare => doze.shut_eyes()
-    else => return
-  }
+  if @is_time_to_open(doze) { doze.open_eyes() }
+  if @is_time_to_shut(doze) { doze.shut_eyes() }
 }
 
-pub fn Request.target(self) -> List<Streak> { @parts().flat_map(part => part.streaks) }
+fn Request.is_time_to_open(self, doze: Doze) -> Bool {
+  doze.phase == :shut and doze.clock >= @cues[doze.impressions.size].at
+}
+
+fn Request.is_time_to_shut(self, doze: Doze) -> Bool {
+  newest = doze.impressions.size - 1
+  doze.phase == :open and doze.impressions[newest].stare >= @cues[newest].stare
+}
+
+pub fn Request.target(self) -> List<Streak> {
+  claim identical(result, @parade.streaks(@rehearsal()))
+
+  // Nobody is asked for a kite that isn't in the parade, or for one in a place where it never was.
+  claim every streak in result {
+    any impression in @rehearsal() {
+      any kite in @parade.kites { identical(streak, @parade.trail(kite, impression)) }
+    }
+  }
+
+  @parts().flat_map(part => part.streaks)
+}
 
 pub fn Request.parts(self) -> List<Part> {
+  claim result.size == @cues.size
+  claim every i, impression in @rehearsal() {
+    identical(result[i].streaks, @parade.glimpse(impression))
+  }
+
+  @rehearsal().map(impression => Part { streaks: @parade.glimpse(impression) })
+}
+
+// The impressions that a dozer wakes with, after following every cue.
+pub fn Request.rehearsal(self) -> List<Impression> {
+  claim terminates
+  claim result.size == @cues.size
+  claim every i in 0..result.size {
+    opens_on_cue(result, @cues, i) and result[i].stare == @cues[i].stare
+  }
+
   var doze = @new_doze()
   while doze.phase != :awake {
+    invariant doze.allowance == @cues.size and @is_followed_by(doze)
+    decreases (doze.glimpses_left, if doze.phase == :open { 1 } else { 0 }, @time_to_next_cue(doze))
+
     @prompt(edit doze)
     doze.tick()
   }
 
-  doze.impressions.map(impression => Part { streaks: @parade.streaks([impression]) })
+  doze.impressions
+}
+
+// A glimpse begins within a tick of when it's due.
+spec fn opens_on_cue(impressions: [Impression], cues: [Cue], i: Int) -> Bool {
+  require 0 <= i < impressions.size <= cues.size
+
+  0 <= impressions[i].from - due(impressions, cues, i) < tick_ms
+}
+
+// It's due on its cue, unless the glimpse before it hasn't ended by then.
+spec fn due(impressions: [Impression], cues: [Cue], i: Int) -> Int {
+  require 0 <= i <= impressions.size and i < cues.size
+
+  max(cues[i].at, if i == 0 { 0 } else { end_of(impressions[i - 1]) + 1 })
+}
+
+// So far, the dozer has missed no cue.
+spec fn Request.is_followed_by(self, doze: Doze) -> Bool {
+  require doze.allowance == @cues.size
+
+  seen = doze.impressions
+  finished = if doze.phase == :open { seen.size - 1 } else { seen.size }
+  (every i in 0..seen.size { opens_on_cue(seen, @cues, i) })
+    and (every i in 0..finished { seen[i].stare == @cues[i].stare })
+    and match doze.phase {
+      :shut => doze.clock < due(seen, @cues, finished) + tick_ms
+        and (finished == 0 or doze.clock > end_of(seen[finished - 1]))
+      :open => seen[finished].stare <= @cues[finished].stare
+      :awake => finished == @cues.size
+    }
+}
+
+spec fn Request.time_to_next_cue(self, doze: Doze) -> Int {
+  require doze.allowance == @cues.size
+
+  spent = doze.impressions.size
+  match doze.phase {
+    :shut => max(@cues[spent].at - doze.clock, 0)
+    :open => max(@cues[spent - 1].stare - doze.impressions[spent - 1].stare, 0)
+    :awake => 0
+  }
 }

@@ -53,6 +53,7 @@ pub fn Round.new(request: Request, is_demonstration: Bool = false) -> Round {
   claim identical(result.request, request) and result.is_demonstration == is_demonstration
   claim result.doze.phase == :shut and result.doze.impressions.is_empty()
   claim result.doze.clock == 0 and result.holder is none
+  claim identical(result.target, request.target()) and identical(result.parts, request.parts())
 
   parts = request.parts()
   target = parts.flat_map(part => part.streaks)

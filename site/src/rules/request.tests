@@ -1,0 +1,16 @@
+import ./playbill { Act }
+
+fn rehearse(cues: [(Int, Stare)]) -> List<(Int, Stare)> {
+  request = Request { ..Act.boat.request(), cues: cues.map(((at, stare)) => Cue { at, stare }) }
+  request.rehearsal().map(impression => (impression.from, impression.stare))
+}
+
+test "a cue gets just the stare that it asks for, from a tap to the longest" {
+  stare: Stare = each(1, 2, 80, 400)
+  expect rehearse([(6500, stare)]) == [(6500, stare)]
+}
+
+test "a cue that has already passed is taken as soon as the eyes can open" {
+  expect rehearse([(-50, 80), (1000, 80), (1000, 80), (20, 80)])
+    == [(0, 80), (1009, 80), (1098, 80), (1187, 80)]
+}
