@@ -19,11 +19,11 @@ pub fn Request.prompt(self, edit doze: Doze) {
   if @is_time_to_shut(doze) { doze.shut_eyes() }
 }
 
-fn Request.is_time_to_open(self, doze: Doze) -> Bool {
+pub fn Request.is_time_to_open(self, doze: Doze) -> Bool {
   doze.phase == :shut and doze.clock >= @cues[doze.impressions.size].at
 }
 
-fn Request.is_time_to_shut(self, doze: Doze) -> Bool {
+pub fn Request.is_time_to_shut(self, doze: Doze) -> Bool {
   newest = doze.impressions.size - 1
   doze.phase == :open and doze.impressions[newest].stare >= @cues[newest].stare
 }
@@ -85,7 +85,7 @@ spec fn due(impressions: [Impression], cues: [Cue], i: Int) -> Int {
 }
 
 // So far, the dozer has missed no cue.
-spec fn Request.is_followed_by(self, doze: Doze) -> Bool {
+pub spec fn Request.is_followed_by(self, doze: Doze) -> Bool {
   require doze.allowance == @cues.size
 
   seen = doze.impressions

@@ -124,6 +124,11 @@ pub fn Round.advance(edit self, elapsed_ms: F64) {
     has_stared(old @doze, @doze)
   }
 
+  // A frame that lasts one tick is one tick of the doze.
+  claim if not @is_demonstration and old @spare_ms == 0.0 and elapsed_ms == F64(tick_ms) {
+    @spare_ms == 0.0 and identical(@doze, ticked(old @doze))
+  }
+
   @spare_ms += elapsed_ms.clamp(0.0, longest_frame_ms)
   spec var has_ticked = false
   while @spare_ms >= F64(tick_ms) {
@@ -137,6 +142,14 @@ pub fn Round.advance(edit self, elapsed_ms: F64) {
       }
     }
 
+    invariant if not @is_demonstration and old @spare_ms == 0.0 and elapsed_ms == F64(tick_ms) {
+      if has_ticked {
+        @spare_ms == 0.0 and identical(@doze, ticked(old @doze))
+      } else {
+        @spare_ms == F64(tick_ms)
+      }
+    }
+
     invariant @doze.glimpses_left <= old @doze.glimpses_left
     invariant if old @doze.phase != :open and @doze.glimpses_left == old @doze.glimpses_left {
       @doze.phase != :open and adds_nothing(old @doze.impressions, @doze.impressions)
@@ -147,6 +160,11 @@ pub fn Round.advance(edit self, elapsed_ms: F64) {
     if @is_demonstration { @request.prompt(edit @doze) }
     @doze.tick()
   }
+}
+
+fn ticked(take doze: Doze) -> Doze {
+  doze.tick()
+  doze
 }
 
 spec fn has_dozed(before: Doze, after: Doze) -> Bool {
@@ -171,7 +189,17 @@ pub fn Round.smooth_clock(self) -> Int {
   @doze.clock + (if @doze.phase == :shut { @spare_ms.to_int_clamped(0, tick_ms) } else { 0 })
 }
 
-pub fn Round.afterimage(self) -> List<Streak> { @request.parade.streaks(@doze.impressions) }
+pub fn Round.afterimage(self) -> List<Streak> {
+  claim every streak in result {
+    any impression in @doze.impressions {
+      any kite in @request.parade.kites {
+        identical(streak, @request.parade.trail(kite, impression))
+      }
+    }
+  }
+
+  @request.parade.streaks(@doze.impressions)
+}
 
 // How near the latest stare came to full strength.
 pub fn Round.stare_percent(self) -> Int {
@@ -235,4 +263,32 @@ pub fn Round.outcome(self) -> Outcome {
 
   keepsake = Keepsake { request: @request.name, wish: @request.wish, judged, streaks }
   Outcome { judged, advice, keepsake }
+}
+
+// The page never calls this. It's here to prove that any target can be painted exactly, with
+// nothing but the player's own controls.
+pub fn paint_on_cue(request: Request) -> List<Streak> {
+  claim identical(result, request.target())
+
+  var round = Round(request)
+  spec var ticks = 0
+  while round.doze.phase != :awake {
+    invariant identical(round.doze, Request.rehearsal.given(request).after(ticks).doze)
+    invariant identical(round.request, request)
+      and not round.is_demonstration
+      and round.spare_ms == 0.0
+    invariant if round.doze.phase == :open {
+      round.holder == :pointer(0)
+    } else {
+      round.holder is none
+    }
+
+    if request.is_time_to_open(round.doze) { round.press(:pointer(0)) }
+    if request.is_time_to_shut(round.doze) { round.release(:pointer(0)) }
+    round.advance(F64(tick_ms))
+    spec ticks += 1
+  }
+
+  prove identical(round.doze.impressions, request.rehearsal())
+  round.afterimage()
 }

@@ -21,6 +21,22 @@ test "a target's own moments are just what was asked for" {
   }
 }
 
+test "pressing on cue paints the very streaks of the target" (act: Act) {
+  expect paint_on_cue(act.request()) == act.request().target()
+}
+
+test "a demonstration paints the very streaks of the target, however unevenly frames come" (
+  act: Act,
+  frames_ms: [u8; 3],
+) {
+  var round = Round(act.request(), is_demonstration: true)
+  while round.doze.phase != :awake {
+    for ms in frames_ms { round.advance(F64(ms) + 0.7) }
+  }
+
+  expect round.afterimage() == round.target
+}
+
 test "the parade keeps the same time at any frame rate, and waits out a long gap" {
   var fast = Round(Act.boat.request()), slow = Round(Act.boat.request())
   for _ in 0..160 { fast.advance(6.25) }
