@@ -64,6 +64,10 @@ pub spec fn Parade.is_seen(self, kite: Kite, impression: Impression) -> Bool {
   not (first >= corner and last >= corner) and not (first <= -corner and last <= -corner)
 }
 
+pub spec fn Parade.trails(self, impression: Impression) -> [Streak] {
+  @kites.filter(kite => @is_seen(kite, impression)).map(kite => @trail(kite, impression))
+}
+
 // Gives none if the kite was out of view for the whole glimpse.
 pub fn Parade.streak_of(self, kite: Kite, impression: Impression) -> Streak? {
   claim (result is not none) == @is_seen(kite, impression)
@@ -88,6 +92,8 @@ pub fn Parade.streak_of(self, kite: Kite, impression: Impression) -> Streak? {
 }
 
 pub fn Parade.streaks(self, impressions: [Impression]) -> List<Streak> {
+  claim identical(result, impressions.flat_map(impression => @trails(impression)))
+
   // Nothing is made up, nothing that was seen is left out, and nothing counts twice.
   claim every streak in result {
     any impression in impressions {
@@ -110,8 +116,7 @@ pub fn Parade.streaks(self, impressions: [Impression]) -> List<Streak> {
 }
 
 pub fn Parade.glimpse(self, impression: Impression) -> List<Streak> {
-  spec seen = @kites.filter(kite => @is_seen(kite, impression))
-  claim identical(result, seen.map(kite => @trail(kite, impression)))
+  claim identical(result, @trails(impression))
 
   @kites.filter_map(kite => @streak_of(kite, impression))
 }

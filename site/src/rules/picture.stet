@@ -1,9 +1,11 @@
 // Develops streaks into an afterimage. These pixels are both what's shown and what's judged.
 import ./colors { Color, rgb }
-import ./doze { Freshness, full_stare, fully_fresh }
-import ./parade { Streak }
+import ./doze { Freshness, Impression, adds_nothing, full_stare, fully_fresh }
+import ./parade { Parade, Streak }
 import ./shapes { stencil_size }
 import ./sight
+
+part proofs/brightness
 
 pub const units_per_pixel = 2
 pub const width = 2 * sight.half_width / units_per_pixel
@@ -205,18 +207,4 @@ spec fn ticks_under(span: (F64, F64), streak: Streak, ticks: Int, column: Int) -
   (x, scale) = (streak.x + streak.drift * F64(last), streak.size / stencil_size)
   is_under = first_column_from(x + span.0 * scale) <= column < first_column_from(x + span.1 * scale)
   ticks_under(span, streak, last, column) + (if is_under { 1 } else { 0 })
-}
-
-spec fn is_no_brighter(a: Color, b: Color) -> Bool {
-  a.red <= b.red and a.green <= b.green and a.blue <= b.blue
-}
-
-pub proof fn longer_is_stronger(seen: Color, short: Size, long: Size, freshness: Freshness) {
-  require short <= long
-  claim is_no_brighter(afterglow(seen, short, freshness), afterglow(seen, long, freshness))
-}
-
-pub proof fn fading_adds_no_light(seen: Color, ticks: Size, faded: Freshness, fresh: Freshness) {
-  require faded <= fresh
-  claim is_no_brighter(afterglow(seen, ticks, faded), afterglow(seen, ticks, fresh))
 }
