@@ -20,10 +20,37 @@ pub fn Part.is_in(self, picture: [Streak]) -> Bool {
   }
 
   claim if every wanted in @streaks { has_copy_of(wanted, picture) } { result }
+  claim result == every wanted in @streaks { can_be_made_out(wanted, picture) }
 
   @is_placed_in(picture) and @streaks.all(wanted => {
     100 * catches_of(wanted, picture).sum(strength) >= faintest_percent * strength(wanted)
   })
+}
+
+// README.md's rule, with its own numbers: the catches near a kite's place add up to a fifth of it.
+pub spec fn can_be_made_out(wanted: Streak, picture: [Streak]) -> Bool {
+  catches = picture.filter(caught => is_catch_of(wanted, caught))
+  catches.size > 0 and 5 * catches.sum(exposure) >= exposure(wanted)
+}
+
+// It's the same kite, and it didn't stay more than 90 units to one side of its place.
+spec fn is_catch_of(wanted: Streak, caught: Streak) -> Bool {
+  caught.shape == wanted.shape
+    and caught.dye == wanted.dye
+    and caught.size == wanted.size
+    and caught.y == wanted.y
+    and not is_far_right_of(caught, wanted)
+    and not is_far_right_of(wanted, caught)
+}
+
+spec fn is_far_right_of(a: Streak, b: Streak) -> Bool {
+  leftmost = min(a.x, a.x + a.drift * F64(a.stare - 1))
+  rightmost = max(b.x, b.x + b.drift * F64(b.stare - 1))
+  leftmost - rightmost > 90.0
+}
+
+spec fn exposure(streak: Streak) -> Int {
+  streak.freshness * (if streak.stare < 80 { streak.stare } else { 80 })
 }
 
 // The `==` rules out a NaN, which is identical to itself but matches nothing.
@@ -44,18 +71,22 @@ pub fn Part.is_as_strong_in(self, picture: [Streak]) -> Bool {
 }
 
 fn catches_of(wanted: Streak, picture: [Streak]) -> List<Streak> {
+  claim identical(result, picture.filter(caught => is_catch_of(wanted, caught)))
   claim if has_copy_of(wanted, picture) { has_copy_of(wanted, result) }
   claim if has_copy_of(wanted, picture) { result.sum(strength) >= strength(wanted) }
 
   prove gap(wanted, wanted) <= farthest
   picture.filter(caught => {
     (caught.shape, caught.dye, caught.size) == (wanted.shape, wanted.dye, wanted.size)
+      and caught.y == wanted.y
       and gap(caught, wanted) <= farthest
   })
 }
 
-// A kite moves during a stare, so this is the distance between the nearest points of two paths.
+// A kite moves sideways during a stare, so this is the gap between the nearest points of two paths.
 fn gap(a: Streak, b: Streak) -> F64 {
+  claim (result <= farthest) == not (is_far_right_of(a, b) or is_far_right_of(b, a))
+
   first_end = min(max(a.x, last_x(a)), max(b.x, last_x(b)))
   last_start = max(min(a.x, last_x(a)), min(b.x, last_x(b)))
   if first_end < last_start { last_start - first_end } else { 0.0 }

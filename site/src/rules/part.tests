@@ -17,6 +17,14 @@ test "a part has to come within an eighth of the eye's width, at some time in th
   expect sun.is_in([Streak { ..too_far, drift: -side / 10.0 }])
 }
 
+test "a kite that flies far above or below a part's place doesn't count" {
+  expect not sun.is_in([Streak { ..still_sun, y: still_sun.y + each(-91.0, 200.0) }])
+}
+
+test "a strong catch that's far away doesn't help a faint one that's near" {
+  expect not sun.is_in([Streak { ..still_sun, stare: 1 }, Streak { ..still_sun, x: -100.0 }])
+}
+
 test "no other kite can stand in for a part's" {
   expect not sun.is_in([Streak { ..still_sun, dye: :red }])
   expect not sun.is_in([Streak { ..still_sun, shape: :moon }])

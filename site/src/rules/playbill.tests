@@ -23,6 +23,10 @@ pub fn expect_fair(request: Request, plan: Plan) {
   expect request.target().map(streak => (streak.shape, streak.dye)) == planned
   expect request.target().filter(streak => not is_wholly_in_view(streak)) == []
 
+  // No two kites look alike, so one catch can never count for two parts.
+  looks = request.parade.kites.map(it => (it.shape, it.dye, it.size))
+  expect Set.of(looks).size == looks.size
+
   // No kite is on the stage as it jumps back to the start.
   parade = request.parade
   for it in parade.kites {
