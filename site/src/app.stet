@@ -8,9 +8,15 @@ import ./gallery { Gallery }
 import ./play { Play }
 import ./requests { Requests }
 import ./rules/catalog
+import ./rules/round { Round }
 import ./saved
 
 const title = "Painting With Your Eyelids"
+
+// The gallery only gets pictures that a round made.
+claim before saved.keep(kept) {
+  any Round.outcome(_) returned outcome { identical(outcome.keepsake, some(kept)) }
+}
 
 view Layout(children: view()) {
   <div class="dark">

@@ -15,7 +15,11 @@ pub const pixel_count = width * height
 // The pixels go row by row, from the top left.
 pub data Picture { pixels: List<Color> } where pixels.size == pixel_count
 
-pub fn Picture.is_blank(self) -> Bool { @pixels.all(pixel => pixel == colors.black) }
+pub fn Picture.is_blank(self) -> Bool {
+  claim result == every pixel in @pixels { pixel.red + pixel.green + pixel.blue == 0 }
+
+  @pixels.all(pixel => pixel == colors.black)
+}
 
 pub fn Picture.light(self) -> Int { @pixels.sum(pixel => Int(pixel.brightness())) }
 

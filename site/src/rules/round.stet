@@ -7,7 +7,7 @@ import ./doze {
 }
 import ./likeness { Likeness, stars }
 import ./parade { Streak }
-import ./part { Part }
+import ./part { Part, can_be_made_out }
 import ./picture { develop }
 import ./request { Request }
 
@@ -229,13 +229,31 @@ pub fn Round.outcome(self) -> Outcome {
 
   claim result.judged.overall <= by_pixels.overall
   claim result.judged.overall <= min(result.judged.position, result.judged.color)
-  claim if result.keepsake is some(kept) { kept.judged == result.judged }
+
+  // Nor does a missing part cost any more than that.
+  claim result.judged == Likeness { ..by_pixels, overall: result.judged.overall }
+  claim result.judged.overall >= min(by_pixels.overall, 79)
+    or (result.judged.overall + 1) * @parts.size > 100 * found
+
+  // Each of a player's pictures is kept unless it's blank, just as they saw it and as it was
+  // judged.
+  claim (result.keepsake is none) == (@is_demonstration or develop(@afterimage()).is_blank())
+  claim if result.keepsake is some(kept) {
+    identical(kept.streaks, @request.parade.streaks(@doze.impressions))
+      and kept.judged == result.judged
+      and kept.request == @request.name
+      and kept.wish == @request.wish
+  }
 
   // No picture earns three stars without every one of its target's kites.
   claim if stars(result.judged.overall) == 3 {
     every wanted in @target {
       any caught in @afterimage() { caught.shape == wanted.shape and caught.dye == wanted.dye }
     }
+  }
+
+  claim if stars(result.judged.overall) == 3 {
+    every wanted in @target { can_be_made_out(wanted, @afterimage()) }
   }
 
   streaks = @afterimage()
