@@ -14,7 +14,12 @@ pub fn Color.opposite(self) -> Color {
   rgb(255 - @red, 255 - @green, 255 - @blue)
 }
 
-pub fn Color.brightness(self) -> u8 { max(@red, max(@green, @blue)) }
+pub fn Color.brightness(self) -> u8 {
+  claim result >= @red and result >= @green and result >= @blue
+  claim result == @red or result == @green or result == @blue
+
+  max(@red, max(@green, @blue))
+}
 
 pub fn Color.css(self) -> Text { "rgb({@red} {@green} {@blue})" }
 

@@ -29,10 +29,26 @@ pub fn judge(painted: Picture, target: Picture) -> Likeness {
     result.overall == 0
   }
 
+  // Only an exact copy is perfect.
+  claim if result.overall == 100 {
+    every i in 0..pixel_count { painted.pixels[i] == target.pixels[i] }
+  }
+
+  // Position is the share of the light that's at pixels which both pictures light. Any light that's
+  // out of place, or that clashes, is lost from the likeness, however good the rest is.
+  spec light = light_in(painted, target, pixel_count)
+  claim if light.all > 0 { result.position == 100 * light.overlapping / light.all }
+  claim result.overall * light.all <= 100 * light.agreeing
+
   var total = Tally { light: 0, placed: 0, colored: 0, matched: 0 }
   for i in 0..pixel_count {
     invariant if painted == target { total.matched == total.light }
     invariant total.light > 0 or every j in 0..i { target.pixels[j] == colors.black }
+    invariant total.matched < total.light
+      or every j in 0..i { painted.pixels[j] == target.pixels[j] }
+    invariant total.light == light_in(painted, target, i).all
+    invariant total.placed == light_in(painted, target, i).overlapping
+    invariant total.colored <= light_in(painted, target, i).agreeing
 
     here = tally(painted.pixels[i], target.pixels[i])
     total = Tally {
@@ -62,7 +78,26 @@ spec fn share_nothing(a: Color, b: Color) -> Bool {
   a == colors.black or b == colors.black or hue_gap(a, b) >= clashing_gap
 }
 
+spec data Light { all: Int, overlapping: Int, agreeing: Int }
+
+// The light in the first `count` pixels of two pictures.
+spec fn light_in(painted: Picture, target: Picture, count: Int) -> Light {
+  require 0 <= count <= pixel_count
+
+  if count == 0 { return Light { all: 0, overlapping: 0, agreeing: 0 } }
+  (a, b) = (painted.pixels[count - 1], target.pixels[count - 1])
+  here = a.brightness() + b.brightness()
+  rest = light_in(painted, target, count - 1)
+  Light {
+    all: rest.all + here,
+    overlapping: rest.overlapping + (if a == colors.black or b == colors.black { 0 } else { here }),
+    agreeing: rest.agreeing + (if share_nothing(a, b) { 0 } else { here }),
+  }
+}
+
 fn tally(a: Color, b: Color) -> Tally {
+  claim (result.matched == result.light) == (a == b)
+
   dimmer = Int(min(a.brightness(), b.brightness()))
   brighter = Int(max(a.brightness(), b.brightness()))
   light = dimmer + brighter
@@ -74,10 +109,22 @@ fn tally(a: Color, b: Color) -> Tally {
 
 // How different two colors would be if both were turned up to full brightness.
 fn hue_gap(a: Color, b: Color) -> Int {
+  // A color clashes with any that has none of its strongest channel, as pure red does with aqua.
+  claim if lacks_the_best_of(a, b) or lacks_the_best_of(b, a) { result >= clashing_gap }
+  claim if result == 0 and a.brightness() == b.brightness() { a == b }
+
   red = (turned_up(a.red, a) - turned_up(b.red, b)).abs()
   green = (turned_up(a.green, a) - turned_up(b.green, b)).abs()
   blue = (turned_up(a.blue, a) - turned_up(b.blue, b)).abs()
   max(red, max(green, blue))
+}
+
+spec fn lacks_the_best_of(a: Color, b: Color) -> Bool {
+  best = b.brightness()
+  best > 0
+    and ((b.red == best and a.red == 0)
+      or (b.green == best and a.green == 0)
+      or (b.blue == best and a.blue == 0))
 }
 
 fn turned_up(channel: u8, color: Color) -> Int {
