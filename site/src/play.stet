@@ -1,4 +1,5 @@
 // The screen where a request is painted.
+import browser
 import icons { Icon }
 import ./controls { Controls, Glimpses, HoldArea }
 import ./music
@@ -52,19 +53,25 @@ pub view Play(request: Request) {
     }
   }
 
-  // Space always works the eyes, even when another button has the focus.
-  fn press_key(event: KeyEvent) {
+  // Space always works the eyes, whatever has the focus. The links at the top are outside this
+  // view, so only the window hears every key.
+  fn listen_for_keys() {
+    window.on_keydown(event => press_key(event))
+    window.on_keyup(event => release_key(event))
+  }
+
+  fn press_key(event: KeyboardEvent) {
     if event.key != " " { return }
     event.prevent_default()
     if not event.repeat { @round.press(:key(event.key)) }
   }
 
-  fn release_key(event: KeyEvent) {
+  fn release_key(event: KeyboardEvent) {
     if event.key == " " { event.prevent_default() }
     @round.release(:key(event.key))
   }
 
-  <main class="play" on.keydown={press_key(event)} on.keyup={release_key(event)}>
+  <main class="play" tabindex="-1" on.mount={listen_for_keys()}>
     <header class="wish">
       <Thumbnail streaks={@round.target} label="The picture to paint"/>
       <hgroup><h1>{request.wish}</h1><p>{request.hint}</p></hgroup>
