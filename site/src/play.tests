@@ -75,6 +75,19 @@ test "a whole lap with the eyes shut adds nothing and costs nothing" {
   expect is_dark(before.0) and glimpses_left(tab) == "2 glimpses left"
 }
 
+test "a second glimpse adds to the first on the eyelid" {
+  set_time_limit(120s)
+
+  tab = open_game("/paint/cottage")
+  wait(6s)
+  stare(tab, 800ms)
+  wait(7400ms)
+  expect color_at(tab, -170.0, 40.0).g > 150 and is_dark(color_at(tab, 100.0, -125.0))
+  stare(tab, 800ms)
+  wait(300ms)
+  expect color_at(tab, -170.0, 40.0).g > 150 and color_at(tab, 100.0, -125.0).r > 245
+}
+
 test "half a stare leaves half as much" {
   tab = open_game("/")
   wait(6500ms)

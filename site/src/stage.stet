@@ -82,6 +82,9 @@ fn Lid.follow(edit self, round: Round, elapsed_ms: F64) {
   step = elapsed_ms / blink_ms
   @openness = (@openness + (if is_open { step } else { -step })).clamp(0.0, 1.0)
 
+  // A new try can begin and open its eyes between two frames, so the count alone wouldn't show it.
+  if @developed is some(it) and not round.doze.began_with(it.impressions) { @developed = none }
+
   impressions = round.doze.impressions
   if not is_open and @developed.map(it => it.impressions.size) != impressions.size {
     @developed = Developed { plate: Plate(round.afterimage()), impressions }
