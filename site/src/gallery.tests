@@ -67,6 +67,40 @@ test "a picture can be taken down, and Undo puts it back in its place" {
   expect tab.count(role(:dialog)) == 0
 }
 
+test "Undo in one tab keeps what another did meanwhile, and a taken down picture's stars stay" {
+  set_time_limit(120s)
+
+  tabs = [open_with(sample_album(), "/gallery"), open_game("/gallery")]
+  for i, tab in tabs {
+    tab.click(css(".frame", showing: "No. {i + 1}"))
+    tab.click("Take down")
+  }
+
+  tabs[0].click(css(".frame", showing: "No. 4"))
+  tabs[0].click("Take down")
+  tabs[1].click("Undo")
+  tabs[0].reload()
+  expect captions(tabs[0]) == ["No. 3 45%", "No. 2 12%"]
+  tabs[0].click("Requests")
+  expect tabs[0].texts(css(".tally")) == ["5 of 27 stars"]
+}
+
+test "a finished picture is kept just once, whatever is pressed afterward" {
+  set_time_limit(120s)
+
+  tab = open_game("/")
+  wait(6500ms)
+  tab.key_down("space")
+  wait(800ms)
+  tab.click("Finish now")
+  tab.key_up("space")
+  stare(tab, 300ms)
+  tab.hide()
+  tab.show()
+  tab.click("Gallery")
+  expect tab.texts(css(".tally")) == ["1 picture"]
+}
+
 test "two tabs that finish together both keep their pictures" {
   set_time_limit(120s)
 
