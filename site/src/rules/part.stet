@@ -75,7 +75,6 @@ fn catches_of(wanted: Streak, picture: [Streak]) -> List<Streak> {
   claim if has_copy_of(wanted, picture) { has_copy_of(wanted, result) }
   claim if has_copy_of(wanted, picture) { result.sum(strength) >= strength(wanted) }
 
-  prove gap(wanted, wanted) <= farthest
   picture.filter(caught => {
     (caught.shape, caught.dye, caught.size) == (wanted.shape, wanted.dye, wanted.size)
       and caught.y == wanted.y

@@ -28,14 +28,7 @@ pub fn develop(streaks: [Streak]) -> Picture {
   claim every i in 0..pixel_count { is_mix_of(result.pixels[i], streaks, i / width, i % width) }
 
   var pixels = List.filled(pixel_count, colors.black)
-  for done, streak in streaks {
-    invariant pixels.size == pixel_count
-    invariant every i in 0..pixel_count {
-      is_mix_of(pixels[i], streaks[..done], i / width, i % width)
-    }
-
-    expose(edit pixels, streak)
-  }
+  for streak in streaks { expose(edit pixels, streak) }
 
   Picture { pixels }
 }
@@ -47,6 +40,7 @@ fn expose(edit pixels: [Color], streak: Streak) {
   }
 
   for row in 0..height {
+    // The rows above have the streak's light, and the rest are as they were.
     invariant every i in 0..row * width {
       pixels[i] == mix((old pixels)[i], glow(streak, i / width, i % width))
     }
@@ -86,7 +80,6 @@ fn ticks_in_view(streak: Streak, y: F64) -> List<Int> {
   var counts = List.filled(width + 1, 0)
   spans = streak.shape.stencil().spans_at((y - streak.y) / scale)
   for done, span in spans {
-    invariant counts.size == width + 1
     invariant every column in 0..width {
       counts[..column + 1].sum()
         == spans[..done].sum(it => ticks_under(it, streak, streak.stare, column))
@@ -97,7 +90,6 @@ fn ticks_in_view(streak: Streak, y: F64) -> List<Int> {
 
   spec marks = counts
   for column in 1..width {
-    invariant counts.size == width + 1
     invariant every i in 0..column { counts[i] == marks[..i + 1].sum() }
     invariant every i in column..width { counts[i] == marks[i] }
 

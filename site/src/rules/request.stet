@@ -85,7 +85,7 @@ spec fn due(impressions: [Impression], cues: [Cue], i: Int) -> Int {
 }
 
 // So far, the dozer has missed no cue.
-pub spec fn Request.is_followed_by(self, doze: Doze) -> Bool {
+spec fn Request.is_followed_by(self, doze: Doze) -> Bool {
   require doze.allowance == @cues.size
 
   seen = doze.impressions

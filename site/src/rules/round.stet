@@ -150,7 +150,6 @@ pub fn Round.advance(edit self, elapsed_ms: F64) {
       }
     }
 
-    invariant @doze.glimpses_left <= old @doze.glimpses_left
     invariant if old @doze.phase != :open and @doze.glimpses_left == old @doze.glimpses_left {
       @doze.phase != :open and adds_nothing(old @doze.impressions, @doze.impressions)
     }

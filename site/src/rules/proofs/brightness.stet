@@ -80,24 +80,7 @@ proof fn faded_impressions_leave_weaker_streaks(
   last = later.size - 1
   if last >= 0 {
     faded_impressions_leave_weaker_streaks(parade, earlier[..last], later[..last])
-    faded_impression_leaves_weaker_streaks(parade, earlier[last], later[last])
   }
-}
-
-proof fn faded_impression_leaves_weaker_streaks(
-  parade: Parade,
-  earlier: Impression,
-  later: Impression,
-) {
-  require later.from == earlier.from
-    and later.stare == earlier.stare
-    and later.freshness <= earlier.freshness
-  claim are_no_stronger(parade.trails(later), parade.trails(earlier))
-
-  prove identical(
-    parade.kites.filter(kite => parade.is_seen(kite, later)),
-    parade.kites.filter(kite => parade.is_seen(kite, earlier)),
-  )
 }
 
 spec fn gives_no_more_light(a: [Streak], b: [Streak], row: Int, column: Int) -> Bool {
