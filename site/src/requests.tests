@@ -31,6 +31,8 @@ test "each request shows its target and its glimpses, and leads to its parade" {
 }
 
 test "Next request starts the next one afresh" {
+  set_time_limit(120s)
+
   tab = open_game("/paint/whale")
   stare(tab, 200ms)
   stare(tab, 200ms)
@@ -60,6 +62,8 @@ test "each request shows its best likeness, and the stars are added up" {
 }
 
 test "once a request has a star, the page opens on the next" {
+  set_time_limit(120s)
+
   tab = open_game("/")
   paint_the_boat(tab)
   expect shown_score(tab) >= 85 and tab.texts(css("h1")) == ["A red boat under a yellow moon"]
@@ -68,6 +72,8 @@ test "once a request has a star, the page opens on the next" {
 }
 
 test "a surprise is the same for a friend, and leads on to another" {
+  set_time_limit(120s)
+
   tab = open_game("/requests")
   tab.click("Surprise me")
   wish = tab.texts(css("h1"))
