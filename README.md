@@ -46,38 +46,59 @@ There are nine requests, and the page opens on the first of those with the fewes
 
 ## The rules that it keeps
 
-**Nothing is added while the eyes are shut.** It's proved that while they're shut, time adds no
-impression, lengthens none and only fades each, and that fading never brightens the glow that a kite
-leaves. That no pixel of the whole picture brightens is only tested. The shadows and outlines on the
-lid are guides, and are no part of the picture.
+The proofs are about the rules, and say nothing of a call that panics, as one with absurdly large
+numbers would. That the page's keys, pointers and frames reach the rules, and that it draws what they
+say, is only tested.
 
-**Each opening spends exactly one glimpse.** It's proved that opening spends one and starts one
-impression, that shutting and waiting spend none, that a second press during a hold changes
-nothing, and that the count never goes below zero. That the page's events reach those rules is only
-tested.
+**Nothing is added while the eyes are shut.** It's proved for all that the page can do to a round that
+while a player's eyes stay shut, no impression is added, lengthened or freshened, and so no pixel of
+the picture brightens. A demonstration gains nothing either without spending a glimpse. It's also
+proved that meanwhile the parade goes on and each of the player's impressions fades, and that a
+finished picture never changes. How fast they fade is only tested. The shadows and outlines on the
+lid are guides, and are no part of the picture. Between glimpses the lid just dims its last drawing,
+so where lights had added up past full brightness, it looks dimmer than the picture that's judged.
 
-**An afterimage is the opposite color, and stronger with a longer stare.** For one kite at one pixel,
-it's proved that a full, fresh stare leaves exactly the opposite color, and that a longer stare is
-never dimmer. It's also proved that an older impression is never fresher than a newer one. Which
-pixels a kite covers, and how several kites add up, is only tested.
+**Each opening spends exactly one glimpse.** It's proved that a player's fresh press opens shut eyes,
+spends one glimpse and starts one impression at that moment, that nothing else a player does spends
+any, and that the count never goes below zero. So is the rest of a hold: a second press changes
+nothing, the stare grows until the lids fall, and letting go shuts the eyes.
 
-**Every target is made from real moments in its own parade.** A request has no picture of its own,
-only cues, and its target comes from playing them by the player's rules. It's tested, and not
-proved, that pressing on those cues scores 100% on all nine requests and on generated surprises.
+**An afterimage is the opposite color, and stronger with a longer stare.** It's proved that a glimpse
+catches each kite that comes between the eye's corners, once, and no other. Each pixel is proved to
+be the sum of the opposite colors of the kites that covered it, each in proportion to its freshness
+and its time there, up to a full stare. Seeing the same kites for longer dims no pixel, and an older
+impression is never fresher than a newer one. These proofs take the geometry from the code: where a
+kite has got to, its outline, the eye's edge and where each pixel is. That's only tested, by examples
+and against a plain model.
 
-**Likeness is judged on both color and position.** It's proved that an exact copy of a target that
-isn't blank scores 100%, that the likeness is never above its Position or its Color figure, and that
-it's 0% if every pixel is dark in one picture or clashes in hue. Which hues clash, and the scores in
-between, are only tested.
+**Every target is made from real moments in its own parade.** It's proved for any request that its
+target is what one glimpse for each cue catches of its own parade's kites. Each glimpse has its cue's
+stare, and begins within a hundredth of a second of the cue, or of the end of the glimpse before if
+that's later. It's also proved that pressing and letting go on those cues, by the player's own
+controls, paints exactly the target, and that each kite is in its place when it's due, on every lap.
+That a target isn't blank or cut off, and shows what its wish says, is only tested, on all nine
+requests and on generated surprises.
 
-**A picture that lacks a part never earns three stars.** It's proved that three stars need a kite of
-every shape and color that the target has, that a picture in which a part isn't found gets fewer,
-and no more than its share, and that one in which all are found scores just as its pixels do. Finding
-the parts is only tested. That covers what's too faint or too far, and that a part is still found
-0.2 seconds off, at half strength or on the next lap. The verdict's words are only tested too.
+**Likeness is judged on both color and position.** It's proved that Position is the share of the light
+that's at pixels which both pictures light, and that any light which is out of place or clashes in
+hue is lost from the likeness. The likeness is never above its Position or its Color figure. An exact
+copy of a target that isn't blank scores 100%, and nothing else does. A color is proved to clash with
+any that has none of its strongest channel. Which other hues clash, the credit for a near hue or a
+wrong strength, and the scores at which stars come, are only tested.
 
-**The gallery keeps what's painted.** It's proved that adding a picture replaces no other, and lowers
-no best score. Saving to the browser, taking down and Undo are only tested.
+**A picture that lacks a part never earns three stars.** It's proved that a part is found just when
+each of its kites was caught near enough and strongly enough, by the numbers under "How to play",
+and that three stars need that of every kite in the target. A picture with a part missing is held to
+its share and to 79%, and loses no more than that. One with every part scores just as its pixels do.
+It's only tested that those numbers forgive a press 0.2 seconds off, half a stare or a lap's wait.
+The verdict's words are only tested too.
+
+**The gallery keeps what's painted.** It's proved that a round makes a keepsake unless it's blank or a
+demonstration, that this has the player's own picture and its score, and that the page adds no other
+new picture. Keeping one replaces no other, and makes a first or better score its request's best.
+Taking down and putting back change just that picture, and nothing lowers a best. It's only tested
+that the page keeps each finished picture once, that the browser saves it, that Undo hands back the
+right one, and that the stars are added up.
 
 Page tests read back the figures, the lists and chosen pixels of the drawings. The music is tested
 only for its notes and its switch, and the postcard only for being a PNG.
@@ -86,7 +107,8 @@ only for its notes and its switch, and the postcard only for being a PNG.
 
 In site/src, rules/ has the game with no vars or views: start with doze.stet, then picture.stet and
 likeness.stet. draw/ has the canvas drawings, and the files beside those two folders are the screens.
-saved/ records the layout of what the browser keeps.
+At the top, saved/ records the layout of what the browser keeps, and proofs/ has the proofs that took
+`stet prove` a long search.
 
 The page uses Stet's look, icons, dialog, toasts and tooltips. It leaves out three parts that might
 have fitted: widgets/shortcuts, since the one key is held and not pressed; extra/zoomable, since an
