@@ -31,6 +31,13 @@ test "four parts of five stop short of three stars" {
   expect outcome.advice == "It's missing the white boat. " + mind_the_time
 }
 
+test "a star that never came inside the eye is missing, though it was near its place" {
+  presses = [6000, 12_020, 18_500, 24_500, 31_000].map(at => stare_at(at))
+  outcome = play(Act.lighthouse.request(), presses)
+  expect outcome.judged.overall == 79
+  expect outcome.advice == "It's missing the violet cloud and the aqua star. " + mind_the_time
+}
+
 test "a part that's a fifth of a second late, or a lap late, isn't missing" {
   late = play(Act.boat.request(), [stare_at(6700), stare_at(14_200)])
   expect late.judged.overall == 70 and not late.advice.contains("missing")
