@@ -53,6 +53,19 @@ spec fn exposure(streak: Streak) -> Int {
   streak.freshness * (if streak.stare < 80 { streak.stare } else { 80 })
 }
 
+// A kite that shows in the target shows in the picture too.
+pub spec fn shows_if_wanted(wanted: Streak, picture: [Streak]) -> Bool {
+  not shows(wanted) or any caught in picture {
+    caught.shape == wanted.shape and caught.dye == wanted.dye and shows(caught)
+  }
+}
+
+spec fn shows(streak: Streak) -> Bool {
+  streak.freshness > 0 and any tick in 0..streak.stare {
+    streak.y.abs() < sight.reach_at(streak.x + streak.drift * F64(tick))
+  }
+}
+
 // The `==` rules out a NaN, which is identical to itself but matches nothing.
 spec fn has_copy_of(wanted: Streak, picture: [Streak]) -> Bool {
   any caught in picture { identical(caught, wanted) and caught == wanted }

@@ -1,4 +1,8 @@
-import ./picture { still_sun }
+import ./doze { Impression, Stare }
+import ./picture { develop, still_sun }
+import ./playbill { Act }
+import ./request { Request }
+import ./surprise
 
 const sun = Part { streaks: [still_sun] }
 
@@ -34,4 +38,32 @@ test "no other kite can stand in for a part's" {
 test "a part needs all of its kites" {
   pair = Part { streaks: [still_sun, Streak { ..still_sun, shape: :moon }] }
   expect pair.is_in(pair.streaks) and not pair.is_in([still_sun]) and not pair.is_in([])
+}
+
+fn light_of(kite: Streak, streaks: [Streak]) -> Int {
+  develop(streaks.filter(it => (it.shape, it.dye, it.size) == (kite.shape, kite.dye, kite.size)))
+    .light()
+}
+
+// The least that can count is a fifth of a kite's strength, on the quarter of it that's in the eye.
+fn expect_found_kites_to_show(request: Request, stare: Stare) {
+  for i, part in request.parts() {
+    for wanted in part.streaks {
+      least = light_of(wanted, part.streaks) / 20
+      for slip_ms in -900..=900 by 60 {
+        picture = request.parade.glimpse(Impression { from: request.cues[i].at + slip_ms, stare })
+        if part.is_in(picture) { expect light_of(wanted, picture) >= least }
+      }
+    }
+  }
+}
+
+test "however early, late or long a glimpse is, a part that's found has left light for each kite" {
+  set_time_limit(120s)
+
+  stare: Stare = each(17, 80, 400)
+  for act in Act.all { expect_found_kites_to_show(act.request(), stare) }
+  for seed in 0..3 {
+    expect_found_kites_to_show(surprise.request_for(seed), stare)
+  }
 }

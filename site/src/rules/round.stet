@@ -7,7 +7,7 @@ import ./doze {
 }
 import ./likeness { Likeness, stars }
 import ./parade { Streak }
-import ./part { Part, can_be_made_out }
+import ./part { Part, can_be_made_out, shows_if_wanted }
 import ./picture { develop }
 import ./request { Request }
 
@@ -253,6 +253,11 @@ pub fn Round.outcome(self) -> Outcome {
 
   claim if stars(result.judged.overall) == 3 {
     every wanted in @target { can_be_made_out(wanted, @afterimage()) }
+  }
+
+  // Nor with one that stayed outside the eye, or has faded right away.
+  claim if stars(result.judged.overall) == 3 {
+    every wanted in @target { shows_if_wanted(wanted, @afterimage()) }
   }
 
   streaks = @afterimage()
