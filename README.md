@@ -29,8 +29,9 @@ game harder. Space always works the eyes, so press the other buttons with Enter.
   picture, and a likeness of 40%, 60% or 80% earns one, two or three stars.
 - What one of the target's glimpses catches is a *part*. A picture has a part if each of its kites
   was caught **in its own color, within an eighth of the eye's width of its place, and with at least
-  a fifth of its strength in the target.** It's enough to come that near at any time in a stare, on
-  any lap, and several stares add up. Otherwise the part is missing.
+  a fifth of its strength in the target.** Otherwise the part is missing. It's enough to come that
+  near at any time in a stare, on any lap, and several stares add up. But a stare only adds to that
+  strength while the kite's middle is inside the eye.
 - A picture with a part missing scores at most the share of the parts that it has, and at most 79%.
   Its verdict first names the missing kites, by the color that they leave and their shape. Then it
   explains opposite colors if you caught a twin, which is the right shape in the wrong color.
@@ -88,10 +89,11 @@ wrong strength, and the scores at which stars come, are only tested.
 
 **A picture that lacks a part never earns three stars.** It's proved that a part is found just when
 each of its kites was caught near enough and strongly enough, by the numbers under "How to play",
-and that three stars need that of every kite in the target. A picture with a part missing is held to
-its share and to 79%, and loses no more than that. One with every part scores just as its pixels do.
-It's only tested that those numbers forgive a press 0.2 seconds off, half a stare or a lap's wait.
-The verdict's words are only tested too.
+and that three stars need that of every kite in the target. So a kite that stayed outside the eye, or
+has faded away, never counts. A picture with a part missing is held to its share and to 79%, and
+loses no more than that. One with every part scores just as its pixels do. It's only tested that a
+kite which counts has left light in the pixels, and that those numbers forgive a press 0.2 seconds
+off, half a stare or a lap's wait. The verdict's words are only tested too.
 
 **The gallery keeps what's painted.** It's proved that a round makes a keepsake unless it's blank or a
 demonstration, that this has the player's own picture and its score, and that the page adds no other

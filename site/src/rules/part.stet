@@ -21,9 +21,13 @@ pub fn Part.is_in(self, picture: [Streak]) -> Bool {
 
   claim if every wanted in @streaks { has_copy_of(wanted, picture) } { result }
   claim result == every wanted in @streaks { can_be_made_out(wanted, picture) }
+  claim if result {
+    every wanted in @streaks { shows_if_wanted(wanted, picture) }
+  }
 
-  @is_placed_in(picture) and @streaks.all(wanted => {
-    100 * catches_of(wanted, picture).sum(strength) >= faintest_percent * strength(wanted)
+  @streaks.all(wanted => {
+    catches = catches_of(wanted, picture)
+    not catches.is_empty() and 100 * catches.sum(strength) >= faintest_percent * strength(wanted)
   })
 }
 
@@ -50,7 +54,10 @@ spec fn is_far_right_of(a: Streak, b: Streak) -> Bool {
 }
 
 spec fn exposure(streak: Streak) -> Int {
-  streak.freshness * (if streak.stare < 80 { streak.stare } else { 80 })
+  claim result >= 0 and (result > 0) == shows(streak)
+
+  ticks = range_list(0, streak.stare).count(tick => is_inside_the_eye(streak, tick))
+  streak.freshness * (if ticks < 80 { ticks } else { 80 })
 }
 
 // A kite that shows in the target shows in the picture too.
@@ -61,9 +68,11 @@ pub spec fn shows_if_wanted(wanted: Streak, picture: [Streak]) -> Bool {
 }
 
 spec fn shows(streak: Streak) -> Bool {
-  streak.freshness > 0 and any tick in 0..streak.stare {
-    streak.y.abs() < sight.reach_at(streak.x + streak.drift * F64(tick))
-  }
+  streak.freshness > 0 and any tick in 0..streak.stare { is_inside_the_eye(streak, tick) }
+}
+
+spec fn is_inside_the_eye(streak: Streak, tick: Int) -> Bool {
+  streak.y.abs() < sight.reach_at(streak.x + streak.drift * F64(tick))
 }
 
 // The `==` rules out a NaN, which is identical to itself but matches nothing.
@@ -71,9 +80,10 @@ spec fn has_copy_of(wanted: Streak, picture: [Streak]) -> Bool {
   any caught in picture { identical(caught, wanted) and caught == wanted }
 }
 
-// Whether each of its kites was caught near its place, however faintly.
+// Whether each of its kites was caught near its place and well inside the eye, however faintly.
 pub fn Part.is_placed_in(self, picture: [Streak]) -> Bool {
-  @streaks.all(wanted => not catches_of(wanted, picture).is_empty())
+  @streaks.all(wanted => catches_of(wanted, picture)
+    .any(caught => { ticks_in_sight(caught) >= min(caught.stare, full_stare) }))
 }
 
 // Whether each of its kites is within a tenth of its strength in the target.
@@ -106,4 +116,16 @@ fn gap(a: Streak, b: Streak) -> F64 {
 
 fn last_x(streak: Streak) -> F64 { streak.x + streak.drift * F64(streak.stare - 1) }
 
-fn strength(streak: Streak) -> Int { min(streak.stare, full_stare) * streak.freshness }
+fn strength(streak: Streak) -> Int {
+  claim result == exposure(streak)
+
+  min(ticks_in_sight(streak), full_stare) * streak.freshness
+}
+
+// A kite that's near its place can still be outside the eye, where it leaves no light. So a stare
+// counts only while the kite's middle is inside.
+fn ticks_in_sight(streak: Streak) -> Int {
+  List
+    .filled_by(streak.stare, tick => streak.x + streak.drift * F64(tick))
+    .count(x => streak.y.abs() < sight.reach_at(x))
+}

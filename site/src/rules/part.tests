@@ -21,6 +21,14 @@ test "a part has to come within an eighth of the eye's width, at some time in th
   expect sun.is_in([Streak { ..too_far, drift: -side / 10.0 }])
 }
 
+test "a stare counts only while the kite's middle is inside the eye" {
+  // At this height, the eye's edge is 315.3 from its middle.
+  near_the_edge = Part { streaks: [Streak { ..still_sun, x: 260.0 }] }
+  leaving = Streak { ..still_sun, x: 300.0, drift: 1.0 }
+  expect near_the_edge.is_in([leaving])
+    and not near_the_edge.is_in([Streak { ..leaving, x: 301.0 }])
+}
+
 test "a kite that flies far above or below a part's place doesn't count" {
   expect not sun.is_in([Streak { ..still_sun, y: still_sun.y + each(-91.0, 200.0) }])
 }
