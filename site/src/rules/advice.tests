@@ -71,6 +71,11 @@ test "a player who caught any one twin is told what's missing, and then about op
   }
 }
 
+test "a twin that drifts into the eye during a stare is explained too" {
+  told = play(Act.flower.request(), [stare_at(17_729, ticks: 400)]).advice
+  expect told.contains("leaves its opposite color")
+}
+
 test "mountains that were given a full stare are too strong" {
   outcome = play(Act.mountains.request(), [stare_at(6500), stare_at(15_000)])
   expect outcome.advice.starts_with(too_strong) and not outcome.advice.contains("longer")
