@@ -1,4 +1,5 @@
-import ./doze { Stare, longest_stare }
+import ./doze { Impression, Stare, longest_stare }
+import ./parade { Kite }
 import ./picture { develop }
 import ./playbill { Act }
 import ./request { Cue, Request }
@@ -74,6 +75,34 @@ test "a player who caught any one twin is told what's missing, and then about op
 test "a twin that drifts into the eye during a stare is explained too" {
   told = play(Act.flower.request(), [stare_at(17_729, ticks: 400)]).advice
   expect told.contains("leaves its opposite color")
+}
+
+fn expect_twin_explained(request: Request, twin: Kite, stare: Stare) {
+  (parade, parts) = (request.parade, request.parts())
+  unalike = Likeness { overall: 0, position: 0, color: 0, strength: 0 }
+  whole = parade.streak_of(twin, Impression { from: twin.due, stare: 80 })
+    else panic("a twin isn't in view when it's due")
+  third = develop([whole]).light() / 3
+  for slip_ms in -3000..=3000 by 150 {
+    caught = parade.streak_of(twin, Impression { from: twin.due + slip_ms, stare }) else continue
+    light = develop([caught]).light()
+    is_told = advise(unalike, [caught], parts, light_percent: 100).contains("opposite color")
+    if light >= third { expect is_told }
+    if light == 0 { expect not is_told }
+  }
+}
+
+test "wherever a twin is caught, it's explained if a third of it shows, and not if none does" {
+  set_time_limit(120s)
+
+  stare: Stare = each(80, 400)
+  for act in Act.all {
+    request = act.request()
+    for tableau in act.plan().tableaus {
+      twin = request.parade.kites.first_where(it => is_twin_of(it, tableau.kites[0])) else continue
+      expect_twin_explained(request, twin, stare)
+    }
+  }
 }
 
 test "mountains that were given a full stare are too strong" {
