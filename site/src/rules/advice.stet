@@ -1,8 +1,9 @@
 // What the verdict tells the player.
+import ./doze { full_stare }
 import ./likeness { Likeness, stars }
 import ./parade { Streak }
 import ./part { Part }
-import ./sight
+import ./picture { develop }
 
 const check_the_key = "Each kite leaves its opposite color, so check the key before you look."
 const mind_the_outlines = "Open your eyes just as the shadows fill their outlines."
@@ -42,12 +43,15 @@ fn tip_for(
   }
 }
 
-// A twin whose tip only strayed into the corner of the eye doesn't count.
 fn is_twin(streak: Streak, parts: [Part]) -> Bool {
   alike = parts.flat_map(part => part.streaks.filter(wanted => wanted.shape == streak.shape))
-  not alike.is_empty()
-    and alike.all(wanted => wanted.dye != streak.dye)
-    and streak.y.abs() < sight.reach_at(streak.x)
+  not alike.is_empty() and alike.all(wanted => wanted.dye != streak.dye) and is_noticeable(streak)
+}
+
+// More than a fifth of the kite got into the picture, and not just a tip at the edge of the eye.
+fn is_noticeable(streak: Streak) -> Bool {
+  whole = Streak { ..streak, x: 0.0, y: 0.0, stare: min(streak.stare, full_stare) }
+  5 * develop([streak]).light() > develop([whole]).light()
 }
 
 // As in "the green pines, the yellow sun and the red house".
