@@ -121,6 +121,16 @@ test "parts in the wrong order are blamed on strength, though their light adds u
   expect told.starts_with("On the whole") and told.contains("what you see first fades most")
 }
 
+test "the right flowers, a lap apart, are blamed on fading and not on the color key" {
+  told = play(Act.flower.request(), [stare_at(6500), stare_at(11_500 + 18_000)]).advice
+  expect not told.contains("opposite color") and told.contains("what you see first fades most")
+}
+
+test "mountains that were caught on time, and smeared by a long stare, are too strong" {
+  told = play(Act.mountains.request(), [stare_at(6500, ticks: 400), stare_at(15_000)]).advice
+  expect told.starts_with(too_strong)
+}
+
 type Slip = Int where -200 <= it <= 200
 
 // What a player does about one of the target's glimpses.
