@@ -274,3 +274,40 @@ test "a player whose stares were right, but late, isn't told to change them" {
     expect stars(outcome.judged.overall) == 3 or outcome.advice == mind_the_time
   }
 }
+
+type Laps = Int where 0 <= it <= 2
+
+// Each glimpse has its own slip, stare and lap.
+fn advice_for(request: Request, slips_ms: [Slip], stares: [Stare], laps: [Laps]) -> Text {
+  var presses = request.cues
+  for i, edit press in presses {
+    press.at += slips_ms[i] + laps[i] * request.parade.lap_ms
+    press.stare = stares[i]
+  }
+
+  play(request, presses.sorted_by(press => press.at)).advice
+}
+
+test "a player who caught just the right kites is never sent to the color key" (
+  slips_ms: [Slip; 5],
+  stares: [Stare; 5],
+  laps: [Laps; 5],
+  choice: Choice,
+) {
+  set_time_limit(120s)
+
+  // The flowers are always tried, since only they have to mix.
+  for request in [Act.flower.request(), choice.request()] {
+    expect not advice_for(request, slips_ms, stares, laps).contains("opposite color")
+  }
+}
+
+test "a player who pressed on time is never told to mind their timing" (
+  stares: [Stare; 5],
+  laps: [Laps; 5],
+  choice: Choice,
+) {
+  set_time_limit(120s)
+
+  expect not advice_for(choice.request(), [0; 5], stares, laps).contains(mind_the_time)
+}
