@@ -39,6 +39,9 @@ game harder. Space always works the eyes, so press the other buttons with Enter.
 - When the verdict blames strength, it calls a picture with less light than its target too faint, and
   advises a longer stare, and one with more too strong, and advises a shorter one. But if the light
   is within 5% of the target's, and each kite within 10% of its strength, it blames timing instead.
+- The verdict doesn't blame timing if every kite was caught within 0.04 seconds of its moment, nor
+  the choice of colors if no wrong kite was caught. If the right kites mix to the wrong color because
+  one is weaker, it says that.
 - Each picture of yours that isn't blank is kept in this browser's gallery, where you can save it as
   a postcard. Taking one down doesn't lose its stars. A picture that you leave unfinished is lost.
   Saved pictures and best scores are never judged again.

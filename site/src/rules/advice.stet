@@ -16,7 +16,6 @@ pub fn advise(judged: Likeness, picture: [Streak], parts: [Part], light_percent:
   if missing.is_empty() { tip } else { "It's missing {name_kites(missing)}. {tip}" }
 }
 
-// A kite that's out of place also blurs the strength along its edges, so timing is blamed first.
 fn tip_for(
   judged: Likeness,
   picture: [Streak],
@@ -30,12 +29,20 @@ fn tip_for(
     return "A glimpse was too faint to make out. Try a longer stare, and {mind_the_order}."
   }
 
-  if judged.color < min(judged.position, 80) { return check_the_key }
-  if judged.position < 85 or not missing.is_empty() { return mind_the_outlines }
+  // Even the right kites can mix to the wrong color.
+  is_off_color = judged.color < min(judged.position, 80)
+  if is_off_color and picture.any(streak => is_stray(streak, parts)) { return check_the_key }
+  if not missing.is_empty() { return mind_the_outlines }
 
-  // If the stares were right, that blur is all that's wrong with the strength.
-  if 95 <= light_percent <= 105 and parts.all(part => part.is_as_strong_in(picture)) {
+  // A kite that's out of place also spoils the color and the strength along its edges, so timing is
+  // blamed first. But a long stare's smear is out of place too, however well it was timed.
+  is_as_strong = parts.all(part => part.is_as_strong_in(picture))
+  is_only_blurred = is_as_strong and (is_off_color or 95 <= light_percent <= 105)
+  is_on_time = parts.all(part => part.is_on_time_in(picture))
+  if not is_on_time and (judged.position < 85 or is_only_blurred) {
     mind_the_outlines
+  } else if is_off_color and not is_as_strong {
+    "The kites are right, but they mix unevenly. Stare equally at each, and {mind_the_order}."
   } else if light_percent < 100 {
     "On the whole it's too faint. Try a longer stare, and {mind_the_order}."
   } else {
@@ -44,8 +51,14 @@ fn tip_for(
 }
 
 fn is_twin(streak: Streak, parts: [Part]) -> Bool {
-  alike = parts.flat_map(part => part.streaks.filter(wanted => wanted.shape == streak.shape))
-  not alike.is_empty() and alike.all(wanted => wanted.dye != streak.dye) and is_noticeable(streak)
+  parts.any(part => part.streaks.any(wanted => wanted.shape == streak.shape))
+    and is_stray(streak, parts)
+}
+
+// A kite that shows in the picture, and that the target doesn't have.
+fn is_stray(streak: Streak, parts: [Part]) -> Bool {
+  wanted = parts.flat_map(part => part.streaks)
+  not wanted.any(it => it.shape == streak.shape and it.dye == streak.dye) and is_noticeable(streak)
 }
 
 // More than a fifth of the kite got into the picture, and not just a tip at the edge of the eye.

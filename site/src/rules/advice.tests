@@ -1,5 +1,5 @@
 import ./doze { Impression, Stare, longest_stare }
-import ./parade { Kite }
+import ./parade { Kite, Parade }
 import ./picture { develop }
 import ./playbill { Act }
 import ./request { Cue, Request }
@@ -124,6 +124,21 @@ test "parts in the wrong order are blamed on strength, though their light adds u
 test "the right flowers, a lap apart, are blamed on fading and not on the color key" {
   told = play(Act.flower.request(), [stare_at(6500), stare_at(11_500 + 18_000)]).advice
   expect not told.contains("opposite color") and told.contains("what you see first fades most")
+}
+
+test "a right flower that's late is blamed on timing, and a short stare at one on the mix" {
+  request = Act.flower.request()
+  expect play(request, [stare_at(6500), stare_at(11_700)]).advice == mind_the_time
+  expect play(request, [stare_at(6500), stare_at(11_500, ticks: 40)]).advice
+    .starts_with("The kites are right, but they mix unevenly.")
+}
+
+test "a passerby of a clashing color, where a wanted kite should be, is blamed on color" {
+  request = Act.boat.request()
+  moon = request.parade.kites[0]
+  passerby = Kite { ..moon, shape: :sun, dye: :gold, due: 1000 }
+  crowded = Request { ..request, parade: Parade { ..request.parade, kites: [moon, passerby] } }
+  expect play(crowded, [stare_at(1000)]).advice.contains("leaves its opposite color")
 }
 
 test "mountains that were caught on time, and smeared by a long stare, are too strong" {

@@ -1,6 +1,6 @@
 // A part is what one of a target's glimpses catches. A small or faded one has so little light that
 // the pixels hardly notice its loss, so a picture is also searched for each part's kites.
-import ./doze { full_stare }
+import ./doze { full_stare, staring_tick_ms }
 import ./parade { Streak }
 import ./sight
 
@@ -9,6 +9,9 @@ const farthest = F64(2 * sight.half_width / 8)
 
 // A kite can't be made out if it has less than this much of its strength in the target.
 const faintest_percent = 20
+
+// Presses that are this near their moments earn three stars, if their stares are right.
+const on_time_ms = 40
 
 pub data Part { streaks: List<Streak> }
 
@@ -84,6 +87,14 @@ spec fn has_copy_of(wanted: Streak, picture: [Streak]) -> Bool {
 pub fn Part.is_placed_in(self, picture: [Streak]) -> Bool {
   @streaks.all(wanted => catches_of(wanted, picture)
     .any(caught => { ticks_in_sight(caught) >= min(caught.stare, full_stare) }))
+}
+
+// Whether each of its kites was at its place as the eyes opened.
+pub fn Part.is_on_time_in(self, picture: [Streak]) -> Bool {
+  @streaks.all(wanted => {
+    leeway = wanted.drift.abs() * F64(on_time_ms / staring_tick_ms)
+    catches_of(wanted, picture).any(caught => (caught.x - wanted.x).abs() <= leeway)
+  })
 }
 
 // Whether each of its kites is within a tenth of its strength in the target.
