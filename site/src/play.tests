@@ -88,6 +88,21 @@ test "a second glimpse adds to the first on the eyelid" {
   expect color_at(tab, -170.0, 40.0).g > 150 and color_at(tab, 100.0, -125.0).r > 245
 }
 
+test "pines that were caught twice stay at full brightness until their sum has faded below it" {
+  set_time_limit(120s)
+
+  tab = open_game("/paint/cottage")
+  wait(6s)
+  stare(tab, 800ms)
+  stare(tab, 800ms)
+  wait(10s)
+  tab.click("Finish now")
+  wait(200ms)
+
+  // Each stare leaves 220 of green, and still has three quarters of that.
+  expect color_at(tab, -170.0, 40.0).g == 255
+}
+
 test "half a stare leaves half as much" {
   tab = open_game("/")
   wait(6500ms)
