@@ -1,7 +1,9 @@
-import test_tabs { BrowserTab, css, role, wait }
-import ./play { is_dark, open_game, stare }
+import json
+import test_tabs { BrowserTab, TestColor, css, role, wait }
+import ./play { color_at, is_dark, open_game, stare }
 import ./requests { open_with, thumbnail_color }
 import ./rules/album { Album, keepsake_of, sample_album }
+import ./rules/picture
 import ./verdict { paint_the_boat, shown_score }
 
 with test_tabs
@@ -30,6 +32,61 @@ test "a finished picture hangs in the gallery as it was painted, even after a re
   }
 
   expect thumbnail_color(tab, role(:img, "The target"), -30.0, 115.0).r > 240
+}
+
+// Lit points of the first saved picture. They're away from its edges, which two canvases of
+// different sizes blur differently.
+fn even_points(tab: BrowserTab) -> List<(F64, F64)> {
+  album = json.decode<Album>(tab.stored(:local, "album") else panic("nothing was saved"))
+  kept = album.keepsakes.get(1) else panic("there's no first picture")
+  developed = picture.develop(kept.streaks)
+  var points = List<(F64, F64)>()
+  for y in -120..=120 by 30 {
+    for x in -240..=240 by 15 {
+      color = picture.color_at(developed, x, y)
+      corners = [(x - 4, y - 4), (x - 4, y + 4), (x + 4, y - 4), (x + 4, y + 4)]
+      is_even = corners.all(it => picture.color_at(developed, it.0, it.1) == color)
+      if is_even and color.brightness() > 0 { points.push((F64(x), F64(y))) }
+    }
+  }
+
+  points
+}
+
+fn is_no_dimmer(a: TestColor, b: TestColor) -> Bool {
+  rounding = 4
+  a.r + rounding >= b.r and a.g + rounding >= b.g and a.b + rounding >= b.b
+}
+
+test "however afterimages overlap and fade, the eyelid shows the picture that's kept" {
+  set_time_limit(120s)
+
+  // These pile up one color, several colors, and kites that cross within a single glimpse.
+  (name, waits) = each(
+    ("cottage", [6s, 0s, 20s].list()),
+    ("lighthouse", [1s, 0s, 1s, 0s, 12s].list()),
+    ("mountains", [7s, 15s].list()),
+  )
+
+  tab = open_game("/paint/{name}")
+  tab.set_frame_rate(5)
+  for i, time in waits {
+    if i > 0 { stare(tab, 800ms) }
+    wait(time)
+  }
+
+  tab.click("Finish now")
+  wait(400ms)
+  points = even_points(tab)
+  expect points.size >= 10
+  on_the_lid = points.map(((x, y)) => color_at(tab, x, y))
+
+  tab.click("Kept in your gallery")
+  tab.click(css(".frame"))
+  for i, (x, y) in points {
+    kept = thumbnail_color(tab, role(:img, "Your picture"), x, y)
+    expect is_no_dimmer(on_the_lid[i], kept) and is_no_dimmer(kept, on_the_lid[i])
+  }
 }
 
 test "a blank picture isn't kept" {

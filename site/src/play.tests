@@ -23,7 +23,7 @@ fn is_open(tab: BrowserTab) -> Bool {
 }
 
 // The color at a point of the scene, which is 1360 wide, with the eye's middle 290 from its top.
-fn color_at(tab: BrowserTab, x: F64, y: F64) -> TestColor {
+pub fn color_at(tab: BrowserTab, x: F64, y: F64) -> TestColor {
   scale = tab.bounding_box(css(".stage")).width / 1360.0
   tab.color_at(css(".stage"), (x + 680.0) * scale, (y + 290.0) * scale)
 }
