@@ -60,8 +60,7 @@ while a player's eyes stay shut, no impression is added, lengthened or freshened
 the picture brightens. A demonstration gains nothing either without spending a glimpse. It's also
 proved that meanwhile the parade goes on and each of the player's impressions fades, and that a
 finished picture never changes. How fast they fade is only tested. The shadows and outlines on the
-lid are guides, and are no part of the picture. Between glimpses the lid just dims its last drawing,
-so where lights had added up past full brightness, it looks dimmer than the picture that's judged.
+lid are guides, and are no part of the picture.
 
 **Each opening spends exactly one glimpse.** It's proved that a player's fresh press opens shut eyes,
 spends one glimpse and starts one impression at that moment, that nothing else a player does spends

@@ -41,8 +41,8 @@ fn even_points(tab: BrowserTab) -> List<(F64, F64)> {
   kept = album.keepsakes.get(1) else panic("there's no first picture")
   developed = picture.develop(kept.streaks)
   var points = List<(F64, F64)>()
-  for y in -120..=120 by 30 {
-    for x in -240..=240 by 15 {
+  for y in -120..=120 by 6 {
+    for x in -240..=240 by 6 {
       color = picture.color_at(developed, x, y)
       corners = [(x - 4, y - 4), (x - 4, y + 4), (x + 4, y - 4), (x + 4, y + 4)]
       is_even = corners.all(it => picture.color_at(developed, it.0, it.1) == color)
@@ -50,7 +50,8 @@ fn even_points(tab: BrowserTab) -> List<(F64, F64)> {
     }
   }
 
-  points
+  // Each one takes a moment to read back, so about fifty are spread over the picture.
+  points.chunks(points.size / 50 + 1).map(chunk => chunk[0])
 }
 
 fn is_no_dimmer(a: TestColor, b: TestColor) -> Bool {
@@ -65,7 +66,7 @@ test "however afterimages overlap and fade, the eyelid shows the picture that's 
   (name, waits) = each(
     ("cottage", [6s, 0s, 20s].list()),
     ("lighthouse", [1s, 0s, 1s, 0s, 12s].list()),
-    ("mountains", [7s, 15s].list()),
+    ("mountains", [6s, 15s].list()),
   )
 
   tab = open_game("/paint/{name}")

@@ -3,8 +3,7 @@ import browser
 import ./draw/carnival
 import ./draw/eye
 import ./draw/people
-import ./draw/plate { Plate }
-import ./rules/doze { Impression }
+import ./draw/plate { FadingPlate }
 import ./rules/round { Round }
 import ./saved
 
@@ -13,7 +12,7 @@ const blink_ms = 90.0
 pub view Stage(round: Round) {
   fn animate(canvas: HTMLCanvasElement) {
     pen = canvas.get_context("2d") else return
-    var lid = Lid {}
+    var lid = Lid { afterimage: FadingPlate() }
     var last_frame = await Window.next_frame()
     loop {
       fit(pen)
@@ -65,33 +64,15 @@ fn draw_scene(pen: CanvasRenderingContext2D, round: Round) {
   people.draw_dozer(pen, seconds, is_asleep: round.doze.phase != :open)
 }
 
-// Developing is too slow to do on every frame. But all impressions fade at the same rate, so a
-// plate is made once after each glimpse, and then dimmed as much as its newest impression has.
-type Developed { plate: Plate, impressions: List<Impression> }
-
-fn Developed.shine(self, pen: CanvasRenderingContext2D, round: Round) {
-  newest = @impressions.size - 1
-  now = round.doze.impressions.get(newest) else return
-  @plate.shine(pen, F64(now.freshness) / F64(@impressions[newest].freshness))
-}
-
-type Lid { openness: F64 = 0.0, developed: Developed? = none }
+type Lid { openness: F64 = 0.0, afterimage: FadingPlate }
 
 fn Lid.follow(edit self, round: Round, elapsed_ms: F64) {
   is_open = round.doze.phase == :open
   step = elapsed_ms / blink_ms
   @openness = (@openness + (if is_open { step } else { -step })).clamp(0.0, 1.0)
-
-  // A new try can begin and open its eyes between two frames, so the count alone wouldn't show it.
-  if @developed is some(it) and not round.doze.began_with(it.impressions) { @developed = none }
-
-  impressions = round.doze.impressions
-  if not is_open and @developed.map(it => it.impressions.size) != impressions.size {
-    @developed = Developed { plate: Plate(round.afterimage()), impressions }
-  }
 }
 
-fn Lid.draw(self, pen: CanvasRenderingContext2D, round: Round) {
+fn Lid.draw(edit self, pen: CanvasRenderingContext2D, round: Round) {
   parade = round.request.parade
   if @openness > 0.0 { eye.draw_view(pen, parade, round.smooth_clock()) }
 
@@ -103,7 +84,10 @@ fn Lid.draw(self, pen: CanvasRenderingContext2D, round: Round) {
     if saved.shows_outlines { eye.draw_outlines(pen, round.target) }
   }
 
-  if @developed is some(developed) { developed.shine(pen, round) }
+  // A stare's own impression is still growing, and shows once the eyes are shut.
+  impressions = round.doze.impressions
+  finished = impressions.size - (if round.doze.phase == :open { 1 } else { 0 })
+  @afterimage.shine(pen, parade.streaks(impressions[..finished]))
   pen.restore()
 
   eye.draw_rim(pen, @openness)

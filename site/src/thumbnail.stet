@@ -37,7 +37,7 @@ fn draw_on_eyelid(pen: CanvasRenderingContext2D, streaks: [Streak]) {
   pen.save()
   eye.clip_to_lid(pen, 0.0)
   eye.draw_darkness(pen)
-  Plate(streaks).shine(pen, 1.0)
+  Plate(streaks).shine(pen)
   pen.restore()
 }
 

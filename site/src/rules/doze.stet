@@ -189,15 +189,3 @@ fn Doze.keep_staring(edit self) {
   @impressions = @impressions.map(impression => impression.faded())
   @impressions[last] = Impression { from: newest.from, stare: newest.stare + 1 }
 }
-
-// Whether this doze began with these glimpses, however much they've faded since.
-pub fn Doze.began_with(self, earlier: [Impression]) -> Bool {
-  claim if adds_nothing(earlier, @impressions) { result }
-
-  if earlier.size > @impressions.size { return false }
-  for i, then in earlier {
-    if then.from != @impressions[i].from or then.stare != @impressions[i].stare { return false }
-  }
-
-  true
-}

@@ -38,17 +38,3 @@ test "the lids fall after four seconds, which finishes the picture if that was t
   pass(edit doze, 100)
   expect doze.impressions == [Impression { from: 0, stare: 400 }]
 }
-
-test "a doze tells its own earlier glimpses from another try's, even if there are as many" {
-  var doze = Doze(3), other = Doze(3)
-  pass(edit doze, 650)
-  doze.open_eyes()
-  doze.shut_eyes()
-  first = doze.impressions
-  pass(edit doze, 100)
-  doze.open_eyes()
-  expect doze.began_with(first) and not other.began_with(first)
-  other.open_eyes()
-  expect not other.began_with(first)
-  expect not doze.began_with([Impression { from: 6500, stare: 2 }])
-}
