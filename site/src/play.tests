@@ -236,6 +236,24 @@ test "every screen fits a phone and a tablet" {
   }
 }
 
+// How much wider the stage's drawing is shown than it was drawn, for its height.
+fn stretch(tab: BrowserTab) -> F64 {
+  shown = tab.bounding_box(css(".stage"))
+  [width, height] = ["width", "height"].filter_map(
+    it => tab.attribute(css(".stage"), it)?.to_float()
+  ) else panic("the stage has no size")
+  shown.width / shown.height / (width / height)
+}
+
+test "the stage isn't stretched on a 5K screen" {
+  set_time_limit(120s)
+
+  tab = open_game("/")
+  tab.resize(2560, 1440, pixel_ratio: 2.0)
+  wait(100ms)
+  expect 0.99 < stretch(tab) < 1.01
+}
+
 test "clicking about at random breaks nothing" {
   set_time_limit(120s)
 
