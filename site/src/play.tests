@@ -245,11 +245,14 @@ fn stretch(tab: BrowserTab) -> F64 {
   shown.width / shown.height / (width / height)
 }
 
-test "the stage isn't stretched on a 5K screen" {
+test "the stage isn't stretched on any screen, from a phone's to an 8K one" {
   set_time_limit(120s)
 
+  (width, height, pixel_ratio) =
+    each((390, 800, 3.0), (844, 390, 3.0), (1536, 864, 1.25), (2560, 1440, 2.0), (7680, 4320, 1.0))
+
   tab = open_game("/")
-  tab.resize(2560, 1440, pixel_ratio: 2.0)
+  tab.resize(width, height, pixel_ratio: pixel_ratio)
   wait(100ms)
   expect 0.99 < stretch(tab) < 1.01
 }
