@@ -8,6 +8,7 @@ import ./rules/round { Round }
 import ./saved
 
 const blink_ms = 90.0
+const most_pixels_across = 4096
 
 pub view Stage(round: Round) {
   fn animate(canvas: HTMLCanvasElement) {
@@ -36,9 +37,10 @@ pub view Stage(round: Round) {
 // Keeps the canvas sharp and the scene's whole height in view. A narrow screen loses the sides.
 fn fit(pen: CanvasRenderingContext2D) {
   canvas = pen.canvas
-  sharpness = min(window.device_pixel_ratio, 2.0)
-  width = (F64(canvas.client_width) * sharpness).to_int_clamped(1, 4096)
-  height = (F64(canvas.client_height) * sharpness).to_int_clamped(1, 4096)
+  longest_side = F64(max(canvas.client_width, canvas.client_height))
+  sharpness = min(min(window.device_pixel_ratio, 2.0), F64(most_pixels_across) / longest_side)
+  width = (F64(canvas.client_width) * sharpness).to_int_clamped(1, most_pixels_across)
+  height = (F64(canvas.client_height) * sharpness).to_int_clamped(1, most_pixels_across)
   if canvas.width != width or canvas.height != height {
     canvas.width = width
     canvas.height = height
