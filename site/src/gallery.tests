@@ -143,6 +143,18 @@ test "Undo in one tab keeps what another did meanwhile, and a taken down picture
   expect tabs[0].texts(css(".tally")) == ["5 of 27 stars"]
 }
 
+test "a closer look that another tab's Take down closed isn't opened again by its Undo" {
+  set_time_limit(120s)
+
+  tabs = [open_with(sample_album(), "/gallery"), open_game("/gallery")]
+  for tab in tabs { tab.click(css(".frame", showing: "No. 2")) }
+  expect tabs[0].count(role(:dialog)) == 1
+  tabs[1].click("Take down")
+  expect tabs[0].count(role(:dialog)) == 0
+  tabs[1].click("Undo")
+  expect captions(tabs[0]).size == 4 and tabs[0].count(role(:dialog)) == 0
+}
+
 test "a finished picture is kept just once, whatever is pressed afterward" {
   set_time_limit(120s)
 
