@@ -155,6 +155,26 @@ test "a closer look that another tab's Take down closed isn't opened again by it
   expect captions(tabs[0]).size == 4 and tabs[0].count(role(:dialog)) == 0
 }
 
+test "whatever happens to the saved album, a closer look stays open only while its picture hangs" {
+  set_time_limit(120s)
+
+  var without_it = sample_album(), without_another = sample_album()
+  without_it.take_down(2)
+  without_another.take_down(3)
+  (text, is_open): (Text?, Bool) = each(
+    (some(json.encode(without_another)), true),
+    (some(json.encode(without_it)), false),
+    (some("[oops"), false),
+    (none, false),
+  )
+
+  tab = open_with(sample_album(), "/gallery")
+  tab.click(css(".frame", showing: "No. 2"))
+  tab.store(:local, "album", text)
+  tab.store(:local, "album", json.encode(sample_album()))
+  expect captions(tab).size == 4 and (tab.count(role(:dialog)) == 1) == is_open
+}
+
 test "a finished picture is kept just once, whatever is pressed afterward" {
   set_time_limit(120s)
 
