@@ -14,6 +14,13 @@ pub view Gallery() {
   var chosen: Int? = none
   live numbers = saved.kept.newest_first()
 
+  // Another tab can take the chosen picture down, and it isn't chosen if it comes back.
+  task forget_a_lost_choice {
+    run while @chosen is some(number) and not saved.kept.keepsakes.has(number)
+
+    @chosen = none
+  }
+
   <main class="wall" tabindex="-1">
     <header>
       <hgroup><h1>"Gallery"</h1><p>"All that you've seen with your eyes shut."</p></hgroup>

@@ -164,7 +164,8 @@ test "whatever happens to the saved album, a closer look stays open only while i
   (text, is_open): (Text?, Bool) = each(
     (some(json.encode(without_another)), true),
     (some(json.encode(without_it)), false),
-    (some("[oops"), false),
+    // An open tab goes on showing the last album that it could read.
+    (some("[oops"), true),
     (none, false),
   )
 
