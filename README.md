@@ -44,7 +44,8 @@ game harder. Space always works the eyes, so press the other buttons with Enter.
   one is weaker, it says that.
 - Each picture of yours that isn't blank is kept in this browser's gallery, where you can save it as
   a postcard. Taking one down doesn't lose its stars. A picture that you leave unfinished is lost.
-  Saved pictures and best scores are never judged again.
+  Saved pictures and best scores are never judged again. If what the browser saved is damaged, the
+  page opens with no pictures or stars, and doesn't say why.
 
 There are nine requests, and the page opens on the first of those with the fewest stars.
 **Surprise me** makes up more, and a surprise's address gives a friend the same parade.
@@ -62,10 +63,10 @@ proved that meanwhile the parade goes on and each of the player's impressions fa
 finished picture never changes. How fast they fade is only tested. The shadows and outlines on the
 lid are guides, and are no part of the picture.
 
-**Each opening spends exactly one glimpse.** It's proved that a player's fresh press opens shut eyes,
-spends one glimpse and starts one impression at that moment, that nothing else a player does spends
-any, and that the count never goes below zero. So is the rest of a hold: a second press changes
-nothing, the stare grows until the lids fall, and letting go shuts the eyes.
+**Each opening spends exactly one glimpse.** It's proved that a press opens shut eyes if nothing else
+is still held, spends one glimpse and starts one impression at that moment, that nothing else a
+player does spends any, and that the count never goes below zero. So is the rest of a hold: the stare
+grows until the lids fall, letting go shuts the eyes, and until then a second press changes nothing.
 
 **An afterimage is the opposite color, and stronger with a longer stare.** It's proved that a glimpse
 catches each kite that comes between the eye's corners, once, and no other. Each pixel is proved to
@@ -92,18 +93,19 @@ wrong strength, and the scores at which stars come, are only tested.
 
 **A picture that lacks a part never earns three stars.** It's proved that a part is found just when
 each of its kites was caught near enough and strongly enough, by the numbers under "How to play",
-and that three stars need that of every kite in the target. So a kite that stayed outside the eye, or
-has faded away, never counts. A picture with a part missing is held to its share and to 79%, and
-loses no more than that. One with every part scores just as its pixels do. It's only tested that a
-kite which counts has left light in the pixels, and that those numbers forgive a press 0.2 seconds
-off, half a stare or a lap's wait. The verdict's words are only tested too.
+and that three stars need that of every kite in the target. So a kite that shows in the target can't
+be matched by one that stayed outside the eye, or has faded away. A picture with a part missing is
+held to its share and to 79%, and loses no more than that. One with every part scores just as its
+pixels do. It's only tested that a kite which counts has left light in the pixels, and that those
+numbers forgive a press 0.2 seconds off, half a stare or a lap's wait. The verdict's words are only
+tested too.
 
 **The gallery keeps what's painted.** It's proved that a round makes a keepsake unless it's blank or a
 demonstration, that this has the player's own picture and its score, and that the page adds no other
 new picture. Keeping one replaces no other, and makes a first or better score its request's best.
-Taking down and putting back change just that picture, and nothing lowers a best. It's only tested
-that the page keeps each finished picture once, that the browser saves it, that Undo hands back the
-right one, and that the stars are added up.
+Taking down and putting back change just that picture, and none of these lowers a best. It's only
+tested that the page keeps each finished picture once, that it looks as it did on the eyelid, that
+the browser saves it, that Undo hands back the right one, and that the stars are added up.
 
 Page tests read back the figures, the lists and chosen pixels of the drawings. The music is tested
 only for its notes and its switch, and the postcard only for being a PNG.
