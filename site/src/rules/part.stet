@@ -85,8 +85,12 @@ spec fn has_copy_of(wanted: Streak, picture: [Streak]) -> Bool {
 
 // Whether each of its kites was caught near its place and well inside the eye, however faintly.
 pub fn Part.is_placed_in(self, picture: [Streak]) -> Bool {
-  @streaks.all(wanted => catches_of(wanted, picture)
-    .any(caught => { ticks_in_sight(caught) >= min(caught.stare, full_stare) }))
+  @streaks.all(wanted => catches_of(wanted, picture).any(is_well_in_sight))
+}
+
+// The eye's edge cost it none of its strength.
+fn is_well_in_sight(streak: Streak) -> Bool {
+  ticks_in_sight(streak) >= min(streak.stare, full_stare)
 }
 
 // Whether each of its kites was at its place as the eyes opened.
@@ -136,7 +140,6 @@ fn strength(streak: Streak) -> Int {
 // A kite that's near its place can still be outside the eye, where it leaves no light. So a stare
 // counts only while the kite's middle is inside.
 fn ticks_in_sight(streak: Streak) -> Int {
-  List
-    .filled_by(streak.stare, tick => streak.x + streak.drift * F64(tick))
-    .count(x => streak.y.abs() < sight.reach_at(x))
+  path = List.filled_by(streak.stare, tick => streak.x + streak.drift * F64(tick))
+  path.count(x => streak.y.abs() < sight.reach_at(x))
 }
