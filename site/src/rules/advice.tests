@@ -36,7 +36,29 @@ test "a star that never came inside the eye is missing, though it was near its p
   presses = [6000, 12_020, 18_500, 24_500, 31_000].map(at => stare_at(at))
   outcome = play(Act.lighthouse.request(), presses)
   expect outcome.judged.overall == 79
-  expect outcome.advice == "It's missing the violet cloud and the aqua star. " + mind_the_time
+  expect outcome.advice == "It's missing the aqua star. " + mind_the_time
+}
+
+test "a late boat that's near enough isn't named with the waves that aren't" {
+  outcome = play(Act.boat.request(), [stare_at(6500), stare_at(14_750)])
+  expect outcome.judged.overall == 50
+  expect outcome.advice == "It's missing the blue waves. " + mind_the_time
+}
+
+test "one lost pine is told from two" {
+  one = play(Act.cottage.request(), [6650, 13_500, 21_000].map(at => stare_at(at)))
+  expect one.judged.overall == 49
+  expect one.advice == "It's missing one of the green pines. " + mind_the_time
+
+  both = play(Act.cottage.request(), [stare_at(13_500), stare_at(21_000)])
+  expect both.judged.overall == 66
+  expect both.advice == "It's missing the green pines. " + mind_the_time
+}
+
+test "the reef's stems aren't named with its lost bubbles" {
+  outcome = play(Act.reef.request(), [6550, 12_000, 18_000, 24_000].map(at => stare_at(at)))
+  expect outcome.judged.overall == 75
+  expect outcome.advice == "It's missing the aqua bubbles. " + mind_the_time
 }
 
 test "a part that's a fifth of a second late, or a lap late, isn't missing" {
