@@ -1,5 +1,6 @@
 import ./doze { Impression, Stare, longest_stare }
 import ./parade { Kite, Parade }
+import ./part { Part }
 import ./picture { develop }
 import ./playbill { Act }
 import ./request { Cue, Request }
@@ -229,6 +230,63 @@ test "however parts are caught or lost, just the lost ones are named and cost th
   set_time_limit(120s)
 
   expect_fair_verdict(choice.request(), attempts)
+}
+
+// The names in a verdict's first sentence, as in ["the red boat", "one of the green pines"].
+fn names_in(advice: Str) -> List<Text> {
+  listed = advice.cut('.').0.strip_prefix("It's missing ") else return []
+  listed.replace(" and ", ", ").split_text(", ").list().map(name => Text(name))
+}
+
+// Each kite is searched for as a part of its own. No target has more than two of a kind.
+fn expect_just_the_lost_named(request: Request, presses: [Cue]) {
+  outcome = play(request, presses)
+  picture = if outcome.keepsake is some(kept) { kept.streaks } else { List<Streak>() }
+  target = request.target()
+  var expected = List<Text>()
+  for wanted in target {
+    kind = "{wanted.dye.leaves} {wanted.shape.name}"
+    alike = target.filter(it => it.dye == wanted.dye and it.shape == wanted.shape)
+    name = match (alike.count(it => not Part { streaks: [it] }.is_in(picture)), alike.size) {
+      (0, _) => continue
+      (1, 1) => "the {kind}"
+      (1, 2) => "one of the {kind}s"
+      (2, 2) => "the {kind}s"
+      else => panic("a target has three of a kind")
+    }
+
+    if not expected.has(name) { expected.push(name) }
+  }
+
+  expect names_in(outcome.advice) == expected
+}
+
+test "however early or late any one press is, just the kites that it lost are named" {
+  set_time_limit(120s)
+
+  request = Act.all[each(0..Act.all.size)].request()
+  for part in 0..request.cues.size {
+    for slip_ms in -900..=900 by 50 {
+      var presses = copy request.cues
+      presses[part].at += slip_ms
+      expect_just_the_lost_named(request, presses)
+    }
+  }
+}
+
+type WideSlip = Int where -900 <= it <= 900
+
+test "whatever is pressed, the verdict names every kite that's lacking, in order, and no other" (
+  slips_ms: [WideSlip; 5],
+  stares: [Stare; 5],
+  choice: Choice,
+) {
+  set_time_limit(120s)
+
+  request = choice.request()
+  var presses = copy request.cues
+  for i, edit press in presses { press = stare_at(press.at + slips_ms[i], ticks: stares[i]) }
+  expect_just_the_lost_named(request, presses)
 }
 
 const on_cue = Attempt.caught(0, false, false)
