@@ -33,9 +33,10 @@ game harder. Space always works the eyes, so press the other buttons with Enter.
   near at any time in a stare, on any lap, and several stares add up. But a stare only adds to that
   strength while the kite's middle is inside the eye.
 - A picture with a part missing scores at most the share of the parts that it has, and at most 79%.
-  Its verdict first names the kites of each missing part, by the color that they leave and their
-  shape. Then it explains opposite colors if you caught more than a fifth of a twin, which is the
-  right shape in the wrong color.
+- The verdict first names just the kites that fail that rule, in the target's order, by the color
+  that they leave and their shape. If only some of a kind fail, it says how many, as in "one of the
+  green pines". Then it explains opposite colors if you caught more than a fifth of a twin, which is
+  the right shape in the wrong color.
 - When the verdict blames strength, it calls a picture with less light than its target too faint, and
   advises a longer stare, and one with more too strong, and advises a shorter one. But if the light
   is within 5% of the target's, and each kite within 10% of its strength, it blames timing instead.

@@ -1,4 +1,4 @@
-// What the verdict tells the player.
+// The one piece of advice that a verdict gives.
 import ./doze { full_stare }
 import ./likeness { Likeness, stars }
 import ./parade { Streak }
@@ -11,20 +11,10 @@ const mind_the_order = "remember that what you see first fades most"
 
 // `light_percent` is all the light in the picture, as a percent of the target's.
 pub fn advise(judged: Likeness, picture: [Streak], parts: [Part], light_percent: Int) -> Text {
-  missing = parts.filter(part => not part.is_in(picture))
-  tip = tip_for(judged, picture, parts, missing, light_percent)
-  if missing.is_empty() { tip } else { "It's missing {name_kites(missing)}. {tip}" }
-}
-
-fn tip_for(
-  judged: Likeness,
-  picture: [Streak],
-  parts: [Part],
-  missing: [Part],
-  light_percent: Int,
-) -> Text {
   if stars(judged.overall) == 3 { return "That's just what was asked for." }
   if picture.any(streak => is_twin(streak, parts)) { return check_the_key }
+
+  missing = parts.filter(part => not part.is_in(picture))
   if missing.any(part => part.is_placed_in(picture)) {
     return "A glimpse was too faint to make out. Try a longer stare, and {mind_the_order}."
   }
@@ -65,16 +55,4 @@ fn is_stray(streak: Streak, parts: [Part]) -> Bool {
 fn is_noticeable(streak: Streak) -> Bool {
   whole = Streak { ..streak, x: 0.0, y: 0.0, stare: min(streak.stare, full_stare) }
   5 * develop([streak]).light() > develop([whole]).light()
-}
-
-// As in "the green pines, the yellow sun and the red house".
-fn name_kites(parts: [Part]) -> Text {
-  var counts = Map<Text, Int>()
-  for streak in parts.flat_map(part => part.streaks) {
-    counts.get_or_insert("the {streak.dye.leaves} {streak.shape.name}", 0) += 1
-  }
-
-  var names = counts.map((name, count) => "{name}{if count > 1 { "s" } else { "" }}")
-  last = names.pop() else panic("a missing part has no kites")
-  if names.is_empty() { last } else { "{names.join(", ")} and {last}" }
 }

@@ -28,10 +28,14 @@ pub fn Part.is_in(self, picture: [Streak]) -> Bool {
     every wanted in @streaks { shows_if_wanted(wanted, picture) }
   }
 
-  @streaks.all(wanted => {
-    catches = catches_of(wanted, picture)
-    not catches.is_empty() and 100 * catches.sum(strength) >= faintest_percent * strength(wanted)
-  })
+  @streaks.all(wanted => is_caught(wanted, picture))
+}
+
+pub fn is_caught(wanted: Streak, picture: [Streak]) -> Bool {
+  claim result == can_be_made_out(wanted, picture)
+
+  catches = catches_of(wanted, picture)
+  not catches.is_empty() and 100 * catches.sum(strength) >= faintest_percent * strength(wanted)
 }
 
 // README.md's rule, with its own numbers: the catches near a kite's place add up to a fifth of it.

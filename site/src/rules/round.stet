@@ -5,6 +5,7 @@ import ./doze {
   Doze, Impression, adds_nothing, adds_nothing_in_the_dark, full_stare, have_all_faded,
   longest_stare, spends_one_for_each_opening, tick_ms,
 }
+import ./lack { find_lacks, name_lacks }
 import ./likeness { Likeness, stars }
 import ./parade { Streak }
 import ./part { Part, can_be_made_out, shows_if_wanted }
@@ -280,7 +281,9 @@ pub fn Round.outcome(self) -> Outcome {
 
   prove (parts_found == @parts.size) == every part in @parts { part.is_in(streaks) }
   judged = likeness.judge(painted, asked_for).capped(parts_found, @parts.size)
-  advice = advise(judged, streaks, @parts, light_percent: painted.light() * 100 / asked_for.light())
+  lacks = find_lacks(streaks, @target)
+  tip = advise(judged, streaks, @parts, light_percent: painted.light() * 100 / asked_for.light())
+  advice = if lacks.is_empty() { tip } else { "{name_lacks(lacks)} {tip}" }
   if @is_demonstration or painted.is_blank() { return Outcome { judged, advice, keepsake: none } }
 
   keepsake = Keepsake { request: @request.name, wish: @request.wish, judged, streaks }
