@@ -4,7 +4,7 @@ import ./play { color_at, is_dark, open_game, stare }
 import ./requests { open_with, thumbnail_color }
 import ./rules/album { Album, keepsake_of, sample_album }
 import ./rules/picture
-import ./verdict { paint_the_boat, shown_score }
+import ./verdict { paint_the_boat, shown_score, stare_at }
 
 with test_tabs
 
@@ -32,6 +32,65 @@ test "a finished picture hangs in the gallery as it was painted, even after a re
   }
 
   expect thumbnail_color(tab, role(:img, "The target"), -30.0, 115.0).r > 240
+}
+
+const half_a_boat = "Has 1 of 2 parts, so it scores at most 50%."
+const no_moon = "It's missing the yellow moon and the yellow star."
+
+// Opens the only picture, which is a boat with no moon, and checks its figures and its sentences.
+fn expect_moonless_boat(tab: BrowserTab, account: [Str]) {
+  tab.click(css(".frame"))
+  expect tab.is_visible("What you saw: 50% alike")
+  expect tab.texts(css(".part")) == ["Position 92%", "Color 99%", "Strength 97%"]
+  expect tab.texts(css(".close-look p")) == account.map(line => Text(line))
+}
+
+test "a capped score is explained in the verdict, and in the gallery after a reload or an Undo" {
+  set_time_limit(120s)
+
+  tab = open_game("/")
+  wait(14s)
+  stare(tab, 800ms)
+  tab.click("Finish now")
+  expect shown_score(tab) == 50 and tab.is_visible(half_a_boat)
+
+  tab.click("Kept in your gallery")
+  tab.reload()
+  expect_moonless_boat(tab, [no_moon, half_a_boat])
+  tab.click("Take down")
+  tab.click("Undo")
+  expect_moonless_boat(tab, [no_moon, half_a_boat])
+}
+
+test "nothing is said of parts for a picture that has them all" {
+  set_time_limit(120s)
+
+  tab = open_game("/")
+  stare_at(tab, [6800, 14_000])
+  expect shown_score(tab) == 89 and tab.name_of(css(".score .stars")) == "3 of 3 stars"
+  expect tab.texts(css(".verdict p")) == ["That's just what was asked for."]
+
+  tab.click("Kept in your gallery")
+  tab.click(css(".frame"))
+  expect tab.is_visible("What you saw: 89% alike") and tab.count(css(".close-look p")) == 0
+}
+
+// The page saved this before a picture kept any account of its parts.
+const early_album = `{"keepsakes":[[1,{"request":"boat","wish":"A red boat under a yellow moon",`
+  + `"judged":{"overall":50,"position":92,"color":99,"strength":97},"streaks":[`
+  + `{"shape":"boat","dye":"teal","size":240,"x":-30,"y":35,"drift":0.12,"stare":81,`
+  + `"freshness":1000000},`
+  + `{"shape":"waves","dye":"gold","size":330,"x":-10,"y":168,"drift":-0.14,"stare":81,`
+  + `"freshness":1000000}]}]],"last_number":1,"best":{"boat":50}}`
+
+test "a picture that was saved with no account of its parts isn't judged again" {
+  tab = open_game("/requests")
+  tab.store(:local, "album", early_album)
+  tab.reload()
+  expect tab.texts(css(".tally")) == ["1 of 27 stars"]
+  tab.click("Gallery")
+  expect_moonless_boat(tab, [])
+  expect tab.stored(:local, "album") == early_album
 }
 
 // Lit points of the first saved picture. They're away from its edges, which two canvases of

@@ -12,6 +12,23 @@ pub fn paint_the_boat(tab: BrowserTab, each_stare: Duration = 800ms) {
   stare(tab, each_stare)
 }
 
+// Gives a full stare at each of these times on the parade's clock, to the tick. That takes a frame
+// for each tick, so it dozes at a lower rate until the time is near.
+pub fn stare_at(tab: BrowserTab, moments_ms: [Int]) {
+  var clock = 0
+  for at in moments_ms {
+    ticks = (at - clock).ceil_div(10)
+    tab.set_frame_rate(10)
+    wait(100ms * (ticks / 10 - 1))
+    tab.set_frame_rate(100)
+    wait(10ms * (ticks % 10 + 10))
+
+    // The press is the first of a full stare's 80 ticks, and each of the others is 1 ms of parade.
+    stare(tab, 790ms)
+    clock += 10 * ticks + 79
+  }
+}
+
 pub fn shown_score(tab: BrowserTab) -> Int { percent_in(tab.texts(css(".score strong"))[0]) }
 
 fn percent_in(text: Str) -> Int {
