@@ -3,7 +3,11 @@ import test_tabs { BrowserTab, TestColor, css, role, wait }
 import ./play { color_at, is_dark, open_game, stare }
 import ./requests { open_with, thumbnail_color }
 import ./rules/album { Album, keepsake_of, sample_album }
+import ./rules/doze { Stare }
 import ./rules/picture
+import ./rules/playbill { Act }
+import ./rules/request { Cue }
+import ./rules/round
 import ./verdict { paint_the_boat, shown_score, stare_at }
 
 with test_tabs
@@ -60,6 +64,68 @@ test "a capped score is explained in the verdict, and in the gallery after a rel
   tab.click("Take down")
   tab.click("Undo")
   expect_moonless_boat(tab, [no_moon, half_a_boat])
+}
+
+test "the verdict and the closer look give the same account, whether or not the cap was reached" {
+  set_time_limit(120s)
+
+  (name, moments_ms, score, lost, found, limit) = each(
+    ("boat", [6500, 14_750].list(), 50, "the blue waves", "1 of 2", 50),
+    (
+      "lighthouse",
+      [6000, 12_020, 18_500, 24_500, 31_000].list(),
+      79,
+      "the aqua star",
+      "4 of 5",
+      79,
+    ),
+    ("cottage", [6650, 13_500, 21_000].list(), 49, "one of the green pines", "2 of 3", 66),
+    ("reef", [6550, 12_000, 18_000, 24_000].list(), 75, "the aqua bubbles", "3 of 4", 75),
+  )
+
+  names = "It's missing {lost}."
+  cap = "Has {found} parts, so it scores at most {limit}%."
+  tab = open_game("/paint/{name}")
+  stare_at(tab, moments_ms)
+  expect shown_score(tab) == score
+  expect tab.texts(css(".verdict p"))
+    == ["{names} Open your eyes just as the shadows fill their outlines.", cap]
+
+  tab.click("Kept in your gallery")
+  tab.click(css(".frame"))
+  expect tab.texts(css(".close-look p")) == [names, cap]
+}
+
+type Slip = Int where -900 <= it <= 900
+
+test "whatever was painted, its closer look has the verdict's names and its limit, or neither" (
+  slips_ms: [Slip; 5],
+  stares: [Stare; 5],
+) {
+  set_time_limit(120s)
+
+  // A page is slow to open, so it shows a picture for each request.
+  var album = Album(), accounts = List<List<Text>>()
+  for act in Act.all {
+    request = act.request()
+    presses = List.filled_by(request.cues.size, i => {
+      Cue { at: request.cues[i].at + slips_ms[i], stare: stares[i] }
+    })
+
+    outcome = round.play(request, presses)
+    kept = outcome.keepsake else continue
+    (found, wanted) = (request.parts().count(part => part.is_in(kept.streaks)), presses.size)
+    cap = "Has {found} of {wanted} parts, so it scores at most {min(100 * found / wanted, 79)}%."
+    accounts.push(if found == wanted { [] } else { ["{outcome.advice.cut('.').0}.", cap] })
+    album.keep(kept)
+  }
+
+  tab = open_with(album, "/gallery")
+  for i, account in accounts {
+    tab.click(css(".frame", showing: "No. {i + 1}"))
+    expect tab.texts(css(".close-look p")) == account
+    tab.click("Close")
+  }
 }
 
 test "nothing is said of parts for a picture that has them all" {
