@@ -32,7 +32,8 @@ game harder. Space always works the eyes, so press the other buttons with Enter.
   a fifth of its strength in the target.** Otherwise the part is missing. It's enough to come that
   near at any time in a stare, on any lap, and several stares add up. But a stare only adds to that
   strength while the kite's middle is inside the eye.
-- A picture with a part missing scores at most the share of the parts that it has, and at most 79%.
+- A picture with a part missing scores at most the share of the parts that it has, rounded down, and
+  at most 79%. A line under its figures says so, even if it scored less than that.
 - The verdict first names just the kites that fail that rule, in the target's order, by the color
   that they leave and their shape. If only some of a kind fail, it says how many, as in "one of the
   green pines". Then it explains opposite colors if you caught more than a fifth of a twin, which is
@@ -45,8 +46,10 @@ game harder. Space always works the eyes, so press the other buttons with Enter.
   one is weaker, it says that.
 - Each picture of yours that isn't blank is kept in this browser's gallery, where you can save it as
   a postcard. Taking one down doesn't lose its stars. A picture that you leave unfinished is lost.
-  Saved pictures and best scores are never judged again. If what the browser saved is damaged, the
-  page opens with no pictures or stars, and doesn't say why.
+- A closer look in the gallery names the same missing kites as the verdict did, and has the same line
+  about parts. Both are saved with the picture. Saved pictures and best scores are never judged
+  again, so a picture that was saved without them shows neither.
+- If what the browser saved is damaged, the page opens with no pictures or stars, and doesn't say why.
 
 There are nine requests, and the page opens on the first of those with the fewest stars.
 **Surprise me** makes up more, and a surprise's address gives a friend the same parade.
@@ -98,15 +101,22 @@ and that three stars need that of every kite in the target. So a kite that shows
 be matched by one that stayed outside the eye, or has faded away. A picture with a part missing is
 held to its share and to 79%, and loses no more than that. One with every part scores just as its
 pixels do. It's only tested that a kite which counts has left light in the pixels, and that those
-numbers forgive a press 0.2 seconds off, half a stare or a lap's wait. The verdict's words are only
-tested too.
+numbers forgive a press 0.2 seconds off, half a stare or a lap's wait.
+
+**The verdict names every kite that the picture lacks, and none that it has.** It's proved that a
+picture gets an account of what's missing just when one of its target's kites fails that same rule.
+The account counts each such kite once, under its color and shape, and counts no other. It's also
+proved to have the right number of parts and the right limit, and that the score is the lower of that
+limit and what the pixels earn. Putting it into words, the order of the names and the advice that
+follows are only tested.
 
 **The gallery keeps what's painted.** It's proved that a round makes a keepsake unless it's blank or a
-demonstration, that this has the player's own picture and its score, and that the page adds no other
-new picture. Keeping one replaces no other, and makes a first or better score its request's best.
-Taking down and putting back change just that picture, and none of these lowers a best. It's only
-tested that the page keeps each finished picture once, that it looks as it did on the eyelid, that
-the browser saves it, that Undo hands back the right one, and that the stars are added up.
+demonstration, that this has the player's own picture, its score and its verdict's account of what's
+missing, and that the page adds no other new picture. Keeping one replaces no other, and makes a
+first or better score its request's best. Taking down and putting back change just that picture, and
+none of these lowers a best. It's only tested that the page keeps each finished picture once, that it
+looks as it did on the eyelid, that the browser saves it, that a closer look shows its account, that
+Undo hands back the right one, and that the stars are added up.
 
 Page tests read back the figures, the lists and chosen pixels of the drawings. The music is tested
 only for its notes and its switch, and the postcard only for being a PNG.

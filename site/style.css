@@ -204,6 +204,8 @@ h2 { font-family: var(--font-heading); }
 .stars .earned { color: #eda412; }
 
 .parts { min-width: 13rem; font-size: 0.85rem; }
+.parts p { margin-top: 0.2rem; color: var(--brass); }
+.verdict .parts p { contain: inline-size; }
 .part { display: grid; grid-template-columns: 4rem 1fr 2.8rem; align-items: center; }
 .part > :last-child { text-align: end; }
 .bar { height: 0.45rem; overflow: hidden; border-radius: 1rem; background: rgb(0 0 0 / 0.3); }

@@ -75,7 +75,8 @@ view CloseLook(number: Int, keepsake: Keepsake, on.close) {
         </figure>
       }
     </div>
-    <Parts judged={keepsake.judged}/>
+    if keepsake.shortfall is some(shortfall) { <p>{shortfall.name_kites()}</p> }
+    <Parts judged={keepsake.judged} shortfall={keepsake.shortfall}/>
     <footer class="row">
       <button
         on.click={

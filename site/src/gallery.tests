@@ -1,9 +1,10 @@
 import json
+import random
 import test_tabs { BrowserTab, TestColor, css, role, wait }
 import ./play { color_at, is_dark, open_game, stare }
 import ./requests { open_with, thumbnail_color }
+import ./rules/advice { expected_account }
 import ./rules/album { Album, keepsake_of, sample_album }
-import ./rules/doze { Stare }
 import ./rules/picture
 import ./rules/playbill { Act }
 import ./rules/request { Cue }
@@ -96,30 +97,24 @@ test "the verdict and the closer look give the same account, whether or not the 
   expect tab.texts(css(".close-look p")) == [names, cap]
 }
 
-type Slip = Int where -900 <= it <= 900
-
-test "whatever was painted, its closer look has the verdict's names and its limit, or neither" (
-  slips_ms: [Slip; 5],
-  stares: [Stare; 5],
-) {
+test "whatever was painted, its closer look has the verdict's names and its limit, or neither" {
   set_time_limit(120s)
 
-  // A page is slow to open, so it shows a picture for each request.
-  var album = Album(), accounts = List<List<Text>>()
+  // A page is too slow for hundreds of runs, so each of a few shows a picture for every request.
+  var rng = random.new(each(0..3)), album = Album(), accounts = List<List<Text>>()
   for act in Act.all {
     request = act.request()
-    presses = List.filled_by(request.cues.size, i => {
-      Cue { at: request.cues[i].at + slips_ms[i], stare: stares[i] }
-    })
+    var presses = copy request.cues
+    for edit press in presses {
+      press = Cue { at: press.at + rng.between(-600, 600), stare: rng.between(10, 120) }
+    }
 
     outcome = round.play(request, presses)
-    kept = outcome.keepsake else continue
-    (found, wanted) = (request.parts().count(part => part.is_in(kept.streaks)), presses.size)
-    cap = "Has {found} of {wanted} parts, so it scores at most {min(100 * found / wanted, 79)}%."
-    accounts.push(if found == wanted { [] } else { ["{outcome.advice.cut('.').0}.", cap] })
-    album.keep(kept)
+    album.keep(outcome.keepsake else panic("a picture wasn't kept"))
+    accounts.push(expected_account(request, outcome))
   }
 
+  expect accounts.any(it => it.is_empty()) and accounts.any(it => not it.is_empty())
   tab = open_with(album, "/gallery")
   for i, account in accounts {
     tab.click(css(".frame", showing: "No. {i + 1}"))

@@ -92,7 +92,7 @@ pub view Play(request: Request) {
 
 view Finished(round: Round, outcome: Outcome, on.retry) {
   <footer class="controls finished">
-    <Verdict judged={outcome.judged} advice={outcome.advice}/>
+    <Verdict judged={outcome.judged} shortfall={outcome.shortfall} advice={outcome.advice}/>
     <div class="tools">
       <button on.click={on.retry()}>
         <Icon name={icons.rotate_ccw}/>

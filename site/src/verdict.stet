@@ -1,22 +1,24 @@
 // How well a finished picture matches its target.
+import ./rules/lack { Shortfall }
 import ./rules/likeness { Likeness, Percent, stars }
 
-pub view Verdict(judged: Likeness, advice: Str) {
+pub view Verdict(judged: Likeness, shortfall: Shortfall?, advice: Str) {
   <section class="verdict" tabindex="-1" autofocus aria-label="Verdict">
     <div class="score">
       <strong>"{judged.overall}%"</strong>
       <Stars overall={judged.overall}/>
     </div>
     <hgroup><h2>{headline(stars(judged.overall))}</h2><p>{advice}</p></hgroup>
-    <Parts judged={judged}/>
+    <Parts judged={judged} shortfall={shortfall}/>
   </section>
 }
 
-pub view Parts(judged: Likeness) {
+pub view Parts(judged: Likeness, shortfall: Shortfall?) {
   <div class="parts">
     <Part label="Position" percent={judged.position}/>
     <Part label="Color" percent={judged.color}/>
     <Part label="Strength" percent={judged.strength}/>
+    if shortfall is some(it) { <p>{it.explain_limit()}</p> }
   </div>
 }
 

@@ -238,6 +238,14 @@ fn names_in(advice: Str) -> List<Text> {
   listed.replace(" and ", ", ").split_text(", ").list().map(name => Text(name))
 }
 
+// What the gallery should say of a kept picture: its verdict's first sentence, and then its limit.
+pub fn expected_account(request: Request, outcome: Outcome) -> List<Text> {
+  kept = outcome.keepsake else return []
+  (found, wanted) = (request.parts().count(part => part.is_in(kept.streaks)), request.cues.size)
+  cap = "Has {found} of {wanted} parts, so it scores at most {min(100 * found / wanted, 79)}%."
+  if found == wanted { [] } else { ["{outcome.advice.cut('.').0}.", cap] }
+}
+
 // Each kite is searched for as a part of its own. No target has more than two of a kind.
 fn expect_just_the_lost_named(request: Request, presses: [Cue]) {
   outcome = play(request, presses)
@@ -259,6 +267,10 @@ fn expect_just_the_lost_named(request: Request, presses: [Cue]) {
   }
 
   expect names_in(outcome.advice) == expected
+
+  shortfall = outcome.keepsake?.shortfall
+  account: List<Text> = if shortfall is some(it) { [it.name_kites(), it.explain_limit()] } else { [] }
+  expect account == expected_account(request, outcome)
 }
 
 test "however early or late any one press is, just the kites that it lost are named" {

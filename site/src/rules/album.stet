@@ -1,11 +1,19 @@
 // The pictures that a player has kept, and their best likeness for each request.
 import json { Json }
+import ./lack { Shortfall }
 import ./likeness { Likeness, Percent, stars }
 import ./parade { Streak }
 import ./playbill { Act }
 
 // A keepsake has its own streaks, so it looks the same even if its parade is later changed.
-pub data Keepsake { request: Text, wish: Text, judged: Likeness, streaks: List<Streak> }
+pub data Keepsake {
+  request: Text,
+  wish: Text,
+  judged: Likeness,
+  streaks: List<Streak>,
+  // This is none if it has every part, or was saved before these were kept.
+  shortfall: Shortfall? = none,
+}
 
 pub Keepsake is Json
 

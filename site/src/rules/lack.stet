@@ -1,11 +1,21 @@
-// Which of a target's kites a picture lacks, and what to call them.
+// Which of a target's kites a picture lacks, what to call them, and what that does to its score.
+import json { Json }
 import ./colors { Dye }
+import ./likeness { Percent }
 import ./parade { Streak }
 import ./part { can_be_made_out, is_caught }
 import ./shapes { Shape }
 
 // The target has `wanted` kites of this color and shape, and the picture lacks `lost` of them.
 pub data Lack { dye: Dye, shape: Shape, lost: Int, wanted: Int } where 1 <= lost <= wanted
+
+pub Lack is Json
+
+// The account of a picture that has a part missing. `limit` is the most that it could score.
+pub data Shortfall { parts_found: Int, parts_wanted: Int, limit: Percent, lacks: List<Lack> }
+  where 0 <= parts_found < parts_wanted and lacks.size > 0
+
+pub Shortfall is Json
 
 fn Lack.is_of(self, kite: Streak) -> Bool { kite.dye == @dye and kite.shape == @shape }
 
@@ -42,9 +52,13 @@ spec fn is_counted_right(lack: Lack, picture: [Streak], target: [Streak]) -> Boo
   lack.wanted == alike.size and lack.lost == alike.count(kite => not can_be_made_out(kite, picture))
 }
 
+pub fn Shortfall.explain_limit(self) -> Text {
+  "Has {@parts_found} of {@parts_wanted} parts, so it scores at most {@limit}%."
+}
+
 // As in "It's missing one of the green pines, the yellow sun and the red house."
-pub fn name_lacks(lacks: [Lack]) -> Text {
-  var names = lacks.map(lack => lack.name())
+pub fn Shortfall.name_kites(self) -> Text {
+  var names = @lacks.map(lack => lack.name())
   last = names.pop() else panic("nothing is missing")
   "It's missing {if names.is_empty() { last } else { "{names.join(", ")} and {last}" }}."
 }

@@ -67,11 +67,13 @@ pub fn judge(painted: Picture, target: Picture) -> Likeness {
   }
 }
 
-// Holds a picture that lacks a part to the share of the parts that it has, and below three stars.
-pub fn Likeness.capped(self, parts_found: Int, parts_wanted: Int) -> Likeness {
-  if parts_found == parts_wanted { return self }
-  cap = min(percent(parts_found, parts_wanted), three_stars - 1)
-  Likeness { ..self, overall: min(@overall, cap) }
+// A picture that lacks a part is held to the share of the parts that it has, and below three stars.
+pub fn limit_for(parts_found: Int, parts_wanted: Int) -> Percent {
+  min(percent(parts_found, parts_wanted), three_stars - 1)
+}
+
+pub fn Likeness.capped(self, limit: Percent) -> Likeness {
+  Likeness { ..self, overall: min(@overall, limit) }
 }
 
 spec fn share_nothing(a: Color, b: Color) -> Bool {

@@ -5,7 +5,7 @@ import ./doze {
   Doze, Impression, adds_nothing, adds_nothing_in_the_dark, full_stare, have_all_faded,
   longest_stare, spends_one_for_each_opening, tick_ms,
 }
-import ./lack { find_lacks, name_lacks }
+import ./lack { Shortfall, are_the_lacks, find_lacks }
 import ./likeness { Likeness, stars }
 import ./parade { Streak }
 import ./part { Part, can_be_made_out, shows_if_wanted }
@@ -208,7 +208,7 @@ pub fn Round.stare_percent(self) -> Int {
 }
 
 // A blank picture or a demonstration makes no keepsake.
-pub data Outcome { judged: Likeness, advice: Text, keepsake: Keepsake? }
+pub data Outcome { judged: Likeness, shortfall: Shortfall?, advice: Text, keepsake: Keepsake? }
 
 pub fn Round.outcome(self) -> Outcome {
   spec found = @parts.count(part => part.is_in(@afterimage()))
@@ -235,12 +235,27 @@ pub fn Round.outcome(self) -> Outcome {
   claim result.judged.overall >= min(by_pixels.overall, 79)
     or (result.judged.overall + 1) * @parts.size > 100 * found
 
+  // A picture has a shortfall just when it lacks a kite, and nothing else lowers its score.
+  claim (result.shortfall is none)
+    == every wanted in @target { can_be_made_out(wanted, @afterimage()) }
+
+  claim if result.shortfall is some(shortfall) {
+    are_the_lacks(shortfall.lacks, @afterimage(), @target)
+      and shortfall.parts_found == found
+      and shortfall.parts_wanted == @parts.size
+      and shortfall.limit == min(100 * found / @parts.size, 79)
+      and result.judged.overall == min(by_pixels.overall, shortfall.limit)
+  } else {
+    result.judged == by_pixels
+  }
+
   // Each of a player's pictures is kept unless it's blank, just as they saw it and as it was
   // judged.
   claim (result.keepsake is none) == (@is_demonstration or develop(@afterimage()).is_blank())
   claim if result.keepsake is some(kept) {
     identical(kept.streaks, @request.parade.streaks(@doze.impressions))
       and kept.judged == result.judged
+      and kept.shortfall == result.shortfall
       and kept.request == @request.name
       and kept.wish == @request.wish
   }
@@ -280,14 +295,22 @@ pub fn Round.outcome(self) -> Outcome {
   }
 
   prove (parts_found == @parts.size) == every part in @parts { part.is_in(streaks) }
-  judged = likeness.judge(painted, asked_for).capped(parts_found, @parts.size)
-  lacks = find_lacks(streaks, @target)
-  tip = advise(judged, streaks, @parts, light_percent: painted.light() * 100 / asked_for.light())
-  advice = if lacks.is_empty() { tip } else { "{name_lacks(lacks)} {tip}" }
-  if @is_demonstration or painted.is_blank() { return Outcome { judged, advice, keepsake: none } }
+  shortfall: Shortfall? = if parts_found == @parts.size {
+    none
+  } else {
+    limit = likeness.limit_for(parts_found, @parts.size)
+    Shortfall { parts_found, parts_wanted: @parts.size, limit, lacks: find_lacks(streaks, @target) }
+  }
 
-  keepsake = Keepsake { request: @request.name, wish: @request.wish, judged, streaks }
-  Outcome { judged, advice, keepsake }
+  judged = likeness.judge(painted, asked_for).capped(shortfall?.limit else 100)
+  tip = advise(judged, streaks, @parts, light_percent: painted.light() * 100 / asked_for.light())
+  advice = if shortfall is some(it) { "{it.name_kites()} {tip}" } else { tip }
+  if @is_demonstration or painted.is_blank() {
+    return Outcome { judged, shortfall, advice, keepsake: none }
+  }
+
+  keepsake = Keepsake { request: @request.name, wish: @request.wish, judged, streaks, shortfall }
+  Outcome { judged, shortfall, advice, keepsake }
 }
 
 // The page never calls this. It's here to prove that any target can be painted exactly, with
