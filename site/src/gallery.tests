@@ -137,7 +137,7 @@ test "nothing is said of parts for a picture that has them all" {
 }
 
 // The page saved this before a picture kept any account of its parts.
-const early_album = `{"keepsakes":[[1,{"request":"boat","wish":"A red boat under a yellow moon",`
+pub const early_album = `{"keepsakes":[[1,{"request":"boat","wish":"A red boat under a yellow moon",`
   + `"judged":{"overall":50,"position":92,"color":99,"strength":97},"streaks":[`
   + `{"shape":"boat","dye":"teal","size":240,"x":-30,"y":35,"drift":0.12,"stare":81,`
   + `"freshness":1000000},`
