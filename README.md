@@ -49,7 +49,11 @@ game harder. Space always works the eyes, so press the other buttons with Enter.
 - A closer look in the gallery names the same missing kites as the verdict did, and has the same line
   about parts. Both are saved with the picture. Saved pictures and best scores are never judged
   again, so a picture that was saved without them shows neither.
-- If what the browser saved is damaged, the page opens with no pictures or stars, and doesn't say why.
+- While what the browser saved can't be read, every screen says so, and the page opens with no
+  pictures or stars. Looking around leaves the damaged text alone. The next picture that's kept starts
+  a new gallery, and that text is set aside in the browser's storage, under "album.unread". A tab that
+  was open before the damage has the notice too, but it keeps its pictures, and its next save
+  restores them.
 
 There are nine requests, and the page opens on the first of those with the fewest stars.
 **Surprise me** makes up more, and a surprise's address gives a friend the same parade.
@@ -116,7 +120,7 @@ missing, and that the page adds no other new picture. Keeping one replaces no ot
 first or better score its request's best. Taking down and putting back change just that picture, and
 none of these lowers a best. It's only tested that the page keeps each finished picture once, that it
 looks as it did on the eyelid, that the browser saves it, that a closer look shows its account, that
-Undo hands back the right one, and that the stars are added up.
+Undo hands back the right one, that the stars are added up, and that a damaged gallery is announced.
 
 Page tests read back the figures, the lists and chosen pixels of the drawings. The music is tested
 only for its notes and its switch, and the postcard only for being a PNG.

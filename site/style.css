@@ -42,6 +42,21 @@ h2 { font-family: var(--font-heading); }
 .masthead nav a { padding: 0.4rem clamp(0.5rem, 2vw, 0.9rem); border-radius: 2rem; font-weight: 600; }
 .masthead nav a:is(:hover, [aria-current]) { background: var(--street); }
 
+.damage {
+  width: fit-content;
+  max-width: calc(100% - 1rem);
+  margin: 0 auto 0.5rem;
+  padding: 0.25rem 0.75rem;
+  border-radius: 0.9rem;
+  background: var(--brass);
+  color: var(--ink);
+  font-size: 0.85rem;
+  line-height: 1.25rem;
+  text-align: center;
+}
+/* The stage gives up the room that a line of the notice takes. */
+.damage + .play { --notice-height: 2.25rem; }
+
 /* The requests and the gallery are both walls of framed pictures. */
 .wall { width: min(100% - 2rem, 69rem); margin: 1.5rem auto 3rem; outline: none; }
 .wall h1 { font-size: 2.4rem; letter-spacing: 0; }
@@ -97,7 +112,7 @@ h2 { font-family: var(--font-heading); }
 
 /* The play screen is as wide as it can be while the stage and its controls fit the window. */
 .play {
-  width: min(100% - 2rem, max(47rem, (100dvh - 18rem) * 1360 / 630));
+  width: min(100% - 2rem, max(47rem, (100dvh - 18rem - var(--notice-height, 0rem)) * 1360 / 630));
   margin: 0 auto 1rem;
   container-type: inline-size;
   outline: none;
@@ -233,7 +248,7 @@ h2 { font-family: var(--font-heading); }
 /* A phone on its side has room for the stage alone, which works as the button. */
 @media (max-height: 30rem) {
   .play { border-radius: 20px; background: var(--street); }
-  .play > .hold-area { max-width: 135dvh; margin: auto; }
+  .play > .hold-area { max-width: calc(135dvh - var(--notice-height, 0rem) * 1360 / 630); margin: auto; }
 }
 
 @media (max-width: 48rem) {

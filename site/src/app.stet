@@ -27,6 +27,11 @@ view Layout(children: view()) {
         <NavLink screen="gallery" label="Gallery"/>
       </nav>
     </header>
+    if saved.is_unreadable {
+      <p class="damage" role="alert">
+        "Your saved pictures and stars couldn't be read. Your next picture starts a new gallery."
+      </p>
+    }
     children()
     <toasts.ToastList/>
     <tooltips.Tooltips/>

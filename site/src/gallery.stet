@@ -45,7 +45,10 @@ pub view Gallery() {
 view EmptyFrame() {
   <a class="frame" href="/">
     <Thumbnail streaks={[]} label="A blank eyelid"/>
-    <strong>"Nothing hangs here yet. Paint a picture!"</strong>
+    <strong>
+      if not saved.is_unreadable { "Nothing hangs here yet. " }
+      "Paint a picture!"
+    </strong>
   </a>
 }
 

@@ -7,6 +7,7 @@ live slot = storage.slot("album", Album())
 live outlines = storage.slot("outlines", true)
 
 pub live kept = @slot.value
+pub live is_unreadable = @slot.is_unreadable
 pub live has_failed = @slot.has_failed
 pub live shows_outlines = @outlines.value
 
