@@ -46,6 +46,7 @@ game harder. Space always works the eyes, so press the other buttons with Enter.
   one is weaker, it says that.
 - Each picture of yours that isn't blank is kept in this browser's gallery, where you can save it as
   a postcard. Taking one down doesn't lose its stars. A picture that you leave unfinished is lost.
+  A browser that's killed just after a save may lose that save.
 - A closer look in the gallery names the same missing kites as the verdict did, and has the same line
   about parts. Both are saved with the picture. Saved pictures and best scores are never judged
   again, so a picture that was saved without them shows neither.
