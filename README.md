@@ -34,10 +34,10 @@ game harder. Space always works the eyes, so press the other buttons with Enter.
   strength while the kite's middle is inside the eye.
 - A picture with a part missing scores at most the share of the parts that it has, rounded down, and
   at most 79%. A line under its figures says so, even if it scored less than that.
-- The verdict first names just the kites that fail that rule, in the target's order, by the color
-  that they leave and their shape. If only some of a kind fail, it says how many, as in "one of the
-  green pines". Then it explains opposite colors if you caught more than a fifth of a twin, which is
-  the right shape in the wrong color.
+- The verdict first names just the kites that fail the rule of color, place and strength, in the
+  target's order, by the color that they leave and their shape. If only some of a kind fail, it says
+  how many, as in "one of the green pines". Then it explains opposite colors if you caught more than
+  a fifth of a twin, which is the right shape in the wrong color.
 - When the verdict blames strength, it calls a picture with less light than its target too faint, and
   advises a longer stare, and one with more too strong, and advises a shorter one. But if the light
   is within 5% of the target's, and each kite within 10% of its strength, it blames timing instead.
@@ -109,11 +109,11 @@ pixels do. It's only tested that a kite which counts has left light in the pixel
 numbers forgive a press 0.2 seconds off, half a stare or a lap's wait.
 
 **The verdict names every kite that the picture lacks, and none that it has.** It's proved that a
-picture gets an account of what's missing just when one of its target's kites fails that same rule.
-The account counts each such kite once, under its color and shape, and counts no other. It's also
-proved to have the right number of parts and the right limit, and that the score is the lower of that
-limit and what the pixels earn. Putting it into words, the order of the names and the advice that
-follows are only tested.
+picture gets an account of what's missing just when one of its target's kites fails the rule of color,
+place and strength. The account counts each such kite once, under its color and shape, and counts no
+other. It's also proved that it has the right number of parts and the right limit, and that the score
+is the lower of that limit and what the pixels earn. Putting it into words, the order of the names
+and the advice that follows are only tested.
 
 **The gallery keeps what's painted.** It's proved that a round makes a keepsake unless it's blank or a
 demonstration, that this has the player's own picture, its score and its verdict's account of what's
