@@ -137,12 +137,13 @@ test "nothing is said of parts for a picture that has them all" {
 }
 
 // The page saved this before a picture kept any account of its parts.
-pub const early_album = `{"keepsakes":[[1,{"request":"boat","wish":"A red boat under a yellow moon",`
-  + `"judged":{"overall":50,"position":92,"color":99,"strength":97},"streaks":[`
-  + `{"shape":"boat","dye":"teal","size":240,"x":-30,"y":35,"drift":0.12,"stare":81,`
-  + `"freshness":1000000},`
-  + `{"shape":"waves","dye":"gold","size":330,"x":-10,"y":168,"drift":-0.14,"stare":81,`
-  + `"freshness":1000000}]}]],"last_number":1,"best":{"boat":50}}`
+pub const early_album =
+  `{"keepsakes":[[1,{"request":"boat","wish":"A red boat under a yellow moon",`
+    + `"judged":{"overall":50,"position":92,"color":99,"strength":97},"streaks":[`
+    + `{"shape":"boat","dye":"teal","size":240,"x":-30,"y":35,"drift":0.12,"stare":81,`
+    + `"freshness":1000000},`
+    + `{"shape":"waves","dye":"gold","size":330,"x":-10,"y":168,"drift":-0.14,"stare":81,`
+    + `"freshness":1000000}]}]],"last_number":1,"best":{"boat":50}}`
 
 test "a picture that was saved with no account of its parts isn't judged again" {
   tab = open_game("/requests")

@@ -269,7 +269,12 @@ fn expect_just_the_lost_named(request: Request, presses: [Cue]) {
   expect names_in(outcome.advice) == expected
 
   shortfall = outcome.keepsake?.shortfall
-  account: List<Text> = if shortfall is some(it) { [it.name_kites(), it.explain_limit()] } else { [] }
+  account: List<Text> = if shortfall is some(it) {
+    [it.name_kites(), it.explain_limit()]
+  } else {
+    []
+  }
+
   expect account == expected_account(request, outcome)
 }
 
