@@ -59,6 +59,30 @@ game harder. Space always works the eyes, so press the other buttons with Enter.
 There are nine requests, and the page opens on the first of those with the fewest stars.
 **Surprise me** makes up more, and a surprise's address gives a friend the same parade.
 
+## Painting freely, and sending a picture
+
+**Paint freely** gives you five glimpses in any of the nine parades or a surprise's, with no target,
+score or stars. Switching parade starts over. The outlines there rim each shadow with the color that
+it would leave.
+
+- A picture that isn't blank is kept as "Untitled". You can retitle it as it's finished, or in its
+  closer look. A title is plain text, trimmed of spaces, and an empty one is "Untitled". One of over
+  60 characters is refused, and the old title stays.
+- **Send as a request** gives a link that holds the parade, the title and your glimpses, so it needs
+  nothing saved, and nothing that you do later changes it. Your friend gets as many glimpses as you
+  spent. The target is your picture as your last glimpse left it, and whole laps before your first
+  glimpse are dropped.
+- In a sent target, a kite is *clear* if it has at least a tenth of the strength of a fresh, full
+  stare, and as its glimpse began its middle was inside the eye, with a sixteenth of the eye's width
+  to spare on each side. Only clear kites are outlined, make up parts or are named as missing, and a
+  glimpse that has none isn't a part. The others still count in the pixels, and no kite in the target
+  is taken for a twin.
+- A picture can't be sent if it has no clear kite, or if its first and last glimpses began over five
+  minutes apart on the parade's clock. It's still kept, and says why.
+- A link that has lost its end, or describes nothing that could be sent, shows "This link is damaged".
+- A friend's picture is kept like any other. Neither it nor a free one changes the 27 stars, or
+  another request's best.
+
 ## The rules that it keeps
 
 The proofs are about the rules, and say nothing of a call that panics, as one with absurdly large
