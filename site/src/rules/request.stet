@@ -13,10 +13,18 @@ pub data Request { name: Text, wish: Text, hint: Text, parade: Parade, cues: Lis
 // The player gets as many glimpses as the target took.
 pub fn Request.new_doze(self) -> Doze { Doze(@cues.size) }
 
-// Opens or shuts the eyes, if the cues say that it's time to. For a tap, it does both.
-pub fn Request.prompt(self, edit doze: Doze) {
-  if @is_time_to_open(doze) { doze.open_eyes() }
-  if @is_time_to_shut(doze) { doze.shut_eyes() }
+// Opens or shuts the eyes, and returns true, if the cues say that it's time to. A player can tap,
+// or let go and press again, between two ticks. So ask until it returns false.
+pub fn Request.prompt(self, edit doze: Doze) -> Bool {
+  if @is_time_to_open(doze) {
+    doze.open_eyes()
+  } else if @is_time_to_shut(doze) {
+    doze.shut_eyes()
+  } else {
+    return false
+  }
+
+  true
 }
 
 pub fn Request.is_time_to_open(self, doze: Doze) -> Bool {
@@ -63,8 +71,7 @@ pub fn Request.rehearsal(self) -> List<Impression> {
     invariant doze.allowance == @cues.size and @is_followed_by(doze)
     decreases (doze.glimpses_left, if doze.phase == :open { 1 } else { 0 }, @time_to_next_cue(doze))
 
-    @prompt(edit doze)
-    doze.tick()
+    if not @prompt(edit doze) { doze.tick() }
   }
 
   doze.impressions
@@ -81,7 +88,7 @@ spec fn opens_on_cue(impressions: [Impression], cues: [Cue], i: Int) -> Bool {
 spec fn due(impressions: [Impression], cues: [Cue], i: Int) -> Int {
   require 0 <= i <= impressions.size and i < cues.size
 
-  max(cues[i].at, if i == 0 { 0 } else { end_of(impressions[i - 1]) + 1 })
+  max(cues[i].at, if i == 0 { 0 } else { end_of(impressions[i - 1]) })
 }
 
 // So far, the dozer has missed no cue.
@@ -94,7 +101,6 @@ spec fn Request.is_followed_by(self, doze: Doze) -> Bool {
     and (every i in 0..finished { seen[i].stare == @cues[i].stare })
     and match doze.phase {
       :shut => doze.clock < due(seen, @cues, finished) + tick_ms
-        and (finished == 0 or doze.clock > end_of(seen[finished - 1]))
       :open => seen[finished].stare <= @cues[finished].stare
       :awake => finished == @cues.size
     }

@@ -12,5 +12,10 @@ test "a cue gets just the stare that it asks for, from a tap to the longest" {
 
 test "a cue that has already passed is taken as soon as the eyes can open" {
   expect rehearse([(-50, 80), (1000, 80), (1000, 80), (20, 80)])
-    == [(0, 80), (1009, 80), (1098, 80), (1187, 80)]
+    == [(0, 80), (1009, 80), (1088, 80), (1167, 80)]
+}
+
+test "a cue can begin just as the one before ends, as a player's glimpse can" {
+  cues: List<(Int, Stare)> = [(3000, 80), (3079, 1), (3079, 1), (3079, 400), (3478, 80)]
+  expect rehearse(cues) == cues
 }

@@ -157,7 +157,7 @@ pub fn Round.advance(edit self, elapsed_ms: F64) {
 
     spec has_ticked = true
     @spare_ms -= F64(tick_ms)
-    if @is_demonstration { @request.prompt(edit @doze) }
+    while @is_demonstration and @request.prompt(edit @doze) {}
     @doze.tick()
   }
 }
@@ -319,9 +319,9 @@ pub fn paint_on_cue(request: Request) -> List<Streak> {
   claim identical(result, request.target())
 
   var round = Round(request)
-  spec var ticks = 0
+  spec var steps = 0
   while round.doze.phase != :awake {
-    invariant identical(round.doze, Request.rehearsal.given(request).after(ticks).doze)
+    invariant identical(round.doze, Request.rehearsal.given(request).after(steps).doze)
     invariant identical(round.request, request)
       and not round.is_demonstration
       and round.spare_ms == 0.0
@@ -331,10 +331,15 @@ pub fn paint_on_cue(request: Request) -> List<Streak> {
       round.holder is none
     }
 
-    if request.is_time_to_open(round.doze) { round.press(:pointer(0)) }
-    if request.is_time_to_shut(round.doze) { round.release(:pointer(0)) }
-    round.advance(F64(tick_ms))
-    spec ticks += 1
+    if request.is_time_to_open(round.doze) {
+      round.press(:pointer(0))
+    } else if request.is_time_to_shut(round.doze) {
+      round.release(:pointer(0))
+    } else {
+      round.advance(F64(tick_ms))
+    }
+
+    spec steps += 1
   }
 
   prove identical(round.doze.impressions, request.rehearsal())
