@@ -4,6 +4,7 @@ import ./lack { Shortfall }
 import ./likeness { Likeness, Percent, stars }
 import ./parade { Streak }
 import ./playbill { Act }
+import ./request { Cue }
 
 // A keepsake has its own streaks, so it looks the same even if its parade is later changed.
 pub data Keepsake {
@@ -13,9 +14,24 @@ pub data Keepsake {
   streaks: List<Streak>,
   // This is none if it has every part, or was saved before these were kept.
   shortfall: Shortfall? = none,
+  // Only a free picture has these. Its `request` just names its parade, and its `wish` is its
+  // title.
+  glimpses: List<Cue>? = none,
 }
 
 pub Keepsake is Json
+
+pub const untitled = "Untitled"
+
+// A free picture has no figures. But a tab that still runs an older page would take the whole album
+// for damaged if these were left out, and save over it.
+const unjudged = Likeness { overall: 0, position: 0, color: 0, strength: 0 }
+
+pub fn Keepsake.free(parade_name: Str, streaks: List<Streak>, glimpses: List<Cue>) -> Keepsake {
+  Keepsake { request: parade_name, wish: untitled, judged: unjudged, streaks, glimpses }
+}
+
+pub fn Keepsake.is_free(self) -> Bool { @glimpses is not none }
 
 pub type Album {
   // Pictures are numbered from 1 as they're painted, and a number is never used again.
@@ -48,7 +64,10 @@ pub fn Album.keep(edit self, keepsake: Keepsake) {
   claim @keepsakes.get(@last_number) is some(kept) and identical(kept, keepsake)
 
   // A first or a better score becomes its request's best, and no other best changes.
-  claim if (old self).best_for(keepsake.request) is some(best) and best >= keepsake.judged.overall {
+  claim if keepsake.is_free() {
+    identical(@best, old @best)
+  } else if (old self).best_for(keepsake.request) is some(best)
+      and best >= keepsake.judged.overall {
     @best_for(keepsake.request) == best
   } else {
     @best_for(keepsake.request) == keepsake.judged.overall
@@ -60,6 +79,7 @@ pub fn Album.keep(edit self, keepsake: Keepsake) {
 
   @last_number += 1
   @keepsakes[@last_number] = keepsake
+  if keepsake.is_free() { return }
   @best[keepsake.request] = max(keepsake.judged.overall, @best_for(keepsake.request) else 0)
 }
 

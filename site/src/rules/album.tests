@@ -1,6 +1,5 @@
 import ./picture { still_sun }
-import ./request { Cue }
-import ./round { play }
+import ./round { paint_freely, play }
 
 pub fn keepsake_of(act: Act, overall: Percent) -> Keepsake {
   judged = Likeness { overall, position: 97, color: 98, strength: 99 }
@@ -40,5 +39,13 @@ test "a painted picture is read back from its saved text exactly" (act: Act, lat
   var album = sample_album()
   album.keep(play(act.request(), presses).keepsake else panic("a picture wasn't kept"))
   album.take_down(1)
+  expect json.decode<Album>(json.encode(album)) == album
+}
+
+test "a free picture gives its parade's request no score, and is read back exactly" {
+  var album = sample_album()
+  album.keep(paint_freely(:cat, [13_000]))
+  expect album.best_for("cat") is none and album.star_count() == 5
+  expect album.newest_first() == [5, 4, 3, 2, 1]
   expect json.decode<Album>(json.encode(album)) == album
 }

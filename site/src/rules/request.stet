@@ -1,11 +1,14 @@
 // A request for a picture. It holds no picture of its own: its target is whatever a dozer gets by
 // opening their eyes on cue, in the same parade and by the same rules as the player.
+import json { Json }
 import ./doze { Doze, Impression, Stare, end_of, tick_ms }
 import ./parade { Parade, Streak }
 import ./part { Part }
 
 // A time on the parade's clock to open the eyes, and how long to keep them open.
 pub data Cue { at: Int, stare: Stare }
+
+pub Cue is Json
 
 pub data Request { name: Text, wish: Text, hint: Text, parade: Parade, cues: List<Cue> }
   where cues.size > 0

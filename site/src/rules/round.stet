@@ -1,4 +1,5 @@
-// One try at a request. It turns presses and frames, which can come in any order, into a doze.
+// One try at a request, or at a free picture in its parade. It turns presses and frames, which can
+// come in any order, into a doze.
 import ./advice { advise }
 import ./album { Keepsake }
 import ./doze {
@@ -10,7 +11,9 @@ import ./likeness { Likeness, stars }
 import ./parade { Streak }
 import ./part { Part, can_be_made_out, shows_if_wanted }
 import ./picture { develop }
-import ./request { Request }
+import ./request { Cue, Request }
+
+pub const free_glimpses = 5
 
 // A hidden or busy tab gets no frames, and the parade shouldn't leap ahead when it comes back.
 const longest_frame_ms = 250.0
@@ -24,13 +27,16 @@ pub type Round {
   pub readonly doze: Doze,
   // In a demonstration, the request's cues work the eyes and the player can't.
   pub readonly is_demonstration: Bool,
+  // A free round only borrows the request's parade, and has no target.
+  pub readonly is_free: Bool = false,
   parts: List<Part>,
   holder: Holder? = none,
   // Time that has passed, but doesn't yet make a whole tick.
   spare_ms: F64 = 0.0,
 }
   claim identical(@target, @parts.flat_map(part => part.streaks))
-  claim @doze.allowance == @request.cues.size
+  claim @doze.allowance == if @is_free { free_glimpses } else { @request.cues.size }
+  claim not (@is_free and @is_demonstration)
   // A player's eyes are open only while something holds them, so letting go always shuts them.
   claim if @is_demonstration {
     @holder is none
@@ -48,17 +54,26 @@ pub type Round {
   claim every method { old @doze.phase != :awake or identical(@doze, old @doze) }
   claim every method {
     identical((@request, @parts, @is_demonstration), old (@request, @parts, @is_demonstration))
+      and @is_free == old @is_free
   }
 
 pub fn Round.new(request: Request, is_demonstration: Bool = false) -> Round {
   claim identical(result.request, request) and result.is_demonstration == is_demonstration
   claim result.doze.phase == :shut and result.doze.impressions.is_empty()
-  claim result.doze.clock == 0 and result.holder is none
+  claim result.doze.clock == 0 and result.holder is none and not result.is_free
   claim identical(result.target, request.target()) and identical(result.parts, request.parts())
 
   parts = request.parts()
   target = parts.flat_map(part => part.streaks)
   Round { request, target, parts, doze: request.new_doze(), is_demonstration }
+}
+
+pub fn Round.free(request: Request) -> Round {
+  claim identical(result.request, request) and result.is_free and result.target.is_empty()
+  claim result.doze.phase == :shut and result.doze.glimpses_left == 5 and result.doze.clock == 0
+
+  doze = Doze(free_glimpses)
+  Round { request, target: [], parts: [], doze, is_demonstration: false, is_free: true }
 }
 
 pub fn Round.press(edit self, holder: Holder) {
@@ -207,10 +222,30 @@ pub fn Round.stare_percent(self) -> Int {
   min(newest.stare, full_stare) * 100 / full_stare
 }
 
+// What a free round leaves for the gallery.
+pub fn Round.free_picture(self) -> Keepsake? {
+  require @is_free
+
+  claim (result is none) == develop(@afterimage()).is_blank()
+  claim if result is some(kept) {
+    identical(kept.streaks, @request.parade.streaks(@doze.impressions))
+      and kept.glimpses == @doze.impressions.map(it => Cue { at: it.from, stare: it.stare })
+      and kept.request == @request.name
+      and kept.wish == "Untitled"
+  }
+
+  streaks = @afterimage()
+  if develop(streaks).is_blank() { return none }
+  glimpses = @doze.impressions.map(it => Cue { at: it.from, stare: it.stare })
+  Keepsake.free(@request.name, streaks, glimpses)
+}
+
 // A blank picture or a demonstration makes no keepsake.
 pub data Outcome { judged: Likeness, shortfall: Shortfall?, advice: Text, keepsake: Keepsake? }
 
 pub fn Round.outcome(self) -> Outcome {
+  require not @is_free
+
   spec found = @parts.count(part => part.is_in(@afterimage()))
   spec by_pixels = likeness.judge(develop(@afterimage()), develop(@target))
 
@@ -258,6 +293,7 @@ pub fn Round.outcome(self) -> Outcome {
       and kept.shortfall == result.shortfall
       and kept.request == @request.name
       and kept.wish == @request.wish
+      and not kept.is_free()
   }
 
   // No picture earns three stars without every one of its target's kites.
@@ -324,6 +360,7 @@ pub fn paint_on_cue(request: Request) -> List<Streak> {
     invariant identical(round.doze, Request.rehearsal.given(request).after(steps).doze)
     invariant identical(round.request, request)
       and not round.is_demonstration
+      and not round.is_free
       and round.spare_ms == 0.0
     invariant if round.doze.phase == :open {
       round.holder == :pointer(0)

@@ -3,7 +3,13 @@ import ./request { Cue }
 
 // Plays by the player's controls, without the prompter that made the target, and then finishes.
 pub fn play(request: Request, presses: [Cue]) -> Outcome {
-  var round = Round(request)
+  var round = pressed(Round(request), presses)
+  round.wake()
+  round.outcome()
+}
+
+// The round as the last of these glimpses leaves it.
+pub fn pressed(take round: Round, presses: [Cue]) -> Round {
   for press in presses {
     while round.doze.clock < press.at { round.advance(F64(tick_ms)) }
     round.press(:key(" "))
@@ -11,8 +17,43 @@ pub fn play(request: Request, presses: [Cue]) -> Outcome {
     round.release(:key(" "))
   }
 
+  round
+}
+
+pub fn stares_at(moments_ms: [Int]) -> List<Cue> { moments_ms.map(at => Cue { at, stare: 80 }) }
+
+pub fn paint_freely(act: Act, moments_ms: [Int], then_wait_ms: Int = 0) -> Keepsake {
+  var round = pressed(Round.free(act.request()), stares_at(moments_ms))
+  for _ in 0..then_wait_ms / tick_ms { round.advance(F64(tick_ms)) }
   round.wake()
-  round.outcome()
+  round.free_picture() else panic("the picture is blank")
+}
+
+pub fn kites_in(streaks: [Streak]) -> Text {
+  streaks.map(it => "{it.dye.leaves} {it.shape.name}").sorted().join(", ")
+}
+
+test "a free picture has what its glimpses caught, and is untitled" {
+  kept = paint_freely(:boat, [3000, 14_000])
+  expect kites_in(kept.streaks) == "aqua planet, blue waves, red boat, red butterfly, yellow moon"
+  expect kept.wish == "Untitled" and kept.glimpses == stares_at([3000, 14_009])
+}
+
+test "a free picture is finished by its fifth glimpse, whatever its parade's request took" {
+  request = Act.all[each(0..Act.all.size)].request()
+  four = pressed(Round.free(request), stares_at([1000, 2000, 3000, 4000]))
+  expect four.doze.phase == :shut and pressed(four, stares_at([5000])).doze.phase == :awake
+}
+
+test "a free picture fades until it's finished" {
+  at_once = develop(paint_freely(:boat, [3000, 14_000]).streaks).light()
+  faded = develop(paint_freely(:boat, [39_000, 50_000], then_wait_ms: 28_000).streaks).light()
+  expect 48 <= 100 * faded / at_once <= 52
+}
+
+test "a blank free picture isn't kept" {
+  expect pressed(Round.free(Act.cat.request()), [Cue { at: 9000, stare: 10 }]).free_picture()
+    is none
 }
 
 test "a target's own moments are just what was asked for" {
