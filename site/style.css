@@ -61,6 +61,8 @@ h2 { font-family: var(--font-heading); }
 .wall { width: min(100% - 2rem, 69rem); margin: 1.5rem auto 3rem; outline: none; }
 .wall h1 { font-size: 2.4rem; letter-spacing: 0; }
 .wall > header { display: flex; flex-wrap: wrap; justify-content: space-between; align-items: end; gap: 1rem; }
+.wall .free-link { background: var(--street); }
+.wall .free-link:hover { background: #62346a; }
 .tally { color: var(--brass); font: bold 1.4rem var(--font-heading); }
 .frames {
   display: grid;
@@ -105,6 +107,7 @@ h2 { font-family: var(--font-heading); }
   border-radius: 14px;
   background: var(--cream);
 }
+.pair.alone { grid-template-columns: minmax(0, 26rem); justify-content: center; }
 .pair figure { margin: 0; }
 .pair figcaption { color: var(--ink); text-align: center; }
 
@@ -131,6 +134,13 @@ h2 { font-family: var(--font-heading); }
 }
 .wish h1 { font-size: 1.65rem; line-height: 1.1; letter-spacing: 0; }
 .wish hgroup p { margin-top: 0.25rem; color: #664a66; }
+.wish .aside { display: grid; justify-items: center; gap: 0.2rem; }
+.wish :is(.free-link, select) { border: 1px solid #c9a56a; background-color: #fae5b9; color: var(--ink); }
+.wish :is(.free-link, select):focus-visible { outline-color: var(--ink); }
+.wish .free-link { gap: 0.25rem; height: 1.65rem; min-height: 0; padding: 0 0.45rem; font-size: 0.8rem; }
+.wish .free-link:hover { background: var(--brass); }
+.parade-picker { gap: 0.2rem; min-height: 4.7rem; align-content: center; color: var(--ink); color-scheme: light; }
+.wish:has(.parade-picker) { grid-template-columns: 9.5rem 1fr auto; }
 
 .glimpses { min-width: 6.5rem; text-align: center; font-weight: 600; white-space: nowrap; }
 .glimpses div { display: flex; justify-content: center; gap: 0.2rem; }
@@ -199,8 +209,8 @@ h2 { font-family: var(--font-heading); }
 .tools p { grid-column: 1 / -1; font-size: 0.85rem; text-align: center; }
 :is(.tools, .close-look) :is(button, .button):not(.primary) { background: #62346a; }
 :is(.tools, .close-look) :is(button, .button):not(.primary, :disabled):hover { background: #774380; }
-.toggles { display: flex; gap: 0.4rem; }
-.toggles button { flex: 1; }
+.toggles { display: flex; grid-column: 1 / -1; gap: 0.4rem; }
+.toggles button:not(.icon) { flex: auto; }
 .toggles button[aria-pressed=true] { box-shadow: inset 0 0 0 1px var(--brass); color: var(--brass); }
 
 .controls.finished { grid-template-columns: 1fr auto; }
@@ -211,7 +221,8 @@ h2 { font-family: var(--font-heading); }
   align-items: center;
   outline: none;
 }
-.verdict h2 { font-size: 1.4rem; letter-spacing: 0; }
+.own-picture { outline: none; }
+:is(.verdict, .own-picture) h2 { font-size: 1.4rem; letter-spacing: 0; }
 .score { display: grid; justify-items: center; font-size: 1.4rem; line-height: 1; }
 .score strong { font: bold 2.9rem / 1 var(--font-heading); }
 
@@ -238,6 +249,7 @@ h2 { font-family: var(--font-heading); }
   .wish h1 { font-size: 1.35rem; }
   .controls { gap: 0.75rem; padding-inline: 1rem; }
   .color-key { grid-template-columns: auto auto; }
+  .toggles button { gap: 0.3rem; padding-inline: 0.45rem; }
   .hold, .watching { width: 15rem; min-width: 0; }
   .hold strong { font-size: 1.05rem; }
   .verdict { gap: 1rem; }
@@ -254,6 +266,8 @@ h2 { font-family: var(--font-heading); }
 @media (max-width: 48rem) {
   .play { width: 100%; }
   .wish { grid-template-columns: 6.5rem 1fr; gap: 0.25rem 0.9rem; padding: 0.75rem 1rem; }
+  .wish:has(.parade-picker) { grid-template-columns: 9.5rem 1fr; }
+  .parade-picker { min-height: 0; }
   .wish hgroup { grid-area: 1 / 2 / 3; }
   .wish h1 { font-size: 1.3rem; }
   .glimpses { font-size: 0.8rem; }
@@ -261,6 +275,7 @@ h2 { font-family: var(--font-heading); }
   .stage { aspect-ratio: 980 / 630; }
   .controls, .controls.finished { grid-template-columns: 1fr; padding: 0.5rem 1rem 1rem; }
   .controls .hold-area { order: -1; }
+  .color-key { grid-template-columns: repeat(auto-fill, 7.6rem); }
   .hold { width: 100%; height: 5.5rem; }
   .tools { grid-template-columns: 1fr 1fr; }
   .parts { grid-column: 1 / -1; }

@@ -16,6 +16,7 @@ const title = "Painting With Your Eyelids"
 // The gallery only gets pictures that a round made.
 claim before saved.keep(kept) {
   any Round.outcome(_) returned outcome { identical(outcome.keepsake, some(kept)) }
+    or any Round.free_picture(_) returned picture { identical(picture, some(kept)) }
 }
 
 view Layout(children: view()) {
@@ -56,6 +57,15 @@ view PaintScreen(name: Text) at "/paint/{name}" in Layout {
   if catalog.find(name) is some(request) {
     <title>"{request.wish} · {title}"</title>
     <Play request={request}/>
+  } else {
+    <Lost/>
+  }
+}
+
+view FreeScreen(name: Text) at "/free/{name}" in Layout {
+  if catalog.find(name) is some(request) {
+    <title>"Paint freely · {title}"</title>
+    <Play request={request} is_free={true}/>
   } else {
     <Lost/>
   }

@@ -19,35 +19,37 @@ pub view Controls(edit round: Round, on.restart, on.demonstrate) {
       <button disabled={@round.doze.impressions.is_empty()} on.click={@round.wake()}>
         <Icon name={icons.check}/>"Finish now"
       </button>
-      <button on.click={on.demonstrate()}>
-        <Icon name={icons.play}/>"Show me"
-      </button>
-      <Toggles/>
+      <div class="toggles">
+        if not @round.is_free {
+          <button on.click={on.demonstrate()}><Icon name={icons.play}/>"Show me"</button>
+        }
+        <OutlinesSwitch is_free={@round.is_free}/>
+        <MusicSwitch/>
+      </div>
     </div>
   </footer>
 }
 
-view Toggles() {
-  <div class="toggles">
-    <button
-      class="icon"
-      aria-label="Outlines"
-      aria-pressed={saved.shows_outlines}
-      data-tip="Outlines: hide them for a harder game"
-      on.click={saved.toggle_outlines()}
-    >
-      <Icon name={icons.circle_dashed}/>
-    </button>
-    <button
-      class="icon"
-      aria-label="Music"
-      aria-pressed={music.is_on}
-      data-tip="Music"
-      on.click={music.toggle()}
-    >
-      <Icon name={if music.is_on { icons.volume_2 } else { icons.volume_x }}/>
-    </button>
-  </div>
+view OutlinesSwitch(is_free: Bool) {
+  <button
+    aria-pressed={saved.shows_outlines}
+    data-tip={if is_free { "The color that each kite would leave" } else { "Hide them for a harder game" }}
+    on.click={saved.toggle_outlines()}
+  >
+    <Icon name={icons.circle_dashed}/>"Outlines"
+  </button>
+}
+
+view MusicSwitch() {
+  <button
+    class="icon"
+    aria-label="Music"
+    aria-pressed={music.is_on}
+    data-tip="Music"
+    on.click={music.toggle()}
+  >
+    <Icon name={if music.is_on { icons.volume_2 } else { icons.volume_x }}/>
+  </button>
 }
 
 // Holding a pointer down anywhere in this keeps the eyes open.

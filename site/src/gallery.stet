@@ -58,7 +58,11 @@ view Frame(number: Int, keepsake: Keepsake, on.choose) {
     <strong>{keepsake.wish}</strong>
     <span class="caption">
       <span>"No. {number}"</span>
-      <span>"{keepsake.judged.overall}% "<Stars overall={keepsake.judged.overall}/></span>
+      if keepsake.is_free() {
+        <span>"Painted freely"</span>
+      } else {
+        <span>"{keepsake.judged.overall}% "<Stars overall={keepsake.judged.overall}/></span>
+      }
     </span>
   </button>
 }
@@ -66,20 +70,11 @@ view Frame(number: Int, keepsake: Keepsake, on.choose) {
 view CloseLook(number: Int, keepsake: Keepsake, on.close) {
   <dialog.Dialog class="close-look" aria-label="A closer look" on.close={on.close()}>
     <h2>{keepsake.wish}</h2>
-    <div class="pair">
-      <figure>
-        <Thumbnail streaks={keepsake.streaks} label="Your picture"/>
-        <figcaption>"What you saw: {keepsake.judged.overall}% alike"</figcaption>
-      </figure>
-      if catalog.find(keepsake.request) is some(request) {
-        <figure>
-          <Thumbnail streaks={request.target()} label="The target"/>
-          <figcaption>"What was asked for"</figcaption>
-        </figure>
-      }
-    </div>
-    if keepsake.shortfall is some(shortfall) { <p>{shortfall.name_kites()}</p> }
-    <Parts judged={keepsake.judged} shortfall={keepsake.shortfall}/>
+    if keepsake.is_free() {
+      <div class="pair alone"><Thumbnail streaks={keepsake.streaks} label="Your picture"/></div>
+    } else {
+      <Comparison keepsake={keepsake}/>
+    }
     <footer class="row">
       <button
         on.click={
@@ -94,8 +89,30 @@ view CloseLook(number: Int, keepsake: Keepsake, on.close) {
       >
         "Save as a postcard"
       </button>
-      <a class="button" href="/paint/{keepsake.request}">"Paint it again"</a>
+      <a class="button" href={address_of(keepsake)}>"Paint it again"</a>
       <button class="primary" autofocus on.click={on.close()}>"Close"</button>
     </footer>
   </dialog.Dialog>
+}
+
+view Comparison(keepsake: Keepsake) {
+  <div class="pair">
+    <figure>
+      <Thumbnail streaks={keepsake.streaks} label="Your picture"/>
+      <figcaption>"What you saw: {keepsake.judged.overall}% alike"</figcaption>
+    </figure>
+    if catalog.find(keepsake.request) is some(request) {
+      <figure>
+        <Thumbnail streaks={request.target()} label="The target"/>
+        <figcaption>"What was asked for"</figcaption>
+      </figure>
+    }
+  </div>
+  if keepsake.shortfall is some(shortfall) { <p>{shortfall.name_kites()}</p> }
+  <Parts judged={keepsake.judged} shortfall={keepsake.shortfall}/>
+}
+
+// Where a picture was painted.
+fn address_of(keepsake: Keepsake) -> Href {
+  if keepsake.is_free() { "/free/{keepsake.request}" } else { "/paint/{keepsake.request}" }
 }

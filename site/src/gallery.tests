@@ -1,6 +1,6 @@
 import json
 import random
-import test_tabs { BrowserTab, TestColor, css, role, wait }
+import test_tabs { BrowserTab, TestColor, TestFile, css, role, wait }
 import ./play { color_at, is_dark, open_game, stare }
 import ./requests { open_with, thumbnail_color }
 import ./rules/advice { expected_account }
@@ -340,11 +340,7 @@ test "a saved album that can't be read leaves the gallery empty" {
   expect tab.texts(css(".tally")) == ["0 pictures"]
 }
 
-test "a picture can be saved as a PNG, or painted again" {
-  set_time_limit(120s)
-
-  tab = open_with(sample_album(), "/gallery")
-  tab.click(css(".frame", showing: "No. 2"))
+pub fn download_postcard(tab: BrowserTab) -> TestFile {
   tab.click("Save as a postcard")
 
   // Chromium makes the PNG in real time, and one long wait would skip ahead without giving it any.
@@ -353,7 +349,15 @@ test "a picture can be saved as a PNG, or painted again" {
   }
 
   expect tab.downloads().size == 1
-  postcard = tab.downloads()[0]
+  tab.downloads()[0]
+}
+
+test "a picture can be saved as a PNG, or painted again" {
+  set_time_limit(120s)
+
+  tab = open_with(sample_album(), "/gallery")
+  tab.click(css(".frame", showing: "No. 2"))
+  postcard = download_postcard(tab)
   expect postcard.name == "afterimage-2.png" and postcard.body[1..].starts_with("PNG")
 
   tab.click("Paint it again")

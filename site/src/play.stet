@@ -1,9 +1,11 @@
-// The screen where a request is painted.
+// The screen where a request is painted, or a free picture in its parade.
 import browser
 import icons { Icon }
 import ./controls { Controls, Glimpses, HoldArea }
+import ./free { FreeFinished, ParadePicker }
 import ./music
-import ./requests { SurpriseButton }
+import ./requests { FreeLink, SurpriseButton }
+import ./rules/album { Keepsake }
 import ./rules/playbill { Act }
 import ./rules/request { Request }
 import ./rules/round { Outcome, Round }
@@ -12,14 +14,22 @@ import ./stage { Stage }
 import ./thumbnail { Thumbnail }
 import ./verdict { Verdict }
 
-pub view Play(request: Request) {
-  var round = Round(request)
-  var outcome: Outcome? = none
+type Ending = judged(Outcome) | free(picture: Keepsake?)
 
-  fn start_over(is_demonstration: Bool = false) {
-    @round = Round(request, is_demonstration: is_demonstration)
-    @outcome = none
+fn new_round(request: Request, is_free: Bool) -> Round {
+  if is_free { Round.free(request) } else { Round(request) }
+}
+
+pub view Play(request: Request, is_free: Bool = false) {
+  var round = new_round(request, is_free)
+  var ending: Ending? = none
+
+  fn begin(take next: Round) {
+    @round = next
+    @ending = none
   }
+
+  fn start_over() { begin(new_round(request, is_free)) }
 
   task keep_time {
     run while @round.doze.phase != :awake
@@ -35,8 +45,15 @@ pub view Play(request: Request) {
   task finish {
     run while @round.doze.phase == :awake
 
-    @outcome = @round.outcome()
-    if @outcome?.keepsake is some(keepsake) { saved.keep(keepsake) }
+    if @round.is_free {
+      picture = @round.free_picture()
+      if picture is some(keepsake) { saved.keep(keepsake) }
+      @ending = :free(picture)
+    } else {
+      outcome = @round.outcome()
+      if outcome.keepsake is some(keepsake) { saved.keep(keepsake) }
+      @ending = :judged(outcome)
+    }
   }
 
   task keep_the_beat {
@@ -73,18 +90,29 @@ pub view Play(request: Request) {
 
   <main class="play" tabindex="-1" on.mount={listen_for_keys()}>
     <header class="wish">
-      <Thumbnail streaks={@round.target} label="The picture to paint"/>
-      <hgroup><h1>{request.wish}</h1><p>{request.hint}</p></hgroup>
-      <Glimpses doze={@round.doze}/>
+      if is_free {
+        <ParadePicker name={request.name}/>
+        <hgroup>
+          <h1>"A picture of your own"</h1>
+          <p>"Catch whatever you like. Each kite leaves its opposite color."</p>
+        </hgroup>
+      } else {
+        <Thumbnail streaks={@round.target} label="The picture to paint"/>
+        <hgroup><h1>{request.wish}</h1><p>{request.hint}</p></hgroup>
+      }
+      <div class="aside">
+        <Glimpses doze={@round.doze}/>
+        if not is_free { <FreeLink parade_name={request.name}/> }
+      </div>
     </header>
     <HoldArea round={edit @round}><Stage round={@round}/></HoldArea>
-    if @outcome is some(outcome) {
-      <Finished round={@round} outcome={outcome} on.retry={start_over()}/>
-    } else {
-      <Controls
+    match @ending {
+      some(:judged(outcome)) => <Finished round={@round} outcome={outcome} on.retry={start_over()}/>
+      some(:free(picture)) => <FreeFinished picture={picture} on.retry={start_over()}/>
+      none => <Controls
         round={edit @round}
         on.restart={start_over()}
-        on.demonstrate={start_over(is_demonstration: true)}
+        on.demonstrate={begin(Round(request, is_demonstration: true))}
       />
     }
   </main>
@@ -106,14 +134,20 @@ view Finished(round: Round, outcome: Outcome, on.retry) {
       <p>
         if round.is_demonstration {
           "That was only a demonstration."
-        } else if outcome.keepsake is none {
-          "It's blank, so it wasn't kept."
-        } else if saved.has_failed {
-          "It couldn't be saved."
         } else {
-          <a href="/gallery">"Kept in your gallery"</a>
+          <KeptNote is_blank={outcome.keepsake is none}/>
         }
       </p>
     </div>
   </footer>
+}
+
+pub view KeptNote(is_blank: Bool) {
+  if is_blank {
+    "It's blank, so it wasn't kept."
+  } else if saved.has_failed {
+    "It couldn't be saved."
+  } else {
+    <a href="/gallery">"Kept in your gallery"</a>
+  }
 }

@@ -202,7 +202,7 @@ test "Start over wipes the afterimage" {
 }
 
 // The boat's outline has a dotted red line along its deck.
-fn shows_deck(tab: BrowserTab) -> Bool {
+pub fn shows_deck(tab: BrowserTab) -> Bool {
   List.filled_by(12, x => color_at(tab, F64(x), 92.6)).any(color => color.r > color.b + 60)
 }
 
@@ -229,7 +229,7 @@ test "music is off at first, and the game goes on while it's turned on and off" 
 }
 
 test "every screen fits a phone and a tablet" {
-  tab = open_game(each("/paint/lighthouse", "/requests", "/gallery"))
+  tab = open_game(each("/paint/lighthouse", "/free/mountains", "/requests", "/gallery"))
   for width in [360, 780] {
     tab.resize(width, 740)
     expect not tab.overflows_horizontally(css("html"))

@@ -16,7 +16,7 @@ pub view Requests() {
       </hgroup>
       <div class="row">
         <p class="tally">"{saved.kept.star_count()} of {3 * Act.all.size} stars"</p>
-        <SurpriseButton/>
+        <div class="row"><FreeLink parade_name={Act.boat.name}/><SurpriseButton/></div>
       </div>
     </header>
     <ul class="frames">
@@ -26,12 +26,17 @@ pub view Requests() {
 }
 
 pub view SurpriseButton() {
-  <button
-    class="primary"
-    on.click={router.push("/paint/{surprise.name_prefix}{Random.below(1_000_000)}")}
-  >
+  <button class="primary" on.click={router.push("/paint/{new_surprise_name()}")}>
     <Icon name={icons.dices}/>"Surprise me"
   </button>
+}
+
+pub fn new_surprise_name() -> Text { "{surprise.name_prefix}{Random.below(1_000_000)}" }
+
+pub view FreeLink(parade_name: Str) {
+  <a class="button free-link" href="/free/{parade_name}">
+    <Icon name={icons.brush}/>"Paint freely"
+  </a>
 }
 
 view RequestCard(act: Act) {

@@ -41,7 +41,8 @@ test "Next request starts the next one afresh" {
 }
 
 test "a wrong address says so" {
-  expect open_game(each("/paint/dragon", "/nowhere")).is_visible("No parade comes this way")
+  expect open_game(each("/paint/dragon", "/free/dragon", "/nowhere"))
+    .is_visible("No parade comes this way")
 }
 
 pub fn open_with(kept: Album, address: Str) -> BrowserTab {

@@ -83,7 +83,7 @@ fn Lid.draw(edit self, pen: CanvasRenderingContext2D, round: Round) {
   eye.draw_darkness(pen)
   if round.doze.phase != :awake {
     eye.draw_shadows(pen, parade, round.smooth_clock())
-    if saved.shows_outlines { eye.draw_outlines(pen, round.target) }
+    if saved.shows_outlines { eye.draw_outlines(pen, round.outlined()) }
   }
 
   // A stare's own impression is still growing, and shows once the eyes are shut.

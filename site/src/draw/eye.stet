@@ -53,13 +53,13 @@ pub fn draw_shadows(pen: CanvasRenderingContext2D, parade: Parade, clock: Int) {
   for kite in parade.kites { people.fill_kite(pen, kite, parade.x_of(kite, clock)) }
 }
 
-// Marks where each kite should be as the eyes open.
-pub fn draw_outlines(pen: CanvasRenderingContext2D, target: [Streak]) {
+// Dots each kite where its streak begins, in the color that it leaves.
+pub fn draw_outlines(pen: CanvasRenderingContext2D, streaks: [Streak]) {
   pen.save()
   pen.global_composite_operation = :lighter
   pen.line_width = max(3.0, 1.6 * screen_pixel(pen))
   pen.set_line_dash([0.1, 7.0])
-  for streak in target {
+  for streak in streaks {
     pen.stroke_style = streak.dye.color.opposite().css()
     trace_shape(pen, streak.shape, streak.x, streak.y, streak.size)
     pen.stroke()

@@ -204,6 +204,12 @@ pub fn Round.smooth_clock(self) -> Int {
   @doze.clock + (if @doze.phase == :shut { @spare_ms.to_int_clamped(0, tick_ms) } else { 0 })
 }
 
+// The kites to outline on the eyelid. With no target, that's whatever is passing behind it.
+pub fn Round.outlined(self) -> List<Streak> {
+  if @is_free { return @request.parade.glimpse(Impression { from: @smooth_clock() }) }
+  @parts.flat_map(part => part.streaks)
+}
+
 pub fn Round.afterimage(self) -> List<Streak> {
   claim every streak in result {
     any impression in @doze.impressions {

@@ -1,0 +1,116 @@
+import test_tabs { BrowserTab, css, role, wait }
+import ./gallery { download_postcard }
+import ./play { glimpses_left, open_game, shows_deck, stare }
+import ./requests { open_with, thumbnail_color }
+import ./rules/album { sample_album }
+import ./rules/playbill { Act }
+import ./rules/round { paint_freely }
+import ./verdict { stare_at }
+
+with test_tabs
+
+pub fn paint_and_finish(tab: BrowserTab, moments_ms: [Int]) {
+  stare_at(tab, moments_ms)
+  tab.click("Finish now")
+}
+
+pub fn expect_nothing_earned(tab: BrowserTab) {
+  tab.click("Requests")
+  expect tab.texts(css(".tally")) == ["0 of 27 stars"]
+  expect tab.texts(css(".caption > :last-child")).all(it => it == "Not painted yet")
+}
+
+test "a free picture has five glimpses and no target, and is kept with no figures" {
+  set_time_limit(120s)
+
+  tab = open_game("/requests")
+  tab.click("Paint freely")
+  expect glimpses_left(tab) == "5 glimpses left" and tab.value("Parade") == "boat"
+  expect not tab.is_visible("Show me") and tab.count(css(".thumbnail")) == 0
+  stare_at(tab, [3000, 14_000])
+  expect glimpses_left(tab) == "3 glimpses left"
+
+  tab.click("Finish now")
+  expect tab.texts(css("h2")) == ["Untitled"] and tab.count(css(".score, .stars, .part")) == 0
+  tab.click("Kept in your gallery")
+  tab.reload()
+  expect tab.texts(css(".frame strong")) == ["Untitled"]
+  expect tab.texts(css(".caption > *")) == ["No. 1", "Painted freely"]
+
+  tab.click(css(".frame"))
+  expect thumbnail_color(tab, role(:img, "Your picture"), -30.0, 115.0).r > 240
+  expect not tab.has_text(css(".close-look"), "%") and tab.count(css(".close-look canvas")) == 1
+  tab.click("Close")
+  expect_nothing_earned(tab)
+}
+
+test "each request offers its own parade to paint freely in" {
+  name = each("whale", "surprise-7")
+  tab = open_game("/paint/{name}")
+  tab.click("Paint freely")
+  expect tab.address() == "/free/{name}" and tab.value("Parade") == name
+  expect glimpses_left(tab) == "5 glimpses left"
+}
+
+test "switching parade starts over, as Start over does, and keeps nothing" {
+  tab = open_game("/free/boat")
+  expect tab.count(css("option")) == Act.all.size + 1
+  stare(tab, 200ms)
+  tab.type("Parade", "The reef")
+  expect tab.address() == "/free/reef" and glimpses_left(tab) == "5 glimpses left"
+
+  stare(tab, 200ms)
+  tab.click("Start over")
+  expect glimpses_left(tab) == "5 glimpses left"
+
+  tab.type("Parade", "A new surprise")
+  first = tab.address()
+  tab.type("Parade", "A new surprise")
+  expect first.starts_with("/free/surprise-") and tab.address() != first
+  expect tab.address() == "/free/{tab.value("Parade")}" and tab.stored(:local, "album") is none
+}
+
+test "a blank free picture isn't kept" {
+  set_time_limit(120s)
+
+  tab = open_game("/free/cat")
+  wait(9s)
+  stare(tab, 100ms)
+  tab.click("Finish now")
+  expect tab.is_visible("It's blank, so it wasn't kept.") and tab.stored(:local, "album") is none
+  tab.click("Start over")
+  expect glimpses_left(tab) == "5 glimpses left"
+}
+
+test "the outlines rim a passing shadow with the color that it would leave" {
+  set_time_limit(120s)
+
+  tab = open_game("/free/boat")
+  expect tab.texts(css(".toggles [aria-pressed=true]")) == ["Outlines"]
+  wait(200ms)
+  expect not shows_deck(tab)
+  wait(13_800ms)
+  expect shows_deck(tab)
+  tab.click("Outlines")
+  wait(100ms)
+  expect not shows_deck(tab)
+}
+
+test "a free picture can be taken down, put back, saved as a postcard and painted again" {
+  set_time_limit(120s)
+
+  var album = sample_album()
+  album.keep(paint_freely(:whale, [16_500]))
+  tab = open_with(album, "/gallery")
+  before = tab.stored(:local, "album")
+  tab.click(css(".frame", showing: "No. 5"))
+  tab.click("Take down")
+  expect tab.texts(css(".tally")) == ["4 pictures"]
+  tab.click("Undo")
+  expect tab.stored(:local, "album") == before
+
+  tab.click(css(".frame", showing: "No. 5"))
+  expect download_postcard(tab).name == "afterimage-5.png"
+  tab.click("Paint it again")
+  expect tab.address() == "/free/whale" and glimpses_left(tab) == "5 glimpses left"
+}
