@@ -19,6 +19,8 @@
 
 html, body, body > .dark { background: #1f0d26; }
 h2 { font-family: var(--font-heading); }
+/* A title may be one long word. */
+h1, h2, .frame strong { overflow-wrap: anywhere; }
 .primary:hover { background: #ffd070; }
 
 .masthead {
@@ -221,7 +223,10 @@ h2 { font-family: var(--font-heading); }
   align-items: center;
   outline: none;
 }
-.own-picture { outline: none; }
+.own-picture { display: grid; gap: 0.4rem; outline: none; }
+.title-field label { grid-template-columns: auto minmax(0, 28rem); justify-content: start; align-items: center; gap: 0.6rem; }
+.title-field input { background: #1f0d26; }
+.title-field p { margin-top: 0.3rem; color: var(--brass); font-size: 0.85rem; }
 :is(.verdict, .own-picture) h2 { font-size: 1.4rem; letter-spacing: 0; }
 .score { display: grid; justify-items: center; font-size: 1.4rem; line-height: 1; }
 .score strong { font: bold 2.9rem / 1 var(--font-heading); }

@@ -5,6 +5,9 @@ import ./play { KeptNote }
 import ./requests { new_surprise_name }
 import ./rules/album { Keepsake }
 import ./rules/playbill { Act }
+import ./rules/title { Title }
+import ./saved
+import ./title_field { TitleField }
 
 const any_surprise = "surprise"
 
@@ -24,15 +27,40 @@ pub view ParadePicker(name: Text) {
   </label>
 }
 
-// `picture` is none if it's blank.
-pub view FreeFinished(picture: Keepsake?, on.retry) {
+// `kept` is the picture with its number in the gallery, or none if it's blank.
+pub view FreeFinished(kept: (Int, Keepsake)?, on.retry) {
   <footer class="controls finished">
     <section class="own-picture" tabindex="-1" autofocus aria-label="Your picture">
-      <h2>{picture?.wish else "Nothing came into view"}</h2>
+      if kept is some((number, picture)) {
+        <JustPainted number={number} picture={picture}/>
+      } else {
+        <h2>"Nothing came into view"</h2>
+      }
     </section>
     <div class="tools">
       <button on.click={on.retry()}><Icon name={icons.rotate_ccw}/>"Start over"</button>
-      <p><KeptNote is_blank={picture is none}/></p>
+      <p><KeptNote is_blank={kept is none}/></p>
     </div>
   </footer>
+}
+
+view JustPainted(number: Int, picture: Keepsake) {
+  // The picture is still here to be named if it couldn't be saved, or another tab takes it down.
+  var own_title = picture.wish
+  live saved_title: Text? =
+    if saved.kept.keepsakes.get(number) is some(hung) and hung.is_same_free_picture(picture) {
+      hung.wish
+    } else {
+      none
+    }
+
+  live title = @saved_title else @own_title
+
+  fn retitle(next: Title) {
+    @own_title = next
+    if @saved_title is not none { saved.retitle(number, picture, next) }
+  }
+
+  <h2>{@title}</h2>
+  <TitleField title={@title} on.retitle={retitle(value)}/>
 }

@@ -4,6 +4,7 @@ import ./rules/album { Keepsake }
 import ./rules/catalog
 import ./saved
 import ./thumbnail { Thumbnail, save_postcard }
+import ./title_field { TitleField }
 import ./verdict { Parts, Stars }
 
 // Each picture takes a moment to develop, so a large gallery is hung a few at a time.
@@ -72,6 +73,7 @@ view CloseLook(number: Int, keepsake: Keepsake, on.close) {
     <h2>{keepsake.wish}</h2>
     if keepsake.is_free() {
       <div class="pair alone"><Thumbnail streaks={keepsake.streaks} label="Your picture"/></div>
+      <TitleField title={keepsake.wish} on.retitle={saved.retitle(number, keepsake, value)}/>
     } else {
       <Comparison keepsake={keepsake}/>
     }

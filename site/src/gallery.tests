@@ -43,7 +43,7 @@ const half_a_boat = "Has 1 of 2 parts, so it scores at most 50%."
 const no_moon = "It's missing the yellow moon and the yellow star."
 
 // Opens the only picture, which is a boat with no moon, and checks its figures and its sentences.
-fn expect_moonless_boat(tab: BrowserTab, account: [Str]) {
+pub fn expect_moonless_boat(tab: BrowserTab, account: [Str]) {
   tab.click(css(".frame"))
   expect tab.is_visible("What you saw: 50% alike")
   expect tab.texts(css(".part")) == ["Position 92%", "Color 99%", "Strength 97%"]

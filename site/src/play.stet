@@ -14,7 +14,7 @@ import ./stage { Stage }
 import ./thumbnail { Thumbnail }
 import ./verdict { Verdict }
 
-type Ending = judged(Outcome) | free(picture: Keepsake?)
+type Ending = judged(Outcome) | free(kept: (Int, Keepsake)?)
 
 fn new_round(request: Request, is_free: Bool) -> Round {
   if is_free { Round.free(request) } else { Round(request) }
@@ -46,9 +46,11 @@ pub view Play(request: Request, is_free: Bool = false) {
     run while @round.doze.phase == :awake
 
     if @round.is_free {
-      picture = @round.free_picture()
-      if picture is some(keepsake) { saved.keep(keepsake) }
-      @ending = :free(picture)
+      @ending = if @round.free_picture() is some(picture) {
+        :free((saved.keep(picture), picture))
+      } else {
+        :free(none)
+      }
     } else {
       outcome = @round.outcome()
       if outcome.keepsake is some(keepsake) { saved.keep(keepsake) }
@@ -70,15 +72,15 @@ pub view Play(request: Request, is_free: Bool = false) {
     }
   }
 
-  // Space always works the eyes, whatever has the focus. The links at the top are outside this
-  // view, so only the window hears every key.
+  // Space works the eyes whatever has the focus, unless that's a text field. The links at the top
+  // are outside this view, so only the window hears every key.
   fn listen_for_keys() {
     window.on_keydown(event => press_key(event))
     window.on_keyup(event => release_key(event))
   }
 
   fn press_key(event: KeyboardEvent) {
-    if event.key != " " { return }
+    if event.key != " " or event.in_text_field { return }
     event.prevent_default()
     if not event.repeat { @round.press(:key(event.key)) }
   }
@@ -108,7 +110,7 @@ pub view Play(request: Request, is_free: Bool = false) {
     <HoldArea round={edit @round}><Stage round={@round}/></HoldArea>
     match @ending {
       some(:judged(outcome)) => <Finished round={@round} outcome={outcome} on.retry={start_over()}/>
-      some(:free(picture)) => <FreeFinished picture={picture} on.retry={start_over()}/>
+      some(:free(kept)) => <FreeFinished kept={kept} on.retry={start_over()}/>
       none => <Controls
         round={edit @round}
         on.restart={start_over()}

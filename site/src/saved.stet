@@ -2,6 +2,7 @@
 import storage
 import widgets/toasts
 import ./rules/album { Album, Keepsake }
+import ./rules/title { Title }
 
 live slot = storage.slot("album", Album())
 live outlines = storage.slot("outlines", true)
@@ -13,7 +14,12 @@ pub live shows_outlines = @outlines.value
 
 pub fn toggle_outlines() { @outlines.set(not @shows_outlines) }
 
-pub fn keep(keepsake: Keepsake) { @slot.change(it => it.keep(keepsake)) }
+// Returns the picture's number.
+pub fn keep(keepsake: Keepsake) -> ignorable Int { @slot.change(it => it.keep(keepsake)) }
+
+pub fn retitle(number: Int, picture: Keepsake, title: Title) {
+  @slot.change(it => it.retitle(number, picture, title))
+}
 
 pub action take_down(number: Int) {
   overlap if running

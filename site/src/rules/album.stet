@@ -5,6 +5,7 @@ import ./likeness { Likeness, Percent, stars }
 import ./parade { Streak }
 import ./playbill { Act }
 import ./request { Cue }
+import ./title { Title, untitled }
 
 // A keepsake has its own streaks, so it looks the same even if its parade is later changed.
 pub data Keepsake {
@@ -21,8 +22,6 @@ pub data Keepsake {
 
 pub Keepsake is Json
 
-pub const untitled = "Untitled"
-
 // A free picture has no figures. But a tab that still runs an older page would take the whole album
 // for damaged if these were left out, and save over it.
 const unjudged = Likeness { overall: 0, position: 0, color: 0, strength: 0 }
@@ -32,6 +31,11 @@ pub fn Keepsake.free(parade_name: Str, streaks: List<Streak>, glimpses: List<Cue
 }
 
 pub fn Keepsake.is_free(self) -> Bool { @glimpses is not none }
+
+// Whether these are one free picture, whatever it's called.
+pub fn Keepsake.is_same_free_picture(self, other: Keepsake) -> Bool {
+  @is_free() and self == Keepsake { ..other, wish: @wish }
+}
 
 pub type Album {
   // Pictures are numbered from 1 as they're painted, and a number is never used again.
@@ -45,8 +49,8 @@ pub type Album {
     every request, best in old @best { @best.get(request) is some(now) and now >= best }
   }
   claim every method { @last_number >= old @last_number }
-  // The only way to lose or change a picture is to take it down.
-  claim every method except [take_down] {
+  // The only ways to lose or change a picture are to take it down, and to retitle it.
+  claim every method except [take_down, retitle] {
     every number, _ in old @keepsakes {
       identical(@keepsakes.get(number), old @keepsakes.get(number))
     }
@@ -58,8 +62,10 @@ pub fn Album.new() -> Album { Album {} }
 
 pub fn Album.best_for(self, request: Str) -> Percent? { @best.get(request) }
 
-pub fn Album.keep(edit self, keepsake: Keepsake) {
+// Returns the picture's number.
+pub fn Album.keep(edit self, keepsake: Keepsake) -> ignorable Int {
   // The picture hangs under a new number, so it replaces no other.
+  claim result == @last_number
   claim @last_number == old @last_number + 1 and differ_only_at(@last_number, old self, self)
   claim @keepsakes.get(@last_number) is some(kept) and identical(kept, keepsake)
 
@@ -79,8 +85,34 @@ pub fn Album.keep(edit self, keepsake: Keepsake) {
 
   @last_number += 1
   @keepsakes[@last_number] = keepsake
-  if keepsake.is_free() { return }
-  @best[keepsake.request] = max(keepsake.judged.overall, @best_for(keepsake.request) else 0)
+  if not keepsake.is_free() {
+    @best[keepsake.request] = max(keepsake.judged.overall, @best_for(keepsake.request) else 0)
+  }
+
+  @last_number
+}
+
+// A number isn't enough to go by, since another tab may have started a new gallery meanwhile.
+pub fn Album.retitle(edit self, number: Int, picture: Keepsake, title: Title) {
+  claim if old @keepsakes.get(number) is some(hung) and hung.is_same_free_picture(picture) {
+    identical(@keepsakes.get(number), some(Keepsake { ..hung, wish: title }))
+  } else {
+    identical(self, old self)
+  }
+
+  claim differ_only_at(number, old self, self)
+  claim identical(@best, old @best) and @last_number == old @last_number
+
+  // Whatever is asked, no picture is lost or looks different, and a judged one keeps its wish too.
+  claim every any_number, before in old @keepsakes {
+    @keepsakes.get(any_number) is some(after)
+      and identical(after, Keepsake { ..before, wish: after.wish })
+      and (before.glimpses is not none or after.wish == before.wish)
+  }
+
+  if edit @keepsakes.get(number) is some(hung) and hung.is_same_free_picture(picture) {
+    hung.wish = title
+  }
 }
 
 // The stars that the picture earned stay.

@@ -49,3 +49,19 @@ test "a free picture gives its parade's request no score, and is read back exact
   expect album.newest_first() == [5, 4, 3, 2, 1]
   expect json.decode<Album>(json.encode(album)) == album
 }
+
+test "retitling changes only the title, and only of that very free picture" {
+  (boat, whale) = (paint_freely(:boat, [14_000]), paint_freely(:whale, [16_500]))
+  var album = sample_album()
+  number = album.keep(boat)
+  before = json.encode(album)
+
+  album.retitle(1, keepsake_of(:boat, 85), "Judged")
+  album.retitle(number, whale, "Another picture")
+  album.retitle(number + 1, boat, "Not there")
+  expect json.encode(album) == before
+
+  album.retitle(number, boat, "Dusk")
+  album.retitle(number, boat, "Night sail")
+  expect json.encode(album) == before.replace("Untitled", "Night sail")
+}
