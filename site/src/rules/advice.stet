@@ -10,9 +10,15 @@ const mind_the_outlines = "Open your eyes just as the shadows fill their outline
 const mind_the_order = "remember that what you see first fades most"
 
 // `light_percent` is all the light in the picture, as a percent of the target's.
-pub fn advise(judged: Likeness, picture: [Streak], parts: [Part], light_percent: Int) -> Text {
+pub fn advise(
+  judged: Likeness,
+  picture: [Streak],
+  target: [Streak],
+  parts: [Part],
+  light_percent: Int,
+) -> Text {
   if stars(judged.overall) == 3 { return "That's just what was asked for." }
-  if picture.any(streak => is_twin(streak, parts)) { return check_the_key }
+  if picture.any(streak => is_twin(streak, target, parts)) { return check_the_key }
 
   missing = parts.filter(part => not part.is_in(picture))
   if missing.any(part => part.is_placed_in(picture)) {
@@ -21,7 +27,7 @@ pub fn advise(judged: Likeness, picture: [Streak], parts: [Part], light_percent:
 
   // Even the right kites can mix to the wrong color.
   is_off_color = judged.color < min(judged.position, 80)
-  if is_off_color and picture.any(streak => is_stray(streak, parts)) { return check_the_key }
+  if is_off_color and picture.any(streak => is_stray(streak, target)) { return check_the_key }
   if not missing.is_empty() { return mind_the_outlines }
 
   // A kite that's out of place also spoils the color and the strength along its edges, so timing is
@@ -40,15 +46,14 @@ pub fn advise(judged: Likeness, picture: [Streak], parts: [Part], light_percent:
   }
 }
 
-fn is_twin(streak: Streak, parts: [Part]) -> Bool {
+fn is_twin(streak: Streak, target: [Streak], parts: [Part]) -> Bool {
   parts.any(part => part.streaks.any(wanted => wanted.shape == streak.shape))
-    and is_stray(streak, parts)
+    and is_stray(streak, target)
 }
 
 // A kite that shows in the picture, and that the target doesn't have.
-fn is_stray(streak: Streak, parts: [Part]) -> Bool {
-  wanted = parts.flat_map(part => part.streaks)
-  not wanted.any(it => it.shape == streak.shape and it.dye == streak.dye) and is_noticeable(streak)
+fn is_stray(streak: Streak, target: [Streak]) -> Bool {
+  not target.any(it => it.shape == streak.shape and it.dye == streak.dye) and is_noticeable(streak)
 }
 
 // More than a fifth of the kite got into the picture, and not just a tip at the edge of the eye.

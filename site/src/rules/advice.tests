@@ -4,7 +4,7 @@ import ./part { Part }
 import ./picture { develop }
 import ./playbill { Act }
 import ./request { Cue, Request }
-import ./round { Outcome, play }
+import ./round { Outcome, Round, kites_in, play, stares_at }
 import ./staging { is_twin_of }
 import ./surprise
 
@@ -101,7 +101,7 @@ test "a twin that drifts into the eye during a stare is explained too" {
 }
 
 fn expect_twin_explained(request: Request, twin: Kite, stare: Stare) {
-  (parade, parts) = (request.parade, request.parts())
+  (parade, target, parts) = (request.parade, request.target(), request.parts())
   unalike = Likeness { overall: 0, position: 0, color: 0, strength: 0 }
   whole = parade.streak_of(twin, Impression { from: twin.due, stare: 80 })
     else panic("a twin isn't in view when it's due")
@@ -109,7 +109,8 @@ fn expect_twin_explained(request: Request, twin: Kite, stare: Stare) {
   for slip_ms in -3000..=3000 by 150 {
     caught = parade.streak_of(twin, Impression { from: twin.due + slip_ms, stare }) else continue
     light = develop([caught]).light()
-    is_told = advise(unalike, [caught], parts, light_percent: 100).contains("opposite color")
+    is_told =
+      advise(unalike, [caught], target, parts, light_percent: 100).contains("opposite color")
     if light >= third { expect is_told }
     if light == 0 { expect not is_told }
   }
@@ -422,4 +423,55 @@ test "a player who pressed on time is never told to mind their timing" (
   set_time_limit(120s)
 
   expect not advice_for(choice.request(), [0; 5], stares, laps).contains(mind_the_time)
+}
+
+fn sent_in(act: Act, moments_ms: [Int]) -> Request {
+  Request { ..act.request(), cues: stares_at(moments_ms), borrows_from: act.name }
+}
+
+fn account_of(outcome: Outcome) -> Text {
+  shortfall = outcome.shortfall else return ""
+  "{shortfall.name_kites()} {shortfall.explain_limit()}"
+}
+
+const one_of_two = "Has 1 of 2 parts, so it scores at most 50%."
+
+test "a sent target's stray moon is in its pixels, but isn't outlined or named" {
+  request = sent_in(:boat, [3000, 14_000])
+  expect kites_in(request.target()).contains("yellow moon")
+  expect kites_in(Round(request).outlined()) == "aqua planet, blue waves, red boat, red butterfly"
+  expect play(request, stares_at([3000, 14_000])).judged.overall == 100
+  expect play(request, stares_at([3100, 14_100])).judged.overall == 78
+
+  half = play(request, [stare_at(14_000)])
+  expect half.judged.overall == 50
+  expect account_of(half) == "It's missing the aqua planet and the red butterfly. {one_of_two}"
+}
+
+test "a sent glimpse that caught only slivers isn't a part" {
+  request = sent_in(:whale, [6500, 13_000, 16_500])
+  expect Round(request).doze.glimpses_left == 3
+  whole = play(request, stares_at([13_000, 16_500]))
+  expect whole.judged.overall == 97 and account_of(whole) == ""
+
+  half = play(request, [stare_at(16_500)])
+  expect half.judged.overall == 50
+  expect account_of(half) == "It's missing the yellow star and the white bird. {one_of_two}"
+}
+
+test "a sent moon at 13% of full strength is missed, and one at 8% isn't" {
+  faint = play(sent_in(:boat, [7000, 86_000]), [stare_at(14_000)])
+  expect faint.judged.overall == 50 and account_of(faint) == no_moon + one_of_two
+
+  faded = play(sent_in(:boat, [7000, 104_000]), [stare_at(14_000)])
+  expect faded.judged.overall == 96 and account_of(faded) == ""
+}
+
+test "a twin that's in a sent target isn't taken for one, even if it isn't clear there" {
+  twin = Act.whale.request().parade.kites.first_where(it => it.shape == :whale and it.dye == :blue)
+    else panic("the whale has no twin")
+  faded_twin = sent_in(:whale, [twin.due, 16_500 + 6 * 18_000])
+  expect not kites_in(Round(faded_twin).outlined()).contains("yellow whale")
+  expect not play(faded_twin, [stare_at(twin.due)]).advice.contains("opposite color")
+  expect play(sent_in(:whale, [16_500]), [stare_at(twin.due)]).advice.contains("opposite color")
 }

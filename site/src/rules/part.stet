@@ -1,6 +1,6 @@
 // A part is what one of a target's glimpses catches. A small or faded one has so little light that
 // the pixels hardly notice its loss, so a picture is also searched for each part's kites.
-import ./doze { full_stare, staring_tick_ms }
+import ./doze { full_stare, fully_fresh, staring_tick_ms }
 import ./parade { Streak }
 import ./sight
 
@@ -13,7 +13,30 @@ const faintest_percent = 20
 // Presses that are this near their moments earn three stars, if their stares are right.
 const on_time_ms = 40
 
+// A clear kite has a sixteenth of the eye's width to spare on each side of its middle.
+const clear_margin = F64(2 * sight.half_width / 16)
+
+// It also has this much of the strength of a fresh, full stare.
+const clear_percent = 10
+
 pub data Part { streaks: List<Streak> }
+
+// A sender's glimpses also catch strays at the eye's edge, and their first ones may have faded.
+pub fn is_clear(kite: Streak) -> Bool {
+  claim result == is_clear_by_the_rule(kite)
+
+  places = [kite.x - clear_margin, kite.x, kite.x + clear_margin]
+  is_inside = places.all(x => kite.y.abs() < sight.reach_at(x))
+  is_inside and 100 * strength(kite) >= clear_percent * full_stare * fully_fresh
+}
+
+// README.md's rule, with its own numbers.
+pub spec fn is_clear_by_the_rule(kite: Streak) -> Bool {
+  kite.y.abs() < sight.reach_at(kite.x)
+    and kite.y.abs() < sight.reach_at(kite.x - 45.0)
+    and kite.y.abs() < sight.reach_at(kite.x + 45.0)
+    and 10 * exposure(kite) >= 80 * 1_000_000
+}
 
 pub fn Part.is_in(self, picture: [Streak]) -> Bool {
   claim if result {

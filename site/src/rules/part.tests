@@ -75,3 +75,19 @@ test "however early, late or long a glimpse is, a part that's found has left lig
     expect_found_kites_to_show(surprise.request_for(seed), stare)
   }
 }
+
+test "a clear kite began with a sixteenth of the eye's width to spare on each side" {
+  // At this height, the eye's edge is 315.3 from its middle.
+  side = each(-1.0, 1.0)
+  expect is_clear(Streak { ..still_sun, x: side * 270.0, drift: side / 10.0 })
+  expect not is_clear(Streak { ..still_sun, x: side * 271.0, drift: -side })
+  expect not is_clear(Streak { ..still_sun, x: 0.0, y: side * 219.0 })
+}
+
+test "a clear kite has a tenth of a fresh, full stare, however it came to be weaker" {
+  expect is_clear(Streak { ..still_sun, stare: 8 })
+    and not is_clear(Streak { ..still_sun, stare: 7 })
+  expect is_clear(Streak { ..still_sun, stare: 400, freshness: 100_000 })
+  expect not is_clear(Streak { ..still_sun, stare: 400, freshness: 99_999 })
+  expect not is_clear(Streak { ..still_sun, x: 270.0, drift: 7.0 })
+}

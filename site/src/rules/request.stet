@@ -3,15 +3,26 @@
 import json { Json }
 import ./doze { Doze, Impression, Stare, end_of, tick_ms }
 import ./parade { Parade, Streak }
-import ./part { Part }
+import ./part { Part, is_clear, is_clear_by_the_rule }
 
 // A time on the parade's clock to open the eyes, and how long to keep them open.
 pub data Cue { at: Int, stare: Stare }
 
 pub Cue is Json
 
-pub data Request { name: Text, wish: Text, hint: Text, parade: Parade, cues: List<Cue> }
-  where cues.size > 0
+pub data Request {
+  name: Text,
+  wish: Text,
+  hint: Text,
+  parade: Parade,
+  cues: List<Cue>,
+  // A request that a friend sent borrows the parade of the one with this name.
+  borrows_from: Text? = none,
+} where cues.size > 0
+
+pub fn Request.is_sent(self) -> Bool { @borrows_from is not none }
+
+pub fn Request.parade_name(self) -> Text { @borrows_from else @name }
 
 // The player gets as many glimpses as the target took.
 pub fn Request.new_doze(self) -> Doze { Doze(@cues.size) }
@@ -49,16 +60,36 @@ pub fn Request.target(self) -> List<Streak> {
     }
   }
 
-  @parts().flat_map(part => part.streaks)
+  @parade.streaks(@rehearsal())
 }
 
+// A sent request's parts have only its clear kites, and a glimpse that caught none isn't a part.
 pub fn Request.parts(self) -> List<Part> {
-  claim result.size == @cues.size
-  claim every i, impression in @rehearsal() {
-    identical(result[i].streaks, @parade.glimpse(impression))
+  claim if not @is_sent() {
+    result.size == @cues.size and every i, impression in @rehearsal() {
+      identical(result[i].streaks, @parade.glimpse(impression))
+    }
   }
 
-  @rehearsal().map(impression => Part { streaks: @parade.glimpse(impression) })
+  claim if @is_sent() {
+    every part in result {
+      part.streaks.size > 0 and any impression in @rehearsal() {
+        identical(part.streaks, @parade.trails(impression).filter(is_clear_by_the_rule))
+      }
+    }
+  }
+
+  claim identical(result.flat_map(part => part.streaks), @wanted_from(@target()))
+
+  glimpses = @rehearsal().map(impression => Part { streaks: @parade.glimpse(impression) })
+  if not @is_sent() { return glimpses }
+  glimpses
+    .map(glimpse => Part { streaks: glimpse.streaks.filter(is_clear) })
+    .filter(part => not part.streaks.is_empty())
+}
+
+pub spec fn Request.wanted_from(self, target: [Streak]) -> [Streak] {
+  if @borrows_from is none { target } else { target.filter(is_clear_by_the_rule) }
 }
 
 // The impressions that a dozer wakes with, after following every cue.

@@ -34,7 +34,7 @@ pub type Round {
   // Time that has passed, but doesn't yet make a whole tick.
   spare_ms: F64 = 0.0,
 }
-  claim identical(@target, @parts.flat_map(part => part.streaks))
+  claim identical(@parts.flat_map(part => part.streaks), @request.wanted_from(@target))
   claim @doze.allowance == if @is_free { free_glimpses } else { @request.cues.size }
   claim not (@is_free and @is_demonstration)
   // A player's eyes are open only while something holds them, so letting go always shuts them.
@@ -53,8 +53,8 @@ pub type Round {
   }
   claim every method { old @doze.phase != :awake or identical(@doze, old @doze) }
   claim every method {
-    identical((@request, @parts, @is_demonstration), old (@request, @parts, @is_demonstration))
-      and @is_free == old @is_free
+    identical((@request, @target, @parts), old (@request, @target, @parts))
+      and (@is_demonstration, @is_free) == old (@is_demonstration, @is_free)
   }
 
 pub fn Round.new(request: Request, is_demonstration: Bool = false) -> Round {
@@ -63,8 +63,7 @@ pub fn Round.new(request: Request, is_demonstration: Bool = false) -> Round {
   claim result.doze.clock == 0 and result.holder is none and not result.is_free
   claim identical(result.target, request.target()) and identical(result.parts, request.parts())
 
-  parts = request.parts()
-  target = parts.flat_map(part => part.streaks)
+  (target, parts) = (request.target(), request.parts())
   Round { request, target, parts, doze: request.new_doze(), is_demonstration }
 }
 
@@ -206,7 +205,17 @@ pub fn Round.smooth_clock(self) -> Int {
 
 // The kites to outline on the eyelid. With no target, that's whatever is passing behind it.
 pub fn Round.outlined(self) -> List<Streak> {
-  if @is_free { return @request.parade.glimpse(Impression { from: @smooth_clock() }) }
+  if @is_free {
+    return @request.parade.glimpse(Impression { from: @smooth_clock() })
+  }
+
+  @wanted()
+}
+
+// The kites that a picture has to have. That's all of the target's, or a sent one's clear kites.
+pub fn Round.wanted(self) -> List<Streak> {
+  claim identical(result, @request.wanted_from(@target))
+
   @parts.flat_map(part => part.streaks)
 }
 
@@ -278,10 +287,10 @@ pub fn Round.outcome(self) -> Outcome {
 
   // A picture has a shortfall just when it lacks a kite, and nothing else lowers its score.
   claim (result.shortfall is none)
-    == every wanted in @target { can_be_made_out(wanted, @afterimage()) }
+    == every wanted in @wanted() { can_be_made_out(wanted, @afterimage()) }
 
   claim if result.shortfall is some(shortfall) {
-    are_the_lacks(shortfall.lacks, @afterimage(), @target)
+    are_the_lacks(shortfall.lacks, @afterimage(), @wanted())
       and shortfall.parts_found == found
       and shortfall.parts_wanted == @parts.size
       and shortfall.limit == min(100 * found / @parts.size, 79)
@@ -302,20 +311,20 @@ pub fn Round.outcome(self) -> Outcome {
       and not kept.is_free()
   }
 
-  // No picture earns three stars without every one of its target's kites.
+  // No picture earns three stars without every kite that's wanted.
   claim if stars(result.judged.overall) == 3 {
-    every wanted in @target {
+    every wanted in @wanted() {
       any caught in @afterimage() { caught.shape == wanted.shape and caught.dye == wanted.dye }
     }
   }
 
   claim if stars(result.judged.overall) == 3 {
-    every wanted in @target { can_be_made_out(wanted, @afterimage()) }
+    every wanted in @wanted() { can_be_made_out(wanted, @afterimage()) }
   }
 
   // Nor with one that stayed outside the eye, or has faded right away.
   claim if stars(result.judged.overall) == 3 {
-    every wanted in @target { shows_if_wanted(wanted, @afterimage()) }
+    every wanted in @wanted() { shows_if_wanted(wanted, @afterimage()) }
   }
 
   streaks = @afterimage()
@@ -323,14 +332,14 @@ pub fn Round.outcome(self) -> Outcome {
   asked_for = develop(@target)
   parts_found = @parts.count(part => part.is_in(streaks))
 
-  // The parts hold just the kites that the target does, so to find them all is to find every kite.
+  // The parts hold just the kites that are wanted, so to find them all is to find every kite.
   prove every part in @parts {
     every wanted in part.streaks {
-      any it in @target { identical(it, wanted) }
+      any it in @wanted() { identical(it, wanted) }
     }
   }
 
-  prove every wanted in @target {
+  prove every wanted in @wanted() {
     any part in @parts {
       any it in part.streaks { identical(it, wanted) }
     }
@@ -341,11 +350,17 @@ pub fn Round.outcome(self) -> Outcome {
     none
   } else {
     limit = likeness.limit_for(parts_found, @parts.size)
-    Shortfall { parts_found, parts_wanted: @parts.size, limit, lacks: find_lacks(streaks, @target) }
+    Shortfall {
+      parts_found,
+      parts_wanted: @parts.size,
+      limit,
+      lacks: find_lacks(streaks, @wanted()),
+    }
   }
 
   judged = likeness.judge(painted, asked_for).capped(shortfall?.limit else 100)
-  tip = advise(judged, streaks, @parts, light_percent: painted.light() * 100 / asked_for.light())
+  light_percent = painted.light() * 100 / asked_for.light()
+  tip = advise(judged, streaks, @target, @parts, light_percent)
   advice = if shortfall is some(it) { "{it.name_kites()} {tip}" } else { tip }
   if @is_demonstration or painted.is_blank() {
     return Outcome { judged, shortfall, advice, keepsake: none }
