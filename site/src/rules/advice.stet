@@ -32,7 +32,7 @@ pub fn advise(
 
   // A kite that's out of place also spoils the color and the strength along its edges, so timing is
   // blamed first. But a long stare's smear is out of place too, however well it was timed.
-  is_as_strong = parts.all(part => part.is_as_strong_in(picture))
+  is_as_strong = parts.all(part => part.is_as_strong_in(picture, target))
   is_only_blurred = is_as_strong and (is_off_color or 95 <= light_percent <= 105)
   is_on_time = parts.all(part => part.is_on_time_in(picture))
   if not is_on_time and (judged.position < 85 or is_only_blurred) {

@@ -475,3 +475,11 @@ test "a twin that's in a sent target isn't taken for one, even if it isn't clear
   expect not play(faded_twin, [stare_at(twin.due)]).advice.contains("opposite color")
   expect play(sent_in(:whale, [16_500]), [stare_at(twin.due)]).advice.contains("opposite color")
 }
+
+test "a friend whose stares were right, but late, is told so when a kite was caught twice" {
+  request = sent_in(:boat, [14_000, 32_000])
+  for late_ms in 50..=200 by 10 {
+    outcome = play_scaled(request, late_ms, [100; 5])
+    expect stars(outcome.judged.overall) == 3 or outcome.advice == mind_the_time
+  }
+}

@@ -64,15 +64,19 @@ pub fn Shortfall.name_kites(self) -> Text {
 }
 
 fn Lack.name(self) -> Text {
-  kind = "the {@dye.leaves} {@shape.name}{if @wanted > 1 { "s" } else { "" }}"
+  kind = "the {@dye.leaves} {if @wanted > 1 { plural_of(@shape) } else { @shape.name }}"
   if @lost == @wanted { kind } else { "{in_words(@lost)} of {kind}" }
 }
 
-fn in_words(count: Int) -> Text {
-  match count {
-    1 => "one"
-    2 => "two"
-    3 => "three"
-    else => "{count}"
+fn plural_of(shape: Shape) -> Text {
+  match shape {
+    :bubbles | :fish | :waves => shape.name
+    :butterfly => "butterflies"
+    else => "{shape.name}s"
   }
+}
+
+fn in_words(count: Int) -> Text {
+  words = ["one", "two", "three", "four", "five", "six", "seven", "eight", "nine"]
+  if 1 <= count <= words.size { words[count - 1] } else { "{count}" }
 }

@@ -19,3 +19,17 @@ test "kites of one color and shape are counted together, wherever they come in t
   expect names_for(target[..3], target) == "It's missing one of the red suns."
   expect find_lacks(target, target) == []
 }
+
+test "any shape can come several times in a sent target" {
+  (shape, plural): (Shape, Str) = each(
+    (:waves, "waves"),
+    (:bubbles, "bubbles"),
+    (:fish, "fish"),
+    (:butterfly, "butterflies"),
+    (:boat, "boats"),
+  )
+
+  target = List.filled_by(5, i => Streak { ..sun_at(F64(i)), shape })
+  expect names_for([], target) == "It's missing the red {plural}."
+  expect names_for(target[..1], target) == "It's missing four of the red {plural}."
+}

@@ -128,10 +128,12 @@ pub fn Part.is_on_time_in(self, picture: [Streak]) -> Bool {
   })
 }
 
-// Whether each of its kites is within a tenth of its strength in the target.
-pub fn Part.is_as_strong_in(self, picture: [Streak]) -> Bool {
+// Whether each of its kites is within a tenth of its strength in the target, where a sender's
+// stares may have added up too.
+pub fn Part.is_as_strong_in(self, picture: [Streak], target: [Streak]) -> Bool {
   @streaks.all(wanted => {
-    10 * (catches_of(wanted, picture).sum(strength) - strength(wanted)).abs() <= strength(wanted)
+    asked_for = catches_of(wanted, target).sum(strength)
+    10 * (catches_of(wanted, picture).sum(strength) - asked_for).abs() <= asked_for
   })
 }
 
