@@ -54,7 +54,7 @@ view HomeScreen() at "/" in Layout {
 }
 
 view PaintScreen(name: Text) at "/paint/{name}" in Layout {
-  if catalog.find(name) is some(request) {
+  if catalog.find_parade(name) is some(request) {
     <title>"{request.wish} · {title}"</title>
     <Play request={request}/>
   } else {
@@ -63,7 +63,7 @@ view PaintScreen(name: Text) at "/paint/{name}" in Layout {
 }
 
 view FreeScreen(name: Text) at "/free/{name}" in Layout {
-  if catalog.find(name) is some(request) {
+  if catalog.find_parade(name) is some(request) {
     <title>"Paint freely · {title}"</title>
     <Play request={request} is_free={true}/>
   } else {

@@ -1,13 +1,24 @@
+import ./dare
 import ./playbill { Act }
 import ./request { Request }
 import ./surprise
 
-// Finds a request by the name that's in its address, such as "boat" or "surprise-42".
+// Finds any request by its name.
 pub fn find(name: Str) -> Request? {
+  if name.strip_prefix(dare.name_prefix) is some(code) {
+    dare.open(code)
+  } else {
+    find_parade(name)
+  }
+}
+
+// Finds a request that has a parade of its own, by the name that's in its address, such as "boat"
+// or "surprise-42".
+pub fn find_parade(name: Str) -> Request? {
   if Act.from_name(name) is some(act) { return act.request() }
   digits = try name.strip_prefix(surprise.name_prefix)
   surprise.request_for(try digits.to_int())
 }
 
 expect find("boat")?.name == "boat" and find("surprise-42")?.name == "surprise-42"
-expect find(each("", "dragon", "surprise-", "surprise-x")) is none
+expect find(each("", "dragon", "surprise-", "surprise-x", "sent-", "sent-x")) is none

@@ -1,0 +1,161 @@
+import ./album { keepsake_of, sample_album }
+import ./doze { Stare }
+import ./parade { Streak }
+import ./playbill { Act }
+import ./round { Round, paint_freely, paint_on_cue, play, pressed, stares_at }
+import ./sight
+import ./surprise
+
+pub fn night_sail() -> Keepsake {
+  Keepsake { ..paint_freely(:boat, [3000, 14_000]), wish: "Night sail" }
+}
+
+pub fn code_for(picture: Keepsake) -> Text { Text(send(picture).name[name_prefix.size..]) }
+
+test "a link asks for the picture by its title, in as many glimpses, in the same parade" {
+  request = open(code_for(night_sail())) else panic("the link is damaged")
+  expect (request.wish, request.cues.size, request.parade_name()) == ("Night sail", 2, "boat")
+  expect request.target() == night_sail().streaks and catalog.find(request.name) == request
+}
+
+// Links that have been sent have to go on opening.
+pub const night_sail_code = "eyJwYXJhZGUiOiJib2F0IiwidGl0bGUiOiJOaWdodCBzYWlsIiwiY3VlcyI6W3siYXQiOjMwMDAsInN0YXJlIjo4MH0seyJhdCI6MTQwMDksInN0YXJlIjo4MH1dfQ"
+
+test "a link from this version of the page opens" {
+  expect open(night_sail_code)?.target() == night_sail().streaks
+}
+
+test "whole laps before the first glimpse, and fading after the last, are dropped" {
+  request = send(paint_freely(:boat, [39_000, 50_000], then_wait_ms: 28_000))
+  expect request.target() == night_sail().streaks and request.cues == stares_at([3000, 14_009])
+}
+
+test "a picture of slivers, or of taps, can't be sent" {
+  expect send(paint_freely(:whale, [6500])) fails :nothing_clear
+  tapped = pressed(Round.free(Act.boat.request()), [Cue { at: 14_000, stare: 7 }]).free_picture()
+  expect send(tapped else panic("the picture is blank")) fails :nothing_clear
+}
+
+test "glimpses can begin five minutes apart, and no more" {
+  expect send(paint_freely(:boat, [7000, 302_000])) succeeds
+  expect send(paint_freely(:boat, [7000, 320_000])) fails :too_slow
+
+  (at, stare): (Int, Stare) = each((307_000, 81), (307_001, 82))
+  cues = [Cue { at: 7000, stare }, Cue { at, stare: 80 }].list()
+  expect (open(Dare { parade: "boat", title: "Slow", cues }.code()) is none) == (at > 307_000)
+}
+
+expect send(keepsake_of(:boat, 50)) fails :impossible
+
+test "a link that's cut off anywhere is damaged" {
+  code = code_for(Keepsake { ..night_sail(), wish: each("a", "ab", "abc", `"}]} 🌙`) })
+  for size in 0..code.size { expect open(code[..size]) is none }
+}
+
+// The link to the night sail, with a part of what it says replaced.
+pub fn forged(part: Str, replacement: Str) -> Text {
+  said = codec.from_base64(night_sail_code)?.utf8_lossy() else panic("the code isn't base64")
+  codec.base64_url(said.replace(part, replacement))
+}
+
+const first_cue = `{"at":3000,"stare":80}`
+const last_cue = `{"at":14009,"stare":80}`
+const tap = `{"at":3000,"stare":1},`
+
+pub fn forgeries() -> List<Text> {
+  [
+    forged(first_cue, tap.repeat(4) + first_cue),
+    forged(last_cue, `{"at":14009,"stare":401}`),
+    forged("{first_cue},{last_cue}", `{"at":14000,"stare":80},{"at":3009,"stare":80}`),
+    forged("14009", "31536014009"),
+    forged("boat", "dragon"),
+  ]
+}
+
+test "a link that asks for what no sender could is damaged" {
+  expect open(forged(first_cue, tap.repeat(3) + first_cue))?.cues.size == 5
+  expect open(forged(last_cue, `{"at":14009,"stare":400}`)) is not none
+  for code in forgeries() { expect open(code) is none }
+
+  (part, replacement): (Str, Text) = each(
+    ("{first_cue},{last_cue}", Text("")),
+    ("{first_cue},{last_cue}", Text(`{"at":21000,"stare":80}`)),
+    ("{first_cue},{last_cue}", Text(`{"at":9223372036854775800,"stare":80}`)),
+    ("{first_cue},{last_cue}", Text(`{"at":14000,"stare":7}`)),
+    ("3000", Text("-15000")),
+    ("14009", Text("3069")),
+    ("14009", Text("14000")),
+    ("80", Text("0")),
+    ("Night sail", Text("")),
+    ("Night sail", Text(" Night sail")),
+    ("Night sail", "w".repeat(61)),
+    ("boat", "{name_prefix}{night_sail_code}"),
+  )
+
+  expect open(forged(part, replacement)) is none
+}
+
+type Wait = Int where 0 <= it <= 9000
+
+// What a sender does for one glimpse. The lids may fall, and the next press may come at once.
+type Glimpse { ticks_before: Wait, is_at_once: Bool, ticks_held: Int } where 0 <= ticks_held <= 420
+
+type Glimpses = List<Glimpse> where 1 <= it.size <= 5
+
+// The ticket's rule, worked out afresh from a streak.
+fn looks_clear(kite: Streak) -> Bool {
+  is_inside = [-45.0, 0.0, 45.0].all(by => kite.y.abs() < sight.reach_at(kite.x + by))
+  var ticks = 0
+  for tick in 0..kite.stare {
+    if kite.y.abs() < sight.reach_at(kite.x + kite.drift * F64(tick)) { ticks += 1 }
+  }
+
+  is_inside and min(ticks, 80) * kite.freshness >= 8_000_000
+}
+
+test "whatever is painted is refused by the rules, or arrives exactly and can be matched" (
+  glimpses: Glimpses,
+  act: Act,
+  seed: Int?,
+  ticks_after: Wait,
+) {
+  set_time_limit(120s)
+
+  var round = Round.free(if seed is some(it) { surprise.request_for(it) } else { act.request() })
+  for glimpse in glimpses {
+    for _ in 0..(if glimpse.is_at_once { 0 } else { glimpse.ticks_before }) { round.advance(10.0) }
+    round.press(:key(" "))
+    for _ in 0..glimpse.ticks_held {
+      if round.doze.phase == :open { round.advance(10.0) }
+    }
+
+    round.release(:key(" "))
+  }
+
+  seen = round.afterimage()
+  span_ms = round.doze.impressions[glimpses.size - 1].from - round.doze.impressions[0].from
+  for _ in 0..ticks_after { round.advance(10.0) }
+  picture = round.free_picture() else return
+  if span_ms > 300_000 or not seen.any(looks_clear) {
+    expect send(picture) fails _
+    return
+  }
+
+  request = open(code_for(picture)) else panic("the link is damaged")
+  expect request.target() == seen and paint_on_cue(request) == seen
+  expect Round(request).outlined() == seen.filter(looks_clear)
+  expect play(request, request.cues).judged.overall == 100
+
+  var shown = Round(request, is_demonstration: true)
+  while shown.doze.phase != :awake { shown.advance(16.7) }
+  expect shown.afterimage() == seen
+}
+
+test "a friend's picture leads back to its request, and earns none of the 27 stars" {
+  request = send(night_sail())
+  kept = play(request, request.cues).keepsake else panic("the picture wasn't kept")
+  var album = sample_album()
+  album.keep(kept)
+  expect catalog.find(kept.request) == request and not kept.is_free()
+  expect album.star_count() == 5 and album.best_for("boat") == 85
+}
