@@ -8,6 +8,7 @@ import ./gallery { Gallery }
 import ./play { Play }
 import ./requests { Requests }
 import ./rules/catalog
+import ./rules/dare
 import ./rules/round { Round }
 import ./saved
 
@@ -68,6 +69,27 @@ view FreeScreen(name: Text) at "/free/{name}" in Layout {
     <Play request={request} is_free={true}/>
   } else {
     <Lost/>
+  }
+}
+
+// The code is in the fragment, which a browser never sends to the host.
+view SentScreen() at "/sent" in Layout {
+  live sent = dare.open(router.fragment())
+
+  if @sent is some(request) {
+    <title>"{request.wish} · {title}"</title>
+    <Play key={request.name} request={request}/>
+  } else {
+    <title>{title}</title>
+    <main class="wall">
+      <hgroup>
+        <h1>"This link is damaged"</h1>
+        <p>
+          "Ask your friend to send all of it again, or "
+          <a href="/requests">"choose a request"</a>"."
+        </p>
+      </hgroup>
+    </main>
   }
 }
 

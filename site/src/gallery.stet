@@ -1,5 +1,6 @@
 // The screen where finished pictures hang.
 import widgets/dialog
+import ./requests { request_address }
 import ./rules/album { Keepsake }
 import ./rules/catalog
 import ./saved
@@ -116,5 +117,5 @@ view Comparison(keepsake: Keepsake) {
 
 // Where a picture was painted.
 fn address_of(keepsake: Keepsake) -> Href {
-  if keepsake.is_free() { "/free/{keepsake.request}" } else { "/paint/{keepsake.request}" }
+  if keepsake.is_free() { "/free/{keepsake.request}" } else { request_address(keepsake.request) }
 }

@@ -104,7 +104,7 @@ pub view Play(request: Request, is_free: Bool = false) {
       }
       <div class="aside">
         <Glimpses doze={@round.doze}/>
-        if not is_free { <FreeLink parade_name={request.name}/> }
+        if not is_free { <FreeLink parade_name={request.parade_name()}/> }
       </div>
     </header>
     <HoldArea round={edit @round}><Stage round={@round}/></HoldArea>
@@ -128,7 +128,9 @@ view Finished(round: Round, outcome: Outcome, on.retry) {
         <Icon name={icons.rotate_ccw}/>
         if round.is_demonstration { "Your turn" } else { "Try again" }
       </button>
-      if Act.from_name(round.request.name)?.next() is some(next) {
+      if round.request.borrows_from is some(parade_name) {
+        <a class="button primary" href="/free/{parade_name}">"Paint one back"</a>
+      } else if Act.from_name(round.request.name)?.next() is some(next) {
         <a class="button primary" href="/paint/{next.name}">"Next request"</a>
       } else {
         <SurpriseButton/>

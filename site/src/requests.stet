@@ -1,6 +1,7 @@
 // The screen that lists every request.
 import icons { Icon }
 import router
+import ./rules/dare
 import ./rules/playbill { Act }
 import ./rules/surprise
 import ./saved
@@ -29,6 +30,10 @@ pub view SurpriseButton() {
   <button class="primary" on.click={router.push("/paint/{new_surprise_name()}")}>
     <Icon name={icons.dices}/>"Surprise me"
   </button>
+}
+
+pub fn request_address(name: Str) -> Href {
+  if name.strip_prefix(dare.name_prefix) is some(code) { "/sent#{code}" } else { "/paint/{name}" }
 }
 
 pub fn new_surprise_name() -> Text { "{surprise.name_prefix}{Random.below(1_000_000)}" }
