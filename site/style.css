@@ -19,8 +19,8 @@
 
 html, body, body > .dark { background: #1f0d26; }
 h2 { font-family: var(--font-heading); }
-/* A title may be one long word. */
-h1, h2, .frame strong { overflow-wrap: anywhere; }
+/* A title shows as it was typed, even if that's one long word. */
+h1, h2, .frame strong { overflow-wrap: anywhere; white-space-collapse: preserve; }
 .primary:hover { background: #ffd070; }
 
 .masthead {
@@ -223,10 +223,6 @@ h1, h2, .frame strong { overflow-wrap: anywhere; }
   align-items: center;
   outline: none;
 }
-.own-picture { display: grid; gap: 0.4rem; outline: none; }
-.title-field label { grid-template-columns: auto minmax(0, 28rem); justify-content: start; align-items: center; gap: 0.6rem; }
-.title-field input { background: #1f0d26; }
-.title-field p { margin-top: 0.3rem; color: var(--brass); font-size: 0.85rem; }
 :is(.verdict, .own-picture) h2 { font-size: 1.4rem; letter-spacing: 0; }
 .score { display: grid; justify-items: center; font-size: 1.4rem; line-height: 1; }
 .score strong { font: bold 2.9rem / 1 var(--font-heading); }
@@ -241,6 +237,20 @@ h1, h2, .frame strong { overflow-wrap: anywhere; }
 .part > :last-child { text-align: end; }
 .bar { height: 0.45rem; overflow: hidden; border-radius: 1rem; background: rgb(0 0 0 / 0.3); }
 .bar div { height: 100%; background: var(--brass); }
+
+.own-picture { display: flex; flex-wrap: wrap; align-items: start; gap: 0.5rem 0.75rem; outline: none; }
+.own-picture > h2 { width: 100%; }
+.title-field { flex: 1 1 16rem; }
+.title-field label { display: flex; align-items: center; gap: 0.6rem; }
+.title-field input { flex: 1; min-width: 0; }
+.title-field input, .sending input { background: #1f0d26; }
+.send-offer { display: contents; }
+.send-offer > p { width: 100%; }
+.title-field p, .send-offer > p { color: var(--brass); font-size: 0.85rem; }
+.title-field p { margin-top: 0.3rem; }
+.close-look.sending { width: min(100% - 1.5rem, 34rem); }
+.sending [role=status] { min-height: 1.5em; margin-top: 0.25rem; color: var(--brass); }
+.sending footer { margin-top: 0; }
 
 @media (prefers-reduced-motion: no-preference) {
   .score .earned { display: inline-block; animation: pop 0.4s 0.2s backwards; }

@@ -7,6 +7,7 @@ import ./rules/album { Keepsake }
 import ./rules/playbill { Act }
 import ./rules/title { Title }
 import ./saved
+import ./send { SendOffer }
 import ./title_field { TitleField }
 
 const any_surprise = "surprise"
@@ -47,12 +48,12 @@ pub view FreeFinished(kept: (Int, Keepsake)?, on.retry) {
 view JustPainted(number: Int, picture: Keepsake) {
   // The picture is still here to be named if it couldn't be saved, or another tab takes it down.
   var own_title = picture.wish
-  live saved_title: Text? =
-    if saved.kept.keepsakes.get(number) is some(hung) and hung.is_same_free_picture(picture) {
-      hung.wish
-    } else {
-      none
-    }
+  live saved_title: Text? = if saved.kept.keepsakes.get(number) is some(hung)
+      and hung.is_same_free_picture(picture) {
+    hung.wish
+  } else {
+    none
+  }
 
   live title = @saved_title else @own_title
 
@@ -63,4 +64,5 @@ view JustPainted(number: Int, picture: Keepsake) {
 
   <h2>{@title}</h2>
   <TitleField title={@title} on.retitle={retitle(value)}/>
+  <SendOffer picture={Keepsake { ..picture, wish: @title }}/>
 }

@@ -4,6 +4,7 @@ import ./requests { request_address }
 import ./rules/album { Keepsake }
 import ./rules/catalog
 import ./saved
+import ./send { SendOffer }
 import ./thumbnail { Thumbnail, save_postcard }
 import ./title_field { TitleField }
 import ./verdict { Parts, Stars }
@@ -74,7 +75,10 @@ view CloseLook(number: Int, keepsake: Keepsake, on.close) {
     <h2>{keepsake.wish}</h2>
     if keepsake.is_free() {
       <div class="pair alone"><Thumbnail streaks={keepsake.streaks} label="Your picture"/></div>
-      <TitleField title={keepsake.wish} on.retitle={saved.retitle(number, keepsake, value)}/>
+      <div class="own-picture">
+        <TitleField title={keepsake.wish} on.retitle={saved.retitle(number, keepsake, value)}/>
+        <SendOffer picture={keepsake}/>
+      </div>
     } else {
       <Comparison keepsake={keepsake}/>
     }
