@@ -72,7 +72,7 @@ pub view Play(request: Request, is_free: Bool = false) {
     }
   }
 
-  // Space works the eyes whatever has the focus, unless that's a text field. The links at the top
+  // Space works the eyes whatever has the focus, unless that's the title. The links at the top
   // are outside this view, so only the window hears every key.
   fn listen_for_keys() {
     window.on_keydown(event => press_key(event))
@@ -80,7 +80,9 @@ pub view Play(request: Request, is_free: Bool = false) {
   }
 
   fn press_key(event: KeyboardEvent) {
-    if event.key != " " or event.in_text_field { return }
+    // The choice of parade counts as a text field too, but a title only comes with the ending.
+    is_typing = event.in_text_field and @ending is not none
+    if event.key != " " or is_typing { return }
     event.prevent_default()
     if not event.repeat { @round.press(:key(event.key)) }
   }
