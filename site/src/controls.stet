@@ -33,7 +33,9 @@ pub view Controls(edit round: Round, on.restart, on.demonstrate) {
 view OutlinesSwitch(is_free: Bool) {
   <button
     aria-pressed={saved.shows_outlines}
-    data-tip={if is_free { "The color that each kite would leave" } else { "Hide them for a harder game" }}
+    data-tip={
+      if is_free { "The color that each kite would leave" } else { "Hide them for a harder game" }
+    }
     on.click={saved.toggle_outlines()}
   >
     <Icon name={icons.circle_dashed}/>"Outlines"

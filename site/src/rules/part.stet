@@ -22,7 +22,28 @@ const clear_percent = 10
 pub data Part { streaks: List<Streak> }
 
 // A sender's glimpses also catch strays at the eye's edge, and their first ones may have faded.
-pub fn is_clear(kite: Streak) -> Bool {
+pub fn clear_parts(glimpses: [Part]) -> List<Part> {
+  claim identical(
+    result.flat_map(part => part.streaks),
+    glimpses.flat_map(glimpse => glimpse.streaks).filter(is_clear_by_the_rule),
+  )
+  claim result.size == glimpses.count(glimpse => glimpse.streaks.any(is_clear_by_the_rule))
+  claim every part in result {
+    part.streaks.size > 0 and any glimpse in glimpses {
+      identical(part.streaks, glimpse.streaks.filter(is_clear_by_the_rule))
+    }
+  }
+
+  var parts = List<Part>()
+  for glimpse in glimpses {
+    streaks = glimpse.streaks.filter(is_clear)
+    if not streaks.is_empty() { parts.push(Part { streaks }) }
+  }
+
+  parts
+}
+
+fn is_clear(kite: Streak) -> Bool {
   claim result == is_clear_by_the_rule(kite)
 
   places = [kite.x - clear_margin, kite.x, kite.x + clear_margin]

@@ -3,7 +3,7 @@
 import json { Json }
 import ./doze { Doze, Impression, Stare, end_of, tick_ms }
 import ./parade { Parade, Streak }
-import ./part { Part, is_clear, is_clear_by_the_rule }
+import ./part { Part, clear_parts, is_clear_by_the_rule }
 
 // A time on the parade's clock to open the eyes, and how long to keep them open.
 pub data Cue { at: Int, stare: Stare }
@@ -60,32 +60,25 @@ pub fn Request.target(self) -> List<Streak> {
     }
   }
 
-  @parade.streaks(@rehearsal())
+  @glimpses().flat_map(glimpse => glimpse.streaks)
 }
 
-// A sent request's parts have only its clear kites, and a glimpse that caught none isn't a part.
+// Each glimpse is a part. But a sent request's parts have only its clear kites, and a glimpse that
+// caught none isn't a part.
 pub fn Request.parts(self) -> List<Part> {
-  claim if not @is_sent() {
-    result.size == @cues.size and every i, impression in @rehearsal() {
-      identical(result[i].streaks, @parade.glimpse(impression))
-    }
-  }
-
-  claim if @is_sent() {
-    every part in result {
-      part.streaks.size > 0 and any impression in @rehearsal() {
-        identical(part.streaks, @parade.trails(impression).filter(is_clear_by_the_rule))
-      }
-    }
-  }
-
+  claim identical(result, if @is_sent() { clear_parts(@glimpses()) } else { @glimpses() })
   claim identical(result.flat_map(part => part.streaks), @wanted_from(@target()))
 
-  glimpses = @rehearsal().map(impression => Part { streaks: @parade.glimpse(impression) })
-  if not @is_sent() { return glimpses }
-  glimpses
-    .map(glimpse => Part { streaks: glimpse.streaks.filter(is_clear) })
-    .filter(part => not part.streaks.is_empty())
+  if @is_sent() { clear_parts(@glimpses()) } else { @glimpses() }
+}
+
+fn Request.glimpses(self) -> List<Part> {
+  claim result.size == @cues.size
+  claim every i, impression in @rehearsal() {
+    identical(result[i].streaks, @parade.glimpse(impression))
+  }
+
+  @rehearsal().map(impression => Part { streaks: @parade.glimpse(impression) })
 }
 
 pub spec fn Request.wanted_from(self, target: [Streak]) -> [Streak] {

@@ -328,6 +328,7 @@ pub fn Round.outcome(self) -> Outcome {
   }
 
   streaks = @afterimage()
+  kites = @parts.flat_map(part => part.streaks)
   painted = develop(streaks)
   asked_for = develop(@target)
   parts_found = @parts.count(part => part.is_in(streaks))
@@ -335,14 +336,18 @@ pub fn Round.outcome(self) -> Outcome {
   // The parts hold just the kites that are wanted, so to find them all is to find every kite.
   prove every part in @parts {
     every wanted in part.streaks {
-      any it in @wanted() { identical(it, wanted) }
+      any it in kites { identical(it, wanted) }
     }
   }
 
-  prove every wanted in @wanted() {
+  prove every wanted in kites {
     any part in @parts {
       any it in part.streaks { identical(it, wanted) }
     }
+  }
+
+  prove every wanted in kites {
+    any it in @target { identical(it, wanted) }
   }
 
   prove (parts_found == @parts.size) == every part in @parts { part.is_in(streaks) }
@@ -350,12 +355,7 @@ pub fn Round.outcome(self) -> Outcome {
     none
   } else {
     limit = likeness.limit_for(parts_found, @parts.size)
-    Shortfall {
-      parts_found,
-      parts_wanted: @parts.size,
-      limit,
-      lacks: find_lacks(streaks, @wanted()),
-    }
+    Shortfall { parts_found, parts_wanted: @parts.size, limit, lacks: find_lacks(streaks, kites) }
   }
 
   judged = likeness.judge(painted, asked_for).capped(shortfall?.limit else 100)
