@@ -4,11 +4,16 @@ import codec
 import json { Json }
 import ./album { Keepsake }
 import ./catalog
-import ./doze { staring_tick_ms, tick_ms }
+import ./doze { Impression, are_as_left, are_sooner, staring_tick_ms, tick_ms }
+import ./parade { Parade }
+import ./part { is_clear_by_the_rule }
 import ./picture { develop }
-import ./request { Cue, Request }
-import ./round { free_glimpses }
+import ./playbill
+import ./request { Cue, Request, opens_on_cue }
+import ./round { Round, free_glimpses, paint_on_cue }
 import ./title { title_from }
+
+part proofs/sending
 
 // A sent request's name is this and then its code, so a keepsake can find its request again.
 pub const name_prefix = "sent-"
@@ -31,6 +36,25 @@ pub table Refusal | reason: Str {
 }
 
 pub fn send(picture: Keepsake) -> Request fails Refusal {
+  claim if succeeds {
+    result.wish == picture.wish
+      and catalog.find_parade(picture.request) is some(lender)
+      and identical(result.parade, lender.parade)
+      and picture.glimpses is some(glimpses)
+      and are_laps_sooner(result.cues, glimpses, result.parade.lap_ms)
+  }
+
+  // The link opens this very request.
+  claim if succeeds {
+    dare = Dare { parade: picture.request, title: picture.wish, cues: result.cues }
+    if dare.code() returns code {
+      result.name == "{name_prefix}{code}"
+        and (if open(code) returns opened { identical(opened, some(result)) })
+    }
+  }
+
+  claim if succeeds { is_fit_to_play(result) }
+
   lender = catalog.find_parade(picture.request) else fail Refusal.impossible
   glimpses = picture.glimpses else fail Refusal.impossible
   first = glimpses.first() else fail Refusal.impossible
@@ -41,17 +65,65 @@ pub fn send(picture: Keepsake) -> Request fails Refusal {
   Dare { parade: picture.request, title: picture.wish, cues }.request()
 }
 
+// The same glimpses, without the whole laps before the first.
+spec fn are_laps_sooner(cues: [Cue], glimpses: [Cue], lap_ms: Int) -> Bool {
+  require lap_ms > 0
+
+  cues.size == glimpses.size and every i in 0..cues.size {
+    cues[i].stare == glimpses[i].stare
+      and cues[i].at == glimpses[i].at - glimpses[0].at / lap_ms * lap_ms
+  }
+}
+
+// README.md's limits, with its own numbers.
+spec fn is_fit_to_play(request: Request) -> Bool {
+  cues = request.cues
+  request.is_sent()
+    and cues.size <= 5
+    and are_pressable(cues)
+    and cues[0].at < request.parade.lap_ms
+    and cues[cues.size - 1].at - cues[0].at <= 300_000
+    and request.target().any(is_clear_by_the_rule)
+    and not develop(request.target()).is_blank()
+}
+
+spec fn are_pressable(cues: [Cue]) -> Bool {
+  every i in 0..cues.size {
+    wait_ms = cues[i].at - (if i == 0 { 0 } else { cues[i - 1].at + cues[i - 1].stare - 1 })
+    wait_ms >= 0 and wait_ms % 10 == 0
+  }
+}
+
 // Gives none if the link is damaged. One that has lost its end has lost its closing brace.
 pub fn open(code: Str) -> Request? {
-  said = try codec.from_base64_exact(code, codec.base64_url_safe)
-  dare = try json.try_decode<Dare>(try said.utf8())
+  claim if result is some(request) { is_fit_to_play(request) }
+
+  // So a friend's score is never the best for one of the nine.
+  claim if result is some(request) {
+    every act: playbill.Act { request.name != act.name }
+  }
+
+  dare = try Dare.from_code(code)
   dare.request() catch _ { return none }
 }
 
-pub fn Dare.code(self) -> Text { codec.base64_with(json.encode(self), codec.base64_url_safe) }
+pub fn Dare.code(self) -> Text {
+  claim identical(Dare.from_code(result), some(self))
+
+  said = json.encode(self)
+  proof codec.base64_round_trip(said, codec.base64_url_safe)
+  codec.base64_with(said, codec.base64_url_safe)
+}
+
+fn Dare.from_code(code: Str) -> Dare? {
+  said = try codec.from_base64_exact(code, codec.base64_url_safe)
+  json.try_decode<Dare>(try said.utf8())
+}
 
 // Sending and opening both come through here, so a link opens just if it could have been sent.
 fn Dare.request(self) -> Request fails Refusal {
+  claim if succeeds { is_fit_to_play(result) }
+
   lender = catalog.find_parade(@parade) else fail Refusal.impossible
   if title_from(@title) != @title or not can_be_pressed(@cues) { fail Refusal.impossible }
 
@@ -77,9 +149,14 @@ fn Dare.request(self) -> Request fails Refusal {
 
 // Whether a free round could have just these glimpses. Shut eyes wait a whole number of ticks.
 fn can_be_pressed(cues: [Cue]) -> Bool {
+  claim if result { 1 <= cues.size <= 5 and are_pressable(cues) }
+
   if not (1 <= cues.size <= free_glimpses) { return false }
   var shut_at = 0
-  for cue in cues {
+  for i, cue in cues {
+    invariant shut_at == if i == 0 { 0 } else { cues[i - 1].at + cues[i - 1].stare - 1 }
+    invariant are_pressable(cues[..i])
+
     if cue.at < shut_at or (cue.at - shut_at) % tick_ms != 0 { return false }
     shut_at = cue.at.checked_add((cue.stare - 1) * staring_tick_ms) else return false
   }

@@ -1,6 +1,8 @@
 // One nap at the carnival: when the eyes open and shut, what that costs, and what it leaves behind.
 // Time passes in ticks, so the same presses give the same picture at any frame rate.
 
+part proofs/fading
+
 pub const tick_ms = 10
 
 // A stare slows the parade to a tenth of its pace, or everything would smear beyond recognition.
@@ -49,6 +51,46 @@ pub spec fn end_of(impression: Impression) -> Int {
   impression.from + (impression.stare - 1) * staring_tick_ms
 }
 
+// When the eyes shut after the first `count` impressions.
+pub spec fn last_shut(impressions: [Impression], count: Int) -> Int {
+  require 0 <= count <= impressions.size
+
+  if count == 0 { 0 } else { end_of(impressions[count - 1]) }
+}
+
+spec fn faded_for(ticks: Int, freshness: Int) -> Int {
+  decreases ticks
+
+  if ticks <= 0 { freshness } else { faded_for(ticks - 1, freshness) * 3999 / 4000 }
+}
+
+// The newest has faded since it ended, and any other for as much longer as it ended before the
+// next.
+pub spec fn has_faded_on_time(impressions: [Impression], clock: Int, i: Int) -> Bool {
+  require 0 <= i < impressions.size
+
+  impressions[i].freshness
+    == if i + 1 == impressions.size {
+      faded_for((clock - end_of(impressions[i])) / tick_ms, fully_fresh)
+    } else {
+      faded_for(ticks_between(impressions[i], impressions[i + 1]), impressions[i + 1].freshness)
+    }
+}
+
+spec fn ticks_between(earlier: Impression, later: Impression) -> Int {
+  (later.from - end_of(earlier)) / tick_ms + later.stare - 1
+}
+
+// These are a doze's impressions just as its last glimpse left them.
+pub spec fn are_as_left(impressions: [Impression]) -> Bool {
+  impressions.size > 0 and every i in 0..impressions.size {
+    wait_ms = impressions[i].from - last_shut(impressions, i)
+    wait_ms >= 0
+      and wait_ms % tick_ms == 0
+      and has_faded_on_time(impressions, last_shut(impressions, impressions.size), i)
+  }
+}
+
 // Once the dozer is awake, the picture is finished and nothing changes it.
 pub type Phase = shut | open | awake
 
@@ -75,6 +117,13 @@ pub type Doze {
   claim every it in @impressions { 0 <= it.from and end_of(it) <= @clock }
   claim every i in 1..@impressions.size { end_of(@impressions[i - 1]) <= @impressions[i].from }
   claim if @phase == :open { end_of(@impressions[@impressions.size - 1]) == @clock }
+  // Shut eyes wait whole ticks, and how far an impression has faded depends only on the times
+  // since.
+  claim (@clock - last_shut(@impressions, @impressions.size)) % tick_ms == 0
+  claim every i in 0..@impressions.size {
+    (@impressions[i].from - last_shut(@impressions, i)) % tick_ms == 0
+  }
+  claim every i in 0..@impressions.size { has_faded_on_time(@impressions, @clock, i) }
   // Whatever is done to a doze, just an opening spends a glimpse, and shut eyes gain nothing.
   claim every method { spends_one_for_each_opening(old self, self) }
   claim every method { adds_nothing_in_the_dark(old self, self) }
@@ -119,6 +168,7 @@ pub fn Doze.shut_eyes(edit self) {
   claim identical(self, Doze { ..old self, phase: @phase })
   claim @phase != :open
   claim (@phase == :awake) == (old @phase == :awake or @glimpses_left == 0)
+  claim if old @phase == :open { are_as_left(@impressions) }
 
   if @phase == :open {
     @phase = if @glimpses_left == 0 { :awake } else { :shut }
@@ -128,6 +178,7 @@ pub fn Doze.shut_eyes(edit self) {
 // Finishes the picture as it is, with any glimpses that are left unspent.
 pub fn Doze.wake(edit self) {
   claim identical(self, Doze { ..old self, phase: :awake })
+  claim if old @phase == :open { are_as_left(@impressions) }
 
   @phase = :awake
 }
@@ -165,6 +216,7 @@ pub fn Doze.tick(edit self) {
     @impressions == before and before[before.size - 1].stare == longest_stare
   }
 
+  proof all_fade_together(@impressions)
   match @phase {
     :shut => {
       @clock += tick_ms
@@ -185,7 +237,19 @@ fn Doze.keep_staring(edit self) {
     return
   }
 
+  proof all_fade_together(@impressions)
+  spec before = @impressions
+  spec then = @clock
   @clock += staring_tick_ms
   @impressions = @impressions.map(impression => impression.faded())
   @impressions[last] = Impression { from: newest.from, stare: newest.stare + 1 }
+  prove has_faded_on_time(before, then, last) and newest.freshness == fully_fresh
+  prove has_faded_on_time(@impressions, @clock, last)
+  prove last == 0 or has_faded_on_time(before, then, last - 1)
+  prove last == 0 or has_faded_on_time(@impressions, @clock, last - 1)
+  prove every i in 0..last - 1 {
+    has_faded_on_time(before, then, i) and fade_in_step(before[i], before[i + 1])
+  }
+
+  prove every i in 0..last - 1 { has_faded_on_time(@impressions, @clock, i) }
 }

@@ -29,9 +29,24 @@ pub data Streak {
 pub Streak is Json
 
 pub fn Parade.x_of(self, kite: Kite, clock: Int) -> F64 {
+  claim identical(result, @place_of(kite, clock))
+  claim not result.is_nan()
+
   // A kite goes back to the start half a lap after it's due, when it's far off the stage.
   half_lap = @lap_ms / 2
   overdue_ms = (clock - kite.due + half_lap).floor_mod(@lap_ms) - half_lap
+  plus_thousandths(kite.x, kite.speed * overdue_ms)
+}
+
+fn plus_thousandths(units: Int, thousandths: Int) -> F64 {
+  claim not result.is_nan()
+
+  F64(units) + F64(thousandths) / 1000.0
+}
+
+// The same with no overflow, so that a proof can compare any two times.
+pub spec fn Parade.place_of(self, kite: Kite, clock: Int) -> F64 {
+  overdue_ms = (clock - kite.due + @lap_ms / 2).floor_mod(@lap_ms) - @lap_ms / 2
   F64(kite.x) + F64(kite.speed * overdue_ms) / 1000.0
 }
 
@@ -48,7 +63,7 @@ pub spec fn Parade.trail(self, kite: Kite, impression: Impression) -> Streak {
     shape: kite.shape,
     dye: kite.dye,
     size: F64(kite.size),
-    x: @x_of(kite, impression.from),
+    x: @place_of(kite, impression.from),
     y: F64(kite.y),
     drift: F64(kite.speed * staring_tick_ms) / 1000.0,
     stare: impression.stare,
@@ -58,7 +73,7 @@ pub spec fn Parade.trail(self, kite: Kite, impression: Impression) -> Streak {
 
 // A kite goes unseen only if it's wholly beyond one corner of the eye, as it opens and as it shuts.
 pub spec fn Parade.is_seen(self, kite: Kite, impression: Impression) -> Bool {
-  first = @x_of(kite, impression.from)
+  first = @place_of(kite, impression.from)
   last = first + F64(kite.speed * staring_tick_ms) / 1000.0 * F64(impression.stare - 1)
   corner = F64(sight.half_width) + F64(kite.size) / 2.0
   not (first >= corner and last >= corner) and not (first <= -corner and last <= -corner)
@@ -73,8 +88,13 @@ pub fn Parade.streak_of(self, kite: Kite, impression: Impression) -> Streak? {
   claim (result is not none) == @is_seen(kite, impression)
   claim if result is some(streak) { identical(streak, @trail(kite, impression)) }
 
+  // None of its numbers is a NaN, which would match nothing.
+  claim result == result
+
   x = @x_of(kite, impression.from)
   drift = F64(kite.speed * staring_tick_ms) / 1000.0
+  prove not drift.is_nan()
+  prove not F64(kite.size).is_nan() and not F64(kite.y).is_nan()
   last_x = x + drift * F64(impression.stare - 1)
   edge = F64(sight.half_width) + F64(kite.size) / 2.0
   if min(x, last_x) >= edge or max(x, last_x) <= -edge { return none }
@@ -93,6 +113,7 @@ pub fn Parade.streak_of(self, kite: Kite, impression: Impression) -> Streak? {
 
 pub fn Parade.streaks(self, impressions: [Impression]) -> List<Streak> {
   claim identical(result, impressions.flat_map(impression => @trails(impression)))
+  claim result == result
 
   // Nothing is made up, nothing that was seen is left out, and nothing counts twice.
   claim every streak in result {
@@ -117,6 +138,18 @@ pub fn Parade.streaks(self, impressions: [Impression]) -> List<Streak> {
 
 pub fn Parade.glimpse(self, impression: Impression) -> List<Streak> {
   claim identical(result, @trails(impression))
+  claim result == result
 
-  @kites.filter_map(kite => @streak_of(kite, impression))
+  var streaks = List<Streak>()
+  for i, kite in @kites {
+    invariant identical(
+      streaks,
+      @kites[..i].filter(it => @is_seen(it, impression)).map(it => @trail(it, impression)),
+    )
+    invariant every streak in streaks { streak == streak }
+
+    if @streak_of(kite, impression) is some(streak) { streaks.push(streak) }
+  }
+
+  streaks
 }

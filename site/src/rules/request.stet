@@ -1,7 +1,7 @@
 // A request for a picture. It holds no picture of its own: its target is whatever a dozer gets by
 // opening their eyes on cue, in the same parade and by the same rules as the player.
 import json { Json }
-import ./doze { Doze, Impression, Stare, end_of, tick_ms }
+import ./doze { Doze, Impression, Stare, are_as_left, end_of, tick_ms }
 import ./parade { Parade, Streak }
 import ./part { Part, clear_parts, is_clear_by_the_rule }
 
@@ -52,6 +52,8 @@ pub fn Request.is_time_to_shut(self, doze: Doze) -> Bool {
 
 pub fn Request.target(self) -> List<Streak> {
   claim identical(result, @parade.streaks(@rehearsal()))
+  claim identical(result, @rehearsal().flat_map(impression => @parade.trails(impression)))
+  claim result == result
 
   // Nobody is asked for a kite that isn't in the parade, or for one in a place where it never was.
   claim every streak in result {
@@ -60,7 +62,7 @@ pub fn Request.target(self) -> List<Streak> {
     }
   }
 
-  @glimpses().flat_map(glimpse => glimpse.streaks)
+  @parade.streaks(@rehearsal())
 }
 
 // Each glimpse is a part. But a sent request's parts have only its clear kites, and a glimpse that
@@ -78,6 +80,11 @@ fn Request.glimpses(self) -> List<Part> {
     identical(result[i].streaks, @parade.glimpse(impression))
   }
 
+  claim identical(
+    result.flat_map(glimpse => glimpse.streaks),
+    @rehearsal().flat_map(impression => @parade.trails(impression)),
+  )
+
   @rehearsal().map(impression => Part { streaks: @parade.glimpse(impression) })
 }
 
@@ -88,7 +95,7 @@ pub spec fn Request.wanted_from(self, target: [Streak]) -> [Streak] {
 // The impressions that a dozer wakes with, after following every cue.
 pub fn Request.rehearsal(self) -> List<Impression> {
   claim terminates
-  claim result.size == @cues.size
+  claim result.size == @cues.size and are_as_left(result)
   claim every i in 0..result.size {
     opens_on_cue(result, @cues, i) and result[i].stare == @cues[i].stare
   }
@@ -105,7 +112,7 @@ pub fn Request.rehearsal(self) -> List<Impression> {
 }
 
 // A glimpse begins within a tick of when it's due.
-spec fn opens_on_cue(impressions: [Impression], cues: [Cue], i: Int) -> Bool {
+pub spec fn opens_on_cue(impressions: [Impression], cues: [Cue], i: Int) -> Bool {
   require 0 <= i < impressions.size <= cues.size
 
   0 <= impressions[i].from - due(impressions, cues, i) < tick_ms
@@ -129,7 +136,7 @@ spec fn Request.is_followed_by(self, doze: Doze) -> Bool {
     and match doze.phase {
       :shut => doze.clock < due(seen, @cues, finished) + tick_ms
       :open => seen[finished].stare <= @cues[finished].stare
-      :awake => finished == @cues.size
+      :awake => finished == @cues.size and are_as_left(seen)
     }
 }
 
