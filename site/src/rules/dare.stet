@@ -153,10 +153,7 @@ fn can_be_pressed(cues: [Cue]) -> Bool {
 
   if not (1 <= cues.size <= free_glimpses) { return false }
   var shut_at = 0
-  for i, cue in cues {
-    invariant shut_at == if i == 0 { 0 } else { cues[i - 1].at + cues[i - 1].stare - 1 }
-    invariant are_pressable(cues[..i])
-
+  for cue in cues {
     if cue.at < shut_at or (cue.at - shut_at) % tick_ms != 0 { return false }
     shut_at = cue.at.checked_add((cue.stare - 1) * staring_tick_ms) else return false
   }

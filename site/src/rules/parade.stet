@@ -133,6 +133,19 @@ pub fn Parade.streaks(self, impressions: [Impression]) -> List<Streak> {
   claim result.size
     == impressions.sum(impression => @kites.count(kite => @is_seen(kite, impression)))
 
+  // Both of these are only here to make the proof quicker.
+  prove every impression in impressions {
+    @trails(impression).size == @kites.count(kite => @is_seen(kite, impression))
+  }
+
+  prove every impression in impressions {
+    every kite in @kites {
+      if @is_seen(kite, impression) {
+        any streak in @trails(impression) { identical(streak, @trail(kite, impression)) }
+      }
+    }
+  }
+
   impressions.flat_map(impression => @glimpse(impression))
 }
 

@@ -171,7 +171,10 @@ pub fn Round.advance(edit self, elapsed_ms: F64) {
 
     spec has_ticked = true
     @spare_ms -= F64(tick_ms)
-    while @is_demonstration and @request.prompt(edit @doze) {}
+    if @is_demonstration {
+      while @request.prompt(edit @doze) {}
+    }
+
     @doze.tick()
   }
 }

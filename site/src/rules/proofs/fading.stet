@@ -34,10 +34,5 @@ pub proof fn fade_alike(sooner: [Impression], later: [Impression], by_ms: Int, f
   claim every i in first..later.size { sooner[i].freshness == later[i].freshness }
   decreases later.size - first
 
-  if first < later.size {
-    fade_alike(sooner, later, by_ms, first + 1)
-    prove has_faded_on_time(sooner, last_shut(sooner, sooner.size), first)
-    prove has_faded_on_time(later, last_shut(later, later.size), first)
-    prove sooner[first].freshness == later[first].freshness
-  }
+  if first < later.size { fade_alike(sooner, later, by_ms, first + 1) }
 }

@@ -1,7 +1,8 @@
 // What a sender saw is what their friend is asked for, and the friend can paint it.
 part of dare
 
-// `seen` is what the sender's last glimpse left, however the picture faded after that.
+// `seen` is what the sender's last glimpse left, however the picture faded after that. The other
+// conditions are what `Round.free_picture` and `send` claim of their results.
 pub proof fn the_target_is_what_the_sender_saw(
   seen: [Impression],
   picture: Keepsake,
@@ -16,8 +17,9 @@ pub proof fn the_target_is_what_the_sender_saw(
 
   acted = sent.rehearsal()
   laps = seen[0].from / sent.parade.lap_ms
+
+  // A cue is met within a tick, and these fall on whole ticks, so they're met exactly.
   cues_are_met_exactly(acted, sent.cues, acted.size)
-  prove are_sooner(acted, seen, laps * sent.parade.lap_ms)
   doze.fade_alike(acted, seen, laps * sent.parade.lap_ms, 0)
   laps_look_alike(sent.parade, acted, seen, laps)
 }
@@ -78,6 +80,4 @@ pub proof fn any_link_can_be_matched(code: Str, round: Round) {
   require not round.is_free and identical(round.target, round.request.target())
   require identical(round.afterimage(), paint_on_cue(round.request))
   claim if round.outcome() returns outcome { outcome.judged.overall == 100 }
-
-  prove round.afterimage() == round.target
 }
