@@ -16,8 +16,8 @@ A host has to serve the page at the top of its site, and answer paths such as /g
 ## How to play
 
 Hold the big button, the eye or Space to open your eyes. Do it as the kites' shadows fill the dotted
-outlines on your eyelid. **Show me** plays any request for you, and hiding the outlines makes the
-game harder. Space always works the eyes, so press the other buttons with Enter.
+outlines on your eyelid. **Show me** plays any request for you, and hiding the outlines makes the game
+harder. Space always works the eyes, except in a title, so press the other buttons with Enter.
 
 - Whatever is inside the eye leaves its opposite color, so a teal boat makes a red one. Afterimages
   mix as lights do.
@@ -67,7 +67,9 @@ it would leave.
 
 - A picture that isn't blank is kept as "Untitled". You can retitle it as it's finished, or in its
   closer look. A title is plain text, trimmed of spaces, and an empty one is "Untitled". One of over
-  60 characters is refused, and the old title stays.
+  60 characters is refused, and the title from before you began typing stays. Each key is saved as
+  you type. A character is what a reader would count as one, so a flag or a family emoji is one. So
+  that no link can freeze the page with accents, a title of over 3,840 bytes is refused too.
 - **Send as a request** gives a link that holds the parade, the title and your glimpses, so it needs
   nothing saved, and nothing that you do later changes it. Your friend gets as many glimpses as you
   spent. The target is your picture as your last glimpse left it, and whole laps before your first
@@ -76,10 +78,14 @@ it would leave.
   stare, and as its glimpse began its middle was inside the eye, with a sixteenth of the eye's width
   to spare on each side. Only clear kites are outlined, make up parts or are named as missing, and a
   glimpse that has none isn't a part. The others still count in the pixels, and no kite in the target
-  is taken for a twin.
+  is taken for a twin. Nor is a kite that only has the shape of one that isn't clear.
+- A kite that was caught in several of a sent target's glimpses counts once for each, as in "one of
+  the red boats".
 - A picture can't be sent if it has no clear kite, or if its first and last glimpses began over five
   minutes apart on the parade's clock. It's still kept, and says why.
 - A link that has lost its end, or describes nothing that could be sent, shows "This link is damaged".
+  All that a link says comes after its `#`, which the host never sees. It names its parade, so a
+  change to a parade's kites would change the links that were already sent.
 - A friend's picture is kept like any other. Neither it nor a free one changes the 27 stars, or
   another request's best.
 
@@ -114,8 +120,8 @@ target is what one glimpse for each cue catches of its own parade's kites. Each 
 stare, and begins within a hundredth of a second of the cue, or of the end of the glimpse before if
 that's later. It's also proved that pressing and letting go on those cues, by the player's own
 controls, paints exactly the target, and that each kite is in its place when it's due, on every lap.
-That a target isn't blank or cut off, and shows what its wish says, is only tested, on all nine
-requests and on generated surprises.
+That the nine targets and the surprises aren't blank or cut off, and show what their wishes say, is
+only tested.
 
 **Likeness is judged on both color and position.** It's proved that Position is the share of the light
 that's at pixels which both pictures light, and that any light which is out of place or clashes in
@@ -130,7 +136,12 @@ and that three stars need that of every kite in the target. So a kite that shows
 be matched by one that stayed outside the eye, or has faded away. A picture with a part missing is
 held to its share and to 79%, and loses no more than that. One with every part scores just as its
 pixels do. It's only tested that a kite which counts has left light in the pixels, and that those
-numbers forgive a press 0.2 seconds off, half a stare or a lap's wait.
+numbers forgive a press 0.2 seconds off, half a stare or a lap's wait, in the nine and the surprises.
+
+In a sent request, "the target's kites" above and below are just its clear ones. It's proved that
+those are the kites which meet the rule for a clear kite, by its numbers, and that its parts are the
+glimpses which have any. That they're the ones outlined, and that no kite in the target is taken for
+a twin, is only tested.
 
 **The verdict names every kite that the picture lacks, and none that it has.** It's proved that a
 picture gets an account of what's missing just when one of its target's kites fails the rule of color,
@@ -141,11 +152,27 @@ and the advice that follows are only tested.
 
 **The gallery keeps what's painted.** It's proved that a round makes a keepsake unless it's blank or a
 demonstration, that this has the player's own picture, its score and its verdict's account of what's
-missing, and that the page adds no other new picture. Keeping one replaces no other, and makes a
-first or better score its request's best. Taking down and putting back change just that picture, and
-none of these lowers a best. It's only tested that the page keeps each finished picture once, that it
-looks as it did on the eyelid, that the browser saves it, that a closer look shows its account, that
-Undo hands back the right one, that the stars are added up, and that a damaged gallery is announced.
+missing, and that the page adds no other new picture. A free one has its glimpses in place of a
+score. Keeping one replaces no other, and makes a first or better score its request's best. A free
+picture changes no best, and no link has the name under which one of the nine keeps its own. Taking
+down and putting back change just that picture, retitling changes just the title of that one free
+picture, and none of these lowers a best. It's only tested that the page keeps each finished picture
+once, that it looks as it did on the eyelid, that the browser saves it, that a closer look shows its
+account, that Undo hands back the right one, that the stars are added up, and that a damaged gallery
+is announced. So are the rules for a title, and that sending or opening a link saves nothing.
+
+**A link's target is exactly the sender's picture.** It's proved that a picture which is sent gives a
+code that opens with its title, its parade and its glimpses, less the whole laps before the first.
+Acting those out is proved to leave the very streaks that the sender's last glimpse left, each just
+as faded. It's only tested that the code gets into the link and back out of the address, and that a
+picture is refused for nothing but the two reasons above.
+
+**Any link that opens can be painted to 100%.** It's proved that pressing on its cues, by the player's
+own controls, scores 100%. That needs a target which isn't blank, and that's checked each time a link
+is opened. It's also proved that a link opens only if it has a clear kite, and at most five glimpses
+that a player could make, in order, beginning in the first lap and within five minutes of each other.
+It's only tested that a link which is cut off is refused. How soon a link opens was measured by hand:
+the largest took a third of a second.
 
 Page tests read back the figures, the lists and chosen pixels of the drawings. The music is tested
 only for its notes and its switch, and the postcard only for being a PNG.
@@ -153,10 +180,12 @@ only for its notes and its switch, and the postcard only for being a PNG.
 ## The code
 
 In site/src, rules/ has the game with no vars or views: start with doze.stet, then picture.stet and
-likeness.stet. draw/ has the canvas drawings, and the files beside those two folders are the screens.
-At the top, saved/ records the layout of what the browser keeps, and proofs/ has the proofs that took
-`stet prove` a long search.
+likeness.stet, and dare.stet for links. draw/ has the canvas drawings, and the files beside those two
+folders are the screens. At the top, saved/ records the layout of what the browser keeps, and proofs/
+has the proofs that took `stet prove` a long search.
 
-The page uses Stet's look, icons, dialog, toasts and tooltips. It leaves out three parts that might
+The page uses Stet's look, icons, dialog, toasts and tooltips. It leaves out these parts that might
 have fitted: widgets/shortcuts, since the one key is held and not pressed; extra/zoomable, since an
-afterimage has no finer detail to see; and widgets/tabs, since each screen has its own address.
+afterimage has no finer detail to see; widgets/tabs, since each screen has its own address; and
+widgets/menus and widgets/combobox, since the choice of parade is ten plain names, which suits the
+browser's own select.
