@@ -136,7 +136,7 @@ test "a key that's let go after the focus has moved still shuts the eyes" {
   key = each("space", "enter")
   tab = open_game("/")
   tab.key_down(key)
-  tab.press("shift+tab")
+  for _ in 0..2 { tab.press("shift+tab") }
   expect tab.is_focused("Gallery") and is_open(tab)
   tab.key_up(key)
   expect not is_open(tab) and glimpses_left(tab) == "1 glimpse left"
