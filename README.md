@@ -172,7 +172,7 @@ own controls, scores 100%. That needs a target which isn't blank, and that's che
 is opened. It's also proved that a link opens only if it has a clear kite, and at most five glimpses
 that a player could make, in order, beginning in the first lap and within five minutes of each other.
 It's only tested that a link which is cut off is refused. How soon a link opens was measured by hand:
-the largest took a third of a second.
+the largest request took a third of a second.
 
 Page tests read back the figures, the lists and chosen pixels of the drawings. The music is tested
 only for its notes and its switch, and the postcard only for being a PNG.
