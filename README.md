@@ -25,6 +25,10 @@ harder. Space always works the eyes, except in a title, so press the other butto
   tenth while you stare, and your lids fall after 4 seconds.
 - An impression fades by half in about 28 seconds, so order matters. The parade goes round for as
   long as you like, and waits while the tab is hidden.
+- **Wind back**, or the B key, puts the parade's clock back by three seconds, in any round that you
+  play and as often as you like. It stops at the start of the round, or where your latest glimpse
+  ended. It costs no glimpse, and leaves your picture as it is, to go on fading while those seconds
+  pass again. It does nothing while your eyes are open, and a key that's held counts as one press.
 - You get as many glimpses as the target took. Shutting your eyes on the last one finishes the
   picture, and a likeness of 40%, 60% or 80% earns one, two or three stars.
 - What one of the target's glimpses catches is a *part*. A picture has a part if each of its kites
@@ -74,6 +78,10 @@ it would leave.
   nothing saved, and nothing that you do later changes it. Your friend gets as many glimpses as you
   spent. The target is your picture as your last glimpse left it, and whole laps before your first
   glimpse are dropped.
+- If you wound back between two glimpses, the earlier ones had that much longer to fade, so the link
+  says how long. Your friend can match that by winding back as far, and **Show me** does so. A link
+  says at most five minutes for each wait, since by then all that came before has faded right away.
+  Time that you wound back doesn't count toward the five minutes below.
 - In a sent target, a kite is *clear* if it has at least a tenth of the strength of a fresh, full
   stare, and as its glimpse began its middle was inside the eye, with a sixteenth of the eye's width
   to spare on each side. Only clear kites are outlined, make up parts or are named as missing, and a
