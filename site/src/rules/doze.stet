@@ -14,13 +14,24 @@ pub const full_stare = 80
 // After this many ticks the lids fall shut by themselves.
 pub const longest_stare = 400
 
+// Winding back takes the parade back by this many ticks, if nothing stops it sooner.
+pub const longest_wind = 300
+
 pub const fully_fresh = 1_000_000
 
 pub type Stare = Int where 1 <= it <= longest_stare
 pub type Freshness = Int where 0 <= it <= fully_fresh
+pub type Ticks = Int where it >= 0
 
 // What one opening of the eyes leaves. `from` is the parade's clock as they opened.
-pub data Impression { from: Int, stare: Stare = 1, freshness: Freshness = fully_fresh }
+pub data Impression {
+  from: Int,
+  stare: Stare = 1,
+  freshness: Freshness = fully_fresh,
+  // How far the parade was wound back in the wait before it. Older impressions faded for that long
+  // too, though the clock doesn't show it.
+  wound_ticks: Ticks = 0,
+}
 
 // An impression loses half of its strength in about 28 seconds.
 fn Impression.faded(self) -> Impression {
@@ -30,6 +41,7 @@ fn Impression.faded(self) -> Impression {
 spec fn has_only_faded(earlier: Impression, later: Impression) -> Bool {
   later.from == earlier.from
     and later.stare == earlier.stare
+    and later.wound_ticks == earlier.wound_ticks
     and (later.freshness < earlier.freshness or later.freshness == 0)
 }
 
@@ -58,36 +70,39 @@ pub spec fn last_shut(impressions: [Impression], count: Int) -> Int {
   if count == 0 { 0 } else { end_of(impressions[count - 1]) }
 }
 
+// How far the clock is past the end of the latest glimpse, or past the start if there's been none.
+pub spec fn ticks_since(impressions: [Impression], clock: Int) -> Int {
+  (clock - last_shut(impressions, impressions.size)) / tick_ms
+}
+
 spec fn faded_for(ticks: Int, freshness: Int) -> Int {
   decreases ticks
 
   if ticks <= 0 { freshness } else { faded_for(ticks - 1, freshness) * 3999 / 4000 }
 }
 
-// The newest has faded since it ended, and any other for as much longer as it ended before the
-// next.
-pub spec fn has_faded_on_time(impressions: [Impression], clock: Int, i: Int) -> Bool {
+// The newest has faded for the `ticks` since it ended, and any other for as much longer as it ended
+// before the next.
+pub spec fn has_faded_on_time(impressions: [Impression], ticks: Int, i: Int) -> Bool {
   require 0 <= i < impressions.size
 
   impressions[i].freshness
     == if i + 1 == impressions.size {
-      faded_for((clock - end_of(impressions[i])) / tick_ms, fully_fresh)
+      faded_for(ticks, fully_fresh)
     } else {
       faded_for(ticks_between(impressions[i], impressions[i + 1]), impressions[i + 1].freshness)
     }
 }
 
 spec fn ticks_between(earlier: Impression, later: Impression) -> Int {
-  (later.from - end_of(earlier)) / tick_ms + later.stare - 1
+  (later.from - end_of(earlier)) / tick_ms + later.wound_ticks + later.stare - 1
 }
 
 // These are a doze's impressions just as its last glimpse left them.
 pub spec fn are_as_left(impressions: [Impression]) -> Bool {
   impressions.size > 0 and every i in 0..impressions.size {
     wait_ms = impressions[i].from - last_shut(impressions, i)
-    wait_ms >= 0
-      and wait_ms % tick_ms == 0
-      and has_faded_on_time(impressions, last_shut(impressions, impressions.size), i)
+    wait_ms >= 0 and wait_ms % tick_ms == 0 and has_faded_on_time(impressions, 0, i)
   }
 }
 
@@ -100,6 +115,8 @@ pub type Doze {
   pub readonly phase: Phase = :shut,
   // How far the parade has come, in milliseconds.
   pub readonly clock: Int = 0,
+  // How far it has been wound back since the latest glimpse.
+  pub readonly wound_ticks: Ticks = 0,
   pub readonly impressions: List<Impression> = [],
 }
   // Each glimpse is either unspent, or has left exactly one impression.
@@ -117,13 +134,16 @@ pub type Doze {
   claim every it in @impressions { 0 <= it.from and end_of(it) <= @clock }
   claim every i in 1..@impressions.size { end_of(@impressions[i - 1]) <= @impressions[i].from }
   claim if @phase == :open { end_of(@impressions[@impressions.size - 1]) == @clock }
-  // Shut eyes wait whole ticks, and how far an impression has faded depends only on the times
-  // since.
+  claim if @phase == :open { @wound_ticks == 0 }
+  // Shut eyes wait whole ticks, and how far an impression has faded depends only on the time that
+  // has passed since, whether or not it was then wound back.
   claim (@clock - last_shut(@impressions, @impressions.size)) % tick_ms == 0
   claim every i in 0..@impressions.size {
     (@impressions[i].from - last_shut(@impressions, i)) % tick_ms == 0
   }
-  claim every i in 0..@impressions.size { has_faded_on_time(@impressions, @clock, i) }
+  claim every i in 0..@impressions.size {
+    has_faded_on_time(@impressions, ticks_since(@impressions, @clock) + @wound_ticks, i)
+  }
   // Whatever is done to a doze, just an opening spends a glimpse, and shut eyes gain nothing.
   claim every method { spends_one_for_each_opening(old self, self) }
   claim every method { adds_nothing_in_the_dark(old self, self) }
@@ -143,7 +163,7 @@ pub spec fn adds_nothing_in_the_dark(before: Doze, after: Doze) -> Bool {
 pub fn Doze.new(glimpses: Int) -> Doze {
   require glimpses > 0
   claim result.glimpses_left == glimpses and result.phase == :shut
-  claim result.clock == 0 and result.impressions.is_empty()
+  claim result.clock == 0 and result.wound_ticks == 0 and result.impressions.is_empty()
 
   Doze { allowance: glimpses, glimpses_left: glimpses }
 }
@@ -152,7 +172,8 @@ pub fn Doze.open_eyes(edit self) {
   claim if old @phase == :shut {
     @phase == :open
       and @glimpses_left == old @glimpses_left - 1
-      and @impressions == old @impressions + [Impression { from: @clock }]
+      and @impressions
+        == old @impressions + [Impression { from: @clock, wound_ticks: old @wound_ticks }]
   } else {
     identical(self, old self)
   }
@@ -160,7 +181,8 @@ pub fn Doze.open_eyes(edit self) {
   if @phase != :shut { return }
   @phase = :open
   @glimpses_left -= 1
-  @impressions.push(Impression { from: @clock })
+  @impressions.push(Impression { from: @clock, wound_ticks: @wound_ticks })
+  @wound_ticks = 0
 }
 
 // Shutting the eyes on the last glimpse finishes the picture.
@@ -183,6 +205,35 @@ pub fn Doze.wake(edit self) {
   @phase = :awake
 }
 
+pub fn Doze.wind_back(edit self) {
+  claim if old @phase == :shut { has_wound_back(old self, self) } else { identical(self, old self) }
+
+  if @phase != :shut { return }
+  ticks = @ticks_to_wind()
+  @clock -= ticks * tick_ms
+  @wound_ticks += ticks
+}
+
+// How far winding back would go now.
+pub fn Doze.ticks_to_wind(self) -> Int {
+  shut_at = if @impressions.last() is some(it) {
+    it.from + (it.stare - 1) * staring_tick_ms
+  } else {
+    0
+  }
+
+  min((@clock - shut_at) / tick_ms, longest_wind)
+}
+
+// README.md's rule, with its own numbers. Nothing else changes, but for the count of what was
+// wound.
+pub spec fn has_wound_back(before: Doze, after: Doze) -> Bool {
+  after.clock == max(before.clock - 3000, last_shut(before.impressions, before.impressions.size))
+    and (after.wound_ticks - before.wound_ticks) * tick_ms == before.clock - after.clock
+    and after.impressions == before.impressions
+    and (after.phase, after.glimpses_left) == (before.phase, before.glimpses_left)
+}
+
 pub fn Doze.tick(edit self) {
   spec before = old @impressions
 
@@ -198,6 +249,7 @@ pub fn Doze.tick(edit self) {
   claim if old @phase == :awake { identical(self, old self) }
 
   // The parade goes by, and is slowed by a stare.
+  claim @wound_ticks == old @wound_ticks
   claim if old @phase == :shut { @clock == old @clock + tick_ms }
   claim if old @phase == :open {
     @clock == old @clock + (if @phase == :open { staring_tick_ms } else { 0 })
@@ -207,6 +259,7 @@ pub fn Doze.tick(edit self) {
   claim if @phase == :open {
     @impressions[before.size - 1].stare == before[before.size - 1].stare + 1
       and @impressions[before.size - 1].from == before[before.size - 1].from
+      and @impressions[before.size - 1].wound_ticks == before[before.size - 1].wound_ticks
       and @impressions[before.size - 1].freshness == fully_fresh
       and every i in 0..before.size - 1 { has_only_faded(before[i], @impressions[i]) }
   }
@@ -239,17 +292,16 @@ fn Doze.keep_staring(edit self) {
 
   proof all_fade_together(@impressions)
   spec before = @impressions
-  spec then = @clock
   @clock += staring_tick_ms
   @impressions = @impressions.map(impression => impression.faded())
-  @impressions[last] = Impression { from: newest.from, stare: newest.stare + 1 }
-  prove has_faded_on_time(before, then, last) and newest.freshness == fully_fresh
-  prove has_faded_on_time(@impressions, @clock, last)
-  prove last == 0 or has_faded_on_time(before, then, last - 1)
-  prove last == 0 or has_faded_on_time(@impressions, @clock, last - 1)
+  @impressions[last] = Impression { ..newest, stare: newest.stare + 1 }
+  prove has_faded_on_time(before, 0, last) and newest.freshness == fully_fresh
+  prove has_faded_on_time(@impressions, 0, last)
+  prove last == 0 or has_faded_on_time(before, 0, last - 1)
+  prove last == 0 or has_faded_on_time(@impressions, 0, last - 1)
   prove every i in 0..last - 1 {
-    has_faded_on_time(before, then, i) and fade_in_step(before[i], before[i + 1])
+    has_faded_on_time(before, 0, i) and fade_in_step(before[i], before[i + 1])
   }
 
-  prove every i in 0..last - 1 { has_faded_on_time(@impressions, @clock, i) }
+  prove every i in 0..last - 1 { has_faded_on_time(@impressions, 0, i) }
 }

@@ -38,3 +38,55 @@ test "the lids fall after four seconds, which finishes the picture if that was t
   pass(edit doze, 100)
   expect doze.impressions == [Impression { from: 0, stare: 400 }]
 }
+
+test "winding back goes three seconds at a time, and stops at the start" {
+  var doze = Doze(2)
+  pass(edit doze, 200)
+  doze.wind_back()
+  expect doze.clock == 0
+
+  pass(edit doze, 1000)
+  for clock in [7000, 4000, 1000, 0, 0] {
+    doze.wind_back()
+    expect (doze.clock, doze.glimpses_left) == (clock, 2)
+  }
+}
+
+// What's done with the eyes shut between two glimpses.
+type Doing = wait(u8) | wind_back
+
+test "however the parade is wound back, a picture fades just as if it hadn't been" (
+  waits: [[Doing; 6]; 3],
+  ticks_held: u8,
+) {
+  var wound = Doze(4), unwound = Doze(4), shut_at = 0
+  for doings in waits {
+    for doing in doings {
+      before = wound.clock
+      match doing {
+        :wait(ticks) => {
+          pass(edit wound, 2 * Int(ticks))
+          pass(edit unwound, 2 * Int(ticks))
+        }
+        :wind_back => {
+          wound.wind_back()
+          expect wound.clock == max(before - 3000, shut_at)
+        }
+      }
+
+      expect wound.impressions.map(it => it.freshness)
+        == unwound.impressions.map(it => it.freshness)
+      expect wound.glimpses_left == unwound.glimpses_left
+    }
+
+    glimpse(edit wound, ticks_held)
+    glimpse(edit unwound, ticks_held)
+    shut_at = wound.clock
+  }
+}
+
+fn glimpse(edit doze: Doze, ticks_held: Int) {
+  doze.open_eyes()
+  pass(edit doze, ticks_held)
+  doze.shut_eyes()
+}

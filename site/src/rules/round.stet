@@ -3,8 +3,8 @@
 import ./advice { advise }
 import ./album { Keepsake }
 import ./doze {
-  Doze, Impression, adds_nothing, adds_nothing_in_the_dark, full_stare, have_all_faded,
-  longest_stare, spends_one_for_each_opening, tick_ms,
+  Doze, Impression, adds_nothing, adds_nothing_in_the_dark, full_stare, has_wound_back,
+  have_all_faded, longest_stare, spends_one_for_each_opening, tick_ms,
 }
 import ./lack { Shortfall, are_the_lacks, find_lacks }
 import ./likeness { Likeness, stars }
@@ -83,7 +83,9 @@ pub fn Round.press(edit self, holder: Holder) {
   claim if old @holder is none and not @is_demonstration and old @doze.phase == :shut {
     @doze.phase == :open
       and @holder == holder
-      and @doze.impressions == old @doze.impressions + [Impression { from: old @doze.clock }]
+      and @doze.impressions
+        == old @doze.impressions
+          + [Impression { from: old @doze.clock, wound_ticks: old @doze.wound_ticks }]
   }
 
   if @holder is not none or @is_demonstration { return }
@@ -118,8 +120,28 @@ pub fn Round.wake(edit self) {
   @doze.wake()
 }
 
+pub fn Round.wind_back(edit self) {
+  claim if old @doze.phase == :shut and not @is_demonstration {
+    has_wound_back(old @doze, @doze)
+  } else {
+    identical(self, old self)
+  }
+
+  // It never spends a glimpse or gives one back, never works the eyes, and never touches the
+  // picture.
+  claim @doze.glimpses_left == old @doze.glimpses_left
+  claim @doze.phase == old @doze.phase and @holder == old @holder
+  claim @doze.impressions == old @doze.impressions
+
+  if not @is_demonstration { @doze.wind_back() }
+}
+
 pub fn Round.advance(edit self, elapsed_ms: F64) {
   require not elapsed_ms.is_nan()
+
+  // A player's parade never goes back by itself.
+  claim @is_demonstration
+    or (@doze.clock >= old @doze.clock and @doze.wound_ticks == old @doze.wound_ticks)
 
   // However long a player waits, it costs no glimpse.
   claim @is_demonstration or @doze.glimpses_left == old @doze.glimpses_left

@@ -11,10 +11,24 @@ pub fn play(request: Request, presses: [Cue]) -> Outcome {
 // The round as the last of these glimpses leaves it.
 pub fn pressed(take round: Round, presses: [Cue]) -> Round {
   for press in presses {
-    while round.doze.clock < press.at { round.advance(F64(tick_ms)) }
+    doze_until(edit round, press.at)
     round.press(:key(" "))
     for _ in 1..press.stare { round.advance(F64(tick_ms)) }
     round.release(:key(" "))
+  }
+
+  round
+}
+
+fn doze_until(edit round: Round, clock: Int) {
+  while round.doze.clock < clock { round.advance(F64(tick_ms)) }
+}
+
+// Winds back each time that the clock reaches `at`.
+pub fn wound_at(take round: Round, at: Int, times: Int = 1) -> Round {
+  for _ in 0..times {
+    doze_until(edit round, at)
+    round.wind_back()
   }
 
   round
@@ -117,7 +131,54 @@ test "after the lids fall, it takes a new press to open them" {
   expect (round.doze.phase, round.doze.glimpses_left) == (:open, 1)
 }
 
-type Step = press(Bool) | release(Bool) | look_away | wait(u8)
+fn score_after(round: Round, moments_ms: [Int]) -> Int {
+  pressed(round, stares_at(moments_ms)).outcome().judged.overall
+}
+
+fn after_first_stare(act: Act) -> Round { pressed(Round(act.request()), stares_at([6500])) }
+
+test "a kite that slipped by is caught by winding back, at no cost" {
+  round = wound_at(Round(Act.boat.request()), 8000)
+  expect (round.doze.clock, round.doze.glimpses_left) == (5000, 2)
+  expect score_after(round, [6500, 14_000]) == 100
+}
+
+test "winding back leaves the flower as bright, and costs it far less than a lap does" {
+  var round = after_first_stare(:flower)
+  doze_until(edit round, 12_500)
+  before = round.afterimage()
+  round.wind_back()
+  expect round.afterimage() == before and round.doze.glimpses_left == 1
+  expect score_after(round, [11_500]) == 89 and stars(89) == 3
+  expect score_after(after_first_stare(:flower), [29_500]) == 50
+}
+
+test "winding back stops where the latest glimpse ended" {
+  round = wound_at(after_first_stare(:boat), 8000)
+  expect (round.doze.clock, round.doze.glimpses_left) == (6579, 1)
+  expect wound_at(round, 0) == round
+  expect kites_in(round.afterimage()) == "yellow moon, yellow star"
+  expect score_after(round, [14_000]) == 99
+}
+
+test "winding back ten times costs only the fading" {
+  expect score_after(wound_at(after_first_stare(:boat), 15_000, times: 10), [14_000]) == 94
+}
+
+test "winding back does nothing to a stare, a demonstration or a finished picture" {
+  var round = Round(Act.boat.request(), is_demonstration: each(false, true))
+  doze_until(edit round, 5000)
+  round.press(:key(" "))
+  round.advance(200.0)
+  expect wound_at(round, 0) == round
+
+  round.release(:key(" "))
+  round.advance(200.0)
+  round.wake()
+  expect wound_at(round, 0) == round
+}
+
+type Step = press(Bool) | release(Bool) | look_away | wind_back | wait(u8)
 
 fn holder_for(is_key: Bool) -> Holder {
   if is_key { :key(" ") } else { :pointer(1) }
@@ -136,6 +197,7 @@ test "whatever a player does, each opening costs one glimpse, and no pixel brigh
       :press(is_key) => round.press(holder_for(is_key))
       :release(is_key) => round.release(holder_for(is_key))
       :look_away => round.release_all()
+      :wind_back => round.wind_back()
       :wait(frames) => {
         for _ in 0..frames { round.advance(25.0) }
       }
