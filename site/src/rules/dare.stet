@@ -4,12 +4,12 @@ import codec
 import json { Json }
 import ./album { Keepsake }
 import ./catalog
-import ./doze { Impression, are_as_left, are_sooner, staring_tick_ms, tick_ms }
+import ./doze { Impression, are_as_left, are_sooner, staring_tick_ms, tick_ms, ticks_to_vanish }
 import ./parade { Parade }
 import ./part { is_clear_by_the_rule }
 import ./picture { develop }
 import ./playbill
-import ./request { Cue, Request, opens_on_cue }
+import ./request { Cue, Request, Winding, opens_on_cue }
 import ./round { Round, free_glimpses, paint_on_cue }
 import ./title { title_from }
 
@@ -61,17 +61,26 @@ pub fn send(picture: Keepsake) -> Request fails Refusal {
   if glimpses.any(it => it.at < 0) { fail Refusal.impossible }
 
   whole_laps_ms = first.at - first.at % lender.parade.lap_ms
-  cues = glimpses.map(it => Cue { ..it, at: it.at - whole_laps_ms })
+  var cues =
+    glimpses.map(it => Cue { ..it, at: it.at - whole_laps_ms, wound_ticks: winding_to_send(it) })
+
+  // Nothing was fading before the first glimpse.
+  cues[0].wound_ticks = none
   Dare { parade: picture.request, title: picture.wish, cues }.request()
 }
 
-// The same glimpses, without the whole laps before the first.
+// A sender can wind back for hours, and their friend's page acts out each tick. But once all that
+// came before has faded away, more winding makes no difference to the picture.
+fn winding_to_send(glimpse: Cue) -> Winding? { Winding.of(min(glimpse.winding(), ticks_to_vanish)) }
+
+// The same glimpses, without the whole laps before the first, or any winding that left no mark.
 spec fn are_laps_sooner(cues: [Cue], glimpses: [Cue], lap_ms: Int) -> Bool {
   require lap_ms > 0
 
   cues.size == glimpses.size and every i in 0..cues.size {
     cues[i].stare == glimpses[i].stare
       and cues[i].at == glimpses[i].at - glimpses[0].at / lap_ms * lap_ms
+      and cues[i].winding() == (if i == 0 { 0 } else { min(glimpses[i].winding(), 30_000) })
   }
 }
 
@@ -83,6 +92,8 @@ spec fn is_fit_to_play(request: Request) -> Bool {
     and are_pressable(cues)
     and cues[0].at < request.parade.lap_ms
     and cues[cues.size - 1].at - cues[0].at <= 300_000
+    and cues[0].winding() == 0
+    and cues.all(cue => cue.winding() * 10 <= 300_000)
     and request.target().any(is_clear_by_the_rule)
     and not develop(request.target()).is_blank()
 }
@@ -130,6 +141,9 @@ fn Dare.request(self) -> Request fails Refusal {
   // Acting the cues out takes a step for each tick, so their times are limited first.
   if @cues[0].at >= lender.parade.lap_ms { fail Refusal.impossible }
   if @cues[@cues.size - 1].at - @cues[0].at > longest_span_ms { fail Refusal.too_slow }
+  if @cues[0].winding() > 0 or @cues.any(it => it.winding() > ticks_to_vanish) {
+    fail Refusal.impossible
+  }
 
   request = Request {
     name: "{name_prefix}{@code()}",

@@ -1,8 +1,8 @@
-import ./album { keepsake_of, sample_album }
+import ./album { Album, keepsake_of, sample_album }
 import ./doze { Stare }
 import ./parade { Streak }
 import ./playbill { Act }
-import ./round { Round, paint_freely, paint_on_cue, play, pressed, stares_at }
+import ./round { Round, paint_freely, paint_on_cue, play, pressed, stares_at, wound_at }
 import ./sight
 import ./surprise
 
@@ -28,6 +28,42 @@ test "a link from this version of the page opens" {
 test "whole laps before the first glimpse, and fading after the last, are dropped" {
   request = send(paint_freely(:boat, [39_000, 50_000], then_wait_ms: 28_000))
   expect request.target() == night_sail().streaks and request.cues == stares_at([3000, 14_009])
+}
+
+// The night sail, with the parade wound back this many times from 10 s, between its two stares.
+pub fn wound_night_sail(times: Int) -> Keepsake {
+  begun = pressed(Round.free(Act.boat.request()), stares_at([3000]))
+  finished_as_night_sail(pressed(wound_at(begun, 10_000, times: times), stares_at([14_000])))
+}
+
+fn finished_as_night_sail(round: Round) -> Keepsake {
+  Keepsake { ..(round.free_picture() else panic("the picture is blank")), wish: "Night sail" }
+}
+
+test "a link's target has faded for as long as its sender wound back" {
+  picture = wound_night_sail(10)
+  said = `{"at":14009,"stare":80,"wound_ticks":3000}`
+  expect code_for(picture) == forged(last_cue, said)
+  request = open(forged(last_cue, said)) else panic("the link is damaged")
+  expect request.target() == picture.streaks and picture.streaks != night_sail().streaks
+
+  var album = sample_album()
+  album.keep(picture)
+  expect json.decode<Album>(json.encode(album)) == album
+}
+
+test "winding back before the first glimpse, or after the last, leaves the link as it was" {
+  early = wound_at(Round.free(Act.boat.request()), 5000, times: 4)
+  late = pressed(early, stares_at([3000, 14_000]))
+  expect code_for(finished_as_night_sail(wound_at(late, 20_000))) == night_sail_code
+}
+
+test "a picture is sent exactly, however long it was wound back for" {
+  times = each(70, 100, 101, 1200)
+  picture = wound_night_sail(times)
+  request = open(code_for(picture)) else panic("the link is damaged")
+  expect request.target() == picture.streaks
+  expect request.cues[1].wound_ticks == min(300 * times, 30_000)
 }
 
 test "a picture of slivers, or of taps, can't be sent" {
@@ -69,6 +105,7 @@ pub fn forgeries() -> List<Text> {
     forged("{first_cue},{last_cue}", `{"at":14000,"stare":80},{"at":3009,"stare":80}`),
     forged("14009", "31536014009"),
     forged("boat", "dragon"),
+    forged(last_cue, `{"at":14009,"stare":80,"wound_ticks":9223372036854775807}`),
   ]
 }
 
@@ -86,6 +123,10 @@ test "a link that asks for what no sender could is damaged" {
     ("14009", Text("3069")),
     ("14009", Text("14000")),
     ("80", Text("0")),
+    (first_cue, Text(`{"at":3000,"stare":80,"wound_ticks":300}`)),
+    (last_cue, Text(`{"at":14009,"stare":80,"wound_ticks":30001}`)),
+    (last_cue, Text(`{"at":14009,"stare":80,"wound_ticks":0}`)),
+    (last_cue, Text(`{"at":14009,"stare":80,"wound_ticks":-300}`)),
     ("Night sail", Text("")),
     ("Night sail", Text(" Night sail")),
     ("Night sail", "w".repeat(61)),
@@ -98,7 +139,11 @@ test "a link that asks for what no sender could is damaged" {
 type Wait = Int where 0 <= it <= 9000
 
 // What a sender does for one glimpse. The lids may fall, and the next press may come at once.
-type Glimpse { ticks_before: Wait, is_at_once: Bool, ticks_held: Int } where 0 <= ticks_held <= 420
+type Glimpse { ticks_before: Wait, is_at_once: Bool, winds_after: Winds, ticks_held: Int }
+  where 0 <= ticks_held <= 420
+
+// The ticks that pass before each time that they wind back, in the wait for that glimpse.
+type Winds = List<u8> where it.size <= 3
 
 type Glimpses = List<Glimpse> where 1 <= it.size <= 5
 
@@ -124,6 +169,11 @@ test "whatever is painted is refused by the rules, or arrives exactly and can be
   var round = Round.free(if seed is some(it) { surprise.request_for(it) } else { act.request() })
   for glimpse in glimpses {
     for _ in 0..(if glimpse.is_at_once { 0 } else { glimpse.ticks_before }) { round.advance(10.0) }
+    for ticks in glimpse.winds_after {
+      for _ in 0..ticks { round.advance(10.0) }
+      round.wind_back()
+    }
+
     round.press(:key(" "))
     for _ in 0..glimpse.ticks_held {
       if round.doze.phase == :open { round.advance(10.0) }

@@ -19,6 +19,9 @@ pub const longest_wind = 300
 
 pub const fully_fresh = 1_000_000
 
+// After this many ticks, which is five minutes, nothing is left of any impression.
+pub const ticks_to_vanish = 30_000
+
 pub type Stare = Int where 1 <= it <= longest_stare
 pub type Freshness = Int where 0 <= it <= fully_fresh
 pub type Ticks = Int where it >= 0

@@ -19,3 +19,12 @@ test "a cue can begin just as the one before ends, as a player's glimpse can" {
   cues: List<(Int, Stare)> = [(3000, 80), (3079, 1), (3079, 1), (3079, 400), (3478, 80)]
   expect rehearse(cues) == cues
 }
+
+test "a cue that winds back is met as if it didn't, but what came before has faded for longer" {
+  (ticks, at): (Winding, Int) = (each(1, 299, 300, 301, 1000), each(6579, 7009, 14_009))
+  first = Cue { at: 6500, stare: 80 }
+  wound = Request { ..Act.boat.request(), cues: [first, Cue { at, stare: 80, wound_ticks: ticks }] }
+  waited = Request { ..wound, cues: [first, Cue { at: at + 10 * ticks, stare: 80 }] }
+  expect wound.rehearsal()
+    == [waited.rehearsal()[0], Impression { from: at, stare: 80, wound_ticks: ticks }]
+}

@@ -269,14 +269,14 @@ pub fn Round.free_picture(self) -> Keepsake? {
   claim (result is none) == develop(@afterimage()).is_blank()
   claim if result is some(kept) {
     identical(kept.streaks, @request.parade.streaks(@doze.impressions))
-      and kept.glimpses == @doze.impressions.map(it => Cue { at: it.from, stare: it.stare })
+      and kept.glimpses == @doze.impressions.map(it => Cue.from_impression(it))
       and kept.request == @request.name
       and kept.wish == "Untitled"
   }
 
   streaks = @afterimage()
   if develop(streaks).is_blank() { return none }
-  glimpses = @doze.impressions.map(it => Cue { at: it.from, stare: it.stare })
+  glimpses = @doze.impressions.map(it => Cue.from_impression(it))
   Keepsake.free(@request.name, streaks, glimpses)
 }
 
@@ -418,6 +418,8 @@ pub fn paint_on_cue(request: Request) -> List<Streak> {
       round.press(:pointer(0))
     } else if request.is_time_to_shut(round.doze) {
       round.release(:pointer(0))
+    } else if request.is_time_to_wind(round.doze) {
+      round.wind_back()
     } else {
       round.advance(F64(tick_ms))
     }

@@ -11,6 +11,7 @@ pub fn play(request: Request, presses: [Cue]) -> Outcome {
 // The round as the last of these glimpses leaves it.
 pub fn pressed(take round: Round, presses: [Cue]) -> Round {
   for press in presses {
+    wind_back_by(edit round, press.winding())
     doze_until(edit round, press.at)
     round.press(:key(" "))
     for _ in 1..press.stare { round.advance(F64(tick_ms)) }
@@ -22,6 +23,15 @@ pub fn pressed(take round: Round, presses: [Cue]) -> Round {
 
 fn doze_until(edit round: Round, clock: Int) {
   while round.doze.clock < clock { round.advance(F64(tick_ms)) }
+}
+
+// For use as a wait begins. The odd ticks go first, which isn't the prompter's way.
+fn wind_back_by(edit round: Round, ticks: Int) {
+  if ticks == 0 { return }
+  doze_until(edit round, round.doze.clock + ticks % 300 * tick_ms)
+  round.wind_back()
+  doze_until(edit round, round.doze.clock + ticks / 300 * 3000)
+  for _ in 0..ticks / 300 { round.wind_back() }
 }
 
 // Winds back each time that the clock reaches `at`.
@@ -163,6 +173,18 @@ test "winding back stops where the latest glimpse ended" {
 
 test "winding back ten times costs only the fading" {
   expect score_after(wound_at(after_first_stare(:boat), 15_000, times: 10), [14_000]) == 94
+}
+
+test "a target that took winding back is painted by the player's controls, and by a demonstration" {
+  seen =
+    pressed(wound_at(after_first_stare(:boat), each(7000, 15_000), times: 3), stares_at([14_000]))
+  cues = seen.doze.impressions.map(it => Cue.from_impression(it))
+  request = Request { ..seen.request, cues }
+  expect request.target() == seen.afterimage() and paint_on_cue(request) == seen.afterimage()
+
+  var shown = Round(request, is_demonstration: true)
+  while shown.doze.phase != :awake { shown.advance(16.7) }
+  expect shown.afterimage() == seen.afterimage()
 }
 
 test "winding back does nothing to a stare, a demonstration or a finished picture" {
