@@ -190,6 +190,22 @@ h1, h2, .frame strong { overflow-wrap: anywhere; white-space-collapse: preserve;
 .hold small { position: relative; color: inherit; }
 .hold-fill { position: absolute; inset: 0 auto 0 0; background: var(--brass); }
 
+.eye-buttons { display: grid; grid-template-columns: 1fr auto; gap: 0.5rem; }
+.wind-back {
+  flex-direction: column;
+  gap: 0.15rem;
+  height: auto;
+  padding: 0 0.7rem;
+  border: 0;
+  border-radius: 1.25rem;
+  background: var(--cream);
+  box-shadow: 0 5px 0 #c9a56a;
+  color: var(--ink);
+  touch-action: manipulation;
+}
+.wind-back:not(:disabled):hover { background: #fae5b9; }
+.wind-back svg { width: 1.4rem; height: 1.4rem; }
+
 .watching { min-width: 18rem; font: italic 1.4rem var(--font-heading); text-align: center; }
 
 .color-key {
@@ -259,17 +275,27 @@ h1, h2, .frame strong { overflow-wrap: anywhere; white-space-collapse: preserve;
 }
 @keyframes pop { from { scale: 0; } 70% { scale: 1.6; } }
 
+@container (46rem <= width < 68rem) {
+  .color-key { grid-template-columns: auto auto; }
+}
+
 @container (46rem <= width < 62rem) {
   .wish { grid-template-columns: 7rem 1fr auto; }
   .wish h1 { font-size: 1.35rem; }
   .controls { gap: 0.75rem; padding-inline: 1rem; }
-  .color-key { grid-template-columns: auto auto; }
   .toggles button { gap: 0.3rem; padding-inline: 0.45rem; }
   .hold, .watching { width: 15rem; min-width: 0; }
   .hold strong { font-size: 1.05rem; }
   .verdict { gap: 1rem; }
   .verdict h2 { font-size: 1.15rem; }
   .parts { min-width: 10rem; }
+}
+
+/* The buttons fill their row, so the color key goes under them. */
+@container (46rem <= width < 55rem) {
+  .controls:not(.finished) { grid-template-columns: 1fr auto; }
+  .color-key { display: flex; flex-wrap: wrap; justify-content: space-between; column-gap: 0.3rem; grid-column: 1 / -1; order: 1; }
+  .hold { width: 100%; }
 }
 
 /* A phone on its side has room for the stage alone, which works as the button. */
@@ -288,10 +314,11 @@ h1, h2, .frame strong { overflow-wrap: anywhere; white-space-collapse: preserve;
   .glimpses { font-size: 0.8rem; }
   .glimpses svg { width: 1.1rem; height: 1.1rem; }
   .stage { aspect-ratio: 980 / 630; }
-  .controls, .controls.finished { grid-template-columns: 1fr; padding: 0.5rem 1rem 1rem; }
-  .controls .hold-area { order: -1; }
+  .controls:not(.finished), .controls.finished { grid-template-columns: 1fr; padding: 0.5rem 1rem 1rem; }
+  .eye-buttons { order: -1; }
   .color-key { grid-template-columns: repeat(auto-fill, 7.6rem); }
-  .hold { width: 100%; height: 5.5rem; }
+  .hold { width: 100%; height: 5.5rem; white-space: normal; }
+  .hold strong { font-size: clamp(1rem, 4.6vw, 1.2rem); }
   .tools { grid-template-columns: 1fr 1fr; }
   .parts { grid-column: 1 / -1; }
 }

@@ -12,7 +12,9 @@ pub view Controls(edit round: Round, on.restart, on.demonstrate) {
     if @round.is_demonstration {
       <p class="watching">"Watch how it's done…"</p>
     } else {
-      <HoldButton round={edit @round}/>
+      <div class="eye-buttons">
+        <HoldButton round={edit @round}/><WindBackButton round={edit @round}/>
+      </div>
     }
     <div class="tools">
       <button on.click={on.restart()}><Icon name={icons.rotate_ccw}/>"Start over"</button>
@@ -90,6 +92,22 @@ view HoldButton(edit round: Round) {
       </small>
     </button>
   </HoldArea>
+}
+
+view WindBackButton(edit round: Round) {
+  <button
+    class="wind-back"
+    aria-keyshortcuts="B"
+    data-tip="Three seconds back, or press B"
+    disabled={@round.doze.phase == :open}
+    on.click={@round.wind_back()}
+    // A held Enter counts as one press, as a held B does.
+    on.keydown.enter={if event.repeat { event.prevent_default() }}
+    // Space is about to disable this, which would lose the focus.
+    on.keydown.space={Window.focus("hold")}
+  >
+    <Icon name={icons.rewind}/>"Wind back"
+  </button>
 }
 
 pub view Glimpses(doze: Doze) {

@@ -72,8 +72,8 @@ pub view Play(request: Request, is_free: Bool = false) {
     }
   }
 
-  // Space works the eyes whatever has the focus, unless that's the title. The links at the top
-  // are outside this view, so only the window hears every key.
+  // Space works the eyes and B winds back whatever has the focus, unless that's the title. The
+  // links at the top are outside this view, so only the window hears every key.
   fn listen_for_keys() {
     window.on_keydown(event => press_key(event))
     window.on_keyup(event => release_key(event))
@@ -82,9 +82,11 @@ pub view Play(request: Request, is_free: Bool = false) {
   fn press_key(event: KeyboardEvent) {
     // The choice of parade counts as a text field too, but a title only comes with the ending.
     is_typing = event.in_text_field and @ending is not none
-    if event.key != " " or is_typing { return }
+    is_b = event.key is "b" | "B" and not (event.ctrl_key or event.meta_key or event.alt_key)
+    if not (event.key == " " or is_b) or is_typing { return }
     event.prevent_default()
-    if not event.repeat { @round.press(:key(event.key)) }
+    if event.repeat { return }
+    if is_b { @round.wind_back() } else { @round.press(:key(event.key)) }
   }
 
   fn release_key(event: KeyboardEvent) {

@@ -18,7 +18,7 @@ pub fn stare(tab: BrowserTab, time: Duration) {
 
 pub fn glimpses_left(tab: BrowserTab) -> Text { tab.texts(css(".glimpses p"))[0] }
 
-fn is_open(tab: BrowserTab) -> Bool {
+pub fn is_open(tab: BrowserTab) -> Bool {
   tab.name_of(css(".stage")) == "The parade, through an open eye"
 }
 
@@ -28,7 +28,7 @@ pub fn color_at(tab: BrowserTab, x: F64, y: F64) -> TestColor {
   tab.color_at(css(".stage"), (x + 680.0) * scale, (y + 290.0) * scale)
 }
 
-fn moon_color(tab: BrowserTab) -> TestColor { color_at(tab, 78.0, -112.0) }
+pub fn moon_color(tab: BrowserTab) -> TestColor { color_at(tab, 78.0, -112.0) }
 
 pub fn is_dark(color: TestColor) -> Bool { max(color.r, max(color.g, color.b)) < 100 }
 

@@ -15,7 +15,7 @@ pub fn Act.plan(self) -> Plan {
     :boat => Plan {
       wish: "A red boat under a yellow moon",
       hint: "When the kites' shadows fill their outlines, open your eyes for a second. "
-        + "Each kite leaves its opposite color. If you miss one, it will come round again.",
+        + "Each kite leaves its opposite color. If you miss one, press Wind back, or B.",
       lap_ms: 18_000,
       has_twins: false,
       tableaus: [
