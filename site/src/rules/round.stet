@@ -51,6 +51,10 @@ pub type Round {
   claim every method {
     @is_demonstration or adds_nothing_in_the_dark(old @doze, @doze)
   }
+  claim every method except [wind_back] {
+    @is_demonstration
+      or (@doze.clock >= old @doze.clock and @doze.wound_ticks <= old @doze.wound_ticks)
+  }
   claim every method { old @doze.phase != :awake or identical(@doze, old @doze) }
   claim every method {
     identical((@request, @target, @parts), old (@request, @target, @parts))
@@ -138,10 +142,6 @@ pub fn Round.wind_back(edit self) {
 
 pub fn Round.advance(edit self, elapsed_ms: F64) {
   require not elapsed_ms.is_nan()
-
-  // A player's parade never goes back by itself.
-  claim @is_demonstration
-    or (@doze.clock >= old @doze.clock and @doze.wound_ticks == old @doze.wound_ticks)
 
   // However long a player waits, it costs no glimpse.
   claim @is_demonstration or @doze.glimpses_left == old @doze.glimpses_left
