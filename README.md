@@ -115,6 +115,14 @@ is still held, spends one glimpse and starts one impression at that moment, that
 player does spends any, and that the count never goes below zero. So is the rest of a hold: the stare
 grows until the lids fall, letting go shuts the eyes, and until then a second press changes nothing.
 
+**Winding back never spends a glimpse, and never gives one back.** It's proved that it leaves the
+glimpses, the eyes and every impression as they were. With a player's eyes shut it puts the clock back
+by exactly three seconds, or to the start or the end of the latest glimpse if that's nearer, and
+otherwise it does nothing. Nothing else turns a player's clock back. It's also proved that an
+impression has faded for all the time since it ended, including what was wound back. It's only tested
+that a held key counts once, that the button is shown and disabled when it should be, and that a
+round with no winding back gets the scores that it always did.
+
 **An afterimage is the opposite color, and stronger with a longer stare.** It's proved that a glimpse
 catches each kite that comes between the eye's corners, once, and no other. Each pixel is proved to
 be the sum of the opposite colors of the kites that covered it, each in proportion to its freshness
@@ -126,10 +134,10 @@ and against a plain model.
 **Every target is made from real moments in its own parade.** It's proved for any request that its
 target is what one glimpse for each cue catches of its own parade's kites. Each glimpse has its cue's
 stare, and begins within a hundredth of a second of the cue, or of the end of the glimpse before if
-that's later. It's also proved that pressing and letting go on those cues, by the player's own
-controls, paints exactly the target, and that each kite is in its place when it's due, on every lap.
-That the nine targets and the surprises aren't blank or cut off, and show what their wishes say, is
-only tested.
+that's later. It's also proved that pressing, letting go and winding back on those cues, by the
+player's own controls, paints exactly the target, and that each kite is in its place when it's due, on
+every lap. That the nine targets and the surprises aren't blank or cut off, and show what their
+wishes say, is only tested.
 
 **Likeness is judged on both color and position.** It's proved that Position is the share of the light
 that's at pixels which both pictures light, and that any light which is out of place or clashes in
@@ -172,15 +180,17 @@ is announced. So are the rules for a title, and that sending or opening a link s
 **A link's target is exactly the sender's picture.** It's proved that a picture which is sent gives a
 code that opens with its title, its parade and its glimpses, less the whole laps before the first.
 Acting those out is proved to leave the very streaks that the sender's last glimpse left, each just
-as faded. It's only tested that the code gets into the link and back out of the address, and that a
-picture is refused for nothing but the two reasons above.
+as faded, however far the sender wound back. It's only tested that the code gets into the link and
+back out of the address, that older links open as they did, and that a picture is refused for nothing
+but the two reasons above.
 
-**Any link that opens can be painted to 100%.** It's proved that pressing on its cues, by the player's
-own controls, scores 100%. That needs a target which isn't blank, and that's checked each time a link
-is opened. It's also proved that a link opens only if it has a clear kite, and at most five glimpses
-that a player could make, in order, beginning in the first lap and within five minutes of each other.
-It's only tested that a link which is cut off is refused. How soon a link opens was measured by hand:
-the largest request took a third of a second.
+**Any link that opens can be painted to 100%.** It's proved that pressing and winding back on its
+cues, by the player's own controls, scores 100%. That needs a target which isn't blank, and that's
+checked each time a link is opened. It's also proved that a link opens only if it has a clear kite,
+and at most five glimpses that a player could make, in order, beginning in the first lap and within
+five minutes of each other, with at most five minutes wound back between any two in a row. It's only
+tested that a link which is cut off is refused. How soon a link opens was measured by hand: the
+largest request took a third of a second.
 
 Page tests read back the figures, the lists and chosen pixels of the drawings. The music is tested
 only for its notes and its switch, and the postcard only for being a PNG.
@@ -193,7 +203,7 @@ folders are the screens. At the top, saved/ records the layout of what the brows
 has the proofs that took `stet prove` a long search.
 
 The page uses Stet's look, icons, dialog, toasts and tooltips. It leaves out these parts that might
-have fitted: widgets/shortcuts, since the one key is held and not pressed; extra/zoomable, since an
-afterimage has no finer detail to see; widgets/tabs, since each screen has its own address; and
-widgets/menus and widgets/combobox, since the choice of parade is ten plain names, which suits the
-browser's own select.
+have fitted: widgets/shortcuts, since Space is held and not pressed, and B has to work while the
+choice of parade has the focus; extra/zoomable, since an afterimage has no finer detail to see;
+widgets/tabs, since each screen has its own address; and widgets/menus and widgets/combobox, since the
+choice of parade is ten plain names, which suits the browser's own select.
