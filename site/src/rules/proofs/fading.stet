@@ -44,6 +44,7 @@ pub proof fn fade_alike(sooner: [Impression], later: [Impression], by_ms: Int, f
   if first < later.size { fade_alike(sooner, later, by_ms, first + 1) }
   if first + 1 < later.size and later[first + 1].wound_ticks >= ticks_to_vanish {
     vanishes(ticks_between(sooner[first], sooner[first + 1]), sooner[first + 1].freshness)
+
     // The two waits may differ, but nothing is left after either.
     vanishes(ticks_between(later[first], later[first + 1]), later[first + 1].freshness)
   }
