@@ -191,10 +191,25 @@ pub fn Round.advance(edit self, elapsed_ms: F64) {
       @doze.phase != :open and adds_nothing(old @doze.impressions, @doze.impressions)
     }
 
+    // These, and those of the inner loop, are only here to make the proof quicker.
+    invariant @doze.allowance == old @doze.allowance
+      and @doze.glimpses_left <= old @doze.glimpses_left
+    invariant old @doze.phase != :awake or identical(@doze, old @doze)
+    invariant @is_demonstration or @doze.glimpses_left == old @doze.glimpses_left
+    invariant @is_demonstration
+      or (@doze.clock >= old @doze.clock and @doze.wound_ticks == old @doze.wound_ticks)
+
     spec has_ticked = true
     @spare_ms -= F64(tick_ms)
     if @is_demonstration {
-      while @request.prompt(edit @doze) {}
+      while @request.prompt(edit @doze) {
+        invariant @doze.allowance == old @doze.allowance
+          and @doze.glimpses_left <= old @doze.glimpses_left
+        invariant old @doze.phase != :awake or identical(@doze, old @doze)
+        invariant if old @doze.phase != :open and @doze.glimpses_left == old @doze.glimpses_left {
+          @doze.phase != :open and adds_nothing(old @doze.impressions, @doze.impressions)
+        }
+      }
     }
 
     @doze.tick()
