@@ -79,9 +79,9 @@ it would leave.
   spent. The target is your picture as your last glimpse left it, and whole laps before your first
   glimpse are dropped.
 - If you wound back between two glimpses, the earlier ones had that much longer to fade, so the link
-  says how long. Your friend can match that by winding back as far, and **Show me** does so. A link
-  says at most five minutes for each wait, since by then all that came before has faded right away.
-  Time that you wound back doesn't count toward the five minutes below.
+  records how long. Your friend isn't told, but can match it by winding back as far, and **Show me**
+  does so. A link records at most five minutes for each wait, since by then all that came before has
+  faded right away. Time that you wound back doesn't count toward the five minutes below.
 - In a sent target, a kite is *clear* if it has at least a tenth of the strength of a fresh, full
   stare, and as its glimpse began its middle was inside the eye, with a sixteenth of the eye's width
   to spare on each side. Only clear kites are outlined, make up parts or are named as missing, and a
@@ -99,98 +99,101 @@ it would leave.
 
 ## The rules that it keeps
 
-The proofs are about the rules, and say nothing of a call that panics, as one with absurdly large
-numbers would. That the page's keys, pointers and frames reach the rules, and that it draws what they
-say, is only tested.
+The proofs are about the game's rules, and not about the page around them. These things are only
+tested, and every rule below leans on some of them:
 
-**Nothing is added while the eyes are shut.** It's proved for all that the page can do to a round that
-while a player's eyes stay shut, no impression is added, lengthened or freshened, and so no pixel of
-the picture brightens. A demonstration gains nothing either without spending a glimpse. It's also
-proved that meanwhile the parade goes on and each of the player's impressions fades, and that a
-finished picture never changes. How fast they fade is only tested. The shadows and outlines on the
+- Keys, pointers and frames reach the rules, the game keeps real time at any frame rate, and the page
+  draws what the rules say.
+- The geometry is right: where a kite has got to, its outline, the eye's edge and where each pixel is.
+- The browser saves the gallery, and gives it back as it was.
+
+Nor does a proof cover a step that stops with an error, as one with absurdly large numbers would.
+
+**Nothing is added while the eyes are shut.** It's proved that while your eyes stay shut, no
+afterimage is added, lengthened or freshened, so no pixel of the picture brightens. Meanwhile the
+parade goes on and each afterimage fades. Show me gains nothing without spending a glimpse either, and
+a finished picture never changes. How fast things fade is only tested. The shadows and outlines on the
 lid are guides, and are no part of the picture.
 
 **Each opening spends exactly one glimpse.** It's proved that a press opens shut eyes if nothing else
-is still held, spends one glimpse and starts one impression at that moment, that nothing else a
-player does spends any, and that the count never goes below zero. So is the rest of a hold: the stare
-grows until the lids fall, letting go shuts the eyes, and until then a second press changes nothing.
+is still held, spends one glimpse and starts one afterimage at that moment. Nothing else that you do
+spends any, and the count never goes below zero. The stare grows until you let go or your lids fall,
+and a second press changes nothing while the first is held.
 
-**Winding back never spends a glimpse, and never gives one back.** It's proved that it leaves the
-glimpses, the eyes and every impression as they were. With a player's eyes shut it puts the clock back
-by exactly three seconds, or to the start or the end of the latest glimpse if that's nearer, and
-otherwise it does nothing. Nothing else turns a player's clock back. It's also proved that an
-impression has faded for all the time since it ended, including what was wound back. It's only tested
-that a held key counts once, that the button is shown and disabled when it should be, and that a
-round with no winding back gets the scores that it always did.
+**Winding back never spends a glimpse, and never gives one back.** It's proved that it leaves your
+glimpses, your eyes and your picture as they were. With your eyes shut it puts the clock back by
+exactly three seconds, or to the start or the end of your latest glimpse if that's nearer. Otherwise
+it does nothing, and nothing else in a round turns your clock back. Time that you wound back still
+counts toward fading. It's only tested that a held key counts once, that the button is shown and
+disabled when it should be, and that a round with no winding back scores as it always did.
 
 **An afterimage is the opposite color, and stronger with a longer stare.** It's proved that a glimpse
-catches each kite that comes between the eye's corners, once, and no other. Each pixel is proved to
-be the sum of the opposite colors of the kites that covered it, each in proportion to its freshness
-and its time there, up to a full stare. Seeing the same kites for longer dims no pixel, and an older
-impression is never fresher than a newer one. These proofs take the geometry from the code: where a
-kite has got to, its outline, the eye's edge and where each pixel is. That's only tested, by examples
-and against a plain model.
+catches each kite that comes between the eye's corners, once, and no other. Each pixel adds up the
+opposite colors of the kites that covered it, as far as full brightness. A kite gives more the longer
+it was there, up to a full stare, and less as it fades. Seeing the same kites for longer dims no
+pixel, and an older afterimage has faded at least as much as a newer one.
 
-**Every target is made from real moments in its own parade.** It's proved for any request that its
-target is what one glimpse for each cue catches of its own parade's kites. Each glimpse has its cue's
-stare, and begins within a hundredth of a second of the cue, or of the end of the glimpse before if
-that's later. It's also proved that pressing, letting go and winding back on those cues, by the
-player's own controls, paints exactly the target, and that each kite is in its place when it's due, on
-every lap. That the nine targets and the surprises aren't blank or cut off, and show what their
-wishes say, is only tested.
+**Every target is made from real moments in its own parade.** A request lists its moments: when to
+open the eyes, how long to stare, and any winding back. It's proved that its target is just what those
+glimpses catch of its own parade. Each begins within a hundredth of a second of its moment, or of the
+end of the glimpse before if that's later. It's also proved that your own controls can paint exactly
+that target, and that each kite is in its place when it's due, on every lap. It's only tested that
+Show me paints it too, and that the nine targets and the surprises aren't blank or cut off, and show
+what their titles say.
 
 **Likeness is judged on both color and position.** It's proved that Position is the share of the light
-that's at pixels which both pictures light, and that any light which is out of place or clashes in
-hue is lost from the likeness. The likeness is never above its Position or its Color figure. An exact
-copy of a target that isn't blank scores 100%, and nothing else does. A color is proved to clash with
-any that has none of its strongest channel. Which other hues clash, the credit for a near hue or a
-wrong strength, and the scores at which stars come, are only tested.
+that's at pixels which both pictures light. Any light that's out of place or clashes in hue is lost
+from the likeness, which is never above its Position or its Color figure. An exact copy of a target
+that isn't blank scores 100%, and nothing else does. A color clashes with any that has none of its
+strongest primary, as pure red does with pure aqua. Which other hues clash, the credit for a near hue
+or a wrong strength, and the scores at which stars come, are only tested.
 
-**A picture that lacks a part never earns three stars.** It's proved that a part is found just when
-each of its kites was caught near enough and strongly enough, by the numbers under "How to play",
-and that three stars need that of every kite in the target. So a kite that shows in the target can't
-be matched by one that stayed outside the eye, or has faded away. A picture with a part missing is
-held to its share and to 79%, and loses no more than that. One with every part scores just as its
-pixels do. It's only tested that a kite which counts has left light in the pixels, and that those
-numbers forgive a press 0.2 seconds off, half a stare or a lap's wait, in the nine and the surprises.
+**A picture that lacks a part never earns three stars.** It's proved that a picture has a part just
+when each of its kites was caught near enough and strongly enough, by the numbers under "How to play",
+and that three stars need every part. So a kite that shows in the target can't be matched by one that
+stayed outside the eye, or has faded away. A picture with a part missing is held to its share of the
+parts and to 79%, and loses no more than that. One with every part scores just as its pixels do. It's
+only tested that a kite which counts has left light in the pixels, and that the nine and the surprises
+forgive a press 0.2 seconds off, half a stare or a lap's wait.
 
-In a sent request, "the target's kites" above and below are just its clear ones. It's proved that
-those are the kites which meet the rule for a clear kite, by its numbers, and that its parts are the
-glimpses which have any. That they're the ones outlined, and that no kite in the target is taken for
-a twin, is only tested.
+**The verdict names every kite that the picture lacks, and none that it has.** It's proved that each
+of the target's kites that fails the rule of color, place and strength is counted as missing, once,
+under its color and shape, and that no other is. The number of parts and the limit on the score are
+proved too. The wording and the order of the names are only tested. So is the advice that follows,
+which can be wrong for a friend's request (see REVIEWS.md).
 
-**The verdict names every kite that the picture lacks, and none that it has.** It's proved that a
-picture gets an account of what's missing just when one of its target's kites fails the rule of color,
-place and strength. The account counts each such kite once, under its color and shape, and counts no
-other. It's also proved that it has the right number of parts and the right limit, and that the score
-is the lower of that limit and what the pixels earn. Putting it into words, the order of the names
-and the advice that follows are only tested.
+In a friend's request, those last two rules cover only the clear kites. Any other kite still counts in
+the score, but is never named as missing. It's proved that the right kites are taken as clear, and
+that the parts are the glimpses which have any. That they're the ones outlined, and that no kite in
+the target is taken for a twin, is only tested.
 
-**The gallery keeps what's painted.** It's proved that a round makes a keepsake unless it's blank or a
-demonstration, that this has the player's own picture, its score and its verdict's account of what's
-missing, and that the page adds no other new picture. A free one has its glimpses in place of a
-score. Keeping one replaces no other, and makes a first or better score its request's best. A free
-picture changes no best, and no link has the name under which one of the nine keeps its own. Taking
-down and putting back change just that picture, retitling changes just the title of that one free
-picture, and none of these lowers a best. It's only tested that the page keeps each finished picture
-once, that it looks as it did on the eyelid, that the browser saves it, that a closer look shows its
-account, that Undo hands back the right one, that the stars are added up, and that a damaged gallery
-is announced. So are the rules for a title, and that sending or opening a link saves nothing.
+**The gallery keeps what's painted.** It's proved that each picture of yours that isn't blank is made
+ready for the gallery, with its score and its missing kites, or with its glimpses if it's a free one.
+No other new picture is added, and Show me adds none. Keeping a picture replaces no other, and makes a
+first or better score its request's best. Neither a free picture nor a friend's changes the best of
+one of the nine. Taking down, putting back and retitling change just that one picture, and lower no
+best. It's only tested that each finished picture is then kept, once, and looks as it did on the
+eyelid. So are the closer look, Undo's choice of picture, the total of the stars, the notice of a
+damaged gallery, the rules for a title, and that sending or opening a link saves nothing.
 
-**A link's target is exactly the sender's picture.** It's proved that a picture which is sent gives a
-code that opens with its title, its parade and its glimpses, less the whole laps before the first.
-Acting those out is proved to leave the very streaks that the sender's last glimpse left, each just
-as faded, however far the sender wound back. It's only tested that the code gets into the link and
-back out of the address, that older links open as they did, and that a picture is refused for nothing
-but the two reasons above.
+**A link's target is exactly the sender's picture, as their last glimpse left it.** The copy in their
+gallery may have faded further before they finished. It's proved that a link opens with the picture's
+title, its parade's name and its glimpses, less the whole laps before the first. In the same parade,
+those glimpses leave the very same afterimages, each just as faded, however far the sender wound back.
+It's only tested that the name leads back to the same parade, that all this gets into the link's
+address and back out, that older links open as they did, and that a picture is refused only for having
+no clear kite or taking too long.
 
-**Any link that opens can be painted to 100%.** It's proved that pressing and winding back on its
-cues, by the player's own controls, scores 100%. That needs a target which isn't blank, and that's
-checked each time a link is opened. It's also proved that a link opens only if it has a clear kite,
-and at most five glimpses that a player could make, in order, beginning in the first lap and within
-five minutes of each other, with at most five minutes wound back between any two in a row. It's only
-tested that a link which is cut off is refused. How soon a link opens was measured by hand: the
-largest request took a third of a second.
+**Any link that opens can be painted to 100%.** It's proved that you score 100% if you copy the
+sender's presses, stares and winding back to the hundredth of a second. The outlines alone may not get
+you near that: they don't show how long the sender stared, waited or wound back, or any glimpse with
+no clear kite. The proof needs a target that isn't blank, which is checked each time a link is opened.
+
+It's also proved that a link opens only if it has a clear kite, and at most five glimpses that a
+player could make. They have to be in order, with the first in the first lap and the last within five
+minutes of it, and with at most five minutes wound back in any one wait. It's only tested that a link
+which is cut off is refused. How soon a link opens was measured by hand: the largest request took a
+third of a second.
 
 Page tests read back the figures, the lists and chosen pixels of the drawings. The music is tested
 only for its notes and its switch, and the postcard only for being a PNG.
