@@ -1,5 +1,6 @@
 import test_tabs { BoundingBox, BrowserTab, css, open_blank_tab, wait }
 import ./play { glimpses_left, stare }
+import ./rules/dare { code_for, wound_night_sail }
 
 with test_tabs
 
@@ -42,4 +43,131 @@ test "Space doesn't move the page after a click on Wind back" {
   before = eye_in(tab)
   stare(tab, 200ms)
   expect eye_in(tab) == before and glimpses_left(tab) == "1 glimpse left"
+}
+
+// Stares in each way that there is, from wherever the page has been scrolled to.
+fn expect_still_in_play(tab: BrowserTab, screen: Screen) {
+  tab.click("Wind back")
+  tab.scroll_by(css(".hold"), 0.0, -2000.0)
+  before = eye_in(tab)
+  stare(tab, 200ms)
+  tab.press("b")
+  expect eye_in(tab) == before
+
+  tab.click("Start over")
+  wait(1s)
+  tab.focus("Wind back")
+  tab.hover(css(".stage"))
+  scrolled = eye_in(tab)
+  if screen.is_touch { tab.finger_down(css(".stage"), 100.0, 100.0) } else { tab.pointer_down() }
+  wait(200ms)
+  expect eye_in(tab) == scrolled and tab.is_disabled("Wind back")
+  if screen.is_touch { tab.finger_up() } else { tab.pointer_up() }
+  wait(200ms)
+  expect eye_in(tab) == scrolled
+}
+
+// The eye shows, and stays. A finger has room beside it, or above or below it and the big button.
+fn expect_ready(tab: BrowserTab, screen: Screen) {
+  eye = eye_in(tab)
+  wait(200ms)
+  expect screen.shows(eye) and eye_in(tab) == eye
+
+  held = tab.bounding_boxes(css(".hold-area"))
+  expect held[0].x >= 32.0 or F64(screen.height) - held.sum(box => box.height) >= 64.0
+}
+
+fn expect_every_opening_ready(screen: Screen) {
+  tab = screen.open("/paint/boat")
+  expect_ready(tab, screen)
+  expect_still_in_play(tab, screen)
+  for button in ["Start over", "Show me", "Start over"] {
+    tab.click(button)
+    expect_ready(tab, screen)
+  }
+
+  for button in ["Try again", "Next request"] {
+    for _ in 0..2 { stare(tab, 100ms) }
+    tab.click(button)
+    expect_ready(tab, screen)
+  }
+
+  tab.click("Paint freely")
+  expect_ready(tab, screen)
+  tab.type("Parade", "The reef")
+  expect_ready(tab, screen)
+  tab.scroll_by(css(".stage"), 0.0, 2000.0)
+  tab.click("Start over")
+  expect_ready(tab, screen)
+
+  tab.click("Requests")
+  tab.click(css(".frame", showing: "A red lighthouse"))
+  expect_ready(tab, screen)
+  tab.visit("/sent#{code_for(wound_night_sail(4))}")
+  expect_ready(tab, screen)
+}
+
+test "in a small window, every round opens on the whole eye, and no stare moves the page" {
+  set_time_limit(120s)
+
+  (width, height, is_touch) =
+    each((667, 375, true), (640, 360, true), (568, 320, true), (760, 600, false), (683, 625, false))
+
+  expect_every_opening_ready(Screen { width, height, is_touch })
+}
+
+// These sizes are on each side of where the layout changes.
+test "Start over shows the whole eye in a window of any shape" {
+  set_time_limit(120s)
+
+  tab = Screen { width: 320, height: 320 }.open("/paint/boat")
+  for width in [320, 384, 480, 600, 768, 769, 912, 1600] {
+    for height in [320, 401, 480, 481, 640, 961] {
+      tab.resize(width, height)
+      tab.click("Start over")
+      expect_ready(tab, Screen { width, height })
+    }
+  }
+}
+
+test "a round that's reloaded, or come back to, opens on the whole eye" {
+  set_time_limit(120s)
+
+  screen = Screen { width: 667, height: 375 }
+  tab = screen.open("/paint/boat")
+  tab.scroll_by(css(".stage"), 0.0, 2000.0)
+  tab.reload()
+  expect_ready(tab, screen)
+  tab.click("Requests")
+  tab.back()
+  expect_ready(tab, screen)
+
+  // This page is too short to go back to where it was.
+  tab.scroll_by(css(".stage"), 0.0, 2000.0)
+  tab.forward()
+  tab.resize(900, 320)
+  tab.back()
+  expect_ready(tab, Screen { width: 900, height: 320 })
+}
+
+test "a swipe beside the eye scrolls the page, and spends no glimpse" {
+  set_time_limit(120s)
+
+  (width, height) = each((667, 375), (568, 320), (320, 320), (760, 600))
+  tab = Screen { width, height }.open("/paint/boat")
+  wait(1s)
+  before = eye_in(tab)
+  y = before.y + 10.0 - tab.bounding_box(css(".play")).y
+  tab.finger_down(css(".play"), 20.0, y)
+  tab.finger_move(css(".play"), 20.0, y + 100.0)
+  tab.finger_up()
+  expect eye_in(tab).y > before.y and glimpses_left(tab) == "2 glimpses left"
+}
+
+test "an upright phone shows the eye and both its buttons, and scrolls no further than that takes" {
+  (width, height, is_scrolled) = each((360, 640, false), (375, 553, true))
+  screen = Screen { width, height }
+  tab = screen.open("/paint/boat")
+  expect screen.shows(eye_in(tab)) and screen.shows(tab.bounding_box(css(".eye-buttons")))
+  expect screen.shows(tab.bounding_box(css(".masthead"))) != is_scrolled
 }
