@@ -19,6 +19,10 @@ Hold the big button, the eye or Space to open your eyes. Do it as the kites' sha
 outlines on your eyelid. **Show me** plays any request for you, and hiding the outlines makes the game
 harder. Space always works the eyes, except in a title, so press the other buttons with Enter.
 
+- Whenever a round opens or starts over, the page scrolls just enough to show the whole eye, and the
+  big button too if there's room, in any window of at least 320 px each way. It then stays still until
+  you scroll it or finish the picture. To scroll by touch, swipe anywhere but on the parade or the big
+  button. Where the parade could fill the window, there's a strip on each side of it for that.
 - Whatever is inside the eye leaves its opposite color, so a teal boat makes a red one. Afterimages
   mix as lights do.
 - A stare reaches full strength in 0.8 seconds, and after that only smears. The parade slows to a

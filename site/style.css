@@ -177,6 +177,7 @@ h1, h2, .frame strong { overflow-wrap: anywhere; white-space-collapse: preserve;
   place-content: center;
   width: 18rem;
   height: 4.25rem;
+  scroll-margin: 0.6rem;
   overflow: hidden;
   border: 0;
   border-radius: 3rem;
@@ -298,10 +299,11 @@ h1, h2, .frame strong { overflow-wrap: anywhere; white-space-collapse: preserve;
   .hold { width: 100%; }
 }
 
-/* A phone on its side has room for the stage alone, which works as the button. */
-@media (max-height: 30rem) {
+/* A phone on its side has room for the stage alone, which works as the button. A swipe on it would
+   spend a glimpse, so wherever it could fill the window, a strip is left on each side to scroll by. */
+@media (min-aspect-ratio: 4 / 5) and ((max-height: 30rem) or (max-width: 48rem)) {
   .play { border-radius: 20px; background: var(--street); }
-  .play > .hold-area { max-width: calc(135dvh - var(--notice-height, 0rem) * 1360 / 630); margin: auto; }
+  .play > .hold-area { max-width: min(100% - 5rem, 135dvh - var(--notice-height, 0rem) * 1360 / 630); margin: auto; }
 }
 
 @media (max-width: 48rem) {

@@ -1,4 +1,5 @@
 // The small parts around the stage.
+import browser
 import icons { Icon }
 import ./music
 import ./rules/colors { Color, Dye }
@@ -80,7 +81,7 @@ view HoldButton(edit round: Round) {
       id="hold"
       class="hold"
       class.staring={is_open}
-      autofocus
+      on.mount={focus_hold_button()}
       on.keydown.enter={if not event.repeat { @round.press(:key(event.key)) }}
     >
       <span class="hold-fill" style.width="{percent}%"></span>
@@ -94,6 +95,11 @@ view HoldButton(edit round: Round) {
   </HoldArea>
 }
 
+// `autofocus` and `Window.focus` would scroll to the button, and could take the eye out of sight.
+fn focus_hold_button() {
+  document.get_element_by_id("hold")?.focus(prevent_scroll: true)
+}
+
 view WindBackButton(edit round: Round) {
   <button
     class="wind-back"
@@ -104,7 +110,7 @@ view WindBackButton(edit round: Round) {
     // A held Enter counts as one press, as a held B does.
     on.keydown.enter={if event.repeat { event.prevent_default() }}
     // Space is about to disable this, which would lose the focus.
-    on.keydown.space={Window.focus("hold")}
+    on.keydown.space={focus_hold_button()}
   >
     <Icon name={icons.rewind}/>"Wind back"
   </button>

@@ -23,13 +23,27 @@ fn new_round(request: Request, is_free: Bool) -> Round {
 pub view Play(request: Request, is_free: Bool = false) {
   var round = new_round(request, is_free)
   var ending: Ending? = none
+  var restarts = 0
 
   fn begin(take next: Round) {
     @round = next
     @ending = none
+    @restarts += 1
   }
 
   fn start_over() { begin(new_round(request, is_free)) }
+
+  task show_the_eye {
+    restart on @restarts
+
+    // After Back or a reload, Stet keeps scrolling to where the page was, until it hears input.
+    await sleep(0ms)
+    _ = await window.dispatch_event(Event("wheel"))
+
+    // The stage goes last, so it's the one that shows if there's no room for both.
+    Window.scroll_into_view("hold")
+    Window.scroll_into_view("stage")
+  }
 
   task keep_time {
     run while @round.doze.phase != :awake

@@ -31,7 +31,13 @@ pub view Stage(round: Round) {
     "The parade, behind a shut eye"
   }
 
-  <canvas class="stage" role="img" aria-label={label} on.mount={await animate(element)}></canvas>
+  <canvas
+    id="stage"
+    class="stage"
+    role="img"
+    aria-label={label}
+    on.mount={await animate(element)}
+  ></canvas>
 }
 
 // Keeps the canvas sharp and the scene's whole height in view. A narrow screen loses the sides.
