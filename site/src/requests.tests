@@ -1,8 +1,8 @@
 import json
-import test_tabs { BrowserTab, TestColor, css }
+import test_tabs { BrowserTab, TestColor, css, wait }
 import ./play { glimpses_left, is_dark, open_game, stare }
 import ./rules/album { Album, sample_album }
-import ./verdict { paint_the_boat, shown_score }
+import ./verdict { paint_the_boat, shown_score, stare_at }
 
 with test_tabs
 
@@ -83,4 +83,23 @@ test "a surprise is the same for a friend, and leads on to another" {
   for _ in 0..3 { stare(tab, 100ms) }
   tab.click("Surprise me")
   expect tab.texts(css("h1")) != wish and glimpses_left(tab) == "3 glimpses left"
+}
+
+test "a double click on a request opens it with both its glimpses" {
+  set_time_limit(120s)
+
+  gap_ms = each(60, 250, 400)
+  tab = open_game("/requests")
+  tab.resize(1280, 800)
+  tab.set_frame_rate(100)
+  tab.hover(css(".frames li:first-child canvas"))
+  for pause_ms in [gap_ms, 0] {
+    tab.pointer_down()
+    tab.pointer_up()
+    wait(Duration.from_ms(pause_ms))
+  }
+
+  expect tab.address() == "/paint/boat" and glimpses_left(tab) == "2 glimpses left"
+  stare_at(tab, [6500 - gap_ms, 14_000 - gap_ms])
+  expect shown_score(tab) == 100
 }
