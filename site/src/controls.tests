@@ -4,6 +4,7 @@ import ./play { color_at, glimpses_left, is_dark, is_open, moon_color, open_game
 import ./rules/album { Album }
 import ./rules/dare { code_for, night_sail_code, wound_night_sail }
 import ./rules/round { kites_in, paint_freely }
+import ./stage { Screen }
 import ./verdict { shown_score, stare_at }
 
 with test_tabs
@@ -205,4 +206,81 @@ test "Wind back is right beside the hold button at any width, and crowds nothing
       it => not tab.overflows_horizontally(css(it))
     )
   }
+}
+
+fn spent(tab: BrowserTab) -> Int { tab.count(css(".glimpses .spent")) }
+
+fn press(tab: BrowserTab, target: Str, is_touch: Bool) {
+  if is_touch { tab.tap(target) } else { tab.click(target) }
+}
+
+// Wherever the second click lands for half a second, it's ignored. A later one is a glimpse.
+fn expect_second_click_ignored(tab: BrowserTab, opener: Str, is_touch: Bool) {
+  press(tab, opener, is_touch)
+  for pause in [0ms, 200ms, 300ms] {
+    wait(pause)
+    for target in [".stage", ".hold"] { press(tab, css(target), is_touch) }
+    expect spent(tab) == 0
+  }
+
+  wait(100ms)
+  press(tab, css(".stage"), is_touch)
+  expect spent(tab) == 1
+}
+
+test "whatever opens a round, a second click or tap within half a second leaves the eyes shut" {
+  set_time_limit(120s)
+
+  is_touch = each(false, true)
+  tab = Screen { width: 390, height: 664, is_touch }.open("/gallery")
+  expect_second_click_ignored(tab, css(".frame"), is_touch)
+  for opener in [
+    Text("Surprise me"),
+    Text("Paint freely"),
+    css(".name"),
+    css(".frame", showing: "A red boat"),
+  ] {
+    tab.click("Requests")
+    expect_second_click_ignored(tab, opener, is_touch)
+  }
+
+  expect_second_click_ignored(tab, "Start over", is_touch)
+  for opener in ["Try again", "Next request"] {
+    tab.click("Finish now")
+    expect_second_click_ignored(tab, opener, is_touch)
+  }
+
+  expect_second_click_ignored(tab, "Paint freely", is_touch)
+  tab.visit("/sent#{night_sail_code}")
+  wait(3s)
+  for _ in 0..2 { stare(tab, 200ms) }
+  expect_second_click_ignored(tab, "Paint one back", is_touch)
+  tab.click("Gallery")
+  tab.click(css(".frame", showing: "Night sail"))
+  expect_second_click_ignored(tab, "Paint it again", is_touch)
+}
+
+test "a friend with only a touch screen can match a stare at the very start of the parade" {
+  set_time_limit(120s)
+
+  tab = Screen { width: 390, height: 664 }.open(
+    "/sent#{code_for(paint_freely(:boat, [200, 14_000]))}"
+  )
+  if each(false, true) {
+    tab.tap("Start over")
+    wait(1s)
+    tab.tap(wind_back)
+  }
+
+  for ticks in [20, 1373] {
+    tab.set_frame_rate(10)
+    wait(100ms * (ticks / 10 - 1))
+    tab.set_frame_rate(100)
+    wait(10ms * (ticks % 10 + 10))
+    tab.finger_down(css(".stage"), 100.0, 100.0)
+    wait(790ms)
+    tab.finger_up()
+  }
+
+  expect shown_score(tab) == 100
 }
