@@ -23,6 +23,10 @@ harder. Space always works the eyes, except in a title, so press the other butto
   big button too if there's room, in any window of at least 320 px each way. It then stays still until
   you scroll it or finish the picture. To scroll by touch, swipe anywhere but on the parade or the big
   button. Where the parade could fill the window, there's a strip on each side of it for that.
+- So that a double click or tap spends no glimpse, a round that you open or start over from within the
+  page ignores clicks and touches on the eye and the big button for its first half second. Keys work
+  at once, and so does a link that's opened from elsewhere. Winding back or a first glimpse ends that
+  wait, so to catch the very start of the parade by touch, tap **Wind back** first.
 - Whatever is inside the eye leaves its opposite color, so a teal boat makes a red one. Afterimages
   mix as lights do.
 - A stare reaches full strength in 0.8 seconds, and after that only smears. The parade slows to a
@@ -120,9 +124,11 @@ a finished picture never changes. How fast things fade is only tested. The shado
 lid are guides, and are no part of the picture.
 
 **Each opening spends exactly one glimpse.** It's proved that a press opens shut eyes if nothing else
-is still held, spends one glimpse and starts one afterimage at that moment. Nothing else that you do
-spends any, and the count never goes below zero. The stare grows until you let go or your lids fall,
-and a second press changes nothing while the first is held.
+is still held, spends one glimpse and starts one afterimage at that moment. The one exception is a
+click or a touch in the half second that's described above, which is proved to change nothing. It's
+only tested that each link and button that opens a round starts that half second. Nothing else that
+you do spends a glimpse, and the count never goes below zero. The stare grows until you let go or your
+lids fall, and a second press changes nothing while the first is held.
 
 **Winding back never spends a glimpse, and never gives one back.** It's proved that it leaves your
 glimpses, your eyes and your picture as they were. With your eyes shut it puts the clock back by

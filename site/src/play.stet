@@ -1,6 +1,7 @@
 // The screen where a request is painted, or a free picture in its parade.
 import browser
 import icons { Icon }
+import router
 import ./controls { Controls, Glimpses, HoldArea }
 import ./free { FreeFinished, ParadePicker }
 import ./music
@@ -16,12 +17,16 @@ import ./verdict { Verdict }
 
 type Ending = judged(Outcome) | free(kept: (Int, Keepsake)?)
 
-fn new_round(request: Request, is_free: Bool) -> Round {
-  if is_free { Round.free(request) } else { Round(request) }
+fn new_round(request: Request, is_free: Bool, is_from_click: Bool) -> Round {
+  if is_free {
+    Round.free(request, is_from_click: is_from_click)
+  } else {
+    Round(request, is_from_click: is_from_click)
+  }
 }
 
 pub view Play(request: Request, is_free: Bool = false) {
-  var round = new_round(request, is_free)
+  var round = new_round(request, is_free, is_from_click: router.arrival == :pushed)
   var ending: Ending? = none
   var restarts = 0
 
@@ -31,7 +36,7 @@ pub view Play(request: Request, is_free: Bool = false) {
     @restarts += 1
   }
 
-  fn start_over() { begin(new_round(request, is_free)) }
+  fn start_over() { begin(new_round(request, is_free, is_from_click: true)) }
 
   task show_the_eye {
     restart on @restarts

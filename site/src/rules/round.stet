@@ -18,6 +18,9 @@ pub const free_glimpses = 5
 // A hidden or busy tab gets no frames, and the parade shouldn't leap ahead when it comes back.
 const longest_frame_ms = 250.0
 
+// The longest that the two halves of a double click or tap are apart.
+const double_click_ms = 500
+
 // What's holding the button down.
 pub type Holder = key(Text) | pointer(Int)
 
@@ -29,6 +32,8 @@ pub type Round {
   pub readonly is_demonstration: Bool,
   // A free round only borrows the request's parade, and has no target.
   pub readonly is_free: Bool = false,
+  // A click or a tap may have opened this round, so it may turn out to be a double one.
+  is_from_click: Bool = false,
   parts: List<Part>,
   holder: Holder? = none,
   // Time that has passed, but doesn't yet make a whole tick.
@@ -58,33 +63,60 @@ pub type Round {
   claim every method { old @doze.phase != :awake or identical(@doze, old @doze) }
   claim every method {
     identical((@request, @target, @parts), old (@request, @target, @parts))
-      and (@is_demonstration, @is_free) == old (@is_demonstration, @is_free)
+      and (@is_demonstration, @is_free, @is_from_click)
+        == old (@is_demonstration, @is_free, @is_from_click)
   }
 
-pub fn Round.new(request: Request, is_demonstration: Bool = false) -> Round {
+pub fn Round.new(
+  request: Request,
+  is_demonstration: Bool = false,
+  is_from_click: Bool = false,
+) -> Round {
   claim identical(result.request, request) and result.is_demonstration == is_demonstration
   claim result.doze.phase == :shut and result.doze.impressions.is_empty()
   claim result.doze.clock == 0 and result.holder is none and not result.is_free
   claim identical(result.target, request.target()) and identical(result.parts, request.parts())
+  claim result.is_from_click == is_from_click and result.doze.wound_ticks == 0
 
   (target, parts) = (request.target(), request.parts())
-  Round { request, target, parts, doze: request.new_doze(), is_demonstration }
+  Round { request, target, parts, doze: request.new_doze(), is_demonstration, is_from_click }
 }
 
-pub fn Round.free(request: Request) -> Round {
+pub fn Round.free(request: Request, is_from_click: Bool = false) -> Round {
   claim identical(result.request, request) and result.is_free and result.target.is_empty()
   claim result.doze.phase == :shut and result.doze.glimpses_left == 5 and result.doze.clock == 0
+  claim result.is_from_click == is_from_click and result.doze.wound_ticks == 0
 
   doze = Doze(free_glimpses)
-  Round { request, target: [], parts: [], doze, is_demonstration: false, is_free: true }
+  Round {
+    request,
+    target: [],
+    parts: [],
+    doze,
+    is_demonstration: false,
+    is_free: true,
+    is_from_click,
+  }
 }
 
 pub fn Round.press(edit self, holder: Holder) {
   // A second finger or a repeating key never costs a glimpse.
   claim if old @holder is not none or @is_demonstration { identical(self, old self) }
 
+  // Nor does a pointer in the first half second after a click, unless play has begun some other
+  // way.
+  spec is_too_soon = holder is :pointer(_)
+    and old @is_from_click
+    and old @doze.clock <= 500
+    and old @doze.wound_ticks == 0
+    and old @doze.glimpses_left == old @doze.allowance
+  claim if is_too_soon { identical(self, old self) }
+
   // Any other press opens shut eyes, on that very moment of the parade.
-  claim if old @holder is none and not @is_demonstration and old @doze.phase == :shut {
+  claim if old @holder is none
+      and not @is_demonstration
+      and not is_too_soon
+      and old @doze.phase == :shut {
     @doze.phase == :open
       and @holder == holder
       and @doze.impressions
@@ -92,9 +124,14 @@ pub fn Round.press(edit self, holder: Holder) {
           + [Impression { from: old @doze.clock, wound_ticks: old @doze.wound_ticks }]
   }
 
-  if @holder is not none or @is_demonstration { return }
+  if @holder is not none or @is_demonstration or @is_second_click(holder) { return }
   @holder = holder
   @doze.open_eyes()
+}
+
+fn Round.is_second_click(self, holder: Holder) -> Bool {
+  has_begun = @doze.wound_ticks > 0 or not @doze.impressions.is_empty()
+  holder is :pointer(_) and @is_from_click and @doze.clock <= double_click_ms and not has_begun
 }
 
 pub fn Round.release(edit self, holder: Holder) {
@@ -422,6 +459,7 @@ pub fn paint_on_cue(request: Request) -> List<Streak> {
     invariant identical(round.request, request)
       and not round.is_demonstration
       and not round.is_free
+      and not round.is_from_click
       and round.spare_ms == 0.0
     invariant if round.doze.phase == :open {
       round.holder == :pointer(0)

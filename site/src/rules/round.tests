@@ -128,6 +128,24 @@ test "only what opened the eyes can shut them" {
   expect (round.doze.phase, round.doze.glimpses_left) == (:shut, 2)
 }
 
+test "a round that a click opened ignores a pointer for half a second, but never a key" {
+  (clock, holder, opens) = each(
+    (0, Holder.pointer(1), false),
+    (500, Holder.pointer(1), false),
+    (510, Holder.pointer(1), true),
+    (0, Holder.key(" "), true),
+  )
+
+  var round = Round(Act.boat.request(), is_from_click: true)
+  doze_until(edit round, clock)
+  round.press(holder)
+
+  // A press that was ignored stays so, however long it's held.
+  doze_until(edit round, clock + (if opens { 79 } else { 1000 }))
+  round.release(holder)
+  expect round.doze.glimpses_left == if opens { 1 } else { 2 }
+}
+
 test "after the lids fall, it takes a new press to open them" {
   var round = Round(Act.cottage.request())
   for _ in 0..50 {
