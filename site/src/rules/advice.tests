@@ -483,3 +483,31 @@ test "a friend whose stares were right, but late, is told so when a kite was cau
     expect stars(outcome.judged.overall) == 3 or outcome.advice == mind_the_time
   }
 }
+
+fn verdict_on(request: Request, presses: [Cue]) -> (Int, Text) {
+  outcome = play(request, presses)
+  (outcome.judged.overall, outcome.advice)
+}
+
+test "stares that would earn three stars on time are blamed on timing" {
+  flower = Act.flower.request()
+  expect verdict_on(flower, stares_at([6400, 11_500])) == (70, mind_the_time)
+
+  longer = [6400, 6500].map(at => [stare_at(at, ticks: 100), stare_at(11_500, ticks: 100)])
+  expect verdict_on(flower, longer[0]) == (72, mind_the_time)
+    and verdict_on(flower, longer[1]).0 == 94
+
+  expect verdict_on(surprise.request_for(95), stares_at([5960, 13_460, 20_960]))
+    == (77, mind_the_time)
+  expect verdict_on(sent_in(:cottage, [5000, 13_500]), stares_at([5100, 13_600]))
+    == (62, mind_the_time)
+}
+
+test "stares that wouldn't earn three stars on time are still blamed" {
+  (score, advice) =
+    verdict_on(Act.boat.request(), [stare_at(6550, ticks: 40), stare_at(14_050, ticks: 40)])
+  expect score == 48 and advice.starts_with(too_faint)
+
+  mountains = verdict_on(Act.mountains.request(), stares_at([6500, 15_000]))
+  expect mountains.0 == 63 and mountains.1.starts_with(too_strong)
+}
