@@ -1,10 +1,11 @@
+import ./dare { Dare }
 import ./doze { Impression, Stare, longest_stare }
 import ./parade { Kite, Parade }
 import ./part { Part }
 import ./picture { develop }
 import ./playbill { Act }
-import ./request { Cue, Request }
-import ./round { Outcome, Round, kites_in, play, stares_at }
+import ./request { Cue, Request, Winding }
+import ./round { Outcome, Round, kites_in, play, pressed, stares_at }
 import ./staging { is_twin_of }
 import ./surprise
 
@@ -510,4 +511,76 @@ test "stares that wouldn't earn three stars on time are still blamed" {
 
   mountains = verdict_on(Act.mountains.request(), stares_at([6500, 15_000]))
   expect mountains.0 == 63 and mountains.1.starts_with(too_strong)
+}
+
+// One of a sender's glimpses, and the wait before it.
+type Sending { wait_ticks: u8, wait_seconds: Wait, stare: Stare, wound_ticks: u8 }
+type Wait = Int where 0 <= it <= 12
+type Sendings = List<Sending> where 1 <= it.size <= 3
+
+// The request itself, or else a link in its parade. That's none if it couldn't be sent.
+fn request_in(choice: Choice, sendings: Sendings?) -> Request? {
+  lender = choice.request()
+  glimpses = sendings else return lender
+  var cues = List<Cue>(), shut_at = 0
+  for it in glimpses {
+    at = shut_at + 1000 * it.wait_seconds + 10 * Int(it.wait_ticks)
+    wound_ticks = if cues.is_empty() { none } else { Winding.of(Int(it.wound_ticks)) }
+    cues.push(Cue { at, stare: it.stare, wound_ticks })
+    shut_at = at + it.stare - 1
+  }
+
+  dare.open(Dare { parade: lender.name, title: "Untitled", cues }.code())
+}
+
+// `on_time` is a play with each press at its moment, on some lap.
+fn expect_stares_spared(request: Request, on_time: [Cue], slips_ms: [Slip]) {
+  var presses = List<Cue>()
+  for i, cue in on_time { presses.push(Cue { ..cue, at: cue.at + slips_ms[i] }) }
+
+  // A stare that's still going on can make the next press later than it was meant to be.
+  round = pressed(Round(request), presses)
+  for i, seen in round.doze.impressions {
+    if seen.from - on_time[i].at >= 210 { return }
+  }
+
+  if stars(play(request, on_time).judged.overall) == 3 {
+    expect not round.outcome().advice.lower_ascii().contains("stare")
+  }
+}
+
+type NearStare = Int where -12 <= it <= 25
+
+test "nobody is told about stares if the same play would earn three stars on time" (
+  slips_ms: [Slip; 5],
+  longer_by: [NearStare; 5],
+  laps: Laps,
+  choice: Choice,
+  sendings: Sendings?,
+) {
+  set_time_limit(120s)
+
+  // The flowers are always tried, since they overlap.
+  for request in [Act.flower.request(), request_in(choice, sendings) else choice.request()] {
+    var on_time = copy request.cues
+    for i, edit press in on_time {
+      press.at += laps * request.parade.lap_ms
+      press.stare = (press.stare + longer_by[i]).clamp(1, longest_stare)
+    }
+
+    expect_stares_spared(request, on_time, slips_ms)
+  }
+}
+
+test "a slip of up to 0.2 seconds is never blamed on right stares, wherever they are in the lap" {
+  set_time_limit(120s)
+
+  // Some of these come round to the same kites, follow at once, or are at the lap's very end.
+  moments_ms = each([5000, 13_509], [6000, 29_109], [13_500, 13_579], [22_950, 29_009])
+  request = sent_in(:cottage, moments_ms)
+  for first in [-200, -60, 0, 100, 200] {
+    for second in [-200, 0, 60, 200] {
+      expect_stares_spared(request, request.cues, [first, second])
+    }
+  }
 }
