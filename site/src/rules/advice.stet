@@ -5,9 +5,25 @@ import ./parade { Streak }
 import ./part { Part }
 import ./picture { develop }
 
-const check_the_key = "Each kite leaves its opposite color, so check the key before you look."
-const mind_the_outlines = "Open your eyes just as the shadows fill their outlines."
+pub table Tip       | words: Str {
+  just_right        | "That's just what was asked for."
+  check_the_key     | "Each kite leaves its opposite color, so check the key before you look."
+  mind_the_outlines | "Open your eyes just as the shadows fill their outlines."
+  faint_glimpse     | "A glimpse was too faint to make out. Try a longer stare"
+  stare_equally     | "The kites are right, but they mix unevenly. Stare equally at each"
+  too_faint         | "On the whole it's too faint. Try a longer stare"
+  too_strong        | "On the whole it's too strong. Try a shorter stare"
+}
+
 const mind_the_order = "remember that what you see first fades most"
+
+pub fn Tip.is_about_stares(self) -> Bool {
+  not (self is :just_right | :check_the_key | :mind_the_outlines)
+}
+
+pub fn Tip.in_full(self) -> Text {
+  if @is_about_stares() { "{@words}, and {mind_the_order}." } else { @words }
+}
 
 // `light_percent` is all the light in the picture, as a percent of the target's.
 pub fn advise(
@@ -16,19 +32,17 @@ pub fn advise(
   target: [Streak],
   parts: [Part],
   light_percent: Int,
-) -> Text {
-  if stars(judged.overall) == 3 { return "That's just what was asked for." }
-  if picture.any(streak => is_twin(streak, target, parts)) { return check_the_key }
+) -> Tip {
+  if stars(judged.overall) == 3 { return :just_right }
+  if picture.any(streak => is_twin(streak, target, parts)) { return :check_the_key }
 
   missing = parts.filter(part => not part.is_in(picture))
-  if missing.any(part => part.is_placed_in(picture)) {
-    return "A glimpse was too faint to make out. Try a longer stare, and {mind_the_order}."
-  }
+  if missing.any(part => part.is_placed_in(picture)) { return :faint_glimpse }
 
   // Even the right kites can mix to the wrong color.
   is_off_color = judged.color < min(judged.position, 80)
-  if is_off_color and picture.any(streak => is_stray(streak, target)) { return check_the_key }
-  if not missing.is_empty() { return mind_the_outlines }
+  if is_off_color and picture.any(streak => is_stray(streak, target)) { return :check_the_key }
+  if not missing.is_empty() { return :mind_the_outlines }
 
   // A kite that's out of place also spoils the color and the strength along its edges, so timing is
   // blamed first. But a long stare's smear is out of place too, however well it was timed.
@@ -36,13 +50,13 @@ pub fn advise(
   is_only_blurred = is_as_strong and (is_off_color or 95 <= light_percent <= 105)
   is_on_time = parts.all(part => part.is_on_time_in(picture))
   if not is_on_time and (judged.position < 85 or is_only_blurred) {
-    mind_the_outlines
+    :mind_the_outlines
   } else if is_off_color and not is_as_strong {
-    "The kites are right, but they mix unevenly. Stare equally at each, and {mind_the_order}."
+    :stare_equally
   } else if light_percent < 100 {
-    "On the whole it's too faint. Try a longer stare, and {mind_the_order}."
+    :too_faint
   } else {
-    "On the whole it's too strong. Try a shorter stare, and {mind_the_order}."
+    :too_strong
   }
 }
 

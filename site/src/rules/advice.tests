@@ -110,8 +110,7 @@ fn expect_twin_explained(request: Request, twin: Kite, stare: Stare) {
   for slip_ms in -3000..=3000 by 150 {
     caught = parade.streak_of(twin, Impression { from: twin.due + slip_ms, stare }) else continue
     light = develop([caught]).light()
-    is_told =
-      advise(unalike, [caught], target, parts, light_percent: 100).contains("opposite color")
+    is_told = advise(unalike, [caught], target, parts, light_percent: 100) == :check_the_key
     if light >= third { expect is_told }
     if light == 0 { expect not is_told }
   }

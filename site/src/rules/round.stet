@@ -438,7 +438,7 @@ pub fn Round.outcome(self) -> Outcome {
   judged = likeness.judge(painted, asked_for).capped(shortfall?.limit else 100)
   light_percent = painted.light() * 100 / asked_for.light()
   tip = advise(judged, streaks, @target, @parts, light_percent)
-  advice = if shortfall is some(it) { "{it.name_kites()} {tip}" } else { tip }
+  advice = if shortfall is some(it) { "{it.name_kites()} {tip.in_full()}" } else { tip.in_full() }
   if @is_demonstration or painted.is_blank() {
     return Outcome { judged, shortfall, advice, keepsake: none }
   }
