@@ -53,6 +53,10 @@ harder. Space always works the eyes, except in a title, so press the other butto
 - When the verdict blames strength, it calls a picture with less light than its target too faint, and
   advises a longer stare, and one with more too strong, and advises a shorter one. But if the light
   is within 5% of the target's, and each kite within 10% of its strength, it blames timing instead.
+- Timing is blamed in place of any advice about stares, if each of the target's glimpses has one of
+  yours within 0.2 seconds of its moment, on any lap, and the same play would have earned three stars
+  with each press on time. Each press is taken to be meant for the first of the target's glimpses that
+  it's that near, and that no earlier press took. This outranks the 5% above and the 0.04 seconds below.
 - The verdict doesn't blame timing if every kite was caught within 0.04 seconds of its moment, nor
   the choice of colors if no wrong kite was caught. If the right kites mix to the wrong color because
   one is weaker, it says that.

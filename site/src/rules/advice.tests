@@ -512,6 +512,15 @@ test "stares that wouldn't earn three stars on time are still blamed" {
   expect mountains.0 == 63 and mountains.1.starts_with(too_strong)
 }
 
+test "timing isn't blamed for what the player lost by waiting a lap, or by winding back" {
+  flower = Act.flower.request()
+  wound =
+    [600, 900].map(ticks => [stare_at(6400), Cue { at: 11_500, stare: 80, wound_ticks: ticks }])
+  expect verdict_on(flower, wound[0]) == (58, mind_the_time)
+  expect verdict_on(flower, wound[1]).1.contains("they mix unevenly")
+  expect verdict_on(flower, stares_at([6400, 29_500])).1.contains("they mix unevenly")
+}
+
 // One of a sender's glimpses, and the wait before it.
 type Sending { wait_ticks: u8, wait_seconds: Wait, stare: Stare, wound_ticks: u8 }
 type Wait = Int where 0 <= it <= 12

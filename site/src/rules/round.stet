@@ -12,6 +12,7 @@ import ./parade { Streak }
 import ./part { Part, can_be_made_out, shows_if_wanted }
 import ./picture { develop }
 import ./request { Cue, Request }
+import ./timing { is_only_off_time }
 
 pub const free_glimpses = 5
 
@@ -437,7 +438,11 @@ pub fn Round.outcome(self) -> Outcome {
 
   judged = likeness.judge(painted, asked_for).capped(shortfall?.limit else 100)
   light_percent = painted.light() * 100 / asked_for.light()
-  tip = advise(judged, streaks, @target, @parts, light_percent)
+  var tip = advise(judged, streaks, @target, @parts, light_percent)
+  if tip.is_about_stares() and is_only_off_time(@doze.impressions, @request, @parts, asked_for) {
+    tip = :mind_the_outlines
+  }
+
   advice = if shortfall is some(it) { "{it.name_kites()} {tip.in_full()}" } else { tip.in_full() }
   if @is_demonstration or painted.is_blank() {
     return Outcome { judged, shortfall, advice, keepsake: none }
