@@ -5,7 +5,7 @@ import ./part { Part }
 import ./picture { develop }
 import ./playbill { Act }
 import ./request { Cue, Request, Winding }
-import ./round { Outcome, Round, kites_in, play, pressed, stares_at }
+import ./round { Outcome, Round, kites_in, play, pressed, stares_at, wound_at }
 import ./staging { is_twin_of }
 import ./surprise
 
@@ -591,4 +591,45 @@ test "a slip of up to 0.2 seconds is never blamed on right stares, wherever they
       expect_stares_spared(request, request.cues, [first, second])
     }
   }
+}
+
+const uneven = "The kites are right, but they mix unevenly. "
+const mind_the_fading = ", and remember that what you see first fades most."
+const stare_equally = uneven + "Stare equally at each" + mind_the_fading
+const watch_show_me = uneven + "Watch Show me for how long to stare and wait" + mind_the_fading
+
+fn flower_stares(first: Stare, second: Stare) -> List<Cue> {
+  [stare_at(6500, ticks: first), stare_at(11_500, ticks: second)]
+}
+
+fn sent_from(round: Round) -> Request {
+  dare.send(round.free_picture() else panic("the picture is blank"))
+}
+
+const friends_hint = "A friend painted this, and dares you to match it. "
+  + "Open your eyes as the kites' shadows fill their outlines."
+
+test "a friend isn't told to stare equally at a target that took unequal stares" {
+  request = sent_from(pressed(Round.free(Act.flower.request()), flower_stares(30, 80)))
+  expect request.hint == friends_hint
+  expect verdict_on(request, flower_stares(80, 80)) == (14, watch_show_me)
+  expect verdict_on(request, flower_stares(30, 30)) == (25, watch_show_me)
+  expect verdict_on(request, flower_stares(30, 80)).0 == 100
+}
+
+fn wound_flower(round: Round) -> Round {
+  pressed(wound_at(pressed(round, [stare_at(6500)]), 12_500, times: 4), [stare_at(11_500)])
+}
+
+test "a friend who stared equally isn't told to, and hears that the sender wound back" {
+  request = sent_from(wound_flower(Round.free(Act.flower.request())))
+  expect verdict_on(request, flower_stares(80, 80)) == (64, watch_show_me)
+  expect request.hint == "{friends_hint} They wound back 12 seconds in all, and Show me shows when."
+  expect wound_flower(Round(request)).outcome().judged.overall == 100
+}
+
+test "the flower's player is told to stare equally only if they didn't" {
+  flower = Act.flower.request()
+  expect verdict_on(flower, flower_stares(80, 40)) == (53, stare_equally)
+  expect verdict_on(flower, stares_at([6500, 29_500])) == (50, watch_show_me)
 }
