@@ -1,5 +1,5 @@
 // The one piece of advice that a verdict gives.
-import ./doze { full_stare }
+import ./doze { Stare, full_stare }
 import ./likeness { Likeness, stars }
 import ./parade { Streak }
 import ./part { Part }
@@ -57,6 +57,13 @@ pub fn advise(
     :too_faint
   } else {
     :too_strong
+  }
+}
+
+// README.md's rule, with its own numbers: no stare is under nine tenths of another.
+pub spec fn are_equal_by_the_rule(stares: [Stare]) -> Bool {
+  every one in stares {
+    every other in stares { 10 * min(one, 80) >= 9 * min(other, 80) }
   }
 }
 

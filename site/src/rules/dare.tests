@@ -158,6 +158,24 @@ fn looks_clear(kite: Streak) -> Bool {
   is_inside and min(ticks, 80) * kite.freshness >= 8_000_000
 }
 
+// The hint ends with the fewest whole seconds that cover these ticks, unless there were none.
+fn expect_winding_told(request: Request, wound_ticks: Int) {
+  var seconds = 0
+  while 100 * seconds < wound_ticks { seconds += 1 }
+  expect request.hint.ends_with(match seconds {
+    0 => "fill their outlines."
+    1 => "fill their outlines. They wound back 1 second in all, and Show me shows when."
+    else => "fill their outlines. They wound back {seconds} seconds in all, and Show me shows when."
+  })
+}
+
+test "a link's winding back is told in whole seconds, rounded up" {
+  (ticks, told) = each((1, "1 second"), (40, "1 second"), (100, "1 second"), (101, "2 seconds"))
+  request = open(forged(last_cue, `{"at":14009,"stare":80,"wound_ticks":` + "{ticks}}"))
+    else panic("the link is damaged")
+  expect request.hint.ends_with("They wound back {told} in all, and Show me shows when.")
+}
+
 test "whatever is painted is refused by the rules, or arrives exactly and can be matched" (
   glimpses: Glimpses,
   act: Act,
@@ -194,6 +212,7 @@ test "whatever is painted is refused by the rules, or arrives exactly and can be
   request = open(code_for(picture)) else panic("the link is damaged")
   expect request.target() == seen and paint_on_cue(request) == seen
   expect Round(request).outlined() == seen.filter(looks_clear)
+  expect_winding_told(request, round.doze.impressions[1..].sum(it => it.wound_ticks))
   expect play(request, request.cues).judged.overall == 100
 
   var shown = Round(request, is_demonstration: true)

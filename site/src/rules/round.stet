@@ -1,6 +1,6 @@
 // One try at a request, or at a free picture in its parade. It turns presses and frames, which can
 // come in any order, into a doze.
-import ./advice { advise }
+import ./advice { Tip, advise, are_equal_by_the_rule }
 import ./album { Keepsake }
 import ./doze {
   Doze, Impression, adds_nothing, adds_nothing_in_the_dark, full_stare, has_wound_back,
@@ -10,7 +10,7 @@ import ./lack { Shortfall, are_the_lacks, find_lacks }
 import ./likeness { Likeness, stars }
 import ./parade { Streak }
 import ./part { Part, can_be_made_out, shows_if_wanted }
-import ./picture { develop }
+import ./picture { Picture, develop }
 import ./request { Cue, Request }
 import ./timing { is_only_off_time }
 
@@ -437,19 +437,30 @@ pub fn Round.outcome(self) -> Outcome {
   }
 
   judged = likeness.judge(painted, asked_for).capped(shortfall?.limit else 100)
-  light_percent = painted.light() * 100 / asked_for.light()
-  var tip = advise(judged, streaks, @target, @parts, light_percent)
-  if tip.is_about_stares() and is_only_off_time(@doze.impressions, @request, @parts, asked_for) {
-    tip = :mind_the_outlines
-  }
-
-  advice = if shortfall is some(it) { "{it.name_kites()} {tip.in_full()}" } else { tip.in_full() }
+  tip = @tip(judged, painted, asked_for).in_full()
+  advice = if shortfall is some(it) { "{it.name_kites()} {tip}" } else { tip }
   if @is_demonstration or painted.is_blank() {
     return Outcome { judged, shortfall, advice, keepsake: none }
   }
 
   keepsake = Keepsake { request: @request.name, wish: @request.wish, judged, streaks, shortfall }
   Outcome { judged, shortfall, advice, keepsake }
+}
+
+fn Round.tip(self, judged: Likeness, painted: Picture, asked_for: Picture) -> Tip {
+  // Nobody is told to stare equally who did, or whose target took unequal stares.
+  claim if result == :stare_equally {
+    are_equal_by_the_rule(@request.cues.map(cue => cue.stare))
+      and not are_equal_by_the_rule(@doze.impressions.map(it => it.stare))
+  }
+
+  light_percent = painted.light() * 100 / asked_for.light()
+  tip = advise(judged, @afterimage(), @target, @parts, light_percent)
+  if tip.is_about_stares() and is_only_off_time(@doze.impressions, @request, @parts, asked_for) {
+    return :mind_the_outlines
+  }
+
+  tip
 }
 
 // The page never calls this. It's here to prove that any target can be painted exactly, with
