@@ -59,7 +59,9 @@ harder. Space always works the eyes, except in a title, so press the other butto
   it's that near, and that no earlier press took. This outranks the 5% above and the 0.04 seconds below.
 - The verdict doesn't blame timing if every kite was caught within 0.04 seconds of its moment, nor
   the choice of colors if no wrong kite was caught. If the right kites mix to the wrong color because
-  one is weaker, it says that.
+  one is weaker, it says that. It then advises "Stare equally at each" only if the target's stares are
+  equal and yours weren't, and otherwise to watch Show me. Stares are equal if the shortest is at
+  least nine tenths of the longest, counting any over 0.8 seconds as 0.8.
 - Each picture of yours that isn't blank is kept in this browser's gallery, where you can save it as
   a postcard. Taking one down doesn't lose its stars. A picture that you leave unfinished is lost.
   A browser that's killed just after a save may lose that save.
@@ -91,9 +93,10 @@ it would leave.
   spent. The target is your picture as your last glimpse left it, and whole laps before your first
   glimpse are dropped.
 - If you wound back between two glimpses, the earlier ones had that much longer to fade, so the link
-  records how long. Your friend isn't told, but can match it by winding back as far, and **Show me**
-  does so. A link records at most five minutes for each wait, since by then all that came before has
-  faded right away. Time that you wound back doesn't count toward the five minutes below.
+  records how long. Your friend's hint gives the total, rounded up to a whole second. They can match
+  it by winding back as far, and **Show me** does so. A link records at most five minutes for each
+  wait, since by then all that came before has faded right away. Time that you wound back doesn't
+  count toward the five minutes below.
 - In a sent target, a kite is *clear* if it has at least a tenth of the strength of a fresh, full
   stare, and as its glimpse began its middle was inside the eye, with a sixteenth of the eye's width
   to spare on each side. Only clear kites are outlined, make up parts or are named as missing, and a
@@ -173,13 +176,17 @@ forgive a press 0.2 seconds off, half a stare or a lap's wait.
 **The verdict names every kite that the picture lacks, and none that it has.** It's proved that each
 of the target's kites that fails the rule of color, place and strength is counted as missing, once,
 under its color and shape, and that no other is. The number of parts and the limit on the score are
-proved too. The wording and the order of the names are only tested. So is the advice that follows,
-which can be wrong for a friend's request (see REVIEWS.md).
+proved too. The wording and the order of the names are only tested.
 
 In a friend's request, those last two rules cover only the clear kites. Any other kite still counts in
 the score, but is never named as missing. It's proved that the right kites are taken as clear, and
 that the parts are the glimpses which have any. That they're the ones outlined, and that no kite in
 the target is taken for a twin, is only tested.
+
+**You're never told to stare equally when you did, or when the target's stares are unequal.** It's
+proved that the verdict never chooses that advice then. Its wording is only tested, and so is all the
+other advice, including when timing is blamed. That can still be unhelpful for a friend's request
+whose target is mostly kites that aren't clear (see REVIEWS.md).
 
 **The gallery keeps what's painted.** It's proved that each picture of yours that isn't blank is made
 ready for the gallery, with its score and its missing kites, or with its glimpses if it's a free one.

@@ -4,7 +4,7 @@ import ./free { expect_nothing_earned }
 import ./play { glimpses_left, open_game, shows_deck }
 import ./requests { open_with, thumbnail_color }
 import ./rules/album { sample_album }
-import ./rules/dare { code_for, forged, forgeries, night_sail_code }
+import ./rules/dare { code_for, forged, forgeries, night_sail_code, wound_night_sail }
 import ./rules/round { paint_freely }
 import ./verdict { shown_score, stare_at }
 
@@ -70,6 +70,12 @@ test "a sent request leads to painting freely in its parade, before its verdict 
   stare_at(tab, [1000])
   tab.click("Paint one back")
   expect tab.address() == "/free/whale" and glimpses_left(tab) == "5 glimpses left"
+}
+
+test "a link's hint tells how far its sender wound back" {
+  expect open_game("/sent#{code_for(wound_night_sail(4))}")
+    .texts(css(".wish hgroup p"))[0]
+    .ends_with("outlines. They wound back 12 seconds in all, and Show me shows when.")
 }
 
 test "another link in the same tab starts its own round" {

@@ -5,17 +5,19 @@ import ./parade { Streak }
 import ./part { Part }
 import ./picture { develop }
 
+const uneven = "The kites are right, but they mix unevenly. "
+const mind_the_order = "remember that what you see first fades most"
+
 pub table Tip       | words: Str {
   just_right        | "That's just what was asked for."
   check_the_key     | "Each kite leaves its opposite color, so check the key before you look."
   mind_the_outlines | "Open your eyes just as the shadows fill their outlines."
   faint_glimpse     | "A glimpse was too faint to make out. Try a longer stare"
-  stare_equally     | "The kites are right, but they mix unevenly. Stare equally at each"
+  stare_equally     | uneven + "Stare equally at each"
+  watch_show_me     | uneven + "Watch Show me for how long to stare and wait"
   too_faint         | "On the whole it's too faint. Try a longer stare"
   too_strong        | "On the whole it's too strong. Try a shorter stare"
 }
-
-const mind_the_order = "remember that what you see first fades most"
 
 pub fn Tip.is_about_stares(self) -> Bool {
   not (self is :just_right | :check_the_key | :mind_the_outlines)
@@ -32,6 +34,7 @@ pub fn advise(
   target: [Streak],
   parts: [Part],
   light_percent: Int,
+  needs_equal_stares: Bool,
 ) -> Tip {
   if stars(judged.overall) == 3 { return :just_right }
   if picture.any(streak => is_twin(streak, target, parts)) { return :check_the_key }
@@ -52,13 +55,23 @@ pub fn advise(
   if not is_on_time and (judged.position < 85 or is_only_blurred) {
     :mind_the_outlines
   } else if is_off_color and not is_as_strong {
-    :stare_equally
+    if needs_equal_stares { :stare_equally } else { :watch_show_me }
   } else if light_percent < 100 {
     :too_faint
   } else {
     :too_strong
   }
 }
+
+pub fn are_equal(stares: [Stare]) -> Bool {
+  claim result == are_equal_by_the_rule(stares)
+
+  shortest = stares.min() else return true
+  longest = stares.max() else return true
+  10 * min(shortest, full_stare) >= 9 * min(longest, full_stare)
+}
+
+expect are_equal([72, 400]) and not are_equal([71, 80]) and are_equal([30, 27])
 
 // README.md's rule, with its own numbers: no stare is under nine tenths of another.
 pub spec fn are_equal_by_the_rule(stares: [Stare]) -> Bool {

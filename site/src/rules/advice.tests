@@ -110,7 +110,14 @@ fn expect_twin_explained(request: Request, twin: Kite, stare: Stare) {
   for slip_ms in -3000..=3000 by 150 {
     caught = parade.streak_of(twin, Impression { from: twin.due + slip_ms, stare }) else continue
     light = develop([caught]).light()
-    is_told = advise(unalike, [caught], target, parts, light_percent: 100) == :check_the_key
+    is_told = advise(
+      unalike,
+      [caught],
+      target,
+      parts,
+      light_percent: 100,
+      needs_equal_stares: false,
+    ) == :check_the_key
     if light >= third { expect is_told }
     if light == 0 { expect not is_told }
   }
@@ -593,10 +600,12 @@ test "a slip of up to 0.2 seconds is never blamed on right stares, wherever they
   }
 }
 
-const uneven = "The kites are right, but they mix unevenly. "
+const mixes_unevenly = "The kites are right, but they mix unevenly. "
 const mind_the_fading = ", and remember that what you see first fades most."
-const stare_equally = uneven + "Stare equally at each" + mind_the_fading
-const watch_show_me = uneven + "Watch Show me for how long to stare and wait" + mind_the_fading
+const stare_equally = mixes_unevenly + "Stare equally at each" + mind_the_fading
+
+const watch_show_me =
+  mixes_unevenly + "Watch Show me for how long to stare and wait" + mind_the_fading
 
 fn flower_stares(first: Stare, second: Stare) -> List<Cue> {
   [stare_at(6500, ticks: first), stare_at(11_500, ticks: second)]

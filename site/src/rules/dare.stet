@@ -148,7 +148,7 @@ fn Dare.request(self) -> Request fails Refusal {
   request = Request {
     name: "{name_prefix}{@code()}",
     wish: @title,
-    hint,
+    hint: hint_for(@cues),
     parade: lender.parade,
     cues: @cues,
     borrows_from: lender.name,
@@ -159,6 +159,12 @@ fn Dare.request(self) -> Request fails Refusal {
   }
 
   request
+}
+
+fn hint_for(cues: [Cue]) -> Text {
+  seconds = (cues.sum(cue => cue.winding()) * tick_ms).ceil_div(1000)
+  if seconds == 0 { return hint }
+  "{hint} They wound back {seconds.with_noun("second", "seconds")} in all, and Show me shows when."
 }
 
 // Whether a free round could have just these glimpses. Shut eyes wait a whole number of ticks.

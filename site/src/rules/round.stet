@@ -1,6 +1,6 @@
 // One try at a request, or at a free picture in its parade. It turns presses and frames, which can
 // come in any order, into a doze.
-import ./advice { Tip, advise, are_equal_by_the_rule }
+import ./advice { Tip, advise, are_equal, are_equal_by_the_rule }
 import ./album { Keepsake }
 import ./doze {
   Doze, Impression, adds_nothing, adds_nothing_in_the_dark, full_stare, has_wound_back,
@@ -455,7 +455,9 @@ fn Round.tip(self, judged: Likeness, painted: Picture, asked_for: Picture) -> Ti
   }
 
   light_percent = painted.light() * 100 / asked_for.light()
-  tip = advise(judged, @afterimage(), @target, @parts, light_percent)
+  needs_equal_stares = are_equal(@request.cues.map(cue => cue.stare))
+    and not are_equal(@doze.impressions.map(it => it.stare))
+  tip = advise(judged, @afterimage(), @target, @parts, light_percent, needs_equal_stares)
   if tip.is_about_stares() and is_only_off_time(@doze.impressions, @request, @parts, asked_for) {
     return :mind_the_outlines
   }
