@@ -143,3 +143,18 @@ test "a twin in the right place loses on color" {
   expect shown_part(tab, "Position") > 70 and shown_part(tab, "Color") == 0
   expect shown_score(tab) == 0 and tab.has_text(css(".verdict"), "leaves its opposite color")
 }
+
+// High contrast mode gives all text one color, which leaves only the stars' shapes.
+test "the stars of a score can be told apart without color, wherever it's shown" {
+  set_time_limit(120s)
+
+  (at, score, shapes) = each((6500, 20, "☆☆☆"), (14_000, 50, "★☆☆"))
+  tab = open_game("/paint/boat")
+  stare_at(tab, [at])
+  tab.click("Finish now")
+  expect shown_score(tab) == score and tab.texts(css(".stars")) == [shapes]
+  for screen in ["Requests", "Gallery"] {
+    tab.click(screen)
+    expect tab.texts(css(".stars")) == [shapes]
+  }
+}
