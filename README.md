@@ -6,10 +6,11 @@ moments, and the afterimages build up into a picture, such as a red boat under a
 It's a web page written in Stet, and Stet's pages are experimental. It has only been tried in
 Chromium.
 
-    stet run --watch    # serves it at http://127.0.0.1:8080, and needs Node 22.15 or later
-    stet test           # runs the tests, most of the page's in Chromium
-    stet prove          # proves the claims
-    stet release        # writes the site to site/dist
+    stet run --watch       # serves it at http://127.0.0.1:8080, and needs Node 22.15 or later
+    stet test              # runs the tests, most of the page's in Chromium
+    stet test --scripts    # also checks the built page in high contrast mode
+    stet prove             # proves the claims
+    stet release           # writes the site to site/dist
 
 A host has to serve the page at the top of its site, and answer paths such as /gallery with it too.
 
@@ -38,7 +39,8 @@ harder. Space always works the eyes, except in a title, so press the other butto
   ended. It costs no glimpse, and leaves your picture as it is, to go on fading while those seconds
   pass again. It does nothing while your eyes are open, and a key that's held counts as one press.
 - You get as many glimpses as the target took. Shutting your eyes on the last one finishes the
-  picture, and a likeness of 40%, 60% or 80% earns one, two or three stars.
+  picture, and a likeness of 40%, 60% or 80% earns one, two or three stars. An earned star is solid,
+  and the others are hollow. In high contrast mode, the color key keeps its colors.
 - What one of the target's glimpses catches is a *part*. A picture has a part if each of its kites
   was caught **in its own color, within an eighth of the eye's width of its place, and with at least
   a fifth of its strength in the target.** Otherwise the part is missing. It's enough to come that
@@ -217,7 +219,9 @@ which is cut off is refused. How soon a link opens was measured by hand: the lar
 third of a second.
 
 Page tests read back the figures, the lists and chosen pixels of the drawings. The music is tested
-only for its notes and its switch, and the postcard only for being a PNG.
+only for its notes and its switch, and the postcard only for being a PNG. Where the page scrolls to is
+tested in Chromium, in windows of some fifty sizes, and high contrast mode by a script in test/. Touch
+and high contrast are emulated there, and haven't been tried on a real device.
 
 ## The code
 

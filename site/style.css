@@ -244,7 +244,7 @@ h1, h2, .frame strong { overflow-wrap: anywhere; white-space-collapse: preserve;
 .score { display: grid; justify-items: center; font-size: 1.4rem; line-height: 1; }
 .score strong { font: bold 2.9rem / 1 var(--font-heading); }
 
-.stars { color: rgb(150 120 150 / 0.45); white-space: nowrap; }
+.stars { color: rgb(150 120 150); white-space: nowrap; }
 .stars .earned { color: #eda412; }
 
 .parts { min-width: 13rem; font-size: 0.85rem; }
@@ -268,6 +268,14 @@ h1, h2, .frame strong { overflow-wrap: anywhere; white-space-collapse: preserve;
 .close-look.sending { width: min(100% - 1.5rem, 34rem); }
 .sending [role=status] { min-height: 1.5em; margin-top: 0.25rem; color: var(--brass); }
 .sending footer { margin-top: 0; }
+
+/* High contrast mode would paint over these, and they're nothing but color. */
+@media (forced-colors: active) {
+  .swatch, .bar { forced-color-adjust: none; }
+  .swatch { border-color: CanvasText; }
+  .bar { border: 1px solid CanvasText; background: Canvas; }
+  .bar div { background: CanvasText; }
+}
 
 @media (prefers-reduced-motion: no-preference) {
   .score .earned { display: inline-block; animation: pop 0.4s 0.2s backwards; }

@@ -14,7 +14,7 @@ import ./verdict { paint_the_boat, shown_score, stare_at }
 with test_tabs
 
 fn captions(tab: BrowserTab) -> List<Text> {
-  tab.texts(css(".caption")).map(text => Text(text.replace("★", "").trim()))
+  tab.texts(css(".caption")).map(text => Text(text.replace("★", "").replace("☆", "").trim()))
 }
 
 test "a finished picture hangs in the gallery as it was painted, even after a reload" {

@@ -55,8 +55,7 @@ pub fn open_with(kept: Album, address: Str) -> BrowserTab {
 test "each request shows its best likeness, and the stars are added up" {
   tab = open_with(sample_album(), "/requests")
   expect tab.texts(css(".caption > :last-child"))[..4]
-      .map(text => Text(text.replace("★", "").trim()))
-    == ["Best 85%", "Best 12%", "Best 60%", "Not painted yet"]
+    == ["Best 85% ★★★", "Best 12% ☆☆☆", "Best 60% ★★☆", "Not painted yet"]
   expect tab.name_of(css("li:nth-child(3) .stars")) == "2 of 3 stars"
   expect tab.count(css("li:nth-child(3) .earned")) == 2
   expect tab.texts(css(".tally")) == ["5 of 27 stars"]

@@ -34,7 +34,9 @@ pub view Stars(overall: Percent) {
   earned = stars(overall)
 
   <span class="stars" role="img" aria-label="{earned} of 3 stars">
-    for star in 0..3 { <span class.earned={star < earned}>"★"</span> }
+    for star in 0..3 {
+      if star < earned { <span class="earned">"★"</span> } else { <span>"☆"</span> }
+    }
   </span>
 }
 
