@@ -211,12 +211,14 @@ no clear kite or taking too long.
 sender's presses, stares and winding back to the hundredth of a second. The outlines alone may not get
 you near that: they don't show how long the sender stared, waited or wound back, or any glimpse with
 no clear kite. The proof needs a target that isn't blank, which is checked each time a link is opened.
+It's about a round that takes presses from its very start. In one that ignores touches for half a
+second, it's only tested that winding back lets you match a stare in that time.
 
 It's also proved that a link opens only if it has a clear kite, and at most five glimpses that a
 player could make. They have to be in order, with the first in the first lap and the last within five
 minutes of it, and with at most five minutes wound back in any one wait. It's only tested that a link
 which is cut off is refused. How soon a link opens was measured by hand: the largest request took a
-third of a second.
+third of a second, and its verdict under a tenth.
 
 Page tests read back the figures, the lists and chosen pixels of the drawings. The music is tested
 only for its notes and its switch, and the postcard only for being a PNG. Where the page scrolls to is
