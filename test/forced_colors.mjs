@@ -10,14 +10,16 @@ import { createServer } from "node:http"
 import { tmpdir } from "node:os"
 import path from "node:path"
 
-const { SITE, PORT, URL: origin, CHROME_PATH, CHROME } = process.env
+const { SITE, CHROME_PATH, CHROME } = process.env
 const types = { ".html": "text/html", ".js": "text/javascript", ".svg": "image/svg+xml" }
 
 const server = createServer((request, response) => {
   const name = path.extname(request.url) ? request.url : "index.html"
   response.setHeader("content-type", types[path.extname(name)] ?? "text/plain")
   fs.readFile(path.join(SITE, name), (_, body) => response.end(body))
-}).listen(PORT, "127.0.0.1")
+}).listen(0, "127.0.0.1")
+await once(server, "listening")
+const origin = `http://127.0.0.1:${server.address().port}`
 
 const profile = fs.mkdtempSync(path.join(tmpdir(), "forced-colors-"))
 const chromium = spawn(
