@@ -4,8 +4,9 @@ import ./free { expect_nothing_earned }
 import ./play { glimpses_left, open_game, shows_deck }
 import ./requests { open_with, thumbnail_color }
 import ./rules/album { sample_album }
-import ./rules/dare { code_for, forged, forgeries, night_sail_code, wound_night_sail }
-import ./rules/round { paint_freely }
+import ./rules/dare { Dare, code_for, forged, forgeries, night_sail_code, wound_night_sail }
+import ./rules/request { Cue }
+import ./rules/round { paint_freely, stares_at }
 import ./verdict { shown_score, stare_at }
 
 with test_tabs
@@ -103,4 +104,47 @@ test "a damaged link says so, starts no round, changes nothing and leads to the 
 
   expect tab.stored_keys(:local) == ["album"]
   expect tab.stored(:local, "album") == json.encode(sample_album())
+}
+
+fn link_to(parade: Str, title: Str, cues: List<Cue>) -> Text {
+  "/sent#{Dare { parade, title, cues }.code()}"
+}
+
+test "a link's hint rounds the total that was wound back, and not each wait" {
+  set_time_limit(120s)
+
+  wound = [6509, 14_008].map(at => Cue { at, stare: 80, wound_ticks: 150 })
+  tab = open_game(link_to("boat", "Hello", stares_at([3000]) + wound))
+  expect tab.has_text(css(".wish"), "They wound back 3 seconds in all")
+  tab.click("Show me")
+  wait(21s)
+  expect shown_score(tab) == 100
+}
+
+test "a link in a surprise's parade leads to painting one back in that surprise" {
+  set_time_limit(120s)
+
+  tab = open_game(link_to("surprise-7", "Hello", stares_at([6000])))
+  stare_at(tab, [6000])
+  tab.click("Paint one back")
+  expect tab.address() == "/free/surprise-7" and glimpses_left(tab) == "5 glimpses left"
+  expect tab.value("Parade") == "surprise-7"
+    and tab.texts(css("option[value=surprise-7]")) == ["This surprise"]
+}
+
+test "each screen gives the browser's tab its own title" {
+  set_time_limit(120s)
+
+  tab = open_game("/")
+  expect tab.title() == "Painting With Your Eyelids"
+  for (address, name) in [
+    (Text("/paint/boat"), "A red boat under a yellow moon"),
+    (Text("/free/boat"), "Paint freely"),
+    (Text("/requests"), "Requests"),
+    (Text("/gallery"), "Gallery"),
+    (link_to("surprise-7", "Hello", stares_at([6000])), "Hello"),
+  ] {
+    tab.visit(address)
+    expect tab.title() == "{name} · Painting With Your Eyelids"
+  }
 }

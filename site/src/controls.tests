@@ -284,3 +284,10 @@ test "a friend with only a touch screen can match a stare at the very start of t
 
   expect shown_score(tab) == 100
 }
+
+test "a right click on the eye or the big button spends no glimpse" {
+  tab = open_game("/paint/boat")
+  wait(1s)
+  for target in [".stage", ".hold"] { tab.right_click(css(target)) }
+  expect glimpses_left(tab) == "2 glimpses left"
+}

@@ -642,3 +642,9 @@ test "the flower's player is told to stare equally only if they didn't" {
   expect verdict_on(flower, flower_stares(80, 40)) == (53, stare_equally)
   expect verdict_on(flower, stares_at([6500, 29_500])) == (50, watch_show_me)
 }
+
+test "a stare of nine tenths of another counts as equal to it, and a shorter one doesn't" {
+  flower = Act.flower.request()
+  expect verdict_on(flower, [stare_at(6500, ticks: 72), stare_at(29_500)]) == (41, watch_show_me)
+  expect verdict_on(flower, [stare_at(6500, ticks: 71), stare_at(29_500)]) == (39, stare_equally)
+}
