@@ -1,12 +1,14 @@
 import json
-import test_tabs { BrowserTab, css, role, wait }
+import test_tabs { css, role, wait }
 import ./free { expect_nothing_earned }
 import ./play { glimpses_left, open_game, shows_deck }
 import ./requests { open_with, thumbnail_color }
-import ./rules/album { sample_album }
-import ./rules/dare { Dare, code_for, forged, forgeries, night_sail_code, wound_night_sail }
+import ./rules/dare { Dare }
 import ./rules/request { Cue }
-import ./rules/round { paint_freely, stares_at }
+import ./testing/rounds { cues_at, paint_freely }
+import ./testing/samples {
+  code_for, forged, forgeries, night_sail_code, sample_album, wound_night_sail,
+}
 import ./verdict { shown_score, stare_at }
 
 with test_tabs
@@ -114,7 +116,7 @@ test "a link's hint rounds the total that was wound back, and not each wait" {
   set_time_limit(120s)
 
   wound = [6509, 14_008].map(at => Cue { at, stare: 80, wound_ticks: 150 })
-  tab = open_game(link_to("boat", "Hello", stares_at([3000]) + wound))
+  tab = open_game(link_to("boat", "Hello", cues_at([3000]) + wound))
   expect tab.has_text(css(".wish"), "They wound back 3 seconds in all")
   tab.click("Show me")
   wait(21s)
@@ -124,7 +126,7 @@ test "a link's hint rounds the total that was wound back, and not each wait" {
 test "a link in a surprise's parade leads to painting one back in that surprise" {
   set_time_limit(120s)
 
-  tab = open_game(link_to("surprise-7", "Hello", stares_at([6000])))
+  tab = open_game(link_to("surprise-7", "Hello", cues_at([6000])))
   stare_at(tab, [6000])
   tab.click("Paint one back")
   expect tab.address() == "/free/surprise-7" and glimpses_left(tab) == "5 glimpses left"
@@ -142,7 +144,7 @@ test "each screen gives the browser's tab its own title" {
     (Text("/free/boat"), "Paint freely"),
     (Text("/requests"), "Requests"),
     (Text("/gallery"), "Gallery"),
-    (link_to("surprise-7", "Hello", stares_at([6000])), "Hello"),
+    (link_to("surprise-7", "Hello", cues_at([6000])), "Hello"),
   ] {
     tab.visit(address)
     expect tab.title() == "{name} · Painting With Your Eyelids"

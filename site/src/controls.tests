@@ -2,9 +2,9 @@ import json
 import test_tabs { BrowserTab, TestColor, css, open_blank_tab, role, wait }
 import ./play { color_at, glimpses_left, is_dark, is_open, moon_color, open_game, stare }
 import ./rules/album { Album }
-import ./rules/dare { code_for, night_sail_code, wound_night_sail }
-import ./rules/round { kites_in, paint_freely }
 import ./stage { Screen }
+import ./testing/rounds { kites_in, paint_freely }
+import ./testing/samples { code_for, night_sail_code, wound_night_sail }
 import ./verdict { shown_score, stare_at }
 
 with test_tabs

@@ -2,9 +2,8 @@ import test_tabs { BrowserTab, css, role, wait }
 import ./gallery { download_postcard }
 import ./play { glimpses_left, open_game, shows_deck, stare }
 import ./requests { open_with, thumbnail_color }
-import ./rules/album { sample_album }
-import ./rules/playbill { Act }
-import ./rules/round { paint_freely }
+import ./testing/rounds { paint_freely }
+import ./testing/samples { sample_album }
 import ./verdict { stare_at }
 
 with test_tabs

@@ -3,12 +3,13 @@ import random
 import test_tabs { BrowserTab, TestColor, TestFile, css, role, wait }
 import ./play { color_at, is_dark, open_game, stare }
 import ./requests { open_with, thumbnail_color }
-import ./rules/advice { expected_account }
-import ./rules/album { Album, keepsake_of, sample_album }
-import ./rules/picture
+import ./rules/album { Album }
+import ./rules/picture { develop }
 import ./rules/playbill { Act }
 import ./rules/request { Cue }
-import ./rules/round
+import ./testing/pixels { pixel_at }
+import ./testing/rounds { expected_account }
+import ./testing/samples { early_album, keepsake_of, sample_album }
 import ./verdict { paint_the_boat, shown_score, stare_at }
 
 with test_tabs
@@ -109,7 +110,7 @@ test "whatever was painted, its closer look has the verdict's names and its limi
       press = Cue { at: press.at + rng.between(-600, 600), stare: rng.between(10, 120) }
     }
 
-    outcome = round.play(request, presses)
+    outcome = rounds.play(request, presses)
     album.keep(outcome.keepsake else panic("a picture wasn't kept"))
     accounts.push(expected_account(request, outcome))
   }
@@ -136,15 +137,6 @@ test "nothing is said of parts for a picture that has them all" {
   expect tab.is_visible("What you saw: 89% alike") and tab.count(css(".close-look p")) == 0
 }
 
-// The page saved this before a picture kept any account of its parts.
-pub const early_album =
-  `{"keepsakes":[[1,{"request":"boat","wish":"A red boat under a yellow moon",`
-    + `"judged":{"overall":50,"position":92,"color":99,"strength":97},"streaks":[`
-    + `{"shape":"boat","dye":"teal","size":240,"x":-30,"y":35,"drift":0.12,"stare":81,`
-    + `"freshness":1000000},`
-    + `{"shape":"waves","dye":"gold","size":330,"x":-10,"y":168,"drift":-0.14,"stare":81,`
-    + `"freshness":1000000}]}]],"last_number":1,"best":{"boat":50}}`
-
 test "a picture that was saved with no account of its parts isn't judged again" {
   tab = open_game("/requests")
   tab.store(:local, "album", early_album)
@@ -160,13 +152,13 @@ test "a picture that was saved with no account of its parts isn't judged again" 
 fn even_points(tab: BrowserTab) -> List<(F64, F64)> {
   album = json.decode<Album>(tab.stored(:local, "album") else panic("nothing was saved"))
   kept = album.keepsakes.get(1) else panic("there's no first picture")
-  developed = picture.develop(kept.streaks)
+  developed = develop(kept.streaks)
   var points = List<(F64, F64)>()
   for y in -120..=120 by 6 {
     for x in -240..=240 by 6 {
-      color = picture.color_at(developed, x, y)
+      color = pixel_at(developed, x, y)
       corners = [(x - 4, y - 4), (x - 4, y + 4), (x + 4, y - 4), (x + 4, y + 4)]
-      is_even = corners.all(it => picture.color_at(developed, it.0, it.1) == color)
+      is_even = corners.all(it => pixel_at(developed, it.0, it.1) == color)
       if is_even and color.brightness() > 0 { points.push((F64(x), F64(y))) }
     }
   }

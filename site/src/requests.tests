@@ -1,7 +1,8 @@
 import json
 import test_tabs { BrowserTab, TestColor, css, wait }
 import ./play { glimpses_left, is_dark, open_game, stare }
-import ./rules/album { Album, sample_album }
+import ./rules/album { Album }
+import ./testing/samples { sample_album }
 import ./verdict { paint_the_boat, shown_score, stare_at }
 
 with test_tabs

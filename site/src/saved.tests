@@ -1,8 +1,7 @@
 import json
 import test_tabs { BrowserTab, css, wait }
-import ./gallery { early_album }
 import ./play { open_game }
-import ./rules/album { sample_album }
+import ./testing/samples { early_album, sample_album }
 import ./verdict { paint_the_boat, shown_score }
 
 with test_tabs

@@ -2,10 +2,9 @@ import test_tabs { BrowserTab, css, open_tab, role }
 import ./free { paint_and_finish }
 import ./play { glimpses_left, open_game }
 import ./requests { open_with, thumbnail_color }
-import ./rules/album { sample_album }
-import ./rules/dare { night_sail, night_sail_code }
-import ./rules/round { paint_freely }
-import ./title_field { look_at, odd_title }
+import ./testing/rounds { paint_freely }
+import ./testing/samples { night_sail, night_sail_code, odd_title, sample_album }
+import ./title_field { look_at }
 
 with test_tabs
 

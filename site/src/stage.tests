@@ -1,6 +1,6 @@
 import test_tabs { BoundingBox, BrowserTab, css, open_blank_tab, wait }
 import ./play { glimpses_left, stare }
-import ./rules/dare { code_for, wound_night_sail }
+import ./testing/samples { code_for, wound_night_sail }
 
 with test_tabs
 

@@ -1,15 +1,15 @@
 import json
 import test_tabs { BrowserTab, css, role }
 import ./free { paint_and_finish }
-import ./gallery { early_album, expect_moonless_boat }
+import ./gallery { expect_moonless_boat }
 import ./play { open_game, stare }
 import ./requests { open_with }
-import ./rules/album { Album, Keepsake, sample_album }
-import ./rules/round { paint_freely }
+import ./rules/album { Album, Keepsake }
+import ./testing/rounds { paint_freely }
+import ./testing/samples { early_album, odd_title, sample_album }
 
 with test_tabs
 
-pub const odd_title = `<b>Zoë's</b> 50% / sea? #1 & 🌙`
 const too_long = "A title can't have over 60 characters, so the old one stays."
 
 fn type_keys(tab: BrowserTab, text: Str) {

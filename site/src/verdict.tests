@@ -1,6 +1,6 @@
 import test_tabs { BrowserTab, css, wait }
 import ./play { glimpses_left, open_game, stare }
-import ./rules/playbill { Act }
+import ./testing/parades { whale_twin }
 
 with test_tabs
 
@@ -131,9 +131,7 @@ test "Show me paints the target exactly, can't be interrupted by a press, and ea
 }
 
 test "a twin in the right place loses on color" {
-  twin = Act.whale.request().parade.kites
-      .first_where(kite => kite.shape == :whale and kite.dye == :blue)
-    else panic("the whale has no twin")
+  twin = whale_twin()
   tab = open_game("/paint/whale")
 
   // The twin is due in the middle, and the outline is 70 to the left of that.

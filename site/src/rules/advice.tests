@@ -1,15 +1,16 @@
 import ./dare { Dare }
-import ./doze { Impression, Stare, longest_stare }
+import ./doze { Impression, longest_stare }
 import ./parade { Kite, Parade }
-import ./part { Part }
-import ./picture { develop }
 import ./playbill { Act }
 import ./request { Cue, Request, Winding }
-import ./round { Outcome, Round, kites_in, play, pressed, stares_at, wound_at }
-import ./staging { is_twin_of }
+import ./round { Outcome, Round }
 import ./surprise
-
-fn stare_at(at: Int, ticks: Stare = 80) -> Cue { Cue { at, stare: ticks } }
+import ../testing/generated { Choice, Slip }
+import ../testing/parades { twin_in, whale_twin }
+import ../testing/rounds {
+  cue_at, cues_at, expected_account, free_picture_of, kites_in, play, pressed, wound_at,
+}
+import ../testing/samples { sent_in }
 
 const no_moon = "It's missing the yellow moon and the yellow star. "
 const mind_the_time = "Open your eyes just as the shadows fill their outlines."
@@ -17,56 +18,56 @@ const too_strong = "On the whole it's too strong. Try a shorter stare"
 const too_faint = "On the whole it's too faint. Try a longer stare"
 
 test "a boat with no moon is half a picture" {
-  outcome = play(Act.boat.request(), [stare_at(14_000)])
+  outcome = play(Act.boat.request(), [cue_at(14_000)])
   expect outcome.judged.overall == 50
   expect outcome.advice == no_moon + mind_the_time
 }
 
 test "a moon that can't be made out is missing" {
-  outcome = play(Act.boat.request(), [stare_at(6500, ticks: 1), stare_at(14_000)])
+  outcome = play(Act.boat.request(), [cue_at(6500, stare: 1), cue_at(14_000)])
   expect outcome.judged.overall == 50
   expect outcome.advice.starts_with(no_moon + "A glimpse was too faint to make out. Try a longer")
 }
 
 test "four parts of five stop short of three stars" {
-  outcome = play(Act.lighthouse.request(), [6000, 12_500, 24_500, 31_000].map(at => stare_at(at)))
+  outcome = play(Act.lighthouse.request(), cues_at([6000, 12_500, 24_500, 31_000]))
   expect outcome.judged.overall == 79
   expect outcome.advice == "It's missing the white boat. " + mind_the_time
 }
 
 test "a star that never came inside the eye is missing, though it was near its place" {
-  presses = [6000, 12_020, 18_500, 24_500, 31_000].map(at => stare_at(at))
+  presses = cues_at([6000, 12_020, 18_500, 24_500, 31_000])
   outcome = play(Act.lighthouse.request(), presses)
   expect outcome.judged.overall == 79
   expect outcome.advice == "It's missing the aqua star. " + mind_the_time
 }
 
 test "a late boat that's near enough isn't named with the waves that aren't" {
-  outcome = play(Act.boat.request(), [stare_at(6500), stare_at(14_750)])
+  outcome = play(Act.boat.request(), [cue_at(6500), cue_at(14_750)])
   expect outcome.judged.overall == 50
   expect outcome.advice == "It's missing the blue waves. " + mind_the_time
 }
 
 test "one lost pine is told from two" {
-  one = play(Act.cottage.request(), [6650, 13_500, 21_000].map(at => stare_at(at)))
+  one = play(Act.cottage.request(), cues_at([6650, 13_500, 21_000]))
   expect one.judged.overall == 49
   expect one.advice == "It's missing one of the green pines. " + mind_the_time
 
-  both = play(Act.cottage.request(), [stare_at(13_500), stare_at(21_000)])
+  both = play(Act.cottage.request(), [cue_at(13_500), cue_at(21_000)])
   expect both.judged.overall == 66
   expect both.advice == "It's missing the green pines. " + mind_the_time
 }
 
 test "the reef's stems aren't named with its lost bubbles" {
-  outcome = play(Act.reef.request(), [6550, 12_000, 18_000, 24_000].map(at => stare_at(at)))
+  outcome = play(Act.reef.request(), cues_at([6550, 12_000, 18_000, 24_000]))
   expect outcome.judged.overall == 75
   expect outcome.advice == "It's missing the aqua bubbles. " + mind_the_time
 }
 
 test "a part that's a fifth of a second late, or a lap late, isn't missing" {
-  late = play(Act.boat.request(), [stare_at(6700), stare_at(14_200)])
+  late = play(Act.boat.request(), [cue_at(6700), cue_at(14_200)])
   expect late.judged.overall == 70 and not late.advice.contains("missing")
-  expect stars(play(Act.boat.request(), [stare_at(6500), stare_at(32_000)]).judged.overall) == 3
+  expect stars(play(Act.boat.request(), [cue_at(6500), cue_at(32_000)]).judged.overall) == 3
 }
 
 test "several missing parts are listed in the target's order" {
@@ -75,7 +76,7 @@ test "several missing parts are listed in the target's order" {
 }
 
 test "a part that was left to fade away is missing" {
-  faded = play(Act.boat.request(), [stare_at(6500), stare_at(14_000 + 4 * 18_000)])
+  faded = play(Act.boat.request(), [cue_at(6500), cue_at(14_000 + 4 * 18_000)])
   expect faded.judged.overall == 50 and faded.advice.starts_with(no_moon)
 }
 
@@ -86,7 +87,7 @@ test "a player who caught any one twin is told what's missing, and then about op
     request = act.request()
     for i, tableau in act.plan().tableaus {
       wanted = tableau.kites[0]
-      twin = request.parade.kites.first_where(kite => is_twin_of(kite, wanted)) else continue
+      twin = twin_in(request, wanted) else continue
       var presses = request.cues
       presses[i].at = (twin.due + wanted.x * 1000 / twin.speed).floor_mod(request.parade.lap_ms)
       told = play(request, presses.sorted_by(press => press.at)).advice
@@ -97,7 +98,7 @@ test "a player who caught any one twin is told what's missing, and then about op
 }
 
 test "a twin that drifts into the eye during a stare is explained too" {
-  told = play(Act.flower.request(), [stare_at(17_729, ticks: 400)]).advice
+  told = play(Act.flower.request(), [cue_at(17_729, stare: 400)]).advice
   expect told.contains("leaves its opposite color")
 }
 
@@ -130,37 +131,37 @@ test "wherever a twin is caught, it's explained if a third of it shows, and not 
   for act in Act.all {
     request = act.request()
     for tableau in act.plan().tableaus {
-      twin = request.parade.kites.first_where(it => is_twin_of(it, tableau.kites[0])) else continue
+      twin = twin_in(request, tableau.kites[0]) else continue
       expect_twin_explained(request, twin, stare)
     }
   }
 }
 
 test "mountains that were given a full stare are too strong" {
-  outcome = play(Act.mountains.request(), [stare_at(6500), stare_at(15_000)])
+  outcome = play(Act.mountains.request(), [cue_at(6500), cue_at(15_000)])
   expect outcome.advice.starts_with(too_strong) and not outcome.advice.contains("longer")
 }
 
 test "a boat and a moon at half a stare are too faint, and neither is missing" {
-  outcome = play(Act.boat.request(), [stare_at(6500, ticks: 40), stare_at(14_000, ticks: 40)])
+  outcome = play(Act.boat.request(), [cue_at(6500, stare: 40), cue_at(14_000, stare: 40)])
   expect stars(outcome.judged.overall) == 1
   expect outcome.advice.starts_with(too_faint)
 }
 
 test "parts in the wrong order are blamed on strength, though their light adds up" {
-  told = play(Act.cat.request(), [stare_at(5000), stare_at(13_000)]).advice
+  told = play(Act.cat.request(), [cue_at(5000), cue_at(13_000)]).advice
   expect told.starts_with("On the whole") and told.contains("what you see first fades most")
 }
 
 test "the right flowers, a lap apart, are blamed on fading and not on the color key" {
-  told = play(Act.flower.request(), [stare_at(6500), stare_at(11_500 + 18_000)]).advice
+  told = play(Act.flower.request(), [cue_at(6500), cue_at(11_500 + 18_000)]).advice
   expect not told.contains("opposite color") and told.contains("what you see first fades most")
 }
 
 test "a right flower that's late is blamed on timing, and a short stare at one on the mix" {
   request = Act.flower.request()
-  expect play(request, [stare_at(6500), stare_at(11_700)]).advice == mind_the_time
-  expect play(request, [stare_at(6500), stare_at(11_500, ticks: 40)]).advice
+  expect play(request, [cue_at(6500), cue_at(11_700)]).advice == mind_the_time
+  expect play(request, [cue_at(6500), cue_at(11_500, stare: 40)]).advice
     .starts_with("The kites are right, but they mix unevenly.")
 }
 
@@ -169,15 +170,13 @@ test "a passerby of a clashing color, where a wanted kite should be, is blamed o
   moon = request.parade.kites[0]
   passerby = Kite { ..moon, shape: :sun, dye: :gold, due: 1000 }
   crowded = Request { ..request, parade: Parade { ..request.parade, kites: [moon, passerby] } }
-  expect play(crowded, [stare_at(1000)]).advice.contains("leaves its opposite color")
+  expect play(crowded, [cue_at(1000)]).advice.contains("leaves its opposite color")
 }
 
 test "mountains that were caught on time, and smeared by a long stare, are too strong" {
-  told = play(Act.mountains.request(), [stare_at(6500, ticks: 400), stare_at(15_000)]).advice
+  told = play(Act.mountains.request(), [cue_at(6500, stare: 400), cue_at(15_000)]).advice
   expect told.starts_with(too_strong)
 }
-
-type Slip = Int where -200 <= it <= 200
 
 // What a player does about one of the target's glimpses.
 type Attempt =
@@ -222,15 +221,6 @@ fn expect_fair_verdict(request: Request, attempts: [Attempt]) {
   }
 }
 
-type Choice = written(Act) | made_up(seed: Int)
-
-fn Choice.request(self) -> Request {
-  match self {
-    :written(act) => act.request()
-    :made_up(seed) => surprise.request_for(seed)
-  }
-}
-
 test "however parts are caught or lost, just the lost ones are named and cost their share" (
   choice: Choice,
   attempts: [Attempt; 5],
@@ -244,14 +234,6 @@ test "however parts are caught or lost, just the lost ones are named and cost th
 fn names_in(advice: Str) -> List<Text> {
   listed = advice.cut('.').0.strip_prefix("It's missing ") else return []
   listed.replace(" and ", ", ").split_text(", ").list().map(name => Text(name))
-}
-
-// What the gallery should say of a kept picture: its verdict's first sentence, and then its limit.
-pub fn expected_account(request: Request, outcome: Outcome) -> List<Text> {
-  kept = outcome.keepsake else return []
-  (found, wanted) = (request.parts().count(part => part.is_in(kept.streaks)), request.cues.size)
-  cap = "Has {found} of {wanted} parts, so it scores at most {min(100 * found / wanted, 79)}%."
-  if found == wanted { [] } else { ["{outcome.advice.cut('.').0}.", cap] }
 }
 
 // Each kite is searched for as a part of its own. No target has more than two of a kind.
@@ -310,7 +292,7 @@ test "whatever is pressed, the verdict names every kite that's lacking, in order
 
   request = choice.request()
   var presses = copy request.cues
-  for i, edit press in presses { press = stare_at(press.at + slips_ms[i], ticks: stares[i]) }
+  for i, edit press in presses { press = cue_at(press.at + slips_ms[i], stare: stares[i]) }
   expect_just_the_lost_named(request, presses)
 }
 
@@ -379,8 +361,8 @@ test "a picture at half its target's strength is too faint, and one at twice it 
   set_time_limit(120s)
 
   request = choice.request()
-  full = Request { ..request, cues: request.cues.map(cue => stare_at(cue.at)) }
-  half = Request { ..request, cues: request.cues.map(cue => stare_at(cue.at, ticks: 40)) }
+  full = Request { ..request, cues: request.cues.map(cue => cue_at(cue.at)) }
+  half = Request { ..request, cues: request.cues.map(cue => cue_at(cue.at, stare: 40)) }
   expect play(full, half.cues).advice.starts_with(too_faint)
   expect play(half, full.cues).advice.starts_with(too_strong)
 }
@@ -432,10 +414,6 @@ test "a player who pressed on time is never told to mind their timing" (
   expect not advice_for(choice.request(), [0; 5], stares, laps).contains(mind_the_time)
 }
 
-fn sent_in(act: Act, moments_ms: [Int]) -> Request {
-  Request { ..act.request(), cues: stares_at(moments_ms), borrows_from: act.name }
-}
-
 fn account_of(outcome: Outcome) -> Text {
   shortfall = outcome.shortfall else return ""
   "{shortfall.name_kites()} {shortfall.explain_limit()}"
@@ -447,10 +425,10 @@ test "a sent target's stray moon is in its pixels, but isn't outlined or named" 
   request = sent_in(:boat, [3000, 14_000])
   expect kites_in(request.target()).contains("yellow moon")
   expect kites_in(Round(request).outlined()) == "aqua planet, blue waves, red boat, red butterfly"
-  expect play(request, stares_at([3000, 14_000])).judged.overall == 100
-  expect play(request, stares_at([3100, 14_100])).judged.overall == 78
+  expect play(request, cues_at([3000, 14_000])).judged.overall == 100
+  expect play(request, cues_at([3100, 14_100])).judged.overall == 78
 
-  half = play(request, [stare_at(14_000)])
+  half = play(request, [cue_at(14_000)])
   expect half.judged.overall == 50
   expect account_of(half) == "It's missing the aqua planet and the red butterfly. {one_of_two}"
 }
@@ -458,29 +436,28 @@ test "a sent target's stray moon is in its pixels, but isn't outlined or named" 
 test "a sent glimpse that caught only slivers isn't a part" {
   request = sent_in(:whale, [6500, 13_000, 16_500])
   expect Round(request).doze.glimpses_left == 3
-  whole = play(request, stares_at([13_000, 16_500]))
+  whole = play(request, cues_at([13_000, 16_500]))
   expect whole.judged.overall == 97 and account_of(whole) == ""
 
-  half = play(request, [stare_at(16_500)])
+  half = play(request, [cue_at(16_500)])
   expect half.judged.overall == 50
   expect account_of(half) == "It's missing the yellow star and the white bird. {one_of_two}"
 }
 
 test "a sent moon at 13% of full strength is missed, and one at 8% isn't" {
-  faint = play(sent_in(:boat, [7000, 86_000]), [stare_at(14_000)])
+  faint = play(sent_in(:boat, [7000, 86_000]), [cue_at(14_000)])
   expect faint.judged.overall == 50 and account_of(faint) == no_moon + one_of_two
 
-  faded = play(sent_in(:boat, [7000, 104_000]), [stare_at(14_000)])
+  faded = play(sent_in(:boat, [7000, 104_000]), [cue_at(14_000)])
   expect faded.judged.overall == 96 and account_of(faded) == ""
 }
 
 test "a twin that's in a sent target isn't taken for one, even if it isn't clear there" {
-  twin = Act.whale.request().parade.kites.first_where(it => it.shape == :whale and it.dye == :blue)
-    else panic("the whale has no twin")
+  twin = whale_twin()
   faded_twin = sent_in(:whale, [twin.due, 16_500 + 6 * 18_000])
   expect not kites_in(Round(faded_twin).outlined()).contains("yellow whale")
-  expect not play(faded_twin, [stare_at(twin.due)]).advice.contains("opposite color")
-  expect play(sent_in(:whale, [16_500]), [stare_at(twin.due)]).advice.contains("opposite color")
+  expect not play(faded_twin, [cue_at(twin.due)]).advice.contains("opposite color")
+  expect play(sent_in(:whale, [16_500]), [cue_at(twin.due)]).advice.contains("opposite color")
 }
 
 test "a friend whose stares were right, but late, is told so when a kite was caught twice" {
@@ -498,34 +475,33 @@ fn verdict_on(request: Request, presses: [Cue]) -> (Int, Text) {
 
 test "stares that would earn three stars on time are blamed on timing" {
   flower = Act.flower.request()
-  expect verdict_on(flower, stares_at([6400, 11_500])) == (70, mind_the_time)
+  expect verdict_on(flower, cues_at([6400, 11_500])) == (70, mind_the_time)
 
-  longer = [6400, 6500].map(at => [stare_at(at, ticks: 100), stare_at(11_500, ticks: 100)])
+  longer = [6400, 6500].map(at => [cue_at(at, stare: 100), cue_at(11_500, stare: 100)])
   expect verdict_on(flower, longer[0]) == (72, mind_the_time)
     and verdict_on(flower, longer[1]).0 == 94
 
-  expect verdict_on(surprise.request_for(95), stares_at([5960, 13_460, 20_960]))
+  expect verdict_on(surprise.request_for(95), cues_at([5960, 13_460, 20_960]))
     == (77, mind_the_time)
-  expect verdict_on(sent_in(:cottage, [5000, 13_500]), stares_at([5100, 13_600]))
+  expect verdict_on(sent_in(:cottage, [5000, 13_500]), cues_at([5100, 13_600]))
     == (62, mind_the_time)
 }
 
 test "stares that wouldn't earn three stars on time are still blamed" {
   (score, advice) =
-    verdict_on(Act.boat.request(), [stare_at(6550, ticks: 40), stare_at(14_050, ticks: 40)])
+    verdict_on(Act.boat.request(), [cue_at(6550, stare: 40), cue_at(14_050, stare: 40)])
   expect score == 48 and advice.starts_with(too_faint)
 
-  mountains = verdict_on(Act.mountains.request(), stares_at([6500, 15_000]))
+  mountains = verdict_on(Act.mountains.request(), cues_at([6500, 15_000]))
   expect mountains.0 == 63 and mountains.1.starts_with(too_strong)
 }
 
 test "timing isn't blamed for what the player lost by waiting a lap, or by winding back" {
   flower = Act.flower.request()
-  wound =
-    [600, 900].map(ticks => [stare_at(6400), Cue { at: 11_500, stare: 80, wound_ticks: ticks }])
+  wound = [600, 900].map(ticks => [cue_at(6400), Cue { at: 11_500, stare: 80, wound_ticks: ticks }])
   expect verdict_on(flower, wound[0]) == (58, mind_the_time)
   expect verdict_on(flower, wound[1]).1.contains("they mix unevenly")
-  expect verdict_on(flower, stares_at([6400, 29_500])).1.contains("they mix unevenly")
+  expect verdict_on(flower, cues_at([6400, 29_500])).1.contains("they mix unevenly")
 }
 
 // One of a sender's glimpses, and the wait before it.
@@ -608,12 +584,10 @@ const watch_show_me =
   mixes_unevenly + "Watch Show me for how long to stare and wait" + mind_the_fading
 
 fn flower_stares(first: Stare, second: Stare) -> List<Cue> {
-  [stare_at(6500, ticks: first), stare_at(11_500, ticks: second)]
+  [cue_at(6500, stare: first), cue_at(11_500, stare: second)]
 }
 
-fn sent_from(round: Round) -> Request {
-  dare.send(round.free_picture() else panic("the picture is blank"))
-}
+fn sent_from(round: Round) -> Request { dare.send(free_picture_of(round)) }
 
 const friends_hint = "A friend painted this, and dares you to match it. "
   + "Open your eyes as the kites' shadows fill their outlines."
@@ -627,7 +601,7 @@ test "a friend isn't told to stare equally at a target that took unequal stares"
 }
 
 fn wound_flower(round: Round) -> Round {
-  pressed(wound_at(pressed(round, [stare_at(6500)]), 12_500, times: 4), [stare_at(11_500)])
+  pressed(wound_at(pressed(round, [cue_at(6500)]), 12_500, times: 4), [cue_at(11_500)])
 }
 
 test "a friend who stared equally isn't told to, and hears that the sender wound back" {
@@ -640,11 +614,11 @@ test "a friend who stared equally isn't told to, and hears that the sender wound
 test "the flower's player is told to stare equally only if they didn't" {
   flower = Act.flower.request()
   expect verdict_on(flower, flower_stares(80, 40)) == (53, stare_equally)
-  expect verdict_on(flower, stares_at([6500, 29_500])) == (50, watch_show_me)
+  expect verdict_on(flower, cues_at([6500, 29_500])) == (50, watch_show_me)
 }
 
 test "a stare of nine tenths of another counts as equal to it, and a shorter one doesn't" {
   flower = Act.flower.request()
-  expect verdict_on(flower, [stare_at(6500, ticks: 72), stare_at(29_500)]) == (41, watch_show_me)
-  expect verdict_on(flower, [stare_at(6500, ticks: 71), stare_at(29_500)]) == (39, stare_equally)
+  expect verdict_on(flower, [cue_at(6500, stare: 72), cue_at(29_500)]) == (41, watch_show_me)
+  expect verdict_on(flower, [cue_at(6500, stare: 71), cue_at(29_500)]) == (39, stare_equally)
 }

@@ -1,20 +1,5 @@
-import ./picture { still_sun }
-import ./round { paint_freely, play }
-
-pub fn keepsake_of(act: Act, overall: Percent) -> Keepsake {
-  judged = Likeness { overall, position: 97, color: 98, strength: 99 }
-  Keepsake { request: act.name, wish: act.plan().wish, judged, streaks: [still_sun] }
-}
-
-// The boat's best has three stars and the cottage's has two. The whale has none.
-pub fn sample_album() -> Album {
-  var album = Album()
-  album.keep(keepsake_of(:boat, 85))
-  album.keep(keepsake_of(:whale, 12))
-  album.keep(keepsake_of(:boat, 45))
-  album.keep(keepsake_of(:cottage, 60))
-  album
-}
+import ../testing/rounds { paint_freely, play }
+import ../testing/samples { keepsake_of, sample_album }
 
 test "only each request's best counts, even after its picture is taken down" {
   var album = sample_album()

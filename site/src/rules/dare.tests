@@ -1,16 +1,14 @@
-import ./album { Album, keepsake_of, sample_album }
+import ./album { Album }
 import ./doze { Stare }
 import ./parade { Streak }
 import ./playbill { Act }
-import ./round { Round, paint_freely, paint_on_cue, play, pressed, stares_at, wound_at }
 import ./sight
 import ./surprise
-
-pub fn night_sail() -> Keepsake {
-  Keepsake { ..paint_freely(:boat, [3000, 14_000]), wish: "Night sail" }
+import ../testing/rounds { cues_at, paint_freely, play, pressed, wound_at }
+import ../testing/samples {
+  code_for, finished_as_night_sail, first_cue_json, forged, forgeries, keepsake_of, last_cue_json,
+  night_sail, night_sail_code, sample_album, tap_json, wound_night_sail,
 }
-
-pub fn code_for(picture: Keepsake) -> Text { Text(send(picture).name[name_prefix.size..]) }
 
 test "a link asks for the picture by its title, in as many glimpses, in the same parade" {
   request = open(code_for(night_sail())) else panic("the link is damaged")
@@ -18,33 +16,20 @@ test "a link asks for the picture by its title, in as many glimpses, in the same
   expect request.target() == night_sail().streaks and catalog.find(request.name) == request
 }
 
-// Links that have been sent have to go on opening.
-pub const night_sail_code = "eyJwYXJhZGUiOiJib2F0IiwidGl0bGUiOiJOaWdodCBzYWlsIiwiY3VlcyI6W3siYXQiOjMwMDAsInN0YXJlIjo4MH0seyJhdCI6MTQwMDksInN0YXJlIjo4MH1dfQ"
-
 test "a link from this version of the page opens" {
   expect open(night_sail_code)?.target() == night_sail().streaks
 }
 
 test "whole laps before the first glimpse, and fading after the last, are dropped" {
   request = send(paint_freely(:boat, [39_000, 50_000], then_wait_ms: 28_000))
-  expect request.target() == night_sail().streaks and request.cues == stares_at([3000, 14_009])
-}
-
-// The night sail, with the parade wound back this many times from 10 s, between its two stares.
-pub fn wound_night_sail(times: Int) -> Keepsake {
-  begun = pressed(Round.free(Act.boat.request()), stares_at([3000]))
-  finished_as_night_sail(pressed(wound_at(begun, 10_000, times: times), stares_at([14_000])))
-}
-
-fn finished_as_night_sail(round: Round) -> Keepsake {
-  Keepsake { ..(round.free_picture() else panic("the picture is blank")), wish: "Night sail" }
+  expect request.target() == night_sail().streaks and request.cues == cues_at([3000, 14_009])
 }
 
 test "a link's target has faded for as long as its sender wound back" {
   picture = wound_night_sail(10)
   said = `{"at":14009,"stare":80,"wound_ticks":3000}`
-  expect code_for(picture) == forged(last_cue, said)
-  request = open(forged(last_cue, said)) else panic("the link is damaged")
+  expect code_for(picture) == forged(last_cue_json, said)
+  request = open(forged(last_cue_json, said)) else panic("the link is damaged")
   expect request.target() == picture.streaks and picture.streaks != night_sail().streaks
 
   var album = sample_album()
@@ -54,7 +39,7 @@ test "a link's target has faded for as long as its sender wound back" {
 
 test "winding back before the first glimpse, or after the last, leaves the link as it was" {
   early = wound_at(Round.free(Act.boat.request()), 5000, times: 4)
-  late = pressed(early, stares_at([3000, 14_000]))
+  late = pressed(early, cues_at([3000, 14_000]))
   expect code_for(finished_as_night_sail(wound_at(late, 20_000))) == night_sail_code
 }
 
@@ -88,45 +73,24 @@ test "a link that's cut off anywhere is damaged" {
   for size in 0..code.size { expect open(code[..size]) is none }
 }
 
-// The link to the night sail, with a part of what it says replaced.
-pub fn forged(part: Str, replacement: Str) -> Text {
-  said = codec.from_base64(night_sail_code)?.utf8_lossy() else panic("the code isn't base64")
-  codec.base64_url(said.replace(part, replacement))
-}
-
-const first_cue = `{"at":3000,"stare":80}`
-const last_cue = `{"at":14009,"stare":80}`
-const tap = `{"at":3000,"stare":1},`
-
-pub fn forgeries() -> List<Text> {
-  [
-    forged(first_cue, tap.repeat(4) + first_cue),
-    forged(last_cue, `{"at":14009,"stare":401}`),
-    forged("{first_cue},{last_cue}", `{"at":14000,"stare":80},{"at":3009,"stare":80}`),
-    forged("14009", "31536014009"),
-    forged("boat", "dragon"),
-    forged(last_cue, `{"at":14009,"stare":80,"wound_ticks":9223372036854775807}`),
-  ]
-}
-
 test "a link that asks for what no sender could is damaged" {
-  expect open(forged(first_cue, tap.repeat(3) + first_cue))?.cues.size == 5
-  expect open(forged(last_cue, `{"at":14009,"stare":400}`)) is not none
+  expect open(forged(first_cue_json, tap_json.repeat(3) + first_cue_json))?.cues.size == 5
+  expect open(forged(last_cue_json, `{"at":14009,"stare":400}`)) is not none
   for code in forgeries() { expect open(code) is none }
 
   (part, replacement): (Str, Text) = each(
-    ("{first_cue},{last_cue}", Text("")),
-    ("{first_cue},{last_cue}", Text(`{"at":21000,"stare":80}`)),
-    ("{first_cue},{last_cue}", Text(`{"at":9223372036854775800,"stare":80}`)),
-    ("{first_cue},{last_cue}", Text(`{"at":14000,"stare":7}`)),
+    ("{first_cue_json},{last_cue_json}", Text("")),
+    ("{first_cue_json},{last_cue_json}", Text(`{"at":21000,"stare":80}`)),
+    ("{first_cue_json},{last_cue_json}", Text(`{"at":9223372036854775800,"stare":80}`)),
+    ("{first_cue_json},{last_cue_json}", Text(`{"at":14000,"stare":7}`)),
     ("3000", Text("-15000")),
     ("14009", Text("3069")),
     ("14009", Text("14000")),
     ("80", Text("0")),
-    (first_cue, Text(`{"at":3000,"stare":80,"wound_ticks":300}`)),
-    (last_cue, Text(`{"at":14009,"stare":80,"wound_ticks":30001}`)),
-    (last_cue, Text(`{"at":14009,"stare":80,"wound_ticks":0}`)),
-    (last_cue, Text(`{"at":14009,"stare":80,"wound_ticks":-300}`)),
+    (first_cue_json, Text(`{"at":3000,"stare":80,"wound_ticks":300}`)),
+    (last_cue_json, Text(`{"at":14009,"stare":80,"wound_ticks":30001}`)),
+    (last_cue_json, Text(`{"at":14009,"stare":80,"wound_ticks":0}`)),
+    (last_cue_json, Text(`{"at":14009,"stare":80,"wound_ticks":-300}`)),
     ("Night sail", Text("")),
     ("Night sail", Text(" Night sail")),
     ("Night sail", "w".repeat(61)),
@@ -171,7 +135,7 @@ fn expect_winding_told(request: Request, wound_ticks: Int) {
 
 test "a link's winding back is told in whole seconds, rounded up" {
   (ticks, told) = each((1, "1 second"), (40, "1 second"), (100, "1 second"), (101, "2 seconds"))
-  request = open(forged(last_cue, `{"at":14009,"stare":80,"wound_ticks":` + "{ticks}}"))
+  request = open(forged(last_cue_json, `{"at":14009,"stare":80,"wound_ticks":` + "{ticks}}"))
     else panic("the link is damaged")
   expect request.hint.ends_with("They wound back {told} in all, and Show me shows when.")
 }

@@ -1,4 +1,4 @@
-import ./picture { still_sun }
+import ../testing/samples { still_sun }
 
 fn sun_at(y: F64) -> Streak { Streak { ..still_sun, y } }
 

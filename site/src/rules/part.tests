@@ -1,8 +1,9 @@
 import ./doze { Impression, Stare }
-import ./picture { develop, still_sun }
+import ./picture { develop }
 import ./playbill { Act }
 import ./request { Request }
 import ./surprise
+import ../testing/samples { still_sun }
 
 const sun = Part { streaks: [still_sun] }
 

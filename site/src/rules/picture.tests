@@ -2,29 +2,15 @@ import random
 import ./colors { Dye }
 import ./doze { Stare }
 import ./shapes { Shape }
+import ../testing/pixels { pixel_at }
+import ../testing/samples { still_sun }
 
-pub fn color_at(picture: Picture, x: Int, y: Int) -> Color {
-  picture.pixels[(y + 220) / units_per_pixel * width + (x + 360) / units_per_pixel]
-}
-
-// Its disc has a radius of 27.
-pub const still_sun = Streak {
-  shape: :sun,
-  dye: :teal,
-  size: 100.0,
-  x: 100.0,
-  y: -60.0,
-  drift: 0.0,
-  stare: 80,
-  freshness: fully_fresh,
-}
-
-fn color_of(streaks: [Streak]) -> Color { color_at(develop(streaks), 100, -60) }
+fn color_of(streaks: [Streak]) -> Color { pixel_at(develop(streaks), 100, -60) }
 
 test "a teal kite leaves red where it was, and nothing elsewhere" {
   picture = develop([still_sun])
-  expect color_at(picture, 100, -60) == rgb(255, 65, 70)
-  expect color_at(picture, -100, -60) == colors.black and color_at(picture, 100, 60) == colors.black
+  expect pixel_at(picture, 100, -60) == rgb(255, 65, 70)
+  expect pixel_at(picture, -100, -60) == colors.black and pixel_at(picture, 100, 60) == colors.black
 }
 
 test "a longer stare is stronger, up to a full one, and an older one is weaker" {
@@ -68,7 +54,7 @@ test "a moving kite leaves what looking at each pixel on each tick would" (
       if spans.any(((left, right)) => kite_x + left <= F64(at) < kite_x + right) { ticks += 1 }
     }
 
-    expect color_at(picture, at, 1).green == (255 - Int(dye.color.green)) * min(ticks, 80) / 80
+    expect pixel_at(picture, at, 1).green == (255 - Int(dye.color.green)) * min(ticks, 80) / 80
   }
 }
 
@@ -137,7 +123,7 @@ test "overlapping kites of any size, anywhere in the eye or on its rim, match a 
   picture = develop(streaks)
   for row in y - 60..=y + 60 by 30 {
     for column in x - 60..=x + 60 by 30 {
-      expect color_at(picture, column, row) == plain_color_at(streaks, F64(column), F64(row))
+      expect pixel_at(picture, column, row) == plain_color_at(streaks, F64(column), F64(row))
     }
   }
 }

@@ -1,39 +1,10 @@
 import ./likeness { stars }
-import ./parade { Streak, stage_half_width }
 import ./request { Cue }
-import ./round { play }
-import ./sight
+import ../testing/parades { expect_fair }
+import ../testing/rounds { play }
 
 fn score(request: Request, presses: [Cue]) -> likeness.Percent {
   play(request, presses).judged.overall
-}
-
-fn is_wholly_in_view(streak: Streak) -> Bool {
-  scale = streak.size / 100.0
-  streak.shape.stencil().outlines.all(outline => outline.all(point => {
-    (streak.y + point.y * scale).abs() < sight.reach_at(streak.x + point.x * scale)
-  }))
-}
-
-pub fn expect_fair(request: Request, plan: Plan) {
-  expect score(request, request.cues) == 100
-
-  // The target has just the kites that were planned, and none of them is cut off.
-  planned = plan.tableaus.flat_map(tableau => tableau.kites.map(it => (it.shape, it.dye)))
-  expect request.target().map(streak => (streak.shape, streak.dye)) == planned
-  expect request.target().filter(streak => not is_wholly_in_view(streak)) == []
-
-  // No two kites look alike, so one catch can never count for two parts.
-  looks = request.parade.kites.map(it => (it.shape, it.dye, it.size))
-  expect Set.of(looks).size == looks.size
-
-  // No kite is on the stage as it jumps back to the start.
-  parade = request.parade
-  for it in parade.kites {
-    for clock in [it.due + parade.lap_ms / 2 - 1, it.due + parade.lap_ms / 2] {
-      expect parade.x_of(it, clock).abs() > F64(stage_half_width + it.size / 2)
-    }
-  }
 }
 
 test "every target can be painted exactly from its own parade" {

@@ -1,72 +1,16 @@
 import ./playbill { Act }
-import ./request { Cue }
-
-// Plays by the player's controls, without the prompter that made the target, and then finishes.
-pub fn play(request: Request, presses: [Cue]) -> Outcome {
-  var round = pressed(Round(request), presses)
-  round.wake()
-  round.outcome()
-}
-
-// The round as the last of these glimpses leaves it.
-pub fn pressed(take round: Round, presses: [Cue]) -> Round {
-  for press in presses {
-    wind_back_by(edit round, press.winding())
-    doze_until(edit round, press.at)
-    round.press(:key(" "))
-    for _ in 1..press.stare { round.advance(F64(tick_ms)) }
-    round.release(:key(" "))
-  }
-
-  round
-}
-
-fn doze_until(edit round: Round, clock: Int) {
-  while round.doze.clock < clock { round.advance(F64(tick_ms)) }
-}
-
-// For use as a wait begins. The odd ticks go first, which isn't the prompter's way.
-fn wind_back_by(edit round: Round, ticks: Int) {
-  if ticks == 0 { return }
-  doze_until(edit round, round.doze.clock + ticks % 300 * tick_ms)
-  round.wind_back()
-  doze_until(edit round, round.doze.clock + ticks / 300 * 3000)
-  for _ in 0..ticks / 300 { round.wind_back() }
-}
-
-// Winds back each time that the clock reaches `at`.
-pub fn wound_at(take round: Round, at: Int, times: Int = 1) -> Round {
-  for _ in 0..times {
-    doze_until(edit round, at)
-    round.wind_back()
-  }
-
-  round
-}
-
-pub fn stares_at(moments_ms: [Int]) -> List<Cue> { moments_ms.map(at => Cue { at, stare: 80 }) }
-
-pub fn paint_freely(act: Act, moments_ms: [Int], then_wait_ms: Int = 0) -> Keepsake {
-  var round = pressed(Round.free(act.request()), stares_at(moments_ms))
-  for _ in 0..then_wait_ms / tick_ms { round.advance(F64(tick_ms)) }
-  round.wake()
-  round.free_picture() else panic("the picture is blank")
-}
-
-pub fn kites_in(streaks: [Streak]) -> Text {
-  streaks.map(it => "{it.dye.leaves} {it.shape.name}").sorted().join(", ")
-}
+import ../testing/rounds { cues_at, doze_until, kites_in, paint_freely, play, pressed, wound_at }
 
 test "a free picture has what its glimpses caught, and is untitled" {
   kept = paint_freely(:boat, [3000, 14_000])
   expect kites_in(kept.streaks) == "aqua planet, blue waves, red boat, red butterfly, yellow moon"
-  expect kept.wish == "Untitled" and kept.glimpses == stares_at([3000, 14_009])
+  expect kept.wish == "Untitled" and kept.glimpses == cues_at([3000, 14_009])
 }
 
 test "a free picture is finished by its fifth glimpse, whatever its parade's request took" {
   request = Act.all[each(0..Act.all.size)].request()
-  four = pressed(Round.free(request), stares_at([1000, 2000, 3000, 4000]))
-  expect four.doze.phase == :shut and pressed(four, stares_at([5000])).doze.phase == :awake
+  four = pressed(Round.free(request), cues_at([1000, 2000, 3000, 4000]))
+  expect four.doze.phase == :shut and pressed(four, cues_at([5000])).doze.phase == :awake
 }
 
 test "a free picture fades until it's finished" {
@@ -160,10 +104,10 @@ test "after the lids fall, it takes a new press to open them" {
 }
 
 fn score_after(round: Round, moments_ms: [Int]) -> Int {
-  pressed(round, stares_at(moments_ms)).outcome().judged.overall
+  pressed(round, cues_at(moments_ms)).outcome().judged.overall
 }
 
-fn after_first_stare(act: Act) -> Round { pressed(Round(act.request()), stares_at([6500])) }
+fn after_first_stare(act: Act) -> Round { pressed(Round(act.request()), cues_at([6500])) }
 
 test "a kite that slipped by is caught by winding back, at no cost" {
   round = wound_at(Round(Act.boat.request()), 8000)
@@ -195,7 +139,7 @@ test "winding back ten times costs only the fading" {
 
 test "a target that took winding back is painted by the player's controls, and by a demonstration" {
   seen =
-    pressed(wound_at(after_first_stare(:boat), each(7000, 15_000), times: 3), stares_at([14_000]))
+    pressed(wound_at(after_first_stare(:boat), each(7000, 15_000), times: 3), cues_at([14_000]))
   cues = seen.doze.impressions.map(it => Cue.from_impression(it))
   request = Request { ..seen.request, cues }
   expect request.target() == seen.afterimage() and paint_on_cue(request) == seen.afterimage()

@@ -72,7 +72,7 @@ fn choose_extras(plan: Plan, edit rng: Rng) -> List<Kite> {
   extras
 }
 
-fn twin_of(original: Kite) -> Kite { Kite { ..original, dye: misleading(original.dye) } }
+pub fn twin_of(original: Kite) -> Kite { Kite { ..original, dye: misleading(original.dye) } }
 
 // Where it can, a twin wears the very color that was asked for.
 table misleading(dye: Dye) -> Dye {

@@ -1,4 +1,4 @@
-import ./playbill { expect_fair }
+import ../testing/parades { expect_fair }
 
 test "every surprise can be painted exactly, and its wish says what's in it" (seed: Int) {
   set_time_limit(120s)

@@ -1,9 +1,9 @@
 import ./playbill { Act }
-import ./round { stares_at }
+import ../testing/rounds { cues_at }
 
 // The boat's lap is 18 seconds.
 fn moved(moments_ms: [Int], presses_ms: [Int]) -> List<Int>? {
-  request = Request { ..Act.boat.request(), cues: stares_at(moments_ms) }
+  request = Request { ..Act.boat.request(), cues: cues_at(moments_ms) }
   put_on_time(presses_ms.map(from => Impression { from }), request)?.map(cue => cue.at)
 }
 
