@@ -1,15 +1,15 @@
 import json
 import test_tabs { css, role, wait }
-import ./free { expect_nothing_earned }
-import ./play { glimpses_left, open_game, shows_deck }
-import ./requests { open_with, thumbnail_color }
 import ./rules/dare { Dare }
 import ./rules/request { Cue }
+import ./testing/pixels { shows_deck, thumbnail_color }
+import ./testing/presses { stare_at }
+import ./testing/readings { expect_nothing_earned, glimpses_left, shown_score }
 import ./testing/rounds { cues_at, paint_freely }
 import ./testing/samples {
   code_for, forged, forgeries, night_sail_code, sample_album, wound_night_sail,
 }
-import ./verdict { shown_score, stare_at }
+import ./testing/tabs { open_game }
 
 with test_tabs
 
@@ -96,7 +96,7 @@ test "a damaged link says so, starts no round, changes nothing and leads to the 
     lost => Text(night_sail_code[..night_sail_code.size - lost])
   )
   huge = [forged("boat", "w".repeat(300_000)), forged(`"boat"`, "[".repeat(300_000))]
-  tab = open_with(sample_album(), "/requests")
+  tab = open_game("/requests", saved: json.encode(sample_album()))
   for code in cut + forgeries() + huge + [Text("%E0%A4%A")] {
     tab.visit("/sent#{code}")
     expect tab.texts(css("h1")) == [damaged] and tab.count(css(".stage")) == 0

@@ -1,24 +1,20 @@
 import json
-import test_tabs { BrowserTab, TestColor, css, open_blank_tab, role, wait }
-import ./play { color_at, glimpses_left, is_dark, is_open, moon_color, open_game, stare }
+import test_tabs { BrowserTab, TestColor, css, role, wait }
 import ./rules/album { Album }
-import ./stage { Screen }
+import ./testing/pixels { is_dark, moon_color, stage_color }
+import ./testing/presses { stare, stare_at, wait_ticks }
+import ./testing/readings { glimpses_left, is_open, shown_score }
 import ./testing/rounds { kites_in, paint_freely }
 import ./testing/samples { code_for, night_sail_code, wound_night_sail }
-import ./verdict { shown_score, stare_at }
+import ./testing/tabs { Screen, open_game }
 
 with test_tabs
 
 const wind_back = role(:button, "Wind back")
 
-// `stare_at` counts from 0, so this is for a parade whose clock is at `clock`.
-fn stare_from(tab: BrowserTab, clock: Int, moments_ms: [Int]) {
-  stare_at(tab, moments_ms.map(at => at - clock))
-}
-
 // Lines across the moon and the star, and across the marchers.
 fn look_across(tab: BrowserTab) -> List<TestColor> {
-  [-110.0, 310.0].flat_map(y => List.filled_by(40, i => color_at(tab, 16.0 * F64(i) - 380.0, y)))
+  [-110.0, 310.0].flat_map(y => List.filled_by(40, i => stage_color(tab, 16.0 * F64(i) - 380.0, y)))
 }
 
 test "the boat's hint tells of Wind back, which takes the whole scene back three seconds" {
@@ -35,7 +31,7 @@ test "the boat's hint tells of Wind back, which takes the whole scene back three
   expect glimpses_left(tab) == "2 glimpses left" and not is_open(tab)
   wait(200ms)
   expect look_across(tab) == first_time
-  stare_from(tab, 5200, [6500, 14_000])
+  stare_at(tab, [6500, 14_000], from: 5200)
   expect shown_score(tab) == 100
 }
 
@@ -52,7 +48,7 @@ test "each press of B goes back three seconds, as far as the start" {
   tab = open_game("/paint/boat")
   wait(time)
   for key in keys { tab.press(key) }
-  stare_from(tab, clock, [6500, 14_000])
+  stare_at(tab, [6500, 14_000], from: clock)
   expect shown_score(tab) == 100
 }
 
@@ -70,7 +66,7 @@ test "a key that's held winds back once" {
   }
 
   tab.key_up(key)
-  stare_from(tab, 8000, [13_000, 27_000])
+  stare_at(tab, [13_000, 27_000], from: 8000)
   expect shown_score(tab) == 100
 }
 
@@ -88,7 +84,7 @@ test "a picture that was wound back ten times is kept with its score and its sta
   }
 
   expect not is_dark(moon_color(tab)) and glimpses_left(tab) == "1 glimpse left"
-  stare_from(tab, 11_999, [14_000])
+  stare_at(tab, [14_000], from: 11_999)
   expect shown_score(tab) == 94 and not tab.is_visible(wind_back)
   tab.click("Kept in your gallery")
   expect tab.has_text(css(".caption"), "94%")
@@ -113,7 +109,7 @@ test "B does nothing during a stare, or once the eyes shut on it" {
   tab.key_repeat("b")
   tab.key_up("b")
   expect tab.is_enabled(wind_back)
-  stare_from(tab, 7579, [14_000])
+  stare_at(tab, [14_000], from: 7579)
   expect shown_score(tab) == 100
 }
 
@@ -142,9 +138,9 @@ test "an old link can be wound back by a click, and Space still works the eyes" 
   tab = open_game("/sent#{night_sail_code}")
   wait(5s)
   tab.click(wind_back)
-  stare_from(tab, 2000, [3000])
+  stare_at(tab, [3000], from: 2000)
   expect tab.is_focused(css("#hold")) and not is_open(tab)
-  stare_from(tab, 3079, [14_000])
+  stare_at(tab, [14_000], from: 3079)
   expect shown_score(tab) == 100
 }
 
@@ -162,11 +158,7 @@ test "Show me winds back as the sender did" {
 test "a free picture is wound back by a tap on a phone, and B is only a letter in its title" {
   set_time_limit(120s)
 
-  tab = open_blank_tab()
-  tab.add_touch_screen()
-  tab.resize(360, 640)
-  tab.set_frame_rate(10)
-  tab.visit("/free/boat")
+  tab = open_game("/free/boat", screen: Screen { width: 360, height: 640 })
   for box in [
     tab.bounding_box(css(".stage")),
     tab.bounding_box(css(".hold")),
@@ -178,7 +170,7 @@ test "a free picture is wound back by a tap on a phone, and B is only a letter i
   wait(5s)
   tab.tap(wind_back)
   expect glimpses_left(tab) == "5 glimpses left"
-  stare_from(tab, 2000, [3000])
+  stare_at(tab, [3000], from: 2000)
   tab.click("Finish now")
   before = tab.stored(:local, "album") else panic("nothing was saved")
   streaks = json.decode<Album>(before).keepsakes.values().flat_map(it => it.streaks)
@@ -232,7 +224,7 @@ test "whatever opens a round, a second click or tap within half a second leaves 
   set_time_limit(120s)
 
   is_touch = each(false, true)
-  tab = Screen { width: 390, height: 664, is_touch }.open("/gallery")
+  tab = open_game("/gallery", screen: Screen { width: 390, height: 664, is_touch })
   expect_second_click_ignored(tab, css(".frame"), is_touch)
   for opener in [
     Text("Surprise me"),
@@ -263,9 +255,11 @@ test "whatever opens a round, a second click or tap within half a second leaves 
 test "a friend with only a touch screen can match a stare at the very start of the parade" {
   set_time_limit(120s)
 
-  tab = Screen { width: 390, height: 664 }.open(
-    "/sent#{code_for(paint_freely(:boat, [200, 14_000]))}"
-  )
+  tab = open_game("/sent#{code_for(paint_freely(:boat, [200, 14_000]))}", screen: Screen {
+    width: 390,
+    height: 664,
+  })
+
   if each(false, true) {
     tab.tap("Start over")
     wait(1s)
@@ -273,10 +267,7 @@ test "a friend with only a touch screen can match a stare at the very start of t
   }
 
   for ticks in [20, 1373] {
-    tab.set_frame_rate(10)
-    wait(100ms * (ticks / 10 - 1))
-    tab.set_frame_rate(100)
-    wait(10ms * (ticks % 10 + 10))
+    wait_ticks(tab, ticks)
     tab.finger_down(css(".stage"), 100.0, 100.0)
     wait(790ms)
     tab.finger_up()

@@ -1,23 +1,13 @@
-import test_tabs { BrowserTab, css, role, wait }
-import ./gallery { download_postcard }
-import ./play { glimpses_left, open_game, shows_deck, stare }
-import ./requests { open_with, thumbnail_color }
+import json
+import test_tabs { css, role, wait }
+import ./testing/pixels { shows_deck, thumbnail_color }
+import ./testing/presses { download_postcard, stare, stare_at }
+import ./testing/readings { expect_nothing_earned, glimpses_left }
 import ./testing/rounds { paint_freely }
 import ./testing/samples { sample_album }
-import ./verdict { stare_at }
+import ./testing/tabs { open_game }
 
 with test_tabs
-
-pub fn paint_and_finish(tab: BrowserTab, moments_ms: [Int]) {
-  stare_at(tab, moments_ms)
-  tab.click("Finish now")
-}
-
-pub fn expect_nothing_earned(tab: BrowserTab) {
-  tab.click("Requests")
-  expect tab.texts(css(".tally")) == ["0 of 27 stars"]
-  expect tab.texts(css(".caption > :last-child")).all(it => it == "Not painted yet")
-}
 
 test "a free picture has five glimpses and no target, and is kept with no figures" {
   set_time_limit(120s)
@@ -100,7 +90,7 @@ test "a free picture can be taken down, put back, saved as a postcard and painte
 
   var album = sample_album()
   album.keep(paint_freely(:whale, [16_500]))
-  tab = open_with(album, "/gallery")
+  tab = open_game("/gallery", saved: json.encode(album))
   before = tab.stored(:local, "album")
   tab.click(css(".frame", showing: "No. 5"))
   tab.click("Take down")

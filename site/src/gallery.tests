@@ -1,16 +1,16 @@
 import json
 import random
-import test_tabs { BrowserTab, TestColor, TestFile, css, role, wait }
-import ./play { color_at, is_dark, open_game, stare }
-import ./requests { open_with, thumbnail_color }
+import test_tabs { BrowserTab, TestColor, css, role, wait }
 import ./rules/album { Album }
 import ./rules/picture { develop }
 import ./rules/playbill { Act }
 import ./rules/request { Cue }
-import ./testing/pixels { pixel_at }
-import ./testing/rounds { expected_account }
+import ./testing/pixels { is_dark, picture_color, stage_color, thumbnail_color }
+import ./testing/presses { download_postcard, paint_the_boat, stare, stare_at }
+import ./testing/readings { expect_moonless_boat, shown_score }
+import ./testing/rounds { expected_account, play }
 import ./testing/samples { early_album, keepsake_of, sample_album }
-import ./verdict { paint_the_boat, shown_score, stare_at }
+import ./testing/tabs { open_game }
 
 with test_tabs
 
@@ -42,14 +42,6 @@ test "a finished picture hangs in the gallery as it was painted, even after a re
 
 const half_a_boat = "Has 1 of 2 parts, so it scores at most 50%."
 const no_moon = "It's missing the yellow moon and the yellow star."
-
-// Opens the only picture, which is a boat with no moon, and checks its figures and its sentences.
-pub fn expect_moonless_boat(tab: BrowserTab, account: [Str]) {
-  tab.click(css(".frame"))
-  expect tab.is_visible("What you saw: 50% alike")
-  expect tab.texts(css(".part")) == ["Position 92%", "Color 99%", "Strength 97%"]
-  expect tab.texts(css(".close-look p")) == account.map(line => Text(line))
-}
 
 test "a capped score is explained in the verdict, and in the gallery after a reload or an Undo" {
   set_time_limit(120s)
@@ -110,13 +102,13 @@ test "whatever was painted, its closer look has the verdict's names and its limi
       press = Cue { at: press.at + rng.between(-600, 600), stare: rng.between(10, 120) }
     }
 
-    outcome = rounds.play(request, presses)
+    outcome = play(request, presses)
     album.keep(outcome.keepsake else panic("a picture wasn't kept"))
     accounts.push(expected_account(request, outcome))
   }
 
   expect accounts.any(it => it.is_empty()) and accounts.any(it => not it.is_empty())
-  tab = open_with(album, "/gallery")
+  tab = open_game("/gallery", saved: json.encode(album))
   for i, account in accounts {
     tab.click(css(".frame", showing: "No. {i + 1}"))
     expect tab.texts(css(".close-look p")) == account
@@ -156,9 +148,9 @@ fn even_points(tab: BrowserTab) -> List<(F64, F64)> {
   var points = List<(F64, F64)>()
   for y in -120..=120 by 6 {
     for x in -240..=240 by 6 {
-      color = pixel_at(developed, x, y)
+      color = picture_color(developed, x, y)
       corners = [(x - 4, y - 4), (x - 4, y + 4), (x + 4, y - 4), (x + 4, y + 4)]
-      is_even = corners.all(it => pixel_at(developed, it.0, it.1) == color)
+      is_even = corners.all(it => picture_color(developed, it.0, it.1) == color)
       if is_even and color.brightness() > 0 { points.push((F64(x), F64(y))) }
     }
   }
@@ -193,7 +185,7 @@ test "however afterimages overlap and fade, the eyelid shows the picture that's 
   wait(400ms)
   points = even_points(tab)
   expect points.size >= 10
-  on_the_lid = points.map(((x, y)) => color_at(tab, x, y))
+  on_the_lid = points.map(((x, y)) => stage_color(tab, x, y))
 
   tab.click("Kept in your gallery")
   tab.click(css(".frame"))
@@ -227,7 +219,7 @@ test "the page doesn't say that a picture was kept if the browser had no room" {
 }
 
 test "a picture can be taken down, and Undo puts it back in its place" {
-  tab = open_with(sample_album(), "/gallery")
+  tab = open_game("/gallery", saved: json.encode(sample_album()))
   tab.click(css(".frame", showing: "No. 2"))
   expect tab.texts(css(".part")) == ["Position 97%", "Color 98%", "Strength 99%"]
   expect tab.is_visible("What you saw: 12% alike")
@@ -241,7 +233,7 @@ test "a picture can be taken down, and Undo puts it back in its place" {
 test "Undo in one tab keeps what another did meanwhile, and a taken down picture's stars stay" {
   set_time_limit(120s)
 
-  tabs = [open_with(sample_album(), "/gallery"), open_game("/gallery")]
+  tabs = [open_game("/gallery", saved: json.encode(sample_album())), open_game("/gallery")]
   for i, tab in tabs {
     tab.click(css(".frame", showing: "No. {i + 1}"))
     tab.click("Take down")
@@ -259,7 +251,7 @@ test "Undo in one tab keeps what another did meanwhile, and a taken down picture
 test "a closer look that another tab's Take down closed isn't opened again by its Undo" {
   set_time_limit(120s)
 
-  tabs = [open_with(sample_album(), "/gallery"), open_game("/gallery")]
+  tabs = [open_game("/gallery", saved: json.encode(sample_album())), open_game("/gallery")]
   for tab in tabs { tab.click(css(".frame", showing: "No. 2")) }
   expect tabs[0].count(role(:dialog)) == 1
   tabs[1].click("Take down")
@@ -282,7 +274,7 @@ test "whatever happens to the saved album, a closer look stays open only while i
     (none, false),
   )
 
-  tab = open_with(sample_album(), "/gallery")
+  tab = open_game("/gallery", saved: json.encode(sample_album()))
   tab.click(css(".frame", showing: "No. 2"))
   tab.store(:local, "album", text)
   tab.store(:local, "album", json.encode(sample_album()))
@@ -319,7 +311,7 @@ test "two tabs that finish together both keep their pictures" {
 test "older pictures are shown on request" {
   var crowded = Album()
   for _ in 0..13 { crowded.keep(keepsake_of(:cat, 50)) }
-  tab = open_with(crowded, "/gallery")
+  tab = open_game("/gallery", saved: json.encode(crowded))
   expect captions(tab).size == 12
   tab.click("Show older pictures")
   expect captions(tab).last() == "No. 1 50%" and not tab.is_visible("Show older pictures")
@@ -332,22 +324,10 @@ test "a saved album that can't be read leaves the gallery empty" {
   expect tab.texts(css(".tally")) == ["0 pictures"]
 }
 
-pub fn download_postcard(tab: BrowserTab) -> TestFile {
-  tab.click("Save as a postcard")
-
-  // Chromium makes the PNG in real time, and one long wait would skip ahead without giving it any.
-  for _ in 0..500 {
-    if tab.downloads().is_empty() { wait(10ms) } else { break }
-  }
-
-  expect tab.downloads().size == 1
-  tab.downloads()[0]
-}
-
 test "a picture can be saved as a PNG, or painted again" {
   set_time_limit(120s)
 
-  tab = open_with(sample_album(), "/gallery")
+  tab = open_game("/gallery", saved: json.encode(sample_album()))
   tab.click(css(".frame", showing: "No. 2"))
   postcard = download_postcard(tab)
   expect postcard.name == "afterimage-2.png" and postcard.body[1..].starts_with("PNG")

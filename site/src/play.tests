@@ -1,36 +1,10 @@
-import test_tabs { BrowserTab, TestColor, css, open_tab, wait }
+import test_tabs { BrowserTab, TestColor, css, wait }
+import ./testing/pixels { is_dark, moon_color, shows_deck, stage_color }
+import ./testing/presses { stare }
+import ./testing/readings { glimpses_left, is_open }
+import ./testing/tabs { open_game }
 
 with test_tabs
-
-// A small window and a low frame rate keep these quick, and change nothing about the game.
-pub fn open_game(address: Str) -> BrowserTab {
-  tab = open_tab(address)
-  tab.resize(860, 700)
-  tab.set_frame_rate(10)
-  tab
-}
-
-pub fn stare(tab: BrowserTab, time: Duration) {
-  tab.key_down("space")
-  wait(time)
-  tab.key_up("space")
-}
-
-pub fn glimpses_left(tab: BrowserTab) -> Text { tab.texts(css(".glimpses p"))[0] }
-
-pub fn is_open(tab: BrowserTab) -> Bool {
-  tab.name_of(css(".stage")) == "The parade, through an open eye"
-}
-
-// The color at a point of the scene, which is 1360 wide, with the eye's middle 290 from its top.
-pub fn color_at(tab: BrowserTab, x: F64, y: F64) -> TestColor {
-  scale = tab.bounding_box(css(".stage")).width / 1360.0
-  tab.color_at(css(".stage"), (x + 680.0) * scale, (y + 290.0) * scale)
-}
-
-pub fn moon_color(tab: BrowserTab) -> TestColor { color_at(tab, 78.0, -112.0) }
-
-pub fn is_dark(color: TestColor) -> Bool { max(color.r, max(color.g, color.b)) < 100 }
 
 test "a blue moon leaves a yellow one, which then fades" {
   set_time_limit(120s)
@@ -69,9 +43,9 @@ test "a whole lap with the eyes shut adds nothing and costs nothing" {
 
   tab = open_game("/")
   wait(500ms)
-  before = (moon_color(tab), color_at(tab, -30.0, 120.0))
+  before = (moon_color(tab), stage_color(tab, -30.0, 120.0))
   wait(18s)
-  expect (moon_color(tab), color_at(tab, -30.0, 120.0)) == before
+  expect (moon_color(tab), stage_color(tab, -30.0, 120.0)) == before
   expect is_dark(before.0) and glimpses_left(tab) == "2 glimpses left"
 }
 
@@ -82,10 +56,10 @@ test "a second glimpse adds to the first on the eyelid" {
   wait(6s)
   stare(tab, 800ms)
   wait(7400ms)
-  expect color_at(tab, -170.0, 40.0).g > 150 and is_dark(color_at(tab, 100.0, -125.0))
+  expect stage_color(tab, -170.0, 40.0).g > 150 and is_dark(stage_color(tab, 100.0, -125.0))
   stare(tab, 800ms)
   wait(300ms)
-  expect color_at(tab, -170.0, 40.0).g > 150 and color_at(tab, 100.0, -125.0).r > 245
+  expect stage_color(tab, -170.0, 40.0).g > 150 and stage_color(tab, 100.0, -125.0).r > 245
 }
 
 test "pines that were caught twice stay at full brightness until their sum has faded below it" {
@@ -100,7 +74,7 @@ test "pines that were caught twice stay at full brightness until their sum has f
   wait(200ms)
 
   // Each stare leaves 220 of green, and still has three quarters of that.
-  expect color_at(tab, -170.0, 40.0).g == 255
+  expect stage_color(tab, -170.0, 40.0).g == 255
 }
 
 test "half a stare leaves half as much" {
@@ -199,11 +173,6 @@ test "Start over wipes the afterimage" {
   tab.click("Start over")
   wait(300ms)
   expect is_dark(moon_color(tab))
-}
-
-// The boat's outline has a dotted red line along its deck.
-pub fn shows_deck(tab: BrowserTab) -> Bool {
-  List.filled_by(12, x => color_at(tab, F64(x), 92.6)).any(color => color.r > color.b + 60)
 }
 
 test "the outlines can be hidden, and stay hidden after a reload" {

@@ -1,17 +1,12 @@
 import json
-import test_tabs { BrowserTab, TestColor, css, wait }
-import ./play { glimpses_left, is_dark, open_game, stare }
-import ./rules/album { Album }
+import test_tabs { css, wait }
+import ./testing/pixels { is_dark, thumbnail_color }
+import ./testing/presses { paint_the_boat, stare, stare_at }
+import ./testing/readings { glimpses_left, shown_score }
 import ./testing/samples { sample_album }
-import ./verdict { paint_the_boat, shown_score, stare_at }
+import ./testing/tabs { open_game }
 
 with test_tabs
-
-// A thumbnail is 740 units wide, with the eye's middle 230 from its top.
-pub fn thumbnail_color(tab: BrowserTab, target: Str, x: F64, y: F64) -> TestColor {
-  scale = tab.bounding_box(target).width / 740.0
-  tab.color_at(target, (x + 370.0) * scale, (y + 230.0) * scale)
-}
 
 test "each request shows its target and its glimpses, and leads to its parade" {
   tab = open_game("/requests")
@@ -46,15 +41,8 @@ test "a wrong address says so" {
     .is_visible("No parade comes this way")
 }
 
-pub fn open_with(kept: Album, address: Str) -> BrowserTab {
-  tab = open_game("/nowhere")
-  tab.store(:local, "album", json.encode(kept))
-  tab.visit(address)
-  tab
-}
-
 test "each request shows its best likeness, and the stars are added up" {
-  tab = open_with(sample_album(), "/requests")
+  tab = open_game("/requests", saved: json.encode(sample_album()))
   expect tab.texts(css(".caption > :last-child"))[..4]
     == ["Best 85% ★★★", "Best 12% ☆☆☆", "Best 60% ★★☆", "Not painted yet"]
   expect tab.name_of(css("li:nth-child(3) .stars")) == "2 of 3 stars"

@@ -1,20 +1,14 @@
 import json
 import test_tabs { BrowserTab, css, wait }
-import ./play { open_game }
+import ./testing/presses { paint_the_boat }
+import ./testing/readings { shown_score }
 import ./testing/samples { early_album, sample_album }
-import ./verdict { paint_the_boat, shown_score }
+import ./testing/tabs { open_game }
 
 with test_tabs
 
 const notice =
   "Your saved pictures and stars couldn't be read. Your next picture starts a new gallery."
-
-fn open_with_text(text: Str?, address: Str) -> BrowserTab {
-  tab = open_game("/nowhere")
-  tab.store(:local, "album", text)
-  tab.visit(address)
-  tab
-}
 
 // Goes through the requests and the gallery, and ends on the painting screen.
 fn expect_on_each_screen(tab: BrowserTab, has_notice: Bool) {
@@ -27,7 +21,7 @@ fn expect_on_each_screen(tab: BrowserTab, has_notice: Bool) {
 test "a damaged gallery is announced and left alone, until a picture of the player's is kept" {
   set_time_limit(120s)
 
-  tab = open_with_text("[broken", "/")
+  tab = open_game("/", saved: "[broken")
   expect_on_each_screen(tab, has_notice: true)
   tab.reload()
   expect_on_each_screen(tab, has_notice: true)
@@ -62,7 +56,7 @@ test "however the saved text is damaged, each screen says so, and none calls the
     whole.replace(`"sun"`, `"dragon"`),
   )
 
-  tab = open_with_text(text, "/gallery")
+  tab = open_game("/gallery", saved: text)
   expect not tab.has_text(css("main"), nothing_hangs)
   expect_on_each_screen(tab, has_notice: true)
   expect tab.stored(:local, "album") == text and tab.stored_keys(:local) == ["album"]
@@ -78,7 +72,7 @@ test "there's no notice on a first visit, or for any gallery that can be read" {
     (some(Text(early_album)), false),
   )
 
-  tab = open_with_text(text, "/gallery")
+  tab = open_game("/gallery", saved: text)
   expect tab.has_text(css("main"), nothing_hangs) == is_empty
   expect_on_each_screen(tab, has_notice: false)
 }
@@ -86,7 +80,7 @@ test "there's no notice on a first visit, or for any gallery that can be read" {
 test "the notice stays if the next picture can't be saved" {
   set_time_limit(120s)
 
-  tab = open_with_text("[broken", "/")
+  tab = open_game("/", saved: "[broken")
   tab.set_storage_full(true)
   paint_the_boat(tab)
   expect tab.is_visible("It couldn't be saved.") and tab.stored(:local, "album") == "[broken"
@@ -97,7 +91,7 @@ test "an open tab hears of the damage, and of another tab's new gallery" {
   set_time_limit(120s)
 
   watcher = open_game("/gallery")
-  painter = open_with_text("[broken", "/")
+  painter = open_game("/", saved: "[broken")
   expect watcher.is_visible(notice)
   paint_the_boat(painter)
   expect not watcher.is_visible(notice) and watcher.texts(css(".tally")) == ["1 picture"]

@@ -1,10 +1,11 @@
-import test_tabs { BrowserTab, css, open_tab, role }
-import ./free { paint_and_finish }
-import ./play { glimpses_left, open_game }
-import ./requests { open_with, thumbnail_color }
+import json
+import test_tabs { BrowserTab, css, role }
+import ./testing/pixels { thumbnail_color }
+import ./testing/presses { paint_and_finish }
+import ./testing/readings { glimpses_left }
 import ./testing/rounds { paint_freely }
 import ./testing/samples { night_sail, night_sail_code, odd_title, sample_album }
-import ./title_field { look_at }
+import ./testing/tabs { look_at, open_game }
 
 with test_tabs
 
@@ -18,12 +19,6 @@ fn sent_address(tab: BrowserTab) -> Text {
   (origin, code) = link.cut_text("/sent#")
   expect origin.starts_with("http")
   "/sent#{code else panic("the link has no code")}"
-}
-
-fn open_as_a_friend(address: Str) -> BrowserTab {
-  tab = open_tab(address, browser: "friend")
-  tab.set_frame_rate(1)
-  tab
 }
 
 test "a picture is sent as it's finished, and its link outlasts its title and itself" {
@@ -43,7 +38,7 @@ test "a picture is sent as it's finished, and its link outlasts its title and it
   expect sent_address(tab) != address
   tab.click("Take down")
 
-  friend = open_as_a_friend(address)
+  friend = open_game(address, browser: "friend")
   expect friend.texts(css("h1")) == ["Night sail"] and glimpses_left(friend) == "2 glimpses left"
 }
 
@@ -73,7 +68,7 @@ test "a title reaches the friend just as it was typed, and fits a phone all the 
   expect ["html", ".sending", ".sending h2"].all(it => not tab.overflows_horizontally(css(it)))
   tab.click("Done")
 
-  friend = open_as_a_friend(sent_address(tab))
+  friend = open_game(sent_address(tab), browser: "friend")
   friend.resize(360, 640)
   expect friend.texts(css("h1")) == [title]
   expect ["html", ".wish", "h1"].all(it => not friend.overflows_horizontally(css(it)))
@@ -101,7 +96,7 @@ test "a picture that took over five minutes can't be sent, and says why" {
 }
 
 test "a picture that was judged can't be sent" {
-  tab = open_with(sample_album(), "/gallery")
+  tab = open_game("/gallery", saved: json.encode(sample_album()))
   tab.click(css(".frame", showing: "No. 1"))
   expect tab.is_visible("Take down") and not tab.is_visible(send)
 }
@@ -113,5 +108,5 @@ test "a picture that couldn't be saved can still be titled and sent" {
   tab.set_storage_full(true)
   paint_and_finish(tab, [3000])
   tab.type("Title", "Unsaved")
-  expect open_as_a_friend(sent_address(tab)).texts(css("h1")) == ["Unsaved"]
+  expect open_game(sent_address(tab), browser: "friend").texts(css("h1")) == ["Unsaved"]
 }

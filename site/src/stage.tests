@@ -1,22 +1,13 @@
-import test_tabs { BoundingBox, BrowserTab, css, open_blank_tab, wait }
-import ./play { glimpses_left, stare }
+import test_tabs { BoundingBox, BrowserTab, css, wait }
+import ./testing/presses { stare }
+import ./testing/readings { glimpses_left }
 import ./testing/samples { code_for, wound_night_sail }
+import ./testing/tabs { Screen, open_game }
 
 with test_tabs
 
-pub data Screen { width: Int, height: Int, is_touch: Bool = true }
-
-pub fn Screen.open(self, address: Str) -> BrowserTab {
-  tab = open_blank_tab()
-  if @is_touch { tab.add_touch_screen() }
-  tab.resize(@width, @height)
-  tab.set_frame_rate(10)
-  tab.visit(address)
-  tab
-}
-
-fn Screen.shows(self, box: BoundingBox) -> Bool {
-  0.0 <= box.x <= F64(@width) - box.width and 0.0 <= box.y <= F64(@height) - box.height
+fn shows(screen: Screen, box: BoundingBox) -> Bool {
+  0.0 <= box.x <= F64(screen.width) - box.width and 0.0 <= box.y <= F64(screen.height) - box.height
 }
 
 // The scene is 630 high, and the eye is 720 by 440, with its middle 290 from the top.
@@ -29,15 +20,15 @@ fn eye_in(tab: BrowserTab) -> BoundingBox {
 
 test "on a phone held sideways, the whole eye shows as the boat opens, and after Try again" {
   screen = Screen { width: 667, height: 375 }
-  tab = screen.open("/paint/boat")
-  expect screen.shows(eye_in(tab))
+  tab = open_game("/paint/boat", screen: screen)
+  expect shows(screen, eye_in(tab))
   for _ in 0..2 { stare(tab, 100ms) }
   tab.click("Try again")
-  expect screen.shows(eye_in(tab)) and glimpses_left(tab) == "2 glimpses left"
+  expect shows(screen, eye_in(tab)) and glimpses_left(tab) == "2 glimpses left"
 }
 
 test "Space doesn't move the page after a click on Wind back" {
-  tab = Screen { width: 683, height: 625, is_touch: false }.open("/paint/boat")
+  tab = open_game("/paint/boat", screen: Screen { width: 683, height: 625, is_touch: false })
   tab.click("Wind back")
   tab.scroll_by(css(".stage"), 0.0, -1000.0)
   before = eye_in(tab)
@@ -71,14 +62,14 @@ fn expect_still_in_play(tab: BrowserTab, screen: Screen) {
 fn expect_ready(tab: BrowserTab, screen: Screen) {
   eye = eye_in(tab)
   wait(200ms)
-  expect screen.shows(eye) and eye_in(tab) == eye
+  expect shows(screen, eye) and eye_in(tab) == eye
 
   held = tab.bounding_boxes(css(".hold-area"))
   expect held[0].x >= 32.0 or F64(screen.height) - held.sum(box => box.height) >= 64.0
 }
 
 fn expect_every_opening_ready(screen: Screen) {
-  tab = screen.open("/paint/boat")
+  tab = open_game("/paint/boat", screen: screen)
   expect_ready(tab, screen)
   expect_still_in_play(tab, screen)
   for button in ["Start over", "Show me", "Start over"] {
@@ -120,7 +111,7 @@ test "in a small window, every round opens on the whole eye, and no stare moves 
 test "Start over shows the whole eye in a window of any shape" {
   set_time_limit(120s)
 
-  tab = Screen { width: 320, height: 320 }.open("/paint/boat")
+  tab = open_game("/paint/boat", screen: Screen { width: 320, height: 320 })
   for width in [320, 384, 480, 600, 768, 769, 912, 1600] {
     for height in [320, 401, 480, 481, 640, 961] {
       tab.resize(width, height)
@@ -134,7 +125,7 @@ test "a round that's reloaded, or come back to, opens on the whole eye" {
   set_time_limit(120s)
 
   screen = Screen { width: 667, height: 375 }
-  tab = screen.open("/paint/boat")
+  tab = open_game("/paint/boat", screen: screen)
   tab.scroll_by(css(".stage"), 0.0, 2000.0)
   tab.reload()
   expect_ready(tab, screen)
@@ -154,7 +145,7 @@ test "a swipe beside the eye scrolls the page, and spends no glimpse" {
   set_time_limit(120s)
 
   (width, height) = each((667, 375), (568, 320), (320, 320), (760, 600))
-  tab = Screen { width, height }.open("/paint/boat")
+  tab = open_game("/paint/boat", screen: Screen { width, height })
   wait(1s)
   before = eye_in(tab)
   y = before.y + 10.0 - tab.bounding_box(css(".play")).y
@@ -167,7 +158,7 @@ test "a swipe beside the eye scrolls the page, and spends no glimpse" {
 test "an upright phone shows the eye and both its buttons, and scrolls no further than that takes" {
   (width, height, is_scrolled) = each((360, 640, false), (375, 553, true))
   screen = Screen { width, height }
-  tab = screen.open("/paint/boat")
-  expect screen.shows(eye_in(tab)) and screen.shows(tab.bounding_box(css(".eye-buttons")))
-  expect screen.shows(tab.bounding_box(css(".masthead"))) != is_scrolled
+  tab = open_game("/paint/boat", screen: screen)
+  expect shows(screen, eye_in(tab)) and shows(screen, tab.bounding_box(css(".eye-buttons")))
+  expect shows(screen, tab.bounding_box(css(".masthead"))) != is_scrolled
 }

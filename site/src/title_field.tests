@@ -1,12 +1,11 @@
 import json
 import test_tabs { BrowserTab, css, role }
-import ./free { paint_and_finish }
-import ./gallery { expect_moonless_boat }
-import ./play { open_game, stare }
-import ./requests { open_with }
-import ./rules/album { Album, Keepsake }
+import ./rules/album { Album }
+import ./testing/presses { paint_and_finish, stare }
+import ./testing/readings { expect_moonless_boat }
 import ./testing/rounds { paint_freely }
 import ./testing/samples { early_album, odd_title, sample_album }
+import ./testing/tabs { look_at, open_game }
 
 with test_tabs
 
@@ -23,15 +22,6 @@ fn titles_after_reload(tab: BrowserTab) -> List<Text> {
   tab.reload()
   tab.visit("/gallery")
   tab.texts(css(".frame strong"))
-}
-
-// Opens the closer look at the only picture, which is a free one.
-pub fn look_at(picture: Keepsake) -> BrowserTab {
-  var kept = Album()
-  kept.keep(picture)
-  tab = open_with(kept, "/gallery")
-  tab.click(css(".frame"))
-  tab
 }
 
 fn look_at_a_boat() -> BrowserTab { look_at(paint_freely(:boat, [14_000])) }
@@ -141,7 +131,7 @@ test "a title never lands on another picture that has taken its number" {
 test "retitling in a tab that was open before the damage restores the gallery" {
   var kept = sample_album()
   kept.keep(paint_freely(:boat, [14_000]))
-  tab = open_with(kept, "/gallery")
+  tab = open_game("/gallery", saved: json.encode(kept))
   tab.click(css(".frame", showing: "No. 5"))
   tab.store(:local, "album", "[broken")
   tab.type("Title", "Dusk")

@@ -1,44 +1,10 @@
-import test_tabs { BrowserTab, css, wait }
-import ./play { glimpses_left, open_game, stare }
+import test_tabs { css, wait }
 import ./testing/parades { whale_twin }
+import ./testing/presses { paint_the_boat, stare, stare_at }
+import ./testing/readings { glimpses_left, shown_part, shown_score }
+import ./testing/tabs { open_game }
 
 with test_tabs
-
-// The moon is due at 6.5 seconds and the boat at 14. A stare costs the parade a tenth of its time.
-pub fn paint_the_boat(tab: BrowserTab, each_stare: Duration = 800ms) {
-  wait(6500ms)
-  stare(tab, each_stare)
-  wait(7400ms)
-  stare(tab, each_stare)
-}
-
-// Gives a full stare at each of these times on the parade's clock, to the tick. That takes a frame
-// for each tick, so it dozes at a lower rate until the time is near.
-pub fn stare_at(tab: BrowserTab, moments_ms: [Int]) {
-  var clock = 0
-  for at in moments_ms {
-    ticks = (at - clock).ceil_div(10)
-    tab.set_frame_rate(10)
-    wait(100ms * (ticks / 10 - 1))
-    tab.set_frame_rate(100)
-    wait(10ms * (ticks % 10 + 10))
-
-    // The press is the first of a full stare's 80 ticks, and each of the others is 1 ms of parade.
-    stare(tab, 790ms)
-    clock += 10 * ticks + 79
-  }
-}
-
-pub fn shown_score(tab: BrowserTab) -> Int { percent_in(tab.texts(css(".score strong"))[0]) }
-
-fn percent_in(text: Str) -> Int {
-  figure = text.words().list().last() else panic("there's no figure")
-  figure.replace("%", "").to_int() else panic("the figure isn't a number")
-}
-
-fn shown_part(tab: BrowserTab, label: Str) -> Int {
-  percent_in(tab.texts(css(".part", showing: label))[0])
-}
 
 test "two good glimpses earn three stars" {
   set_time_limit(120s)

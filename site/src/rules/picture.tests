@@ -2,15 +2,16 @@ import random
 import ./colors { Dye }
 import ./doze { Stare }
 import ./shapes { Shape }
-import ../testing/pixels { pixel_at }
+import ../testing/pixels { picture_color }
 import ../testing/samples { still_sun }
 
-fn color_of(streaks: [Streak]) -> Color { pixel_at(develop(streaks), 100, -60) }
+fn color_of(streaks: [Streak]) -> Color { picture_color(develop(streaks), 100, -60) }
 
 test "a teal kite leaves red where it was, and nothing elsewhere" {
   picture = develop([still_sun])
-  expect pixel_at(picture, 100, -60) == rgb(255, 65, 70)
-  expect pixel_at(picture, -100, -60) == colors.black and pixel_at(picture, 100, 60) == colors.black
+  expect picture_color(picture, 100, -60) == rgb(255, 65, 70)
+  expect picture_color(picture, -100, -60) == colors.black
+    and picture_color(picture, 100, 60) == colors.black
 }
 
 test "a longer stare is stronger, up to a full one, and an older one is weaker" {
@@ -54,7 +55,7 @@ test "a moving kite leaves what looking at each pixel on each tick would" (
       if spans.any(((left, right)) => kite_x + left <= F64(at) < kite_x + right) { ticks += 1 }
     }
 
-    expect pixel_at(picture, at, 1).green == (255 - Int(dye.color.green)) * min(ticks, 80) / 80
+    expect picture_color(picture, at, 1).green == (255 - Int(dye.color.green)) * min(ticks, 80) / 80
   }
 }
 
@@ -123,7 +124,7 @@ test "overlapping kites of any size, anywhere in the eye or on its rim, match a 
   picture = develop(streaks)
   for row in y - 60..=y + 60 by 30 {
     for column in x - 60..=x + 60 by 30 {
-      expect pixel_at(picture, column, row) == plain_color_at(streaks, F64(column), F64(row))
+      expect picture_color(picture, column, row) == plain_color_at(streaks, F64(column), F64(row))
     }
   }
 }
