@@ -8,9 +8,10 @@ import ./rules/request { Cue }
 import ./testing/pixels { is_dark, picture_color, stage_color, thumbnail_color }
 import ./testing/presses { download_postcard, paint_the_boat, stare, stare_at }
 import ./testing/readings { expect_moonless_boat, shown_score }
-import ./testing/rounds { expected_account, play }
+import ./testing/rounds { play }
 import ./testing/samples { early_album, keepsake_of, sample_album }
 import ./testing/tabs { open_game }
+import ./testing/verdicts { expected_account }
 
 with test_tabs
 

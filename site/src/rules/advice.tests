@@ -7,78 +7,55 @@ import ./round { Outcome, Round }
 import ./surprise
 import ../testing/generated { Choice, Slip }
 import ../testing/parades { twin_in, whale_twin }
-import ../testing/rounds {
-  cue_at, cues_at, expected_account, free_picture_of, kites_in, play, pressed, wound_at,
-}
-import ../testing/samples { sent_in }
+import ../testing/rounds { cue_at, cues_at, kites_in, play, pressed }
+import ../testing/samples { flower_stares, sent_from, sent_in, wound_flower }
+import ../testing/verdicts { mind_the_time }
 
-const no_moon = "It's missing the yellow moon and the yellow star. "
-const mind_the_time = "Open your eyes just as the shadows fill their outlines."
 const too_strong = "On the whole it's too strong. Try a shorter stare"
 const too_faint = "On the whole it's too faint. Try a longer stare"
+const mixes_unevenly = "The kites are right, but they mix unevenly. "
+const mind_the_fading = ", and remember that what you see first fades most."
+const stare_equally = mixes_unevenly + "Stare equally at each" + mind_the_fading
 
-test "a boat with no moon is half a picture" {
-  outcome = play(Act.boat.request(), [cue_at(14_000)])
-  expect outcome.judged.overall == 50
-  expect outcome.advice == no_moon + mind_the_time
+const watch_show_me =
+  mixes_unevenly + "Watch Show me for how long to stare and wait" + mind_the_fading
+
+fn verdict_on(request: Request, presses: [Cue]) -> (Int, Text) {
+  outcome = play(request, presses)
+  (outcome.judged.overall, outcome.advice)
 }
 
-test "a moon that can't be made out is missing" {
-  outcome = play(Act.boat.request(), [cue_at(6500, stare: 1), cue_at(14_000)])
-  expect outcome.judged.overall == 50
-  expect outcome.advice.starts_with(no_moon + "A glimpse was too faint to make out. Try a longer")
+// Plays every cue with the same slip, and with each stare at a percent of the target's.
+fn play_scaled(request: Request, slip_ms: Int, percents: [Int]) -> Outcome {
+  var presses = request.cues
+  for i, edit press in presses {
+    press.at += slip_ms
+    press.stare = min(press.stare * percents[i] / 100, longest_stare)
+  }
+
+  play(request, presses)
 }
 
-test "four parts of five stop short of three stars" {
-  outcome = play(Act.lighthouse.request(), cues_at([6000, 12_500, 24_500, 31_000]))
-  expect outcome.judged.overall == 79
-  expect outcome.advice == "It's missing the white boat. " + mind_the_time
+type Laps = Int where 0 <= it <= 2
+
+// Each glimpse has its own slip, stare and lap.
+fn advice_for(request: Request, slips_ms: [Slip], stares: [Stare], laps: [Laps]) -> Text {
+  var presses = request.cues
+  for i, edit press in presses {
+    press.at += slips_ms[i] + laps[i] * request.parade.lap_ms
+    press.stare = stares[i]
+  }
+
+  play(request, presses.sorted_by(press => press.at)).advice
 }
 
-test "a star that never came inside the eye is missing, though it was near its place" {
-  presses = cues_at([6000, 12_020, 18_500, 24_500, 31_000])
-  outcome = play(Act.lighthouse.request(), presses)
-  expect outcome.judged.overall == 79
-  expect outcome.advice == "It's missing the aqua star. " + mind_the_time
+test "a target's own moments are just what was asked for" {
+  for act in Act.all {
+    expect play(act.request(), act.request().cues).advice == "That's just what was asked for."
+  }
 }
 
-test "a late boat that's near enough isn't named with the waves that aren't" {
-  outcome = play(Act.boat.request(), [cue_at(6500), cue_at(14_750)])
-  expect outcome.judged.overall == 50
-  expect outcome.advice == "It's missing the blue waves. " + mind_the_time
-}
-
-test "one lost pine is told from two" {
-  one = play(Act.cottage.request(), cues_at([6650, 13_500, 21_000]))
-  expect one.judged.overall == 49
-  expect one.advice == "It's missing one of the green pines. " + mind_the_time
-
-  both = play(Act.cottage.request(), [cue_at(13_500), cue_at(21_000)])
-  expect both.judged.overall == 66
-  expect both.advice == "It's missing the green pines. " + mind_the_time
-}
-
-test "the reef's stems aren't named with its lost bubbles" {
-  outcome = play(Act.reef.request(), cues_at([6550, 12_000, 18_000, 24_000]))
-  expect outcome.judged.overall == 75
-  expect outcome.advice == "It's missing the aqua bubbles. " + mind_the_time
-}
-
-test "a part that's a fifth of a second late, or a lap late, isn't missing" {
-  late = play(Act.boat.request(), [cue_at(6700), cue_at(14_200)])
-  expect late.judged.overall == 70 and not late.advice.contains("missing")
-  expect stars(play(Act.boat.request(), [cue_at(6500), cue_at(32_000)]).judged.overall) == 3
-}
-
-test "several missing parts are listed in the target's order" {
-  expect play(Act.cottage.request(), []).advice
-    == "It's missing the green pines, the yellow sun and the red house. " + mind_the_time
-}
-
-test "a part that was left to fade away is missing" {
-  faded = play(Act.boat.request(), [cue_at(6500), cue_at(14_000 + 4 * 18_000)])
-  expect faded.judged.overall == 50 and faded.advice.starts_with(no_moon)
-}
+// When the choice of colors is blamed.
 
 test "a player who caught any one twin is told what's missing, and then about opposite colors" {
   set_time_limit(120s)
@@ -137,32 +114,12 @@ test "wherever a twin is caught, it's explained if a third of it shows, and not 
   }
 }
 
-test "mountains that were given a full stare are too strong" {
-  outcome = play(Act.mountains.request(), [cue_at(6500), cue_at(15_000)])
-  expect outcome.advice.starts_with(too_strong) and not outcome.advice.contains("longer")
-}
-
-test "a boat and a moon at half a stare are too faint, and neither is missing" {
-  outcome = play(Act.boat.request(), [cue_at(6500, stare: 40), cue_at(14_000, stare: 40)])
-  expect stars(outcome.judged.overall) == 1
-  expect outcome.advice.starts_with(too_faint)
-}
-
-test "parts in the wrong order are blamed on strength, though their light adds up" {
-  told = play(Act.cat.request(), [cue_at(5000), cue_at(13_000)]).advice
-  expect told.starts_with("On the whole") and told.contains("what you see first fades most")
-}
-
-test "the right flowers, a lap apart, are blamed on fading and not on the color key" {
-  told = play(Act.flower.request(), [cue_at(6500), cue_at(11_500 + 18_000)]).advice
-  expect not told.contains("opposite color") and told.contains("what you see first fades most")
-}
-
-test "a right flower that's late is blamed on timing, and a short stare at one on the mix" {
-  request = Act.flower.request()
-  expect play(request, [cue_at(6500), cue_at(11_700)]).advice == mind_the_time
-  expect play(request, [cue_at(6500), cue_at(11_500, stare: 40)]).advice
-    .starts_with("The kites are right, but they mix unevenly.")
+test "a twin that's in a sent target isn't taken for one, even if it isn't clear there" {
+  twin = whale_twin()
+  faded_twin = sent_in(:whale, [twin.due, 16_500 + 6 * 18_000])
+  expect not kites_in(Round(faded_twin).outlined()).contains("yellow whale")
+  expect not play(faded_twin, [cue_at(twin.due)]).advice.contains("opposite color")
+  expect play(sent_in(:whale, [16_500]), [cue_at(twin.due)]).advice.contains("opposite color")
 }
 
 test "a passerby of a clashing color, where a wanted kite should be, is blamed on color" {
@@ -173,221 +130,9 @@ test "a passerby of a clashing color, where a wanted kite should be, is blamed o
   expect play(crowded, [cue_at(1000)]).advice.contains("leaves its opposite color")
 }
 
-test "mountains that were caught on time, and smeared by a long stare, are too strong" {
-  told = play(Act.mountains.request(), [cue_at(6500, stare: 400), cue_at(15_000)]).advice
-  expect told.starts_with(too_strong)
-}
-
-// What a player does about one of the target's glimpses.
-type Attempt =
-  | caught(slip_ms: Slip, is_half_stare: Bool, is_lap_late: Bool)
-  | skipped
-  | tapped
-  | far_off(is_early: Bool)
-
-fn press_for(attempt: Attempt, cue: Cue, lap_ms: Int) -> Cue? {
-  match attempt {
-    :caught(slip_ms, is_half_stare, is_lap_late) => Cue {
-      at: cue.at + slip_ms + (if is_lap_late { lap_ms } else { 0 }),
-      stare: if is_half_stare { min(cue.stare, 80).ceil_div(2) } else { cue.stare },
-    }
-    :skipped => none
-    :tapped => Cue { ..cue, stare: 1 }
-    :far_off(is_early) => Cue { ..cue, at: cue.at + (if is_early { -1000 } else { 1000 }) }
-  }
-}
-
-fn expect_fair_verdict(request: Request, attempts: [Attempt]) {
-  var presses = List<Cue>()
-  for i, cue in request.cues {
-    if press_for(attempts[i], cue, request.parade.lap_ms) is some(press) { presses.push(press) }
-  }
-
-  outcome = play(request, presses.sorted_by(press => press.at))
-  for i, cue in request.cues {
-    for kite in request.parade.kites.filter(it => it.due == cue.at) {
-      is_named = outcome.advice.cut('.').0.contains("the {kite.dye.leaves} {kite.shape.name}")
-      expect is_named == (attempts[i] is not :caught(_, _, _))
-    }
-  }
-
-  wanted = request.cues.size
-  caught = attempts[..wanted].count(attempt => attempt is :caught(_, _, _))
-  if caught < wanted {
-    expect outcome.judged.overall < 80 and outcome.judged.overall * wanted <= 100 * caught
-  } else {
-    kept = outcome.keepsake else panic("a whole picture wasn't kept")
-    expect outcome.judged == likeness.judge(develop(kept.streaks), develop(request.target()))
-  }
-}
-
-test "however parts are caught or lost, just the lost ones are named and cost their share" (
-  choice: Choice,
-  attempts: [Attempt; 5],
-) {
-  set_time_limit(120s)
-
-  expect_fair_verdict(choice.request(), attempts)
-}
-
-// The names in a verdict's first sentence, as in ["the red boat", "one of the green pines"].
-fn names_in(advice: Str) -> List<Text> {
-  listed = advice.cut('.').0.strip_prefix("It's missing ") else return []
-  listed.replace(" and ", ", ").split_text(", ").list().map(name => Text(name))
-}
-
-// Each kite is searched for as a part of its own. No target has more than two of a kind.
-fn expect_just_the_lost_named(request: Request, presses: [Cue]) {
-  outcome = play(request, presses)
-  picture = if outcome.keepsake is some(kept) { kept.streaks } else { List<Streak>() }
-  target = request.target()
-  var expected = List<Text>()
-  for wanted in target {
-    kind = "{wanted.dye.leaves} {wanted.shape.name}"
-    alike = target.filter(it => it.dye == wanted.dye and it.shape == wanted.shape)
-    name = match (alike.count(it => not Part { streaks: [it] }.is_in(picture)), alike.size) {
-      (0, _) => continue
-      (1, 1) => "the {kind}"
-      (1, 2) => "one of the {kind}s"
-      (2, 2) => "the {kind}s"
-      else => panic("a target has three of a kind")
-    }
-
-    if not expected.has(name) { expected.push(name) }
-  }
-
-  expect names_in(outcome.advice) == expected
-
-  shortfall = outcome.keepsake?.shortfall
-  account: List<Text> = if shortfall is some(it) {
-    [it.name_kites(), it.explain_limit()]
-  } else {
-    []
-  }
-
-  expect account == expected_account(request, outcome)
-}
-
-test "however early or late any one press is, just the kites that it lost are named" {
-  set_time_limit(120s)
-
-  request = Act.all[each(0..Act.all.size)].request()
-  for part in 0..request.cues.size {
-    for slip_ms in -900..=900 by 50 {
-      var presses = copy request.cues
-      presses[part].at += slip_ms
-      expect_just_the_lost_named(request, presses)
-    }
-  }
-}
-
-type WideSlip = Int where -900 <= it <= 900
-
-test "whatever is pressed, the verdict names every kite that's lacking, in order, and no other" (
-  slips_ms: [WideSlip; 5],
-  stares: [Stare; 5],
-  choice: Choice,
-) {
-  set_time_limit(120s)
-
-  request = choice.request()
-  var presses = copy request.cues
-  for i, edit press in presses { press = cue_at(press.at + slips_ms[i], stare: stares[i]) }
-  expect_just_the_lost_named(request, presses)
-}
-
-const on_cue = Attempt.caught(0, false, false)
-
-// Tries each part in turn in this way, with all the others on cue.
-fn try_on_each_part(request: Request, attempt: Attempt) {
-  for part in 0..request.cues.size {
-    var attempts = List.filled(request.cues.size, on_cue)
-    attempts[part] = attempt
-    expect_fair_verdict(request, attempts)
-  }
-}
-
-test "no request can spare any one of its parts" {
-  set_time_limit(120s)
-
-  lost = each(Attempt.skipped, Attempt.tapped, Attempt.far_off(true), Attempt.far_off(false))
-  for act in Act.all { try_on_each_part(act.request(), lost) }
-}
-
-test "no surprise can spare any one of its parts" (seed: Int) {
-  set_time_limit(120s)
-
-  try_on_each_part(surprise.request_for(seed), :skipped)
-}
-
-test "a part isn't lost by a slip of 0.2 seconds, half a stare and a lap's wait, even together" {
-  set_time_limit(120s)
-
-  sloppy = Attempt.caught(each(-200, 200), true, each(false, true))
-  for act in Act.all { try_on_each_part(act.request(), sloppy) }
-  for seed in 0..3 { try_on_each_part(surprise.request_for(seed), sloppy) }
-}
-
-// Plays every cue with the same slip, and with each stare at a percent of the target's.
-fn play_scaled(request: Request, slip_ms: Int, percents: [Int]) -> Outcome {
-  var presses = request.cues
-  for i, edit press in presses {
-    press.at += slip_ms
-    press.stare = min(press.stare * percents[i] / 100, longest_stare)
-  }
-
-  play(request, presses)
-}
-
-type Shorter = Int where 25 <= it <= 100
-type Longer = Int where 100 <= it <= 500
-
-test "nobody is told to go further the way that they already erred" (
-  choice: Choice,
-  slip_ms: Slip,
-  shorter: [Shorter; 5],
-  longer: [Longer; 5],
-) {
-  set_time_limit(120s)
-
-  request = choice.request()
-  expect not play_scaled(request, slip_ms, shorter.map(it => Int(it))).advice.contains("shorter")
-  expect not play_scaled(request, slip_ms, longer.map(it => Int(it))).advice.contains("longer")
-}
-
-test "a picture at half its target's strength is too faint, and one at twice it is too strong" (
-  choice: Choice,
-) {
-  set_time_limit(120s)
-
-  request = choice.request()
-  full = Request { ..request, cues: request.cues.map(cue => cue_at(cue.at)) }
-  half = Request { ..request, cues: request.cues.map(cue => cue_at(cue.at, stare: 40)) }
-  expect play(full, half.cues).advice.starts_with(too_faint)
-  expect play(half, full.cues).advice.starts_with(too_strong)
-}
-
-test "a player whose stares were right, but late, isn't told to change them" {
-  set_time_limit(120s)
-
-  late_ms = each(50, 100, 150)
-  for act in Act.all {
-    outcome = play_scaled(act.request(), late_ms, [100; 5])
-    expect stars(outcome.judged.overall) == 3 or outcome.advice == mind_the_time
-  }
-}
-
-type Laps = Int where 0 <= it <= 2
-
-// Each glimpse has its own slip, stare and lap.
-fn advice_for(request: Request, slips_ms: [Slip], stares: [Stare], laps: [Laps]) -> Text {
-  var presses = request.cues
-  for i, edit press in presses {
-    press.at += slips_ms[i] + laps[i] * request.parade.lap_ms
-    press.stare = stares[i]
-  }
-
-  play(request, presses.sorted_by(press => press.at)).advice
+test "the right flowers, a lap apart, are blamed on fading and not on the color key" {
+  told = play(Act.flower.request(), [cue_at(6500), cue_at(11_500 + 18_000)]).advice
+  expect not told.contains("opposite color") and told.contains("what you see first fades most")
 }
 
 test "a player who caught just the right kites is never sent to the color key" (
@@ -404,60 +149,23 @@ test "a player who caught just the right kites is never sent to the color key" (
   }
 }
 
-test "a player who pressed on time is never told to mind their timing" (
-  stares: [Stare; 5],
-  laps: [Laps; 5],
-  choice: Choice,
-) {
+// When timing is blamed.
+
+test "a right flower that's late is blamed on timing, and a short stare at one on the mix" {
+  request = Act.flower.request()
+  expect play(request, [cue_at(6500), cue_at(11_700)]).advice == mind_the_time
+  expect play(request, [cue_at(6500), cue_at(11_500, stare: 40)]).advice
+    .starts_with("The kites are right, but they mix unevenly.")
+}
+
+test "a player whose stares were right, but late, isn't told to change them" {
   set_time_limit(120s)
 
-  expect not advice_for(choice.request(), [0; 5], stares, laps).contains(mind_the_time)
-}
-
-fn account_of(outcome: Outcome) -> Text {
-  shortfall = outcome.shortfall else return ""
-  "{shortfall.name_kites()} {shortfall.explain_limit()}"
-}
-
-const one_of_two = "Has 1 of 2 parts, so it scores at most 50%."
-
-test "a sent target's stray moon is in its pixels, but isn't outlined or named" {
-  request = sent_in(:boat, [3000, 14_000])
-  expect kites_in(request.target()).contains("yellow moon")
-  expect kites_in(Round(request).outlined()) == "aqua planet, blue waves, red boat, red butterfly"
-  expect play(request, cues_at([3000, 14_000])).judged.overall == 100
-  expect play(request, cues_at([3100, 14_100])).judged.overall == 78
-
-  half = play(request, [cue_at(14_000)])
-  expect half.judged.overall == 50
-  expect account_of(half) == "It's missing the aqua planet and the red butterfly. {one_of_two}"
-}
-
-test "a sent glimpse that caught only slivers isn't a part" {
-  request = sent_in(:whale, [6500, 13_000, 16_500])
-  expect Round(request).doze.glimpses_left == 3
-  whole = play(request, cues_at([13_000, 16_500]))
-  expect whole.judged.overall == 97 and account_of(whole) == ""
-
-  half = play(request, [cue_at(16_500)])
-  expect half.judged.overall == 50
-  expect account_of(half) == "It's missing the yellow star and the white bird. {one_of_two}"
-}
-
-test "a sent moon at 13% of full strength is missed, and one at 8% isn't" {
-  faint = play(sent_in(:boat, [7000, 86_000]), [cue_at(14_000)])
-  expect faint.judged.overall == 50 and account_of(faint) == no_moon + one_of_two
-
-  faded = play(sent_in(:boat, [7000, 104_000]), [cue_at(14_000)])
-  expect faded.judged.overall == 96 and account_of(faded) == ""
-}
-
-test "a twin that's in a sent target isn't taken for one, even if it isn't clear there" {
-  twin = whale_twin()
-  faded_twin = sent_in(:whale, [twin.due, 16_500 + 6 * 18_000])
-  expect not kites_in(Round(faded_twin).outlined()).contains("yellow whale")
-  expect not play(faded_twin, [cue_at(twin.due)]).advice.contains("opposite color")
-  expect play(sent_in(:whale, [16_500]), [cue_at(twin.due)]).advice.contains("opposite color")
+  late_ms = each(50, 100, 150)
+  for act in Act.all {
+    outcome = play_scaled(act.request(), late_ms, [100; 5])
+    expect stars(outcome.judged.overall) == 3 or outcome.advice == mind_the_time
+  }
 }
 
 test "a friend whose stares were right, but late, is told so when a kite was caught twice" {
@@ -468,9 +176,14 @@ test "a friend whose stares were right, but late, is told so when a kite was cau
   }
 }
 
-fn verdict_on(request: Request, presses: [Cue]) -> (Int, Text) {
-  outcome = play(request, presses)
-  (outcome.judged.overall, outcome.advice)
+test "a player who pressed on time is never told to mind their timing" (
+  stares: [Stare; 5],
+  laps: [Laps; 5],
+  choice: Choice,
+) {
+  set_time_limit(120s)
+
+  expect not advice_for(choice.request(), [0; 5], stares, laps).contains(mind_the_time)
 }
 
 test "stares that would earn three stars on time are blamed on timing" {
@@ -506,7 +219,9 @@ test "timing isn't blamed for what the player lost by waiting a lap, or by windi
 
 // One of a sender's glimpses, and the wait before it.
 type Sending { wait_ticks: u8, wait_seconds: Wait, stare: Stare, wound_ticks: u8 }
+
 type Wait = Int where 0 <= it <= 12
+
 type Sendings = List<Sending> where 1 <= it.size <= 3
 
 // The request itself, or else a link in its parade. That's none if it couldn't be sent.
@@ -576,40 +291,59 @@ test "a slip of up to 0.2 seconds is never blamed on right stares, wherever they
   }
 }
 
-const mixes_unevenly = "The kites are right, but they mix unevenly. "
-const mind_the_fading = ", and remember that what you see first fades most."
-const stare_equally = mixes_unevenly + "Stare equally at each" + mind_the_fading
+// When strength is blamed.
 
-const watch_show_me =
-  mixes_unevenly + "Watch Show me for how long to stare and wait" + mind_the_fading
-
-fn flower_stares(first: Stare, second: Stare) -> List<Cue> {
-  [cue_at(6500, stare: first), cue_at(11_500, stare: second)]
+test "mountains that were given a full stare are too strong" {
+  outcome = play(Act.mountains.request(), [cue_at(6500), cue_at(15_000)])
+  expect outcome.advice.starts_with(too_strong) and not outcome.advice.contains("longer")
 }
 
-fn sent_from(round: Round) -> Request { dare.send(free_picture_of(round)) }
-
-const friends_hint = "A friend painted this, and dares you to match it. "
-  + "Open your eyes as the kites' shadows fill their outlines."
-
-test "a friend isn't told to stare equally at a target that took unequal stares" {
-  request = sent_from(pressed(Round.free(Act.flower.request()), flower_stares(30, 80)))
-  expect request.hint == friends_hint
-  expect verdict_on(request, flower_stares(80, 80)) == (14, watch_show_me)
-  expect verdict_on(request, flower_stares(30, 30)) == (25, watch_show_me)
-  expect verdict_on(request, flower_stares(30, 80)).0 == 100
+test "mountains that were caught on time, and smeared by a long stare, are too strong" {
+  told = play(Act.mountains.request(), [cue_at(6500, stare: 400), cue_at(15_000)]).advice
+  expect told.starts_with(too_strong)
 }
 
-fn wound_flower(round: Round) -> Round {
-  pressed(wound_at(pressed(round, [cue_at(6500)]), 12_500, times: 4), [cue_at(11_500)])
+test "a boat and a moon at half a stare are too faint, and neither is missing" {
+  outcome = play(Act.boat.request(), [cue_at(6500, stare: 40), cue_at(14_000, stare: 40)])
+  expect stars(outcome.judged.overall) == 1
+  expect outcome.advice.starts_with(too_faint)
 }
 
-test "a friend who stared equally isn't told to, and hears that the sender wound back" {
-  request = sent_from(wound_flower(Round.free(Act.flower.request())))
-  expect verdict_on(request, flower_stares(80, 80)) == (64, watch_show_me)
-  expect request.hint == "{friends_hint} They wound back 12 seconds in all, and Show me shows when."
-  expect wound_flower(Round(request)).outcome().judged.overall == 100
+test "parts in the wrong order are blamed on strength, though their light adds up" {
+  told = play(Act.cat.request(), [cue_at(5000), cue_at(13_000)]).advice
+  expect told.starts_with("On the whole") and told.contains("what you see first fades most")
 }
+
+test "a picture at half its target's strength is too faint, and one at twice it is too strong" (
+  choice: Choice,
+) {
+  set_time_limit(120s)
+
+  request = choice.request()
+  full = Request { ..request, cues: request.cues.map(cue => cue_at(cue.at)) }
+  half = Request { ..request, cues: request.cues.map(cue => cue_at(cue.at, stare: 40)) }
+  expect play(full, half.cues).advice.starts_with(too_faint)
+  expect play(half, full.cues).advice.starts_with(too_strong)
+}
+
+type Shorter = Int where 25 <= it <= 100
+
+type Longer = Int where 100 <= it <= 500
+
+test "nobody is told to go further the way that they already erred" (
+  choice: Choice,
+  slip_ms: Slip,
+  shorter: [Shorter; 5],
+  longer: [Longer; 5],
+) {
+  set_time_limit(120s)
+
+  request = choice.request()
+  expect not play_scaled(request, slip_ms, shorter.map(it => Int(it))).advice.contains("shorter")
+  expect not play_scaled(request, slip_ms, longer.map(it => Int(it))).advice.contains("longer")
+}
+
+// When an uneven mix is blamed.
 
 test "the flower's player is told to stare equally only if they didn't" {
   flower = Act.flower.request()
@@ -621,4 +355,17 @@ test "a stare of nine tenths of another counts as equal to it, and a shorter one
   flower = Act.flower.request()
   expect verdict_on(flower, [cue_at(6500, stare: 72), cue_at(29_500)]) == (41, watch_show_me)
   expect verdict_on(flower, [cue_at(6500, stare: 71), cue_at(29_500)]) == (39, stare_equally)
+}
+
+test "a friend isn't told to stare equally at a target that took unequal stares" {
+  request = sent_from(pressed(Round.free(Act.flower.request()), flower_stares(30, 80)))
+  expect verdict_on(request, flower_stares(80, 80)) == (14, watch_show_me)
+  expect verdict_on(request, flower_stares(30, 30)) == (25, watch_show_me)
+  expect verdict_on(request, flower_stares(30, 80)).0 == 100
+}
+
+test "a friend who stared equally isn't told to, if the sender wound back" {
+  request = sent_from(wound_flower(Round.free(Act.flower.request())))
+  expect verdict_on(request, flower_stares(80, 80)) == (64, watch_show_me)
+  expect wound_flower(Round(request)).outcome().judged.overall == 100
 }

@@ -6,8 +6,9 @@ import ./sight
 import ./surprise
 import ../testing/rounds { cues_at, paint_freely, play, pressed, wound_at }
 import ../testing/samples {
-  code_for, finished_as_night_sail, first_cue_json, forged, forgeries, keepsake_of, last_cue_json,
-  night_sail, night_sail_code, sample_album, tap_json, wound_night_sail,
+  code_for, finished_as_night_sail, first_cue_json, flower_stares, forged, forgeries, keepsake_of,
+  last_cue_json, night_sail, night_sail_code, sample_album, sent_from, tap_json, wound_flower,
+  wound_night_sail,
 }
 
 test "a link asks for the picture by its title, in as many glimpses, in the same parade" {
@@ -100,6 +101,34 @@ test "a link that asks for what no sender could is damaged" {
   expect open(forged(part, replacement)) is none
 }
 
+const friends_hint = "A friend painted this, and dares you to match it. "
+  + "Open your eyes as the kites' shadows fill their outlines."
+
+test "a link's hint tells of winding back only if there was some" {
+  free = Round.free(Act.flower.request())
+  expect sent_from(pressed(free, flower_stares(30, 80))).hint == friends_hint
+  expect sent_from(wound_flower(free)).hint
+    == "{friends_hint} They wound back 12 seconds in all, and Show me shows when."
+}
+
+test "a link's winding back is told in whole seconds, rounded up" {
+  (ticks, told) = each((1, "1 second"), (40, "1 second"), (100, "1 second"), (101, "2 seconds"))
+  request = open(forged(last_cue_json, `{"at":14009,"stare":80,"wound_ticks":` + "{ticks}}"))
+    else panic("the link is damaged")
+  expect request.hint.ends_with("They wound back {told} in all, and Show me shows when.")
+}
+
+// The hint ends with the fewest whole seconds that cover these ticks, unless there were none.
+fn expect_winding_told(request: Request, wound_ticks: Int) {
+  var seconds = 0
+  while 100 * seconds < wound_ticks { seconds += 1 }
+  expect request.hint.ends_with(match seconds {
+    0 => "fill their outlines."
+    1 => "fill their outlines. They wound back 1 second in all, and Show me shows when."
+    else => "fill their outlines. They wound back {seconds} seconds in all, and Show me shows when."
+  })
+}
+
 type Wait = Int where 0 <= it <= 9000
 
 // What a sender does for one glimpse. The lids may fall, and the next press may come at once.
@@ -120,24 +149,6 @@ fn looks_clear(kite: Streak) -> Bool {
   }
 
   is_inside and min(ticks, 80) * kite.freshness >= 8_000_000
-}
-
-// The hint ends with the fewest whole seconds that cover these ticks, unless there were none.
-fn expect_winding_told(request: Request, wound_ticks: Int) {
-  var seconds = 0
-  while 100 * seconds < wound_ticks { seconds += 1 }
-  expect request.hint.ends_with(match seconds {
-    0 => "fill their outlines."
-    1 => "fill their outlines. They wound back 1 second in all, and Show me shows when."
-    else => "fill their outlines. They wound back {seconds} seconds in all, and Show me shows when."
-  })
-}
-
-test "a link's winding back is told in whole seconds, rounded up" {
-  (ticks, told) = each((1, "1 second"), (40, "1 second"), (100, "1 second"), (101, "2 seconds"))
-  request = open(forged(last_cue_json, `{"at":14009,"stare":80,"wound_ticks":` + "{ticks}}"))
-    else panic("the link is damaged")
-  expect request.hint.ends_with("They wound back {told} in all, and Show me shows when.")
 }
 
 test "whatever is painted is refused by the rules, or arrives exactly and can be matched" (

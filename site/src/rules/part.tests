@@ -1,9 +1,14 @@
 import ./doze { Impression, Stare }
+import ./likeness { stars }
 import ./picture { develop }
 import ./playbill { Act }
-import ./request { Request }
+import ./request { Cue, Request }
+import ./round { Outcome, Round }
 import ./surprise
-import ../testing/samples { still_sun }
+import ../testing/generated { Choice, Slip }
+import ../testing/rounds { cue_at, cues_at, kites_in, play }
+import ../testing/samples { sent_in, still_sun }
+import ../testing/verdicts { mind_the_time, no_moon }
 
 const sun = Part { streaks: [still_sun] }
 
@@ -77,6 +82,102 @@ test "however early, late or long a glimpse is, a part that's found has left lig
   }
 }
 
+test "four parts of five stop short of three stars" {
+  outcome = play(Act.lighthouse.request(), cues_at([6000, 12_500, 24_500, 31_000]))
+  expect outcome.judged.overall == 79
+  expect outcome.advice == "It's missing the white boat. " + mind_the_time
+}
+
+test "a part that's a fifth of a second late, or a lap late, isn't missing" {
+  late = play(Act.boat.request(), [cue_at(6700), cue_at(14_200)])
+  expect late.judged.overall == 70 and not late.advice.contains("missing")
+  expect stars(play(Act.boat.request(), [cue_at(6500), cue_at(32_000)]).judged.overall) == 3
+}
+
+// What a player does about one of the target's glimpses.
+type Attempt =
+  | caught(slip_ms: Slip, is_half_stare: Bool, is_lap_late: Bool)
+  | skipped
+  | tapped
+  | far_off(is_early: Bool)
+
+fn press_for(attempt: Attempt, cue: Cue, lap_ms: Int) -> Cue? {
+  match attempt {
+    :caught(slip_ms, is_half_stare, is_lap_late) => Cue {
+      at: cue.at + slip_ms + (if is_lap_late { lap_ms } else { 0 }),
+      stare: if is_half_stare { min(cue.stare, 80).ceil_div(2) } else { cue.stare },
+    }
+    :skipped => none
+    :tapped => Cue { ..cue, stare: 1 }
+    :far_off(is_early) => Cue { ..cue, at: cue.at + (if is_early { -1000 } else { 1000 }) }
+  }
+}
+
+fn expect_fair_verdict(request: Request, attempts: [Attempt]) {
+  var presses = List<Cue>()
+  for i, cue in request.cues {
+    if press_for(attempts[i], cue, request.parade.lap_ms) is some(press) { presses.push(press) }
+  }
+
+  outcome = play(request, presses.sorted_by(press => press.at))
+  for i, cue in request.cues {
+    for kite in request.parade.kites.filter(it => it.due == cue.at) {
+      is_named = outcome.advice.cut('.').0.contains("the {kite.dye.leaves} {kite.shape.name}")
+      expect is_named == (attempts[i] is not :caught(_, _, _))
+    }
+  }
+
+  wanted = request.cues.size
+  caught = attempts[..wanted].count(attempt => attempt is :caught(_, _, _))
+  if caught < wanted {
+    expect outcome.judged.overall < 80 and outcome.judged.overall * wanted <= 100 * caught
+  } else {
+    kept = outcome.keepsake else panic("a whole picture wasn't kept")
+    expect outcome.judged == likeness.judge(develop(kept.streaks), develop(request.target()))
+  }
+}
+
+test "however parts are caught or lost, just the lost ones are named and cost their share" (
+  choice: Choice,
+  attempts: [Attempt; 5],
+) {
+  set_time_limit(120s)
+
+  expect_fair_verdict(choice.request(), attempts)
+}
+
+const on_cue = Attempt.caught(0, false, false)
+
+// Tries each part in turn in this way, with all the others on cue.
+fn try_on_each_part(request: Request, attempt: Attempt) {
+  for part in 0..request.cues.size {
+    var attempts = List.filled(request.cues.size, on_cue)
+    attempts[part] = attempt
+    expect_fair_verdict(request, attempts)
+  }
+}
+
+test "no request can spare any one of its parts" {
+  set_time_limit(120s)
+
+  lost = each(Attempt.skipped, Attempt.tapped, Attempt.far_off(true), Attempt.far_off(false))
+  for act in Act.all { try_on_each_part(act.request(), lost) }
+}
+
+test "no surprise can spare any one of its parts" (seed: Int) {
+  set_time_limit(120s)
+
+  try_on_each_part(surprise.request_for(seed), :skipped)
+}
+
+test "a part isn't lost by a slip of 0.2 seconds, half a stare and a lap's wait, even together" {
+  set_time_limit(120s)
+
+  sloppy = Attempt.caught(each(-200, 200), true, each(false, true))
+  for act in Act.all { try_on_each_part(act.request(), sloppy) }
+  for seed in 0..3 { try_on_each_part(surprise.request_for(seed), sloppy) }
+}
+
 test "a clear kite began with a sixteenth of the eye's width to spare on each side" {
   // At this height, the eye's edge is 315.3 from its middle.
   side = each(-1.0, 1.0)
@@ -91,4 +192,42 @@ test "a clear kite has a tenth of a fresh, full stare, however it came to be wea
   expect is_clear(Streak { ..still_sun, stare: 400, freshness: 100_000 })
   expect not is_clear(Streak { ..still_sun, stare: 400, freshness: 99_999 })
   expect not is_clear(Streak { ..still_sun, x: 270.0, drift: 7.0 })
+}
+
+fn account_of(outcome: Outcome) -> Text {
+  shortfall = outcome.shortfall else return ""
+  "{shortfall.name_kites()} {shortfall.explain_limit()}"
+}
+
+const one_of_two = "Has 1 of 2 parts, so it scores at most 50%."
+
+test "a sent target's stray moon is in its pixels, but isn't outlined or named" {
+  request = sent_in(:boat, [3000, 14_000])
+  expect kites_in(request.target()).contains("yellow moon")
+  expect kites_in(Round(request).outlined()) == "aqua planet, blue waves, red boat, red butterfly"
+  expect play(request, cues_at([3000, 14_000])).judged.overall == 100
+  expect play(request, cues_at([3100, 14_100])).judged.overall == 78
+
+  half = play(request, [cue_at(14_000)])
+  expect half.judged.overall == 50
+  expect account_of(half) == "It's missing the aqua planet and the red butterfly. {one_of_two}"
+}
+
+test "a sent glimpse that caught only slivers isn't a part" {
+  request = sent_in(:whale, [6500, 13_000, 16_500])
+  expect Round(request).doze.glimpses_left == 3
+  whole = play(request, cues_at([13_000, 16_500]))
+  expect whole.judged.overall == 97 and account_of(whole) == ""
+
+  half = play(request, [cue_at(16_500)])
+  expect half.judged.overall == 50
+  expect account_of(half) == "It's missing the yellow star and the white bird. {one_of_two}"
+}
+
+test "a sent moon at 13% of full strength is missed, and one at 8% isn't" {
+  faint = play(sent_in(:boat, [7000, 86_000]), [cue_at(14_000)])
+  expect faint.judged.overall == 50 and account_of(faint) == no_moon + one_of_two
+
+  faded = play(sent_in(:boat, [7000, 104_000]), [cue_at(14_000)])
+  expect faded.judged.overall == 96 and account_of(faded) == ""
 }

@@ -1,5 +1,5 @@
 import ./playbill { Act }
-import ../testing/rounds { cues_at, doze_until, kites_in, paint_freely, play, pressed, wound_at }
+import ../testing/rounds { cues_at, doze_until, kites_in, paint_freely, pressed, wound_at }
 
 test "a free picture has what its glimpses caught, and is untitled" {
   kept = paint_freely(:boat, [3000, 14_000])
@@ -22,12 +22,6 @@ test "a free picture fades until it's finished" {
 test "a blank free picture isn't kept" {
   expect pressed(Round.free(Act.cat.request()), [Cue { at: 9000, stare: 10 }]).free_picture()
     is none
-}
-
-test "a target's own moments are just what was asked for" {
-  for act in Act.all {
-    expect play(act.request(), act.request().cues).advice == "That's just what was asked for."
-  }
 }
 
 test "pressing on cue paints the very streaks of the target" (act: Act) {

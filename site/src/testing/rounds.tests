@@ -68,11 +68,3 @@ pub fn free_picture_of(round: Round) -> Keepsake {
 pub fn kites_in(streaks: [Streak]) -> Text {
   streaks.map(it => "{it.dye.leaves} {it.shape.name}").sorted().join(", ")
 }
-
-// What the gallery should say of a kept picture: its verdict's first sentence, and then its limit.
-pub fn expected_account(request: Request, outcome: Outcome) -> List<Text> {
-  kept = outcome.keepsake else return []
-  (found, wanted) = (request.parts().count(part => part.is_in(kept.streaks)), request.cues.size)
-  cap = "Has {found} of {wanted} parts, so it scores at most {min(100 * found / wanted, 79)}%."
-  if found == wanted { [] } else { ["{outcome.advice.cut('.').0}.", cap] }
-}

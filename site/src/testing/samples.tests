@@ -2,13 +2,13 @@
 import codec
 import ../rules/album { Album, Keepsake }
 import ../rules/dare
-import ../rules/doze { fully_fresh }
+import ../rules/doze { Stare, fully_fresh }
 import ../rules/likeness { Likeness, Percent }
 import ../rules/parade { Streak }
 import ../rules/playbill { Act }
-import ../rules/request { Request }
+import ../rules/request { Cue, Request }
 import ../rules/round { Round }
-import ./rounds { cues_at, free_picture_of, paint_freely, pressed, wound_at }
+import ./rounds { cue_at, cues_at, free_picture_of, paint_freely, pressed, wound_at }
 
 // Its disc has a radius of 27.
 pub const still_sun = Streak {
@@ -93,4 +93,15 @@ pub fn forgeries() -> List<Text> {
 // A friend's request for a full stare at each of these times.
 pub fn sent_in(act: Act, moments_ms: [Int]) -> Request {
   Request { ..act.request(), cues: cues_at(moments_ms), borrows_from: act.name }
+}
+
+pub fn sent_from(round: Round) -> Request { dare.send(free_picture_of(round)) }
+
+pub fn flower_stares(first: Stare, second: Stare) -> List<Cue> {
+  [cue_at(6500, stare: first), cue_at(11_500, stare: second)]
+}
+
+// The flower's two stares, with twelve seconds wound back between them.
+pub fn wound_flower(round: Round) -> Round {
+  pressed(wound_at(pressed(round, [cue_at(6500)]), 12_500, times: 4), [cue_at(11_500)])
 }
