@@ -1,11 +1,11 @@
-import ./dare { Dare }
+import ./dare
 import ./doze { Impression, longest_stare }
 import ./parade { Kite, Parade }
 import ./playbill { Act }
-import ./request { Cue, Request, Winding }
+import ./request { Cue, Request }
 import ./round { Outcome, Round }
 import ./surprise
-import ../testing/generated { Choice, Slip }
+import ../testing/generated { Choice, Sender, Slip }
 import ../testing/parades { twin_in, whale_twin }
 import ../testing/rounds { cue_at, cues_at, kites_in, play, pressed }
 import ../testing/samples { flower_stares, sent_from, sent_in, wound_flower }
@@ -217,26 +217,9 @@ test "timing isn't blamed for what the player lost by waiting a lap, or by windi
   expect verdict_on(flower, cues_at([6400, 29_500])).1.contains("they mix unevenly")
 }
 
-// One of a sender's glimpses, and the wait before it.
-type Sending { wait_ticks: u8, wait_seconds: Wait, stare: Stare, wound_ticks: u8 }
-
-type Wait = Int where 0 <= it <= 12
-
-type Sendings = List<Sending> where 1 <= it.size <= 3
-
-// The request itself, or else a link in its parade. That's none if it couldn't be sent.
-fn request_in(choice: Choice, sendings: Sendings?) -> Request? {
-  lender = choice.request()
-  glimpses = sendings else return lender
-  var cues = List<Cue>(), shut_at = 0
-  for it in glimpses {
-    at = shut_at + 1000 * it.wait_seconds + 10 * Int(it.wait_ticks)
-    wound_ticks = if cues.is_empty() { none } else { Winding.of(Int(it.wound_ticks)) }
-    cues.push(Cue { at, stare: it.stare, wound_ticks })
-    shut_at = at + it.stare - 1
-  }
-
-  dare.open(Dare { parade: lender.name, title: "Untitled", cues }.code())
+// Gives none if the picture can't be sent.
+fn link_from(sender: Sender, lender: Request) -> Request? {
+  dare.send(try sender.paint_in(lender).free_picture()) catch _ { return none }
 }
 
 // `on_time` is a play with each press at its moment, on some lap.
@@ -262,12 +245,14 @@ test "nobody is told about stares if the same play would earn three stars on tim
   longer_by: [NearStare; 5],
   laps: Laps,
   choice: Choice,
-  sendings: Sendings?,
+  sender: Sender,
 ) {
   set_time_limit(120s)
 
   // The flowers are always tried, since they overlap.
-  for request in [Act.flower.request(), request_in(choice, sendings) else choice.request()] {
+  var requests = [Act.flower.request(), choice.request()].list()
+  if link_from(sender, choice.request()) is some(sent) { requests.push(sent) }
+  for request in requests {
     var on_time = copy request.cues
     for i, edit press in on_time {
       press.at += laps * request.parade.lap_ms

@@ -3,7 +3,7 @@ import ./doze { Stare }
 import ./parade { Streak }
 import ./playbill { Act }
 import ./sight
-import ./surprise
+import ../testing/generated { Choice, Sender, Wait }
 import ../testing/rounds { cues_at, paint_freely, play, pressed, wound_at }
 import ../testing/samples {
   code_for, finished_as_night_sail, first_cue_json, flower_stares, forged, forgeries, keepsake_of,
@@ -129,18 +129,7 @@ fn expect_winding_told(request: Request, wound_ticks: Int) {
   })
 }
 
-type Wait = Int where 0 <= it <= 9000
-
-// What a sender does for one glimpse. The lids may fall, and the next press may come at once.
-type Glimpse { ticks_before: Wait, is_at_once: Bool, winds_after: Winds, ticks_held: Int }
-  where 0 <= ticks_held <= 420
-
-// The ticks that pass before each time that they wind back, in the wait for that glimpse.
-type Winds = List<u8> where it.size <= 3
-
-type Glimpses = List<Glimpse> where 1 <= it.size <= 5
-
-// The ticket's rule, worked out afresh from a streak.
+// README.md's rule for a clear kite, worked out afresh from a streak.
 fn looks_clear(kite: Streak) -> Bool {
   is_inside = [-45.0, 0.0, 45.0].all(by => kite.y.abs() < sight.reach_at(kite.x + by))
   var ticks = 0
@@ -152,32 +141,17 @@ fn looks_clear(kite: Streak) -> Bool {
 }
 
 test "whatever is painted is refused by the rules, or arrives exactly and can be matched" (
-  glimpses: Glimpses,
-  act: Act,
-  seed: Int?,
-  ticks_after: Wait,
+  sender: Sender,
+  choice: Choice,
+  wait_after: Wait,
 ) {
   set_time_limit(120s)
 
-  var round = Round.free(if seed is some(it) { surprise.request_for(it) } else { act.request() })
-  for glimpse in glimpses {
-    for _ in 0..(if glimpse.is_at_once { 0 } else { glimpse.ticks_before }) { round.advance(10.0) }
-    for ticks in glimpse.winds_after {
-      for _ in 0..ticks { round.advance(10.0) }
-      round.wind_back()
-    }
-
-    round.press(:key(" "))
-    for _ in 0..glimpse.ticks_held {
-      if round.doze.phase == :open { round.advance(10.0) }
-    }
-
-    round.release(:key(" "))
-  }
-
+  var round = sender.paint_in(choice.request())
   seen = round.afterimage()
-  span_ms = round.doze.impressions[glimpses.size - 1].from - round.doze.impressions[0].from
-  for _ in 0..ticks_after { round.advance(10.0) }
+  starts = round.doze.impressions.map(it => it.from)
+  span_ms = starts[starts.size - 1] - starts[0]
+  wait_after.pass_in(edit round)
   picture = round.free_picture() else return
   if span_ms > 300_000 or not seen.any(looks_clear) {
     expect send(picture) fails _
