@@ -66,7 +66,7 @@ view PaintScreen(name: Text) at "/paint/{name}" in Layout {
 view FreeScreen(name: Text) at "/free/{name}" in Layout {
   if catalog.find_parade(name) is some(request) {
     <title>"Paint freely · {title}"</title>
-    <Play request={request} is_free={true}/>
+    <Play request={request} kind={:free}/>
   } else {
     <Lost/>
   }

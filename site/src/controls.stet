@@ -10,7 +10,7 @@ import ./saved
 pub view Controls(edit round: Round, on.restart, on.demonstrate) {
   <footer class="controls">
     <ColorKey/>
-    if @round.is_demonstration {
+    if @round.kind == :demonstration {
       <p class="watching">"Watch how it's done…"</p>
     } else {
       <div class="eye-buttons">
@@ -23,10 +23,10 @@ pub view Controls(edit round: Round, on.restart, on.demonstrate) {
         <Icon name={icons.check}/>"Finish now"
       </button>
       <div class="toggles">
-        if not @round.is_free {
+        if @round.kind != :free {
           <button on.click={on.demonstrate()}><Icon name={icons.play}/>"Show me"</button>
         }
-        <OutlinesSwitch is_free={@round.is_free}/>
+        <OutlinesSwitch is_free={@round.kind == :free}/>
         <MusicSwitch/>
       </div>
     </div>

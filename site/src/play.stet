@@ -9,7 +9,7 @@ import ./requests { FreeLink, SurpriseButton }
 import ./rules/album { Keepsake }
 import ./rules/playbill { Act }
 import ./rules/request { Request }
-import ./rules/round { Outcome, Round }
+import ./rules/round { Outcome, Round, RoundKind }
 import ./saved
 import ./stage { Stage }
 import ./thumbnail { Thumbnail }
@@ -17,16 +17,9 @@ import ./verdict { Verdict }
 
 type Ending = judged(Outcome) | free(kept: (Int, Keepsake)?)
 
-fn new_round(request: Request, is_free: Bool, is_from_click: Bool) -> Round {
-  if is_free {
-    Round.free(request, is_from_click: is_from_click)
-  } else {
-    Round(request, is_from_click: is_from_click)
-  }
-}
-
-pub view Play(request: Request, is_free: Bool = false) {
-  var round = new_round(request, is_free, is_from_click: router.arrival == :pushed)
+// The screen opens on a round of this kind, and starts over with another.
+pub view Play(request: Request, kind: RoundKind = :attempt) {
+  var round = Round(request, kind: kind, is_from_click: router.arrival == :pushed)
   var ending: Ending? = none
   var restarts = 0
 
@@ -36,7 +29,7 @@ pub view Play(request: Request, is_free: Bool = false) {
     @restarts += 1
   }
 
-  fn start_over() { begin(new_round(request, is_free, is_from_click: true)) }
+  fn start_over() { begin(Round(request, kind: kind, is_from_click: true)) }
 
   task show_the_eye {
     restart on @restarts
@@ -64,7 +57,7 @@ pub view Play(request: Request, is_free: Bool = false) {
   task finish {
     run while @round.doze.phase == :awake
 
-    if @round.is_free {
+    if @round.kind == :free {
       @ending = if @round.free_picture() is some(picture) {
         :free((saved.keep(picture), picture))
       } else {
@@ -115,7 +108,7 @@ pub view Play(request: Request, is_free: Bool = false) {
 
   <main class="play" tabindex="-1" on.mount={listen_for_keys()}>
     <header class="wish">
-      if is_free {
+      if @round.kind == :free {
         <ParadePicker name={request.name}/>
         <hgroup>
           <h1>"A picture of your own"</h1>
@@ -127,7 +120,7 @@ pub view Play(request: Request, is_free: Bool = false) {
       }
       <div class="aside">
         <Glimpses doze={@round.doze}/>
-        if not is_free { <FreeLink parade_name={request.parade_name()}/> }
+        if @round.kind != :free { <FreeLink parade_name={request.parade_name()}/> }
       </div>
     </header>
     <HoldArea round={edit @round}><Stage round={@round}/></HoldArea>
@@ -137,7 +130,7 @@ pub view Play(request: Request, is_free: Bool = false) {
       none => <Controls
         round={edit @round}
         on.restart={start_over()}
-        on.demonstrate={begin(Round(request, is_demonstration: true))}
+        on.demonstrate={begin(Round(request, kind: :demonstration))}
       />
     }
   </main>
@@ -149,7 +142,7 @@ view Finished(round: Round, outcome: Outcome, on.retry) {
     <div class="tools">
       <button on.click={on.retry()}>
         <Icon name={icons.rotate_ccw}/>
-        if round.is_demonstration { "Your turn" } else { "Try again" }
+        if round.kind == :demonstration { "Your turn" } else { "Try again" }
       </button>
       if round.request.borrows_from is some(parade_name) {
         <a class="button primary" href="/free/{parade_name}">"Paint one back"</a>
@@ -159,7 +152,7 @@ view Finished(round: Round, outcome: Outcome, on.retry) {
         <SurpriseButton/>
       }
       <p>
-        if round.is_demonstration {
+        if round.kind == :demonstration {
           "That was only a demonstration."
         } else {
           <KeptNote is_blank={outcome.keepsake is none}/>

@@ -343,14 +343,14 @@ test "a stare of nine tenths of another counts as equal to it, and a shorter one
 }
 
 test "a friend isn't told to stare equally at a target that took unequal stares" {
-  request = sent_from(pressed(Round.free(Act.flower.request()), flower_stares(30, 80)))
+  request = sent_from(pressed(Round(Act.flower.request(), kind: :free), flower_stares(30, 80)))
   expect verdict_on(request, flower_stares(80, 80)) == (14, watch_show_me)
   expect verdict_on(request, flower_stares(30, 30)) == (25, watch_show_me)
   expect verdict_on(request, flower_stares(30, 80)).0 == 100
 }
 
 test "a friend who stared equally isn't told to, if the sender wound back" {
-  request = sent_from(wound_flower(Round.free(Act.flower.request())))
+  request = sent_from(wound_flower(Round(Act.flower.request(), kind: :free)))
   expect verdict_on(request, flower_stares(80, 80)) == (64, watch_show_me)
   expect wound_flower(Round(request)).outcome().judged.overall == 100
 }

@@ -39,7 +39,7 @@ test "a link's target has faded for as long as its sender wound back" {
 }
 
 test "winding back before the first glimpse, or after the last, leaves the link as it was" {
-  early = wound_at(Round.free(Act.boat.request()), 5000, times: 4)
+  early = wound_at(Round(Act.boat.request(), kind: :free), 5000, times: 4)
   late = pressed(early, cues_at([3000, 14_000]))
   expect code_for(finished_as_night_sail(wound_at(late, 20_000))) == night_sail_code
 }
@@ -54,7 +54,8 @@ test "a picture is sent exactly, however long it was wound back for" {
 
 test "a picture of slivers, or of taps, can't be sent" {
   expect send(paint_freely(:whale, [6500])) fails :nothing_clear
-  tapped = pressed(Round.free(Act.boat.request()), [Cue { at: 14_000, stare: 7 }]).free_picture()
+  tapped =
+    pressed(Round(Act.boat.request(), kind: :free), [Cue { at: 14_000, stare: 7 }]).free_picture()
   expect send(tapped else panic("the picture is blank")) fails :nothing_clear
 }
 
@@ -105,7 +106,7 @@ const friends_hint = "A friend painted this, and dares you to match it. "
   + "Open your eyes as the kites' shadows fill their outlines."
 
 test "a link's hint tells of winding back only if there was some" {
-  free = Round.free(Act.flower.request())
+  free = Round(Act.flower.request(), kind: :free)
   expect sent_from(pressed(free, flower_stares(30, 80))).hint == friends_hint
   expect sent_from(wound_flower(free)).hint
     == "{friends_hint} They wound back 12 seconds in all, and Show me shows when."
@@ -164,7 +165,7 @@ test "whatever is painted is refused by the rules, or arrives exactly and can be
   expect_winding_told(request, round.doze.impressions[1..].sum(it => it.wound_ticks))
   expect play(request, request.cues).judged.overall == 100
 
-  var shown = Round(request, is_demonstration: true)
+  var shown = Round(request, kind: :demonstration)
   while shown.doze.phase != :awake { shown.advance(16.7) }
   expect shown.afterimage() == seen
 }

@@ -25,14 +25,19 @@ const double_click_ms = 500
 // What's holding the button down.
 pub type Holder = key(Text) | pointer(Int)
 
+pub type RoundKind =
+  // The player tries to paint the request's target.
+  | attempt
+  // The request's cues work the eyes, and the player can't.
+  | demonstration
+  // The player only borrows the request's parade, and has no target.
+  | free
+
 pub type Round {
   pub readonly request: Request,
   pub readonly target: List<Streak>,
   pub readonly doze: Doze,
-  // In a demonstration, the request's cues work the eyes and the player can't.
-  pub readonly is_demonstration: Bool,
-  // A free round only borrows the request's parade, and has no target.
-  pub readonly is_free: Bool = false,
+  pub readonly kind: RoundKind,
   // A click or a tap may have opened this round, so it may turn out to be a double one.
   is_from_click: Bool = false,
   parts: List<Part>,
@@ -41,10 +46,9 @@ pub type Round {
   spare_ms: F64 = 0.0,
 }
   claim identical(@parts.flat_map(part => part.streaks), @request.wanted_from(@target))
-  claim @doze.allowance == if @is_free { free_glimpses } else { @request.cues.size }
-  claim not (@is_free and @is_demonstration)
+  claim @doze.allowance == if @kind == :free { free_glimpses } else { @request.cues.size }
   // A player's eyes are open only while something holds them, so letting go always shuts them.
-  claim if @is_demonstration {
+  claim if @kind == :demonstration {
     @holder is none
   } else {
     @doze.phase != :open or @holder is not none
@@ -52,57 +56,47 @@ pub type Round {
   claim 0.0 <= @spare_ms < F64(tick_ms)
   // The page can only change a round by these methods, so nothing that it does breaks these rules.
   claim every method {
-    @is_demonstration or spends_one_for_each_opening(old @doze, @doze)
+    @kind == :demonstration or spends_one_for_each_opening(old @doze, @doze)
   }
   claim every method {
-    @is_demonstration or adds_nothing_in_the_dark(old @doze, @doze)
+    @kind == :demonstration or adds_nothing_in_the_dark(old @doze, @doze)
   }
   claim every method except [wind_back] {
-    @is_demonstration
+    @kind == :demonstration
       or (@doze.clock >= old @doze.clock and @doze.wound_ticks <= old @doze.wound_ticks)
   }
   claim every method { old @doze.phase != :awake or identical(@doze, old @doze) }
   claim every method {
     identical((@request, @target, @parts), old (@request, @target, @parts))
-      and (@is_demonstration, @is_free, @is_from_click)
-        == old (@is_demonstration, @is_free, @is_from_click)
+      and (@kind, @is_from_click) == old (@kind, @is_from_click)
   }
 
 pub fn Round.new(
   request: Request,
-  is_demonstration: Bool = false,
+  kind: RoundKind = :attempt,
   is_from_click: Bool = false,
 ) -> Round {
-  claim identical(result.request, request) and result.is_demonstration == is_demonstration
-  claim result.doze.phase == :shut and result.doze.impressions.is_empty()
-  claim result.doze.clock == 0 and result.holder is none and not result.is_free
-  claim identical(result.target, request.target()) and identical(result.parts, request.parts())
-  claim result.is_from_click == is_from_click and result.doze.wound_ticks == 0
+  claim identical(result.request, request)
+  claim result.kind == kind and result.is_from_click == is_from_click
+  claim result.doze.phase == :shut and result.doze.impressions.is_empty() and result.holder is none
+  claim result.doze.clock == 0 and result.doze.wound_ticks == 0
+  claim if kind == :free {
+    result.target.is_empty() and result.doze.glimpses_left == 5
+  } else {
+    identical(result.target, request.target()) and identical(result.parts, request.parts())
+  }
+
+  if kind == :free {
+    return Round { request, target: [], parts: [], doze: Doze(free_glimpses), kind, is_from_click }
+  }
 
   (target, parts) = (request.target(), request.parts())
-  Round { request, target, parts, doze: request.new_doze(), is_demonstration, is_from_click }
-}
-
-pub fn Round.free(request: Request, is_from_click: Bool = false) -> Round {
-  claim identical(result.request, request) and result.is_free and result.target.is_empty()
-  claim result.doze.phase == :shut and result.doze.glimpses_left == 5 and result.doze.clock == 0
-  claim result.is_from_click == is_from_click and result.doze.wound_ticks == 0
-
-  doze = Doze(free_glimpses)
-  Round {
-    request,
-    target: [],
-    parts: [],
-    doze,
-    is_demonstration: false,
-    is_free: true,
-    is_from_click,
-  }
+  Round { request, target, parts, doze: request.new_doze(), kind, is_from_click }
 }
 
 pub fn Round.press(edit self, holder: Holder) {
   // A second finger or a repeating key never costs a glimpse.
-  claim if old @holder is not none or @is_demonstration { identical(self, old self) }
+  claim if old @holder is not none or @kind == :demonstration { identical(self, old self) }
 
   // Nor does a pointer in the first half second after a click, unless play has begun some other
   // way.
@@ -115,7 +109,7 @@ pub fn Round.press(edit self, holder: Holder) {
 
   // Any other press opens shut eyes, on that very moment of the parade.
   claim if old @holder is none
-      and not @is_demonstration
+      and @kind != :demonstration
       and not is_too_soon
       and old @doze.phase == :shut {
     @doze.phase == :open
@@ -125,7 +119,7 @@ pub fn Round.press(edit self, holder: Holder) {
           + [Impression { from: old @doze.clock, wound_ticks: old @doze.wound_ticks }]
   }
 
-  if @holder is not none or @is_demonstration or @is_second_click(holder) { return }
+  if @holder is not none or @kind == :demonstration or @is_second_click(holder) { return }
   @holder = holder
   @doze.open_eyes()
 }
@@ -142,7 +136,7 @@ pub fn Round.release(edit self, holder: Holder) {
 }
 
 pub fn Round.release_all(edit self) {
-  claim if @is_demonstration { identical(self, old self) } else { has_let_go(old self, self) }
+  claim if @kind == :demonstration { identical(self, old self) } else { has_let_go(old self, self) }
 
   if @holder.take() is not none { @doze.shut_eyes() }
 }
@@ -163,7 +157,7 @@ pub fn Round.wake(edit self) {
 }
 
 pub fn Round.wind_back(edit self) {
-  claim if old @doze.phase == :shut and not @is_demonstration {
+  claim if old @doze.phase == :shut and @kind != :demonstration {
     has_wound_back(old @doze, @doze)
   } else {
     identical(self, old self)
@@ -175,14 +169,14 @@ pub fn Round.wind_back(edit self) {
   claim @doze.phase == old @doze.phase and @holder == old @holder
   claim @doze.impressions == old @doze.impressions
 
-  if not @is_demonstration { @doze.wind_back() }
+  if @kind != :demonstration { @doze.wind_back() }
 }
 
 pub fn Round.advance(edit self, elapsed_ms: F64) {
   require not elapsed_ms.is_nan()
 
   // However long a player waits, it costs no glimpse.
-  claim @is_demonstration or @doze.glimpses_left == old @doze.glimpses_left
+  claim @kind == :demonstration or @doze.glimpses_left == old @doze.glimpses_left
 
   // A demonstration can blink within one frame, but it too gains nothing without a glimpse.
   claim if old @doze.phase != :open and @doze.glimpses_left == old @doze.glimpses_left {
@@ -190,17 +184,17 @@ pub fn Round.advance(edit self, elapsed_ms: F64) {
   }
 
   // Behind shut eyes the parade goes on, and every impression fades.
-  claim if not @is_demonstration and old @doze.phase == :shut and elapsed_ms >= F64(tick_ms) {
+  claim if @kind != :demonstration and old @doze.phase == :shut and elapsed_ms >= F64(tick_ms) {
     has_dozed(old @doze, @doze)
   }
 
   // Held eyes stay open, and the stare grows, until it's as long as a stare can be.
-  claim if not @is_demonstration and old @doze.phase == :open and elapsed_ms >= F64(tick_ms) {
+  claim if @kind != :demonstration and old @doze.phase == :open and elapsed_ms >= F64(tick_ms) {
     has_stared(old @doze, @doze)
   }
 
   // A frame that lasts one tick is one tick of the doze.
-  claim if not @is_demonstration and old @spare_ms == 0.0 and elapsed_ms == F64(tick_ms) {
+  claim if @kind != :demonstration and old @spare_ms == 0.0 and elapsed_ms == F64(tick_ms) {
     @spare_ms == 0.0 and identical(@doze, ticked(old @doze))
   }
 
@@ -209,7 +203,7 @@ pub fn Round.advance(edit self, elapsed_ms: F64) {
   while @spare_ms >= F64(tick_ms) {
     invariant has_ticked or identical(@doze, old @doze)
     invariant has_ticked or elapsed_ms < F64(tick_ms) or @spare_ms >= F64(tick_ms)
-    invariant if has_ticked and not @is_demonstration {
+    invariant if has_ticked and @kind != :demonstration {
       match old @doze.phase {
         :shut => has_dozed(old @doze, @doze)
         :open => has_stared(old @doze, @doze)
@@ -217,7 +211,7 @@ pub fn Round.advance(edit self, elapsed_ms: F64) {
       }
     }
 
-    invariant if not @is_demonstration and old @spare_ms == 0.0 and elapsed_ms == F64(tick_ms) {
+    invariant if @kind != :demonstration and old @spare_ms == 0.0 and elapsed_ms == F64(tick_ms) {
       if has_ticked {
         @spare_ms == 0.0 and identical(@doze, ticked(old @doze))
       } else {
@@ -233,13 +227,13 @@ pub fn Round.advance(edit self, elapsed_ms: F64) {
     invariant @doze.allowance == old @doze.allowance
       and @doze.glimpses_left <= old @doze.glimpses_left
     invariant old @doze.phase != :awake or identical(@doze, old @doze)
-    invariant @is_demonstration or @doze.glimpses_left == old @doze.glimpses_left
-    invariant @is_demonstration
+    invariant @kind == :demonstration or @doze.glimpses_left == old @doze.glimpses_left
+    invariant @kind == :demonstration
       or (@doze.clock >= old @doze.clock and @doze.wound_ticks == old @doze.wound_ticks)
 
     spec has_ticked = true
     @spare_ms -= F64(tick_ms)
-    if @is_demonstration {
+    if @kind == :demonstration {
       while @request.prompt(edit @doze) {
         invariant @doze.allowance == old @doze.allowance
           and @doze.glimpses_left <= old @doze.glimpses_left
@@ -283,7 +277,7 @@ pub fn Round.smooth_clock(self) -> Int {
 
 // The kites to outline on the eyelid. With no target, that's whatever is passing behind it.
 pub fn Round.outlined(self) -> List<Streak> {
-  if @is_free {
+  if @kind == :free {
     return @request.parade.glimpse(Impression { from: @smooth_clock() })
   }
 
@@ -317,7 +311,7 @@ pub fn Round.stare_percent(self) -> Int {
 
 // What a free round leaves for the gallery.
 pub fn Round.free_picture(self) -> Keepsake? {
-  require @is_free
+  require @kind == :free
 
   claim (result is none) == develop(@afterimage()).is_blank()
   claim if result is some(kept) {
@@ -337,7 +331,7 @@ pub fn Round.free_picture(self) -> Keepsake? {
 pub data Outcome { judged: Likeness, shortfall: Shortfall?, advice: Text, keepsake: Keepsake? }
 
 pub fn Round.outcome(self) -> Outcome {
-  require not @is_free
+  require @kind != :free
 
   spec found = @parts.count(part => part.is_in(@afterimage()))
   spec by_pixels = likeness.judge(develop(@afterimage()), develop(@target))
@@ -379,7 +373,7 @@ pub fn Round.outcome(self) -> Outcome {
 
   // Each of a player's pictures is kept unless it's blank, just as they saw it and as it was
   // judged.
-  claim (result.keepsake is none) == (@is_demonstration or develop(@afterimage()).is_blank())
+  claim (result.keepsake is none) == (@kind == :demonstration or develop(@afterimage()).is_blank())
   claim if result.keepsake is some(kept) {
     identical(kept.streaks, @request.parade.streaks(@doze.impressions))
       and kept.judged == result.judged
@@ -439,7 +433,7 @@ pub fn Round.outcome(self) -> Outcome {
   judged = likeness.judge(painted, asked_for).capped(shortfall?.limit else 100)
   tip = @tip(judged, painted, asked_for).in_full()
   advice = if shortfall is some(it) { "{it.name_kites()} {tip}" } else { tip }
-  if @is_demonstration or painted.is_blank() {
+  if @kind == :demonstration or painted.is_blank() {
     return Outcome { judged, shortfall, advice, keepsake: none }
   }
 
@@ -475,8 +469,7 @@ pub fn paint_on_cue(request: Request) -> List<Streak> {
   while round.doze.phase != :awake {
     invariant identical(round.doze, Request.rehearsal.given(request).after(steps).doze)
     invariant identical(round.request, request)
-      and not round.is_demonstration
-      and not round.is_free
+      and round.kind == :attempt
       and not round.is_from_click
       and round.spare_ms == 0.0
     invariant if round.doze.phase == :open {

@@ -9,7 +9,7 @@ test "a free picture has what its glimpses caught, and is untitled" {
 
 test "a free picture is finished by its fifth glimpse, whatever its parade's request took" {
   request = Act.all[each(0..Act.all.size)].request()
-  four = pressed(Round.free(request), cues_at([1000, 2000, 3000, 4000]))
+  four = pressed(Round(request, kind: :free), cues_at([1000, 2000, 3000, 4000]))
   expect four.doze.phase == :shut and pressed(four, cues_at([5000])).doze.phase == :awake
 }
 
@@ -20,7 +20,8 @@ test "a free picture fades until it's finished" {
 }
 
 test "a blank free picture isn't kept" {
-  expect pressed(Round.free(Act.cat.request()), [Cue { at: 9000, stare: 10 }]).free_picture()
+  expect pressed(Round(Act.cat.request(), kind: :free), [Cue { at: 9000, stare: 10 }])
+      .free_picture()
     is none
 }
 
@@ -32,7 +33,7 @@ test "a demonstration paints the very streaks of the target, however unevenly fr
   act: Act,
   frames_ms: [u8; 3],
 ) {
-  var round = Round(act.request(), is_demonstration: true)
+  var round = Round(act.request(), kind: :demonstration)
   while round.doze.phase != :awake {
     for ms in frames_ms { round.advance(F64(ms) + 0.7) }
   }
@@ -138,13 +139,13 @@ test "a target that took winding back is painted by the player's controls, and b
   request = Request { ..seen.request, cues }
   expect request.target() == seen.afterimage() and paint_on_cue(request) == seen.afterimage()
 
-  var shown = Round(request, is_demonstration: true)
+  var shown = Round(request, kind: :demonstration)
   while shown.doze.phase != :awake { shown.advance(16.7) }
   expect shown.afterimage() == seen.afterimage()
 }
 
 test "winding back does nothing to a stare, a demonstration or a finished picture" {
-  var round = Round(Act.boat.request(), is_demonstration: each(false, true))
+  var round = Round(Act.boat.request(), kind: each(RoundKind.attempt, RoundKind.demonstration))
   doze_until(edit round, 5000)
   round.press(:key(" "))
   round.advance(200.0)

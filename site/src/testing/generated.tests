@@ -44,7 +44,7 @@ pub type Sender { glimpses: List<SendersGlimpse> } where 1 <= glimpses.size <= 5
 
 // The round as their last glimpse leaves it.
 pub fn Sender.paint_in(self, lender: Request) -> Round {
-  var round = Round.free(lender)
+  var round = Round(lender, kind: :free)
   for glimpse in @glimpses {
     for wait in glimpse.winds_after {
       wait.pass_in(edit round)

@@ -55,7 +55,7 @@ pub fn wound_at(take round: Round, at: Int, times: Int = 1) -> Round {
 }
 
 pub fn paint_freely(act: Act, moments_ms: [Int], then_wait_ms: Int = 0) -> Keepsake {
-  var round = pressed(Round.free(act.request()), cues_at(moments_ms))
+  var round = pressed(Round(act.request(), kind: :free), cues_at(moments_ms))
   for _ in 0..then_wait_ms / tick_ms { round.advance(F64(tick_ms)) }
   round.wake()
   free_picture_of(round)

@@ -57,7 +57,7 @@ pub const night_sail_code = "eyJwYXJhZGUiOiJib2F0IiwidGl0bGUiOiJOaWdodCBzYWlsIiw
 
 // The night sail, with the parade wound back this many times from 10 s, between its two stares.
 pub fn wound_night_sail(times: Int) -> Keepsake {
-  begun = pressed(Round.free(Act.boat.request()), cues_at([3000]))
+  begun = pressed(Round(Act.boat.request(), kind: :free), cues_at([3000]))
   finished_as_night_sail(pressed(wound_at(begun, 10_000, times: times), cues_at([14_000])))
 }
 

@@ -77,7 +77,7 @@ proof fn whole_laps_change_nothing(time: Int, laps: Int, lap_ms: Int) {
 // `paint_on_cue` uses nothing but the player's own controls.
 pub proof fn any_link_can_be_matched(code: Str, round: Round) {
   require identical(open(code), some(round.request))
-  require not round.is_free and identical(round.target, round.request.target())
+  require round.kind != :free and identical(round.target, round.request.target())
   require identical(round.afterimage(), paint_on_cue(round.request))
   claim if round.outcome() returns outcome { outcome.judged.overall == 100 }
 }
