@@ -1,8 +1,7 @@
 import ./dare
-import ./doze { Impression, longest_stare }
+import ./doze { longest_stare }
 import ./parade { Kite, Parade }
 import ./playbill { Act }
-import ./request { Cue, Request }
 import ./round { Outcome, Round }
 import ./surprise
 import ../testing/generated { Choice, Sender, Slip }
@@ -81,21 +80,26 @@ test "a twin that drifts into the eye during a stare is explained too" {
 
 fn expect_twin_explained(request: Request, twin: Kite, stare: Stare) {
   (parade, target, parts) = (request.parade, request.target(), request.parts())
+  target_pixels = develop(target)
   unalike = Likeness { overall: 0, position: 0, color: 0, strength: 0 }
   whole = parade.streak_of(twin, Impression { from: twin.due, stare: 80 })
     else panic("a twin isn't in view when it's due")
   third = develop([whole]).light() / 3
   for slip_ms in -3000..=3000 by 150 {
     caught = parade.streak_of(twin, Impression { from: twin.due + slip_ms, stare }) else continue
-    light = develop([caught]).light()
-    is_told = advise(
-      unalike,
-      [caught],
-      target,
+    (picture, pixels) = ([caught], develop([caught]))
+    evidence = Evidence {
+      request,
       parts,
-      light_percent: 100,
-      needs_equal_stares: false,
-    ) == :check_the_key
+      target,
+      target_pixels,
+      seen: [],
+      picture,
+      pixels,
+      judged: unalike,
+    }
+
+    (light, is_told) = (pixels.light(), advise(evidence) == :check_the_key)
     if light >= third { expect is_told }
     if light == 0 { expect not is_told }
   }
@@ -274,6 +278,31 @@ test "a slip of up to 0.2 seconds is never blamed on right stares, wherever they
       expect_stares_spared(request, request.cues, [first, second])
     }
   }
+}
+
+// The boat's lap is 18 seconds.
+fn moved(moments_ms: [Int], presses_ms: [Int]) -> List<Int>? {
+  request = Request { ..Act.boat.request(), cues: cues_at(moments_ms) }
+  put_on_time(presses_ms.map(from => Impression { from }), request)?.map(cue => cue.at)
+}
+
+test "each press is moved to its moment, on its own lap and in its own order" {
+  expect moved([6500, 14_000], [6300, 14_209]) == [6500, 14_000]
+  expect moved([6500, 14_000], [14_100, 24_409]) == [14_000, 24_500]
+  expect moved([6500, 6579], [6600, 6679]) == [6500, 6579]
+}
+
+test "a moment that's over 0.2 seconds from every press, or has none of its own, isn't met" {
+  expect moved([6500, 14_000], [6290, 14_009]) is none
+  expect moved([6500, 14_000], [6500, 14_219]) is none
+  expect moved([6500, 14_000], [6500, 24_509]) is none
+  expect moved([14_000, 32_009], [14_100]) is none
+  expect moved([6500], []) is none
+}
+
+test "the replay begins in the first lap" {
+  expect moved([6500, 14_000], [3_606_400, 3_614_009]) == [6500, 14_000]
+  expect moved([17_950, 24_509], [50, 6609]) == [17_950, 24_509]
 }
 
 // When strength is blamed.

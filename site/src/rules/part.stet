@@ -1,6 +1,6 @@
 // A part is what one of a target's glimpses catches. A small or faded one has so little light that
 // the pixels hardly notice its loss, so a picture is also searched for each part's kites.
-import ./doze { full_stare, fully_fresh, staring_tick_ms }
+import ./doze { full_stare, fully_fresh }
 import ./parade { Streak }
 import ./sight
 
@@ -9,9 +9,6 @@ const farthest = F64(2 * sight.half_width / 8)
 
 // A kite can't be made out if it has less than this much of its strength in the target.
 const faintest_percent = 20
-
-// Presses that are this near their moments earn three stars, if their stares are right.
-const on_time_ms = 40
 
 // A clear kite has a sixteenth of the eye's width to spare on each side of its middle.
 const clear_margin = F64(2 * sight.half_width / 16)
@@ -131,34 +128,8 @@ spec fn has_copy_of(wanted: Streak, picture: [Streak]) -> Bool {
   any caught in picture { identical(caught, wanted) and caught == wanted }
 }
 
-// Whether each of its kites was caught near its place and well inside the eye, however faintly.
-pub fn Part.is_placed_in(self, picture: [Streak]) -> Bool {
-  @streaks.all(wanted => catches_of(wanted, picture).any(is_well_in_sight))
-}
-
-// The eye's edge cost it none of its strength.
-fn is_well_in_sight(streak: Streak) -> Bool {
-  ticks_in_sight(streak) >= min(streak.stare, full_stare)
-}
-
-// Whether each of its kites was at its place as the eyes opened.
-pub fn Part.is_on_time_in(self, picture: [Streak]) -> Bool {
-  @streaks.all(wanted => {
-    leeway = wanted.drift.abs() * F64(on_time_ms / staring_tick_ms)
-    catches_of(wanted, picture).any(caught => (caught.x - wanted.x).abs() <= leeway)
-  })
-}
-
-// Whether each of its kites is within a tenth of its strength in the target, where a sender's
-// stares may have added up too.
-pub fn Part.is_as_strong_in(self, picture: [Streak], target: [Streak]) -> Bool {
-  @streaks.all(wanted => {
-    asked_for = catches_of(wanted, target).sum(strength)
-    10 * (catches_of(wanted, picture).sum(strength) - asked_for).abs() <= asked_for
-  })
-}
-
-fn catches_of(wanted: Streak, picture: [Streak]) -> List<Streak> {
+// The picture's streaks of this very kite that came near its place.
+pub fn catches_of(wanted: Streak, picture: [Streak]) -> List<Streak> {
   claim identical(result, picture.filter(caught => is_catch_of(wanted, caught)))
   claim if has_copy_of(wanted, picture) { has_copy_of(wanted, result) }
   claim if has_copy_of(wanted, picture) { result.sum(strength) >= strength(wanted) }
@@ -181,7 +152,7 @@ fn gap(a: Streak, b: Streak) -> F64 {
 
 fn last_x(streak: Streak) -> F64 { streak.x + streak.drift * F64(streak.stare - 1) }
 
-fn strength(streak: Streak) -> Int {
+pub fn strength(streak: Streak) -> Int {
   claim result == exposure(streak)
 
   min(ticks_in_sight(streak), full_stare) * streak.freshness
@@ -189,7 +160,7 @@ fn strength(streak: Streak) -> Int {
 
 // A kite that's near its place can still be outside the eye, where it leaves no light. So a stare
 // counts only while the kite's middle is inside.
-fn ticks_in_sight(streak: Streak) -> Int {
+pub fn ticks_in_sight(streak: Streak) -> Int {
   path = List.filled_by(streak.stare, tick => streak.x + streak.drift * F64(tick))
   path.count(x => streak.y.abs() < sight.reach_at(x))
 }

@@ -1,6 +1,6 @@
 // One try at a request, or at a free picture in its parade. It turns presses and frames, which can
 // come in any order, into a doze.
-import ./advice { Tip, advise, are_equal, are_equal_by_the_rule }
+import ./advice { Evidence, advise }
 import ./album { Keepsake }
 import ./doze {
   Doze, Impression, adds_nothing, adds_nothing_in_the_dark, full_stare, has_wound_back,
@@ -10,9 +10,8 @@ import ./lack { Shortfall, are_the_lacks, find_lacks }
 import ./likeness { Likeness, stars }
 import ./parade { Streak }
 import ./part { Part, can_be_made_out, shows_if_wanted }
-import ./picture { Picture, develop }
+import ./picture { develop }
 import ./request { Cue, Request }
-import ./timing { is_only_off_time }
 
 pub const free_glimpses = 5
 
@@ -431,7 +430,17 @@ pub fn Round.outcome(self) -> Outcome {
   }
 
   judged = likeness.judge(painted, asked_for).capped(shortfall?.limit else 100)
-  tip = @tip(judged, painted, asked_for).in_full()
+  tip = advise(Evidence {
+    request: @request,
+    parts: @parts,
+    target: @target,
+    target_pixels: asked_for,
+    seen: @doze.impressions,
+    picture: streaks,
+    pixels: painted,
+    judged,
+  }).words
+
   advice = if shortfall is some(it) { "{it.name_kites()} {tip}" } else { tip }
   if @kind == :demonstration or painted.is_blank() {
     return Outcome { judged, shortfall, advice, keepsake: none }
@@ -439,24 +448,6 @@ pub fn Round.outcome(self) -> Outcome {
 
   keepsake = Keepsake { request: @request.name, wish: @request.wish, judged, streaks, shortfall }
   Outcome { judged, shortfall, advice, keepsake }
-}
-
-fn Round.tip(self, judged: Likeness, painted: Picture, asked_for: Picture) -> Tip {
-  // Nobody is told to stare equally who did, or whose target took unequal stares.
-  claim if result == :stare_equally {
-    are_equal_by_the_rule(@request.cues.map(cue => cue.stare))
-      and not are_equal_by_the_rule(@doze.impressions.map(it => it.stare))
-  }
-
-  light_percent = painted.light() * 100 / asked_for.light()
-  needs_equal_stares = are_equal(@request.cues.map(cue => cue.stare))
-    and not are_equal(@doze.impressions.map(it => it.stare))
-  tip = advise(judged, @afterimage(), @target, @parts, light_percent, needs_equal_stares)
-  if tip.is_about_stares() and is_only_off_time(@doze.impressions, @request, @parts, asked_for) {
-    return :mind_the_outlines
-  }
-
-  tip
 }
 
 // The page never calls this. It's here to prove that any target can be painted exactly, with
