@@ -9,15 +9,15 @@ import ./play { Play }
 import ./requests { Requests }
 import ./rules/catalog
 import ./rules/dare
-import ./rules/round { Round }
+import ./rules/outcome { free_picture, outcome_of }
 import ./saved
 
 const title = "Painting With Your Eyelids"
 
 // The gallery only gets pictures that a round made.
 claim before saved.keep(kept) {
-  any Round.outcome(_) returned outcome { identical(outcome.keepsake, some(kept)) }
-    or any Round.free_picture(_) returned picture { identical(picture, some(kept)) }
+  any outcome_of(_) returned outcome { identical(outcome.keepsake, some(kept)) }
+    or any free_picture(_) returned picture { identical(picture, some(kept)) }
 }
 
 view Layout(children: view()) {

@@ -7,9 +7,10 @@ import ./free { FreeFinished, ParadePicker }
 import ./music
 import ./requests { FreeLink, SurpriseButton }
 import ./rules/album { Keepsake }
+import ./rules/outcome { Outcome, free_picture, outcome_of }
 import ./rules/playbill { Act }
 import ./rules/request { Request }
-import ./rules/round { Outcome, Round, RoundKind }
+import ./rules/round { Round, RoundKind }
 import ./saved
 import ./stage { Stage }
 import ./thumbnail { Thumbnail }
@@ -58,13 +59,13 @@ pub view Play(request: Request, kind: RoundKind = :attempt) {
     run while @round.doze.phase == :awake
 
     if @round.kind == :free {
-      @ending = if @round.free_picture() is some(picture) {
+      @ending = if free_picture(@round) is some(picture) {
         :free((saved.keep(picture), picture))
       } else {
         :free(none)
       }
     } else {
-      outcome = @round.outcome()
+      outcome = outcome_of(@round)
       if outcome.keepsake is some(keepsake) { saved.keep(keepsake) }
       @ending = :judged(outcome)
     }

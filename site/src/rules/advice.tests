@@ -1,8 +1,9 @@
 import ./dare
 import ./doze { longest_stare }
+import ./outcome { Outcome, free_picture, outcome_of }
 import ./parade { Kite, Parade }
 import ./playbill { Act }
-import ./round { Outcome, Round }
+import ./round { Round }
 import ./surprise
 import ../testing/generated { Choice, Sender, Slip }
 import ../testing/parades { twin_in, whale_twin }
@@ -223,7 +224,7 @@ test "timing isn't blamed for what the player lost by waiting a lap, or by windi
 
 // Gives none if the picture can't be sent.
 fn link_from(sender: Sender, lender: Request) -> Request? {
-  dare.send(try sender.paint_in(lender).free_picture()) catch _ { return none }
+  dare.send(try free_picture(sender.paint_in(lender))) catch _ { return none }
 }
 
 // `on_time` is a play with each press at its moment, on some lap.
@@ -238,7 +239,7 @@ fn expect_stares_spared(request: Request, on_time: [Cue], slips_ms: [Slip]) {
   }
 
   if stars(play(request, on_time).judged.overall) == 3 {
-    expect not round.outcome().advice.lower_ascii().contains("stare")
+    expect not outcome_of(round).advice.lower_ascii().contains("stare")
   }
 }
 
@@ -381,5 +382,5 @@ test "a friend isn't told to stare equally at a target that took unequal stares"
 test "a friend who stared equally isn't told to, if the sender wound back" {
   request = sent_from(wound_flower(Round(Act.flower.request(), kind: :free)))
   expect verdict_on(request, flower_stares(80, 80)) == (64, watch_show_me)
-  expect wound_flower(Round(request)).outcome().judged.overall == 100
+  expect outcome_of(wound_flower(Round(request))).judged.overall == 100
 }

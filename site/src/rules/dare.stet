@@ -5,6 +5,7 @@ import json { Json }
 import ./album { Keepsake }
 import ./catalog
 import ./doze { Impression, are_as_left, are_sooner, staring_tick_ms, tick_ms, ticks_to_vanish }
+import ./outcome { outcome_of }
 import ./parade { Parade }
 import ./part { is_clear_by_the_rule }
 import ./picture { develop }

@@ -1,5 +1,6 @@
 import ./album { Album }
 import ./doze { Stare }
+import ./outcome { free_picture }
 import ./parade { Streak }
 import ./playbill { Act }
 import ./sight
@@ -55,7 +56,7 @@ test "a picture is sent exactly, however long it was wound back for" {
 test "a picture of slivers, or of taps, can't be sent" {
   expect send(paint_freely(:whale, [6500])) fails :nothing_clear
   tapped =
-    pressed(Round(Act.boat.request(), kind: :free), [Cue { at: 14_000, stare: 7 }]).free_picture()
+    free_picture(pressed(Round(Act.boat.request(), kind: :free), [Cue { at: 14_000, stare: 7 }]))
   expect send(tapped else panic("the picture is blank")) fails :nothing_clear
 }
 
@@ -153,7 +154,7 @@ test "whatever is painted is refused by the rules, or arrives exactly and can be
   starts = round.doze.impressions.map(it => it.from)
   span_ms = starts[starts.size - 1] - starts[0]
   wait_after.pass_in(edit round)
-  picture = round.free_picture() else return
+  picture = free_picture(round) else return
   if span_ms > 300_000 or not seen.any(looks_clear) {
     expect send(picture) fails _
     return

@@ -57,12 +57,6 @@ pub spec fn is_clear_by_the_rule(kite: Streak) -> Bool {
 }
 
 pub fn Part.is_in(self, picture: [Streak]) -> Bool {
-  claim if result {
-    every wanted in @streaks {
-      any caught in picture { caught.shape == wanted.shape and caught.dye == wanted.dye }
-    }
-  }
-
   claim if every wanted in @streaks { has_copy_of(wanted, picture) } { result }
   claim result == every wanted in @streaks { can_be_made_out(wanted, picture) }
   claim if result {

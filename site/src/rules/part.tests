@@ -1,9 +1,10 @@
 import ./doze { Impression, Stare }
 import ./likeness { stars }
+import ./outcome { Outcome }
 import ./picture { develop }
 import ./playbill { Act }
 import ./request { Cue, Request }
-import ./round { Outcome, Round }
+import ./round { Round }
 import ./surprise
 import ../testing/generated { Choice, Slip }
 import ../testing/rounds { cue_at, cues_at, kites_in, play }

@@ -1,17 +1,14 @@
 // One try at a request, or at a free picture in its parade. It turns presses and frames, which can
 // come in any order, into a doze.
-import ./advice { Evidence, advise }
-import ./album { Keepsake }
 import ./doze {
   Doze, Impression, adds_nothing, adds_nothing_in_the_dark, full_stare, has_wound_back,
   have_all_faded, longest_stare, spends_one_for_each_opening, tick_ms,
 }
-import ./lack { Shortfall, are_the_lacks, find_lacks }
-import ./likeness { Likeness, stars }
 import ./parade { Streak }
-import ./part { Part, can_be_made_out, shows_if_wanted }
-import ./picture { develop }
-import ./request { Cue, Request }
+import ./part { Part }
+import ./request { Request }
+
+part proofs/on_cue
 
 pub const free_glimpses = 5
 
@@ -35,11 +32,11 @@ pub type RoundKind =
 pub type Round {
   pub readonly request: Request,
   pub readonly target: List<Streak>,
+  pub readonly parts: List<Part>,
   pub readonly doze: Doze,
   pub readonly kind: RoundKind,
   // A click or a tap may have opened this round, so it may turn out to be a double one.
   is_from_click: Bool = false,
-  parts: List<Part>,
   holder: Holder? = none,
   // Time that has passed, but doesn't yet make a whole tick.
   spare_ms: F64 = 0.0,
@@ -306,182 +303,4 @@ pub fn Round.afterimage(self) -> List<Streak> {
 pub fn Round.stare_percent(self) -> Int {
   newest = @doze.impressions.last() else return 0
   min(newest.stare, full_stare) * 100 / full_stare
-}
-
-// What a free round leaves for the gallery.
-pub fn Round.free_picture(self) -> Keepsake? {
-  require @kind == :free
-
-  claim (result is none) == develop(@afterimage()).is_blank()
-  claim if result is some(kept) {
-    identical(kept.streaks, @request.parade.streaks(@doze.impressions))
-      and kept.glimpses == @doze.impressions.map(it => Cue.from_impression(it))
-      and kept.request == @request.name
-      and kept.wish == "Untitled"
-  }
-
-  streaks = @afterimage()
-  if develop(streaks).is_blank() { return none }
-  glimpses = @doze.impressions.map(it => Cue.from_impression(it))
-  Keepsake.free(@request.name, streaks, glimpses)
-}
-
-// A blank picture or a demonstration makes no keepsake.
-pub data Outcome { judged: Likeness, shortfall: Shortfall?, advice: Text, keepsake: Keepsake? }
-
-pub fn Round.outcome(self) -> Outcome {
-  require @kind != :free
-
-  spec found = @parts.count(part => part.is_in(@afterimage()))
-  spec by_pixels = likeness.judge(develop(@afterimage()), develop(@target))
-
-  // A missing part costs at least its share, and the third star. A whole picture loses nothing.
-  claim if found < @parts.size {
-    result.judged.overall * @parts.size <= 100 * found and stars(result.judged.overall) < 3
-  } else {
-    result.judged == by_pixels
-  }
-
-  claim if identical(@afterimage(), @target)
-      and @afterimage() == @target
-      and not develop(@target).is_blank() {
-    result.judged.overall == 100
-  }
-
-  claim result.judged.overall <= by_pixels.overall
-  claim result.judged.overall <= min(result.judged.position, result.judged.color)
-
-  // Nor does a missing part cost any more than that.
-  claim result.judged == Likeness { ..by_pixels, overall: result.judged.overall }
-  claim result.judged.overall >= min(by_pixels.overall, 79)
-    or (result.judged.overall + 1) * @parts.size > 100 * found
-
-  // A picture has a shortfall just when it lacks a kite, and nothing else lowers its score.
-  claim (result.shortfall is none)
-    == every wanted in @wanted() { can_be_made_out(wanted, @afterimage()) }
-
-  claim if result.shortfall is some(shortfall) {
-    are_the_lacks(shortfall.lacks, @afterimage(), @wanted())
-      and shortfall.parts_found == found
-      and shortfall.parts_wanted == @parts.size
-      and shortfall.limit == min(100 * found / @parts.size, 79)
-      and result.judged.overall == min(by_pixels.overall, shortfall.limit)
-  } else {
-    result.judged == by_pixels
-  }
-
-  // Each of a player's pictures is kept unless it's blank, just as they saw it and as it was
-  // judged.
-  claim (result.keepsake is none) == (@kind == :demonstration or develop(@afterimage()).is_blank())
-  claim if result.keepsake is some(kept) {
-    identical(kept.streaks, @request.parade.streaks(@doze.impressions))
-      and kept.judged == result.judged
-      and kept.shortfall == result.shortfall
-      and kept.request == @request.name
-      and kept.wish == @request.wish
-      and not kept.is_free()
-  }
-
-  // No picture earns three stars without every kite that's wanted.
-  claim if stars(result.judged.overall) == 3 {
-    every wanted in @wanted() {
-      any caught in @afterimage() { caught.shape == wanted.shape and caught.dye == wanted.dye }
-    }
-  }
-
-  claim if stars(result.judged.overall) == 3 {
-    every wanted in @wanted() { can_be_made_out(wanted, @afterimage()) }
-  }
-
-  // Nor with one that stayed outside the eye, or has faded right away.
-  claim if stars(result.judged.overall) == 3 {
-    every wanted in @wanted() { shows_if_wanted(wanted, @afterimage()) }
-  }
-
-  streaks = @afterimage()
-  kites = @parts.flat_map(part => part.streaks)
-  painted = develop(streaks)
-  asked_for = develop(@target)
-  parts_found = @parts.count(part => part.is_in(streaks))
-
-  // The parts hold just the kites that are wanted, so to find them all is to find every kite.
-  prove every part in @parts {
-    every wanted in part.streaks {
-      any it in kites { identical(it, wanted) }
-    }
-  }
-
-  prove every wanted in kites {
-    any part in @parts {
-      any it in part.streaks { identical(it, wanted) }
-    }
-  }
-
-  prove every wanted in kites {
-    any it in @target { identical(it, wanted) }
-  }
-
-  prove (parts_found == @parts.size) == every part in @parts { part.is_in(streaks) }
-  shortfall: Shortfall? = if parts_found == @parts.size {
-    none
-  } else {
-    limit = likeness.limit_for(parts_found, @parts.size)
-    Shortfall { parts_found, parts_wanted: @parts.size, limit, lacks: find_lacks(streaks, kites) }
-  }
-
-  judged = likeness.judge(painted, asked_for).capped(shortfall?.limit else 100)
-  tip = advise(Evidence {
-    request: @request,
-    parts: @parts,
-    target: @target,
-    target_pixels: asked_for,
-    seen: @doze.impressions,
-    picture: streaks,
-    pixels: painted,
-    judged,
-  }).words
-
-  advice = if shortfall is some(it) { "{it.name_kites()} {tip}" } else { tip }
-  if @kind == :demonstration or painted.is_blank() {
-    return Outcome { judged, shortfall, advice, keepsake: none }
-  }
-
-  keepsake = Keepsake { request: @request.name, wish: @request.wish, judged, streaks, shortfall }
-  Outcome { judged, shortfall, advice, keepsake }
-}
-
-// The page never calls this. It's here to prove that any target can be painted exactly, with
-// nothing but the player's own controls.
-pub fn paint_on_cue(request: Request) -> List<Streak> {
-  claim identical(result, request.target())
-
-  var round = Round(request)
-  spec var steps = 0
-  while round.doze.phase != :awake {
-    invariant identical(round.doze, Request.rehearsal.given(request).after(steps).doze)
-    invariant identical(round.request, request)
-      and round.kind == :attempt
-      and not round.is_from_click
-      and round.spare_ms == 0.0
-    invariant if round.doze.phase == :open {
-      round.holder == :pointer(0)
-    } else {
-      round.holder is none
-    }
-
-    if request.is_time_to_open(round.doze) {
-      round.press(:pointer(0))
-    } else if request.is_time_to_shut(round.doze) {
-      round.release(:pointer(0))
-    } else if request.is_time_to_wind(round.doze) {
-      round.wind_back()
-    } else {
-      round.advance(F64(tick_ms))
-    }
-
-    spec steps += 1
-  }
-
-  prove identical(round.doze.impressions, request.rehearsal())
-  round.afterimage()
 }

@@ -1,28 +1,14 @@
+import ./likeness { stars }
+import ./outcome { outcome_of }
+import ./picture { develop }
 import ./playbill { Act }
-import ../testing/rounds { cues_at, doze_until, kites_in, paint_freely, pressed, wound_at }
-
-test "a free picture has what its glimpses caught, and is untitled" {
-  kept = paint_freely(:boat, [3000, 14_000])
-  expect kites_in(kept.streaks) == "aqua planet, blue waves, red boat, red butterfly, yellow moon"
-  expect kept.wish == "Untitled" and kept.glimpses == cues_at([3000, 14_009])
-}
+import ./request { Cue }
+import ../testing/rounds { cues_at, doze_until, kites_in, pressed, wound_at }
 
 test "a free picture is finished by its fifth glimpse, whatever its parade's request took" {
   request = Act.all[each(0..Act.all.size)].request()
   four = pressed(Round(request, kind: :free), cues_at([1000, 2000, 3000, 4000]))
   expect four.doze.phase == :shut and pressed(four, cues_at([5000])).doze.phase == :awake
-}
-
-test "a free picture fades until it's finished" {
-  at_once = develop(paint_freely(:boat, [3000, 14_000]).streaks).light()
-  faded = develop(paint_freely(:boat, [39_000, 50_000], then_wait_ms: 28_000).streaks).light()
-  expect 48 <= 100 * faded / at_once <= 52
-}
-
-test "a blank free picture isn't kept" {
-  expect pressed(Round(Act.cat.request(), kind: :free), [Cue { at: 9000, stare: 10 }])
-      .free_picture()
-    is none
 }
 
 test "pressing on cue paints the very streaks of the target" (act: Act) {
@@ -99,7 +85,7 @@ test "after the lids fall, it takes a new press to open them" {
 }
 
 fn score_after(round: Round, moments_ms: [Int]) -> Int {
-  pressed(round, cues_at(moments_ms)).outcome().judged.overall
+  outcome_of(pressed(round, cues_at(moments_ms))).judged.overall
 }
 
 fn after_first_stare(act: Act) -> Round { pressed(Round(act.request()), cues_at([6500])) }

@@ -1,10 +1,11 @@
 // Plays a round by its rules alone, with no page, and reads what came of it.
 import ../rules/album { Keepsake }
 import ../rules/doze { Stare, tick_ms }
+import ../rules/outcome { Outcome, free_picture, outcome_of }
 import ../rules/parade { Streak }
 import ../rules/playbill { Act }
 import ../rules/request { Cue, Request }
-import ../rules/round { Outcome, Round }
+import ../rules/round { Round }
 
 pub fn cue_at(at: Int, stare: Stare = 80) -> Cue { Cue { at, stare } }
 
@@ -15,7 +16,7 @@ pub fn cues_at(moments_ms: [Int]) -> List<Cue> { moments_ms.map(at => cue_at(at)
 pub fn play(request: Request, presses: [Cue]) -> Outcome {
   var round = pressed(Round(request), presses)
   round.wake()
-  round.outcome()
+  outcome_of(round)
 }
 
 // The round as the last of these glimpses leaves it.
@@ -58,11 +59,11 @@ pub fn paint_freely(act: Act, moments_ms: [Int], then_wait_ms: Int = 0) -> Keeps
   var round = pressed(Round(act.request(), kind: :free), cues_at(moments_ms))
   for _ in 0..then_wait_ms / tick_ms { round.advance(F64(tick_ms)) }
   round.wake()
-  free_picture_of(round)
+  nonblank_picture(round)
 }
 
-pub fn free_picture_of(round: Round) -> Keepsake {
-  round.free_picture() else panic("the picture is blank")
+pub fn nonblank_picture(round: Round) -> Keepsake {
+  free_picture(round) else panic("the picture is blank")
 }
 
 pub fn kites_in(streaks: [Streak]) -> Text {

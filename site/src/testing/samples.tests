@@ -8,7 +8,7 @@ import ../rules/parade { Streak }
 import ../rules/playbill { Act }
 import ../rules/request { Cue, Request }
 import ../rules/round { Round }
-import ./rounds { cue_at, cues_at, free_picture_of, paint_freely, pressed, wound_at }
+import ./rounds { cue_at, cues_at, nonblank_picture, paint_freely, pressed, wound_at }
 
 // Its disc has a radius of 27.
 pub const still_sun = Streak {
@@ -62,7 +62,7 @@ pub fn wound_night_sail(times: Int) -> Keepsake {
 }
 
 pub fn finished_as_night_sail(round: Round) -> Keepsake {
-  Keepsake { ..free_picture_of(round), wish: "Night sail" }
+  Keepsake { ..nonblank_picture(round), wish: "Night sail" }
 }
 
 pub fn code_for(picture: Keepsake) -> Text {
@@ -95,7 +95,7 @@ pub fn sent_in(act: Act, moments_ms: [Int]) -> Request {
   Request { ..act.request(), cues: cues_at(moments_ms), borrows_from: act.name }
 }
 
-pub fn sent_from(round: Round) -> Request { dare.send(free_picture_of(round)) }
+pub fn sent_from(round: Round) -> Request { dare.send(nonblank_picture(round)) }
 
 pub fn flower_stares(first: Stare, second: Stare) -> List<Cue> {
   [cue_at(6500, stare: first), cue_at(11_500, stare: second)]

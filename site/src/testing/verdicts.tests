@@ -1,6 +1,6 @@
 // What a verdict should say.
+import ../rules/outcome { Outcome }
 import ../rules/request { Request }
-import ../rules/round { Outcome }
 
 pub const no_moon = "It's missing the yellow moon and the yellow star. "
 pub const mind_the_time = "Open your eyes just as the shadows fill their outlines."

@@ -2,7 +2,7 @@
 part of dare
 
 // `seen` is what the sender's last glimpse left, however the picture faded after that. The other
-// conditions are what `Round.free_picture` and `send` claim of their results.
+// conditions are what `free_picture` and `send` claim of their results.
 pub proof fn the_target_is_what_the_sender_saw(
   seen: [Impression],
   picture: Keepsake,
@@ -79,5 +79,5 @@ pub proof fn any_link_can_be_matched(code: Str, round: Round) {
   require identical(open(code), some(round.request))
   require round.kind != :free and identical(round.target, round.request.target())
   require identical(round.afterimage(), paint_on_cue(round.request))
-  claim if round.outcome() returns outcome { outcome.judged.overall == 100 }
+  claim if outcome_of(round) returns outcome { outcome.judged.overall == 100 }
 }
