@@ -1,9 +1,10 @@
-// The page's frame, and the address of each screen.
+// The page's frame, and which screen each address leads to.
 import calls { CallError }
 import icons { Icon }
 import router
 import widgets/toasts
 import widgets/tooltips
+import ./addresses
 import ./gallery { Gallery }
 import ./play { Play }
 import ./requests { Requests }
@@ -23,10 +24,10 @@ claim before saved.keep(kept) {
 view Layout(children: view()) {
   <div class="dark">
     <header class="masthead">
-      <a class="name" href="/"><Icon name={icons.eye_closed}/>{title}</a>
+      <a class="name" href={addresses.home}><Icon name={icons.eye_closed}/>{title}</a>
       <nav>
-        <NavLink screen="requests" label="Requests"/>
-        <NavLink screen="gallery" label="Gallery"/>
+        <NavLink to={addresses.requests} label="Requests"/>
+        <NavLink to={addresses.gallery} label="Gallery"/>
       </nav>
     </header>
     if saved.is_unreadable {
@@ -40,8 +41,10 @@ view Layout(children: view()) {
   </div>
 }
 
-view NavLink(screen: Str, label: Str) {
-  <a href="/{screen}" aria-current={if router.segments() == [screen] { "page" }}>
+view NavLink(to: Href, label: Str) {
+  is_current = router.segments() is [only] and "/{only}" == "{to}"
+
+  <a href={to} aria-current={if is_current { "page" }}>
     {label}
   </a>
 }
@@ -86,7 +89,7 @@ view SentScreen() at "/sent" in Layout {
         <h1>"This link is damaged"</h1>
         <p>
           "Ask your friend to send all of it again, or "
-          <a href="/requests">"choose a request"</a>"."
+          <a href={addresses.requests}>"choose a request"</a>"."
         </p>
       </hgroup>
     </main>
@@ -110,7 +113,7 @@ view Lost() {
   <main class="wall">
     <hgroup>
       <h1>"No parade comes this way"</h1>
-      <p><a href="/requests">"Choose a request"</a>" to find one."</p>
+      <p><a href={addresses.requests}>"Choose a request"</a>" to find one."</p>
     </hgroup>
   </main>
 }

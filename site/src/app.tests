@@ -150,3 +150,14 @@ test "each screen gives the browser's tab its own title" {
     expect tab.title() == "{name} · Painting With Your Eyelids"
   }
 }
+
+test "the link at the top is marked on its own screen, whatever follows its address" {
+  (address, marked): (Str, List<Text>) = each(
+    ("/", List<Text>()),
+    ("/requests", [Text("Requests")].list()),
+    ("/gallery?from=me#top", [Text("Gallery")].list()),
+    ("/gallery/1", List<Text>()),
+  )
+
+  expect open_game(address).texts(css("[aria-current=page]")) == marked
+}

@@ -1,8 +1,9 @@
 // The parts of the painting screen that only a free picture has.
 import icons { Icon }
 import router
+import ./addresses
+import ./navigation { new_surprise_name }
 import ./play { KeptNote }
-import ./requests { new_surprise_name }
 import ./rules/album { Keepsake }
 import ./rules/playbill { Act }
 import ./rules/title { Title }
@@ -15,7 +16,8 @@ const any_surprise = "surprise"
 // A screen starts over when its address changes.
 pub view ParadePicker(name: Text) {
   fn switch_to(choice: Str) {
-    router.push("/free/{if choice == any_surprise { new_surprise_name() } else { Text(choice) }}")
+    chosen = if choice == any_surprise { new_surprise_name() } else { Text(choice) }
+    router.push(addresses.paint_freely(chosen))
   }
 
   <label class="parade-picker">

@@ -1,6 +1,6 @@
 // The screen where finished pictures hang.
 import widgets/dialog
-import ./requests { request_address }
+import ./addresses
 import ./rules/album { Keepsake }
 import ./rules/catalog
 import ./saved
@@ -46,7 +46,7 @@ pub view Gallery() {
 }
 
 view EmptyFrame() {
-  <a class="frame" href="/">
+  <a class="frame" href={addresses.home}>
     <Thumbnail streaks={[]} label="A blank eyelid"/>
     <strong>
       if not saved.is_unreadable { "Nothing hangs here yet. " }
@@ -121,5 +121,9 @@ view Comparison(keepsake: Keepsake) {
 
 // Where a picture was painted.
 fn address_of(keepsake: Keepsake) -> Href {
-  if keepsake.is_free() { "/free/{keepsake.request}" } else { request_address(keepsake.request) }
+  if keepsake.is_free() {
+    addresses.paint_freely(keepsake.request)
+  } else {
+    addresses.paint(keepsake.request)
+  }
 }

@@ -2,10 +2,11 @@
 import browser
 import icons { Icon }
 import router
+import ./addresses
 import ./controls { Controls, Glimpses, HoldArea }
 import ./free { FreeFinished, ParadePicker }
 import ./music
-import ./requests { FreeLink, SurpriseButton }
+import ./navigation { FreeLink, SurpriseButton }
 import ./rules/album { Keepsake }
 import ./rules/outcome { Outcome, free_picture, outcome_of }
 import ./rules/playbill { Act }
@@ -146,9 +147,9 @@ view Finished(round: Round, outcome: Outcome, on.retry) {
         if round.kind == :demonstration { "Your turn" } else { "Try again" }
       </button>
       if round.request.borrows_from is some(parade_name) {
-        <a class="button primary" href="/free/{parade_name}">"Paint one back"</a>
+        <a class="button primary" href={addresses.paint_freely(parade_name)}>"Paint one back"</a>
       } else if Act.from_name(round.request.name)?.next() is some(next) {
-        <a class="button primary" href="/paint/{next.name}">"Next request"</a>
+        <a class="button primary" href={addresses.paint(next.name)}>"Next request"</a>
       } else {
         <SurpriseButton/>
       }
@@ -169,6 +170,6 @@ pub view KeptNote(is_blank: Bool) {
   } else if saved.has_failed {
     "It couldn't be saved."
   } else {
-    <a href="/gallery">"Kept in your gallery"</a>
+    <a href={addresses.gallery}>"Kept in your gallery"</a>
   }
 }

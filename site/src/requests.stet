@@ -1,9 +1,7 @@
 // The screen that lists every request.
-import icons { Icon }
-import router
-import ./rules/dare
+import ./addresses
+import ./navigation { FreeLink, SurpriseButton }
 import ./rules/playbill { Act }
-import ./rules/surprise
 import ./saved
 import ./thumbnail { Thumbnail }
 import ./verdict { Stars }
@@ -26,28 +24,10 @@ pub view Requests() {
   </main>
 }
 
-pub view SurpriseButton() {
-  <button class="primary" on.click={router.push("/paint/{new_surprise_name()}")}>
-    <Icon name={icons.dices}/>"Surprise me"
-  </button>
-}
-
-pub fn request_address(name: Str) -> Href {
-  if name.strip_prefix(dare.name_prefix) is some(code) { "/sent#{code}" } else { "/paint/{name}" }
-}
-
-pub fn new_surprise_name() -> Text { "{surprise.name_prefix}{Random.below(1_000_000)}" }
-
-pub view FreeLink(parade_name: Str) {
-  <a class="button free-link" href="/free/{parade_name}">
-    <Icon name={icons.brush}/>"Paint freely"
-  </a>
-}
-
 view RequestCard(act: Act) {
   live request = act.request()
 
-  <a class="frame" href="/paint/{act.name}">
+  <a class="frame" href={addresses.paint(act.name)}>
     <Thumbnail streaks={@request.target()} label="Request {Int(act) + 1}"/>
     <strong>{@request.wish}</strong>
     <span class="caption">

@@ -2,7 +2,7 @@
 import browser
 import icons { Icon }
 import widgets/dialog
-import ./requests { request_address }
+import ./addresses
 import ./rules/album { Keepsake }
 import ./rules/dare { Refusal }
 import ./rules/request { Request }
@@ -32,7 +32,7 @@ pub view SendOffer(picture: Keepsake) {
 view Link(request: Request, on.close) {
   var origin = window.origin
   var notice = ""
-  live link = "{@origin}{request_address(request.name)}"
+  live link = "{@origin}{addresses.paint(request.name)}"
 
   action copy_link() {
     skip if running
