@@ -1,9 +1,7 @@
 // The parts of the painting screen that only a free picture has.
-import icons { Icon }
 import router
 import ./addresses
 import ./navigation { new_surprise_name }
-import ./play { KeptNote }
 import ./rules/album { Keepsake }
 import ./rules/playbill { Act }
 import ./rules/title { Title }
@@ -31,20 +29,14 @@ pub view ParadePicker(name: Text) {
 }
 
 // `kept` is the picture with its number in the gallery, or none if it's blank.
-pub view FreeFinished(kept: (Int, Keepsake)?, on.retry) {
-  <footer class="controls finished">
-    <section class="own-picture" tabindex="-1" autofocus aria-label="Your picture">
-      if kept is some((number, picture)) {
-        <JustPainted number={number} picture={picture}/>
-      } else {
-        <h2>"Nothing came into view"</h2>
-      }
-    </section>
-    <div class="tools">
-      <button on.click={on.retry()}><Icon name={icons.rotate_ccw}/>"Start over"</button>
-      <p><KeptNote is_blank={kept is none}/></p>
-    </div>
-  </footer>
+pub view OwnPicture(kept: (Int, Keepsake)?) {
+  <section class="own-picture" tabindex="-1" autofocus aria-label="Your picture">
+    if kept is some((number, picture)) {
+      <JustPainted number={number} picture={picture}/>
+    } else {
+      <h2>"Nothing came into view"</h2>
+    }
+  </section>
 }
 
 view JustPainted(number: Int, picture: Keepsake) {

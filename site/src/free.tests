@@ -59,18 +59,6 @@ test "switching parade starts over, as Start over does, and keeps nothing" {
   expect tab.address() == "/free/{tab.value("Parade")}" and tab.stored(:local, "album") is none
 }
 
-test "a blank free picture isn't kept" {
-  set_time_limit(120s)
-
-  tab = open_game("/free/cat")
-  wait(9s)
-  stare(tab, 100ms)
-  tab.click("Finish now")
-  expect tab.is_visible("It's blank, so it wasn't kept.") and tab.stored(:local, "album") is none
-  tab.click("Start over")
-  expect glimpses_left(tab) == "5 glimpses left"
-}
-
 test "the outlines rim a passing shadow with the color that it would leave" {
   set_time_limit(120s)
 

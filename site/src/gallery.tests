@@ -6,7 +6,7 @@ import ./rules/picture { develop }
 import ./rules/playbill { Act }
 import ./rules/request { Cue }
 import ./testing/pixels { is_dark, picture_color, stage_color, thumbnail_color }
-import ./testing/presses { download_postcard, paint_the_boat, stare, stare_at }
+import ./testing/presses { download_postcard, stare, stare_at }
 import ./testing/readings { expect_moonless_boat, shown_score }
 import ./testing/rounds { play }
 import ./testing/samples { early_album, keepsake_of, sample_album }
@@ -196,29 +196,6 @@ test "however afterimages overlap and fade, the eyelid shows the picture that's 
   }
 }
 
-test "a blank picture isn't kept" {
-  set_time_limit(120s)
-
-  tab = open_game("/paint/cat")
-
-  // This is a rare moment when no kite is in view.
-  wait(9s)
-  stare(tab, 100ms)
-  tab.click("Finish now")
-  expect tab.is_visible("It's blank, so it wasn't kept.")
-  tab.click("Gallery")
-  expect tab.is_visible("Nothing hangs here yet. Paint a picture!")
-}
-
-test "the page doesn't say that a picture was kept if the browser had no room" {
-  set_time_limit(120s)
-
-  tab = open_game("/")
-  tab.set_storage_full(true)
-  paint_the_boat(tab)
-  expect tab.is_visible("It couldn't be saved.") and not tab.is_visible("Kept in your gallery")
-}
-
 test "a picture can be taken down, and Undo puts it back in its place" {
   tab = open_game("/gallery", saved: json.encode(sample_album()))
   tab.click(css(".frame", showing: "No. 2"))
@@ -280,33 +257,6 @@ test "whatever happens to the saved album, a closer look stays open only while i
   tab.store(:local, "album", text)
   tab.store(:local, "album", json.encode(sample_album()))
   expect captions(tab).size == 4 and (tab.count(role(:dialog)) == 1) == is_open
-}
-
-test "a finished picture is kept just once, whatever is pressed afterward" {
-  set_time_limit(120s)
-
-  tab = open_game("/")
-  wait(6500ms)
-  tab.key_down("space")
-  wait(800ms)
-  tab.click("Finish now")
-  tab.key_up("space")
-  stare(tab, 300ms)
-  tab.hide()
-  tab.show()
-  tab.click("Gallery")
-  expect tab.texts(css(".tally")) == ["1 picture"]
-}
-
-test "two tabs that finish together both keep their pictures" {
-  set_time_limit(120s)
-
-  tabs = [open_game("/"), open_game("/")]
-  wait(6500ms)
-  for tab in tabs { stare(tab, 300ms) }
-  for tab in tabs { tab.click("Finish now") }
-  tabs[0].click("Gallery")
-  expect tabs[0].texts(css(".tally")) == ["2 pictures"]
 }
 
 test "older pictures are shown on request" {

@@ -1,23 +1,15 @@
 // The screen where a request is painted, or a free picture in its parade.
 import browser
-import icons { Icon }
 import router
-import ./addresses
 import ./controls { Controls, Glimpses, HoldArea }
-import ./free { FreeFinished, ParadePicker }
+import ./ending { Ending, Finished, finish }
+import ./free { ParadePicker }
 import ./music
-import ./navigation { FreeLink, SurpriseButton }
-import ./rules/album { Keepsake }
-import ./rules/outcome { Outcome, free_picture, outcome_of }
-import ./rules/playbill { Act }
+import ./navigation { FreeLink }
 import ./rules/request { Request }
 import ./rules/round { Round, RoundKind }
-import ./saved
 import ./stage { Stage }
 import ./thumbnail { Thumbnail }
-import ./verdict { Verdict }
-
-type Ending = judged(Outcome) | free(kept: (Int, Keepsake)?)
 
 // The screen opens on a round of this kind, and starts over with another.
 pub view Play(request: Request, kind: RoundKind = :attempt) {
@@ -56,20 +48,10 @@ pub view Play(request: Request, kind: RoundKind = :attempt) {
     }
   }
 
-  task finish {
+  task end_the_round {
     run while @round.doze.phase == :awake
 
-    if @round.kind == :free {
-      @ending = if free_picture(@round) is some(picture) {
-        :free((saved.keep(picture), picture))
-      } else {
-        :free(none)
-      }
-    } else {
-      outcome = outcome_of(@round)
-      if outcome.keepsake is some(keepsake) { saved.keep(keepsake) }
-      @ending = :judged(outcome)
-    }
+    @ending = finish(@round)
   }
 
   task keep_the_beat {
@@ -126,50 +108,14 @@ pub view Play(request: Request, kind: RoundKind = :attempt) {
       </div>
     </header>
     <HoldArea round={edit @round}><Stage round={@round}/></HoldArea>
-    match @ending {
-      some(:judged(outcome)) => <Finished round={@round} outcome={outcome} on.retry={start_over()}/>
-      some(:free(kept)) => <FreeFinished kept={kept} on.retry={start_over()}/>
-      none => <Controls
+    if @ending is some(ending) {
+      <Finished round={@round} ending={ending} on.retry={start_over()}/>
+    } else {
+      <Controls
         round={edit @round}
         on.restart={start_over()}
         on.demonstrate={begin(Round(request, kind: :demonstration))}
       />
     }
   </main>
-}
-
-view Finished(round: Round, outcome: Outcome, on.retry) {
-  <footer class="controls finished">
-    <Verdict judged={outcome.judged} shortfall={outcome.shortfall} advice={outcome.advice}/>
-    <div class="tools">
-      <button on.click={on.retry()}>
-        <Icon name={icons.rotate_ccw}/>
-        if round.kind == :demonstration { "Your turn" } else { "Try again" }
-      </button>
-      if round.request.borrows_from is some(parade_name) {
-        <a class="button primary" href={addresses.paint_freely(parade_name)}>"Paint one back"</a>
-      } else if Act.from_name(round.request.name)?.next() is some(next) {
-        <a class="button primary" href={addresses.paint(next.name)}>"Next request"</a>
-      } else {
-        <SurpriseButton/>
-      }
-      <p>
-        if round.kind == :demonstration {
-          "That was only a demonstration."
-        } else {
-          <KeptNote is_blank={outcome.keepsake is none}/>
-        }
-      </p>
-    </div>
-  </footer>
-}
-
-pub view KeptNote(is_blank: Bool) {
-  if is_blank {
-    "It's blank, so it wasn't kept."
-  } else if saved.has_failed {
-    "It couldn't be saved."
-  } else {
-    <a href={addresses.gallery}>"Kept in your gallery"</a>
-  }
 }

@@ -137,35 +137,3 @@ test "a verdict is headed by its stars" {
   if moments_ms.size < 2 { tab.click("Finish now") }
   expect shown_score(tab) == score and tab.texts(css(".verdict h2")) == [heading]
 }
-
-test "lids that fall on the last glimpse bring the verdict while Space is still held" {
-  set_time_limit(120s)
-
-  tab = open_game("/paint/boat")
-  stare_at(tab, [6500])
-  wait(30ms)
-  tab.set_frame_rate(10)
-  wait(7400ms)
-  tab.key_down("space")
-  wait(3900ms)
-  expect tab.count(css(".verdict")) == 0
-  wait(100ms)
-  expect shown_score(tab) == 84
-
-  before = (tab.screen(), tab.stored(:local, "album"))
-  tab.key_up("space")
-  expect (tab.screen(), tab.stored(:local, "album")) == before
-  tab.click("Gallery")
-  expect tab.texts(css(".tally")) == ["1 picture"] and tab.has_text(css(".caption"), "84%")
-}
-
-test "Show me in the last request ends by offering a turn or a surprise, and no next request" {
-  set_time_limit(120s)
-
-  tab = open_game("/paint/lighthouse")
-  tab.click("Show me")
-  wait(36s)
-  expect shown_score(tab) == 100
-  expect tab.texts(css(".tools > *"))
-    == ["Your turn", "Surprise me", "That was only a demonstration."]
-}
