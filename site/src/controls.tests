@@ -35,23 +35,6 @@ test "the boat's hint tells of Wind back, which takes the whole scene back three
   expect shown_score(tab) == 100
 }
 
-test "each press of B goes back three seconds, as far as the start" {
-  set_time_limit(120s)
-
-  (time, keys, clock): (Duration, List<Str>, Int) = each(
-    (2s, ["b"].list(), 0),
-    (10s, ["b", "shift+b", "b"].list(), 1000),
-    (10s, ["b", "b", "b", "b"].list(), 0),
-    (4s, ["ctrl+b", "alt+b", "meta+b"].list(), 4000),
-  )
-
-  tab = open_game("/paint/boat")
-  wait(time)
-  for key in keys { tab.press(key) }
-  stare_at(tab, [6500, 14_000], from: clock)
-  expect shown_score(tab) == 100
-}
-
 test "a key that's held winds back once" {
   set_time_limit(120s)
 

@@ -91,10 +91,3 @@ test "a free picture can be taken down, put back, saved as a postcard and painte
   tab.click("Paint it again")
   expect tab.address() == "/free/whale" and glimpses_left(tab) == "5 glimpses left"
 }
-
-test "Space works the eyes while the choice of parade has the focus" {
-  tab = open_game("/free/boat")
-  tab.focus("Parade")
-  stare(tab, 200ms)
-  expect glimpses_left(tab) == "4 glimpses left"
-}

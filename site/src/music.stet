@@ -1,6 +1,7 @@
 // A fairground organ that follows the parade's clock. It's muffled while the eyes are shut, and
 // holds its note, loud and clear, through the slow motion of a stare.
 import browser
+import ./rules/doze { Doze }
 
 const beat_ms = 330
 
@@ -71,10 +72,14 @@ pub action toggle() {
   }
 }
 
-pub fn beat_at(clock: Int) -> Int { clock / beat_ms }
+pub view Accompaniment(doze: Doze) {
+  live beat = doze.clock / beat_ms
 
-pub fn play(clock: Int, is_staring: Bool) {
-  if @organ is some(organ) { organ.play(beat_at(clock), is_staring) }
+  task keep_the_beat {
+    restart on @beat, doze.phase
+
+    if @organ is some(organ) { organ.play(@beat, is_staring: doze.phase == :open) }
+  }
 }
 
 expect tune.size == 3 * bass.size

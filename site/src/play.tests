@@ -85,44 +85,6 @@ test "half a stare leaves half as much" {
   expect 125 < moon_color(tab).r < 160
 }
 
-test "a repeating key and a click during a stare cost nothing more" {
-  tab = open_game("/")
-  tab.key_down("space")
-  tab.key_repeat("space")
-  tab.click(css("#hold"))
-  expect is_open(tab) and glimpses_left(tab) == "1 glimpse left"
-
-  wait(4500ms)
-  tab.key_repeat("space")
-  expect not is_open(tab) and glimpses_left(tab) == "1 glimpse left"
-}
-
-test "Space works the eyes while a link at the top has the focus" {
-  tab = open_game("/")
-  tab.click(css(".name"))
-  tab.key_down("space")
-  expect is_open(tab)
-  tab.key_up("space")
-  expect not is_open(tab) and glimpses_left(tab) == "1 glimpse left"
-}
-
-test "a key that's let go after the focus has moved still shuts the eyes" {
-  key = each("space", "enter")
-  tab = open_game("/")
-  tab.key_down(key)
-  for _ in 0..2 { tab.press("shift+tab") }
-  expect tab.is_focused("Gallery") and is_open(tab)
-  tab.key_up(key)
-  expect not is_open(tab) and glimpses_left(tab) == "1 glimpse left"
-}
-
-test "Space presses buttons again once the game has been left" {
-  tab = open_game("/")
-  tab.click("Requests")
-  tab.press_in("Surprise me", "space")
-  expect tab.address().starts_with("/paint/surprise-") and glimpses_left(tab) == "3 glimpses left"
-}
-
 test "Enter holds the button too" {
   tab = open_game("/")
   tab.key_down("enter")

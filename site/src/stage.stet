@@ -40,6 +40,21 @@ pub view Stage(round: Round) {
   ></canvas>
 }
 
+// Scrolls as it appears, and again whenever `restarts` changes.
+pub view ScrollToTheEye(restarts: Int) {
+  task scroll {
+    restart on restarts
+
+    // After Back or a reload, Stet keeps scrolling to where the page was, until it hears input.
+    await sleep(0ms)
+    _ = await window.dispatch_event(Event("wheel"))
+
+    // The stage goes last, so it's the one that shows if there's no room for both.
+    Window.scroll_into_view("hold")
+    Window.scroll_into_view("stage")
+  }
+}
+
 // Keeps the canvas sharp and the scene's whole height in view. A narrow screen loses the sides.
 fn fit(pen: CanvasRenderingContext2D) {
   canvas = pen.canvas

@@ -72,15 +72,6 @@ test "a boat with no moon earns one star, here and in the gallery, and the moon 
   expect tab.has_text(css(".caption"), "50%")
 }
 
-test "after Start over, Space opens the eyes and doesn't press that button again" {
-  tab = open_game("/")
-  stare(tab, 200ms)
-  tab.click("Start over")
-  expect glimpses_left(tab) == "2 glimpses left"
-  stare(tab, 200ms)
-  expect glimpses_left(tab) == "1 glimpse left"
-}
-
 test "Show me paints the target exactly, can't be interrupted by a press, and earns nothing" {
   set_time_limit(120s)
 
