@@ -247,11 +247,11 @@ h1, h2, .frame strong { overflow-wrap: anywhere; white-space-collapse: preserve;
 .stars { color: rgb(150 120 150); white-space: nowrap; }
 .stars .earned { color: #eda412; }
 
-.parts { min-width: 13rem; font-size: 0.85rem; }
-.parts p { margin-top: 0.2rem; color: var(--brass); }
-.verdict .parts p { contain: inline-size; }
-.part { display: grid; grid-template-columns: 4rem 1fr 2.8rem; align-items: center; }
-.part > :last-child { text-align: end; }
+.figures { min-width: 13rem; font-size: 0.85rem; }
+.figures p { margin-top: 0.2rem; color: var(--brass); }
+.verdict .figures p { contain: inline-size; }
+.figure { display: grid; grid-template-columns: 4rem 1fr 2.8rem; align-items: center; }
+.figure > :last-child { text-align: end; }
 .bar { height: 0.45rem; overflow: hidden; border-radius: 1rem; background: rgb(0 0 0 / 0.3); }
 .bar div { height: 100%; background: var(--brass); }
 
@@ -297,7 +297,7 @@ h1, h2, .frame strong { overflow-wrap: anywhere; white-space-collapse: preserve;
   .hold strong { font-size: 1.05rem; }
   .verdict { gap: 1rem; }
   .verdict h2 { font-size: 1.15rem; }
-  .parts { min-width: 10rem; }
+  .figures { min-width: 10rem; }
 }
 
 /* The buttons fill their row, so the color key goes under them. */
@@ -330,5 +330,5 @@ h1, h2, .frame strong { overflow-wrap: anywhere; white-space-collapse: preserve;
   .hold { width: 100%; height: 5.5rem; white-space: normal; }
   .hold strong { font-size: clamp(1rem, 4.6vw, 1.2rem); }
   .tools { grid-template-columns: 1fr 1fr; }
-  .parts { grid-column: 1 / -1; }
+  .figures { grid-column: 1 / -1; }
 }

@@ -58,7 +58,7 @@ view HomeScreen() at "/" in Layout {
 }
 
 view PaintScreen(name: Text) at "/paint/{name}" in Layout {
-  if catalog.find_parade(name) is some(request) {
+  if catalog.find_built_in(name) is some(request) {
     <title>"{request.wish} · {title}"</title>
     <Play request={request}/>
   } else {
@@ -67,7 +67,7 @@ view PaintScreen(name: Text) at "/paint/{name}" in Layout {
 }
 
 view FreeScreen(name: Text) at "/free/{name}" in Layout {
-  if catalog.find_parade(name) is some(request) {
+  if catalog.find_built_in(name) is some(request) {
     <title>"Paint freely · {title}"</title>
     <Play request={request} kind={:free}/>
   } else {

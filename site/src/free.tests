@@ -20,7 +20,7 @@ test "a free picture has five glimpses and no target, and is kept with no figure
   expect glimpses_left(tab) == "3 glimpses left"
 
   tab.click("Finish now")
-  expect tab.texts(css("h2")) == ["Untitled"] and tab.count(css(".score, .stars, .part")) == 0
+  expect tab.texts(css("h2")) == ["Untitled"] and tab.count(css(".score, .stars, .figure")) == 0
   tab.click("Kept in your gallery")
   tab.reload()
   expect tab.texts(css(".frame strong")) == ["Untitled"]

@@ -7,7 +7,7 @@ import ./saved
 import ./send { SendOffer }
 import ./thumbnail { Thumbnail, save_postcard }
 import ./title_field { TitleField }
-import ./verdict { Parts, Stars }
+import ./verdict { Figures, Stars }
 
 // Each picture takes a moment to develop, so a large gallery is hung a few at a time.
 const batch = 12
@@ -116,7 +116,7 @@ view Comparison(keepsake: Keepsake) {
     }
   </div>
   if keepsake.shortfall is some(shortfall) { <p>{shortfall.name_kites()}</p> }
-  <Parts judged={keepsake.judged} shortfall={keepsake.shortfall}/>
+  <Figures judged={keepsake.judged} shortfall={keepsake.shortfall}/>
 }
 
 // Where a picture was painted.

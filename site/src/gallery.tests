@@ -199,7 +199,7 @@ test "however afterimages overlap and fade, the eyelid shows the picture that's 
 test "a picture can be taken down, and Undo puts it back in its place" {
   tab = open_game("/gallery", saved: json.encode(sample_album()))
   tab.click(css(".frame", showing: "No. 2"))
-  expect tab.texts(css(".part")) == ["Position 97%", "Color 98%", "Strength 99%"]
+  expect tab.texts(css(".figure")) == ["Position 97%", "Color 98%", "Strength 99%"]
   expect tab.is_visible("What you saw: 12% alike")
   tab.click("Take down")
   expect captions(tab) == ["No. 4 60%", "No. 3 45%", "No. 1 85%"]

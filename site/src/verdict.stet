@@ -9,21 +9,21 @@ pub view Verdict(judged: Likeness, shortfall: Shortfall?, advice: Str) {
       <Stars overall={judged.overall}/>
     </div>
     <hgroup><h2>{headline(stars(judged.overall))}</h2><p>{advice}</p></hgroup>
-    <Parts judged={judged} shortfall={shortfall}/>
+    <Figures judged={judged} shortfall={shortfall}/>
   </section>
 }
 
-pub view Parts(judged: Likeness, shortfall: Shortfall?) {
-  <div class="parts">
-    <Part label="Position" percent={judged.position}/>
-    <Part label="Color" percent={judged.color}/>
-    <Part label="Strength" percent={judged.strength}/>
+pub view Figures(judged: Likeness, shortfall: Shortfall?) {
+  <div class="figures">
+    <Figure label="Position" percent={judged.position}/>
+    <Figure label="Color" percent={judged.color}/>
+    <Figure label="Strength" percent={judged.strength}/>
     if shortfall is some(it) { <p>{it.explain_limit()}</p> }
   </div>
 }
 
-view Part(label: Str, percent: Percent) {
-  <div class="part">
+view Figure(label: Str, percent: Percent) {
+  <div class="figure">
     <div>{label}</div>
     <div class="bar"><div style.width="{percent}%"></div></div>
     <div>"{percent}%"</div>

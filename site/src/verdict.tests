@@ -1,7 +1,7 @@
 import test_tabs { css, wait }
 import ./testing/parades { whale_twin }
 import ./testing/presses { paint_the_boat, stare, stare_at }
-import ./testing/readings { glimpses_left, shown_part, shown_score }
+import ./testing/readings { glimpses_left, shown_figure, shown_score }
 import ./testing/tabs { open_game }
 
 with test_tabs
@@ -24,8 +24,8 @@ test "half stares lose on strength alone" {
 
   tab = open_game("/")
   paint_the_boat(tab, each_stare: 400ms)
-  expect shown_part(tab, "Position") > 90 and shown_part(tab, "Color") > 95
-  expect 45 < shown_part(tab, "Strength") < 56 and 42 < shown_score(tab) < 54
+  expect shown_figure(tab, "Position") > 90 and shown_figure(tab, "Color") > 95
+  expect 45 < shown_figure(tab, "Strength") < 56 and 42 < shown_score(tab) < 54
   expect tab.name_of(css(".score .stars")) == "1 of 3 stars"
   expect tab.has_text(css(".verdict"), "it's too faint. Try a longer stare")
 }
@@ -49,7 +49,7 @@ test "finishing early judges what there is, and trying again starts afresh" {
   wait(6500ms)
   stare(tab, 800ms)
   tab.click("Finish now")
-  expect 15 < shown_part(tab, "Position") < 35 and shown_part(tab, "Color") > 95
+  expect 15 < shown_figure(tab, "Position") < 35 and shown_figure(tab, "Color") > 95
   expect tab.has_text(css(".verdict"), "just as the shadows fill")
 
   tab.click("Try again")
@@ -95,7 +95,7 @@ test "a twin in the right place loses on color" {
   wait(Duration.from_ms(twin.due - 70_000 / twin.speed))
   stare(tab, 800ms)
   tab.click("Finish now")
-  expect shown_part(tab, "Position") > 70 and shown_part(tab, "Color") == 0
+  expect shown_figure(tab, "Position") > 70 and shown_figure(tab, "Color") == 0
   expect shown_score(tab) == 0 and tab.has_text(css(".verdict"), "leaves its opposite color")
 }
 

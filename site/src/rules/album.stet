@@ -17,20 +17,21 @@ pub data Keepsake {
   shortfall: Shortfall? = none,
   // Only a free picture has these. Its `request` just names its parade, and its `wish` is its
   // title.
-  glimpses: List<Cue>? = none,
+  cues: List<Cue>? = none,
 }
 
-pub Keepsake is Json
+// Galleries were saved with this name, so it has to stay.
+pub Keepsake is Json { cues as "glimpses" }
 
 // A free picture has no figures. But a tab that still runs an older page would take the whole album
 // for damaged if these were left out, and save over it.
 const unjudged = Likeness { overall: 0, position: 0, color: 0, strength: 0 }
 
-pub fn Keepsake.free(parade_name: Str, streaks: List<Streak>, glimpses: List<Cue>) -> Keepsake {
-  Keepsake { request: parade_name, wish: untitled, judged: unjudged, streaks, glimpses }
+pub fn Keepsake.free(parade_name: Str, streaks: List<Streak>, cues: List<Cue>) -> Keepsake {
+  Keepsake { request: parade_name, wish: untitled, judged: unjudged, streaks, cues }
 }
 
-pub fn Keepsake.is_free(self) -> Bool { @glimpses is not none }
+pub fn Keepsake.is_free(self) -> Bool { @cues is not none }
 
 // Whether these are one free picture, whatever it's called.
 pub fn Keepsake.is_same_free_picture(self, other: Keepsake) -> Bool {
@@ -107,7 +108,7 @@ pub fn Album.retitle(edit self, number: Int, picture: Keepsake, title: Title) {
   claim every any_number, before in old @keepsakes {
     @keepsakes.get(any_number) is some(after)
       and identical(after, Keepsake { ..before, wish: after.wish })
-      and (before.glimpses is not none or after.wish == before.wish)
+      and (before.cues is not none or after.wish == before.wish)
   }
 
   if edit @keepsakes.get(number) is some(hung) and hung.is_same_free_picture(picture) {

@@ -50,3 +50,8 @@ test "retitling changes only the title, and only of that very free picture" {
   album.retitle(number, boat, "Night sail")
   expect json.encode(album) == before.replace("Untitled", "Night sail")
 }
+
+test "a free picture's cues are saved under the name that galleries already have" {
+  expect json.encode(paint_freely(:boat, [14_000]))
+    .ends_with(`"glimpses":[{"at":14000,"stare":80}]}`)
+}

@@ -8,13 +8,13 @@ pub fn find(name: Str) -> Request? {
   if name.strip_prefix(dare.name_prefix) is some(code) {
     dare.open(code)
   } else {
-    find_parade(name)
+    find_built_in(name)
   }
 }
 
-// Finds a request that has a parade of its own, by the name that's in its address, such as "boat"
-// or "surprise-42".
-pub fn find_parade(name: Str) -> Request? {
+// Finds one of the nine or a surprise, by a name such as "boat" or "surprise-42". Only these have
+// parades of their own.
+pub fn find_built_in(name: Str) -> Request? {
   if Act.from_name(name) is some(act) { return act.request() }
   digits = try name.strip_prefix(surprise.name_prefix)
   surprise.request_for(try digits.to_int())

@@ -39,10 +39,10 @@ pub table Refusal | reason: Str {
 pub fn send(picture: Keepsake) -> Request fails Refusal {
   claim if succeeds {
     result.wish == picture.wish
-      and catalog.find_parade(picture.request) is some(lender)
+      and catalog.find_built_in(picture.request) is some(lender)
       and identical(result.parade, lender.parade)
-      and picture.glimpses is some(glimpses)
-      and are_laps_sooner(result.cues, glimpses, result.parade.lap_ms)
+      and picture.cues is some(kept)
+      and are_laps_sooner(result.cues, kept, result.parade.lap_ms)
   }
 
   // The link opens this very request.
@@ -56,14 +56,14 @@ pub fn send(picture: Keepsake) -> Request fails Refusal {
 
   claim if succeeds { is_fit_to_play(result) }
 
-  lender = catalog.find_parade(picture.request) else fail Refusal.impossible
-  glimpses = picture.glimpses else fail Refusal.impossible
-  first = glimpses.first() else fail Refusal.impossible
-  if glimpses.any(it => it.at < 0) { fail Refusal.impossible }
+  lender = catalog.find_built_in(picture.request) else fail Refusal.impossible
+  kept = picture.cues else fail Refusal.impossible
+  first = kept.first() else fail Refusal.impossible
+  if kept.any(it => it.at < 0) { fail Refusal.impossible }
 
   whole_laps_ms = first.at - first.at % lender.parade.lap_ms
   var cues =
-    glimpses.map(it => Cue { ..it, at: it.at - whole_laps_ms, wound_ticks: winding_to_send(it) })
+    kept.map(it => Cue { ..it, at: it.at - whole_laps_ms, wound_ticks: winding_to_send(it) })
 
   // Nothing was fading before the first glimpse.
   cues[0].wound_ticks = none
@@ -72,16 +72,16 @@ pub fn send(picture: Keepsake) -> Request fails Refusal {
 
 // A sender can wind back for hours, and their friend's page acts out each tick. But once all that
 // came before has faded away, more winding makes no difference to the picture.
-fn winding_to_send(glimpse: Cue) -> Winding? { Winding.of(min(glimpse.winding(), ticks_to_vanish)) }
+fn winding_to_send(cue: Cue) -> Winding? { Winding.of(min(cue.winding(), ticks_to_vanish)) }
 
 // The same glimpses, without the whole laps before the first, or any winding that left no mark.
-spec fn are_laps_sooner(cues: [Cue], glimpses: [Cue], lap_ms: Int) -> Bool {
+spec fn are_laps_sooner(cues: [Cue], kept: [Cue], lap_ms: Int) -> Bool {
   require lap_ms > 0
 
-  cues.size == glimpses.size and every i in 0..cues.size {
-    cues[i].stare == glimpses[i].stare
-      and cues[i].at == glimpses[i].at - glimpses[0].at / lap_ms * lap_ms
-      and cues[i].winding() == (if i == 0 { 0 } else { min(glimpses[i].winding(), 30_000) })
+  cues.size == kept.size and every i in 0..cues.size {
+    cues[i].stare == kept[i].stare
+      and cues[i].at == kept[i].at - kept[0].at / lap_ms * lap_ms
+      and cues[i].winding() == (if i == 0 { 0 } else { min(kept[i].winding(), 30_000) })
   }
 }
 
@@ -136,7 +136,7 @@ fn Dare.from_code(code: Str) -> Dare? {
 fn Dare.request(self) -> Request fails Refusal {
   claim if succeeds { is_fit_to_play(result) }
 
-  lender = catalog.find_parade(@parade) else fail Refusal.impossible
+  lender = catalog.find_built_in(@parade) else fail Refusal.impossible
   if title_from(@title) != @title or not can_be_pressed(@cues) { fail Refusal.impossible }
 
   // Acting the cues out takes a step for each tick, so their times are limited first.

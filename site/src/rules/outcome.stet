@@ -3,7 +3,7 @@ import ./advice { Evidence, advise }
 import ./album { Keepsake }
 import ./lack { Shortfall, are_the_lacks, find_lacks }
 import ./likeness { Likeness, stars }
-import ./parade { Streak }
+import ./parade { Streak, has_no_nan }
 import ./part { can_be_made_out, shows_if_wanted }
 import ./picture { develop }
 import ./request { Cue }
@@ -135,7 +135,7 @@ spec fn is_kept_as_judged(outcome: Outcome, round: Round) -> Bool {
 }
 
 spec fn is_exact_copy(picture: [Streak], target: [Streak]) -> Bool {
-  identical(picture, target) and picture == target and not develop(target).is_blank()
+  identical(picture, target) and target.all(has_no_nan) and not develop(target).is_blank()
 }
 
 // What a free round leaves for the gallery.
@@ -145,13 +145,13 @@ pub fn free_picture(round: Round) -> Keepsake? {
   claim (result is none) == develop(round.afterimage()).is_blank()
   claim if result is some(kept) {
     identical(kept.streaks, round.request.parade.streaks(round.doze.impressions))
-      and kept.glimpses == round.doze.impressions.map(it => Cue.from_impression(it))
+      and kept.cues == round.doze.impressions.map(it => Cue.from_impression(it))
       and kept.request == round.request.name
       and kept.wish == "Untitled"
   }
 
   streaks = round.afterimage()
   if develop(streaks).is_blank() { return none }
-  glimpses = round.doze.impressions.map(it => Cue.from_impression(it))
-  Keepsake.free(round.request.name, streaks, glimpses)
+  cues = round.doze.impressions.map(it => Cue.from_impression(it))
+  Keepsake.free(round.request.name, streaks, cues)
 }

@@ -4,7 +4,7 @@ import ../testing/rounds { cue_at, cues_at, kites_in, paint_freely, pressed }
 test "a free picture has what its glimpses caught, and is untitled" {
   kept = paint_freely(:boat, [3000, 14_000])
   expect kites_in(kept.streaks) == "aqua planet, blue waves, red boat, red butterfly, yellow moon"
-  expect kept.wish == "Untitled" and kept.glimpses == cues_at([3000, 14_009])
+  expect kept.wish == "Untitled" and kept.cues == cues_at([3000, 14_009])
 }
 
 test "a free picture fades until it's finished" {

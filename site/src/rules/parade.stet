@@ -28,6 +28,10 @@ pub data Streak {
 
 pub Streak is Json
 
+// A NaN is the one number that doesn't equal itself, so a streak that had one could never be
+// matched.
+pub spec fn has_no_nan(streak: Streak) -> Bool { streak == streak }
+
 pub fn Parade.x_of(self, kite: Kite, clock: Int) -> F64 {
   claim identical(result, @place_of(kite, clock))
   claim not result.is_nan()
@@ -87,9 +91,7 @@ pub spec fn Parade.trails(self, impression: Impression) -> [Streak] {
 pub fn Parade.streak_of(self, kite: Kite, impression: Impression) -> Streak? {
   claim (result is not none) == @is_seen(kite, impression)
   claim if result is some(streak) { identical(streak, @trail(kite, impression)) }
-
-  // None of its numbers is a NaN, which would match nothing.
-  claim result == result
+  claim if result is some(streak) { has_no_nan(streak) }
 
   x = @x_of(kite, impression.from)
   drift = F64(kite.speed * staring_tick_ms) / 1000.0
@@ -113,7 +115,7 @@ pub fn Parade.streak_of(self, kite: Kite, impression: Impression) -> Streak? {
 
 pub fn Parade.streaks(self, impressions: [Impression]) -> List<Streak> {
   claim identical(result, impressions.flat_map(impression => @trails(impression)))
-  claim result == result
+  claim result.all(has_no_nan)
 
   // Nothing is made up, nothing that was seen is left out, and nothing counts twice.
   claim every streak in result {
@@ -151,7 +153,7 @@ pub fn Parade.streaks(self, impressions: [Impression]) -> List<Streak> {
 
 pub fn Parade.glimpse(self, impression: Impression) -> List<Streak> {
   claim identical(result, @trails(impression))
-  claim result == result
+  claim result.all(has_no_nan)
 
   var streaks = List<Streak>()
   for i, kite in @kites {
@@ -159,7 +161,7 @@ pub fn Parade.glimpse(self, impression: Impression) -> List<Streak> {
       streaks,
       @kites[..i].filter(it => @is_seen(it, impression)).map(it => @trail(it, impression)),
     )
-    invariant every streak in streaks { streak == streak }
+    invariant streaks.all(has_no_nan)
 
     if @streak_of(kite, impression) is some(streak) { streaks.push(streak) }
   }

@@ -1,7 +1,7 @@
 // A part is what one of a target's glimpses catches. A small or faded one has so little light that
 // the pixels hardly notice its loss, so a picture is also searched for each part's kites.
 import ./doze { full_stare, fully_fresh }
-import ./parade { Streak }
+import ./parade { Streak, has_no_nan }
 import ./sight
 
 // A kite is nowhere near its place if it stays more than an eighth of the eye's width away.
@@ -19,21 +19,21 @@ const clear_percent = 10
 pub data Part { streaks: List<Streak> }
 
 // A sender's glimpses also catch strays at the eye's edge, and their first ones may have faded.
-pub fn clear_parts(glimpses: [Part]) -> List<Part> {
+pub fn clear_parts(whole_parts: [Part]) -> List<Part> {
   claim identical(
     result.flat_map(part => part.streaks),
-    glimpses.flat_map(glimpse => glimpse.streaks).filter(is_clear_by_the_rule),
+    whole_parts.flat_map(whole => whole.streaks).filter(is_clear_by_the_rule),
   )
-  claim result.size == glimpses.count(glimpse => glimpse.streaks.any(is_clear_by_the_rule))
+  claim result.size == whole_parts.count(whole => whole.streaks.any(is_clear_by_the_rule))
   claim every part in result {
-    part.streaks.size > 0 and any glimpse in glimpses {
-      identical(part.streaks, glimpse.streaks.filter(is_clear_by_the_rule))
+    part.streaks.size > 0 and any whole in whole_parts {
+      identical(part.streaks, whole.streaks.filter(is_clear_by_the_rule))
     }
   }
 
   var parts = List<Part>()
-  for glimpse in glimpses {
-    streaks = glimpse.streaks.filter(is_clear)
+  for whole in whole_parts {
+    streaks = whole.streaks.filter(is_clear)
     if not streaks.is_empty() { parts.push(Part { streaks }) }
   }
 
@@ -117,9 +117,8 @@ spec fn is_inside_the_eye(streak: Streak, tick: Int) -> Bool {
   streak.y.abs() < sight.reach_at(streak.x + streak.drift * F64(tick))
 }
 
-// The `==` rules out a NaN, which is identical to itself but matches nothing.
 spec fn has_copy_of(wanted: Streak, picture: [Streak]) -> Bool {
-  any caught in picture { identical(caught, wanted) and caught == wanted }
+  any caught in picture { identical(caught, wanted) and has_no_nan(wanted) }
 }
 
 // The picture's streaks of this very kite that came near its place.

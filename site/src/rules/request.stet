@@ -2,7 +2,7 @@
 // opening their eyes on cue, in the same parade and by the same rules as the player.
 import json { Json }
 import ./doze { Doze, Impression, Stare, are_as_left, end_of, longest_wind, tick_ms, ticks_since }
-import ./parade { Parade, Streak }
+import ./parade { Parade, Streak, has_no_nan }
 import ./part { Part, clear_parts, is_clear_by_the_rule }
 
 pub type Winding = Int where it > 0
@@ -84,7 +84,7 @@ pub fn Request.is_time_to_shut(self, doze: Doze) -> Bool {
 pub fn Request.target(self) -> List<Streak> {
   claim identical(result, @parade.streaks(@rehearsal()))
   claim identical(result, @rehearsal().flat_map(impression => @parade.trails(impression)))
-  claim result == result
+  claim result.all(has_no_nan)
 
   // Nobody is asked for a kite that isn't in the parade, or for one in a place where it never was.
   claim every streak in result {
@@ -99,20 +99,21 @@ pub fn Request.target(self) -> List<Streak> {
 // Each glimpse is a part. But a sent request's parts have only its clear kites, and a glimpse that
 // caught none isn't a part.
 pub fn Request.parts(self) -> List<Part> {
-  claim identical(result, if @is_sent() { clear_parts(@glimpses()) } else { @glimpses() })
+  claim identical(result, if @is_sent() { clear_parts(@whole_parts()) } else { @whole_parts() })
   claim identical(result.flat_map(part => part.streaks), @wanted_from(@target()))
 
-  if @is_sent() { clear_parts(@glimpses()) } else { @glimpses() }
+  if @is_sent() { clear_parts(@whole_parts()) } else { @whole_parts() }
 }
 
-fn Request.glimpses(self) -> List<Part> {
+// A part for each glimpse, with every kite that it caught.
+fn Request.whole_parts(self) -> List<Part> {
   claim result.size == @cues.size
   claim every i, impression in @rehearsal() {
     identical(result[i].streaks, @parade.glimpse(impression))
   }
 
   claim identical(
-    result.flat_map(glimpse => glimpse.streaks),
+    result.flat_map(part => part.streaks),
     @rehearsal().flat_map(impression => @parade.trails(impression)),
   )
 

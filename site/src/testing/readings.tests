@@ -9,8 +9,8 @@ pub fn is_open(tab: BrowserTab) -> Bool {
 
 pub fn shown_score(tab: BrowserTab) -> Int { percent_in(tab.texts(css(".score strong"))[0]) }
 
-pub fn shown_part(tab: BrowserTab, label: Str) -> Int {
-  percent_in(tab.texts(css(".part", showing: label))[0])
+pub fn shown_figure(tab: BrowserTab, label: Str) -> Int {
+  percent_in(tab.texts(css(".figure", showing: label))[0])
 }
 
 fn percent_in(text: Str) -> Int {
@@ -28,6 +28,6 @@ pub fn expect_nothing_earned(tab: BrowserTab) {
 pub fn expect_moonless_boat(tab: BrowserTab, account: [Str]) {
   tab.click(css(".frame"))
   expect tab.is_visible("What you saw: 50% alike")
-  expect tab.texts(css(".part")) == ["Position 92%", "Color 99%", "Strength 97%"]
+  expect tab.texts(css(".figure")) == ["Position 92%", "Color 99%", "Strength 97%"]
   expect tab.texts(css(".close-look p")) == account.map(line => Text(line))
 }

@@ -9,9 +9,8 @@ pub proof fn the_target_is_what_the_sender_saw(
   sent: Request,
 ) {
   require are_as_left(seen)
-  require picture.glimpses == seen.map(it => Cue.from_impression(it))
-  require picture.glimpses is some(glimpses)
-    and are_laps_sooner(sent.cues, glimpses, sent.parade.lap_ms)
+  require picture.cues == seen.map(it => Cue.from_impression(it))
+  require picture.cues is some(kept) and are_laps_sooner(sent.cues, kept, sent.parade.lap_ms)
   require are_pressable(sent.cues) and sent.target() returns _ and sent.rehearsal() returns _
   claim identical(sent.target(), seen.flat_map(it => sent.parade.trails(it)))
 
