@@ -9,7 +9,7 @@ import ./gallery { Gallery }
 import ./play { Play }
 import ./requests { Requests }
 import ./rules/catalog
-import ./rules/dare
+import ./rules/link
 import ./rules/outcome { free_picture, outcome_of }
 import ./saved
 
@@ -77,7 +77,7 @@ view FreeScreen(name: Text) at "/free/{name}" in Layout {
 
 // The code is in the fragment, which a browser never sends to the host.
 view SentScreen() at "/sent" in Layout {
-  live sent = dare.open(router.fragment())
+  live sent = link.open(router.fragment())
 
   if @sent is some(request) {
     <title>"{request.wish} · {title}"</title>

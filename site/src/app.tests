@@ -1,6 +1,6 @@
 import json
 import test_tabs { css, role, wait }
-import ./rules/dare { Dare }
+import ./rules/link { Link }
 import ./rules/request { Cue }
 import ./testing/pixels { shows_deck, thumbnail_color }
 import ./testing/presses { stare_at }
@@ -109,7 +109,7 @@ test "a damaged link says so, starts no round, changes nothing and leads to the 
 }
 
 fn link_to(parade: Str, title: Str, cues: List<Cue>) -> Text {
-  "/sent#{Dare { parade, title, cues }.code()}"
+  "/sent#{Link { parade, title, cues }.code()}"
 }
 
 test "a link's hint rounds the total that was wound back, and not each wait" {

@@ -4,14 +4,14 @@ import icons { Icon }
 import widgets/dialog
 import ./addresses
 import ./rules/album { Keepsake }
-import ./rules/dare { Refusal }
+import ./rules/link { Refusal }
 import ./rules/request { Request }
 import ./thumbnail { Thumbnail }
 
 type Offer = sendable(Request) | refused(Refusal)
 
 fn offer_for(picture: Keepsake) -> Offer {
-  :sendable(dare.send(picture) catch refusal { return :refused(refusal) })
+  :sendable(link.send(picture) catch refusal { return :refused(refusal) })
 }
 
 pub view SendOffer(picture: Keepsake) {
@@ -23,21 +23,23 @@ pub view SendOffer(picture: Keepsake) {
       <Icon name={icons.send}/>"Send as a request"
     </button>
     match @offer {
-      :sendable(request) => if @is_open { <Link request={request} on.close={@is_open = false}/> }
+      :sendable(request) => if @is_open {
+        <LinkDialog request={request} on.close={@is_open = false}/>
+      }
       :refused(refusal) => <p>"This picture can't be sent, because {refusal.reason}"</p>
     }
   </div>
 }
 
-view Link(request: Request, on.close) {
+view LinkDialog(request: Request, on.close) {
   var origin = window.origin
   var notice = ""
-  live link = "{@origin}{addresses.paint(request.name)}"
+  live url = "{@origin}{addresses.paint(request.name)}"
 
   action copy_link() {
     skip if running
 
-    @notice = if await Clipboard.write(@link) {
+    @notice = if await Clipboard.write(@url) {
       "Copied."
     } else {
       "This browser wouldn't copy it. Select the link, and copy it by hand."
@@ -54,7 +56,7 @@ view Link(request: Request, on.close) {
         </figcaption>
       </figure>
     </div>
-    <label>"Link" <input readonly value={@link} on.mount={select_on_focus(element)}/></label>
+    <label>"Link" <input readonly value={@url} on.mount={select_on_focus(element)}/></label>
     <p role="status">{@notice}</p>
     <footer class="row">
       <button on.click={on.close()}>"Done"</button>

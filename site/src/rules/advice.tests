@@ -1,5 +1,5 @@
-import ./dare
 import ./doze { longest_stare }
+import ./link
 import ./outcome { Outcome, free_picture, outcome_of }
 import ./parade { Kite, Parade }
 import ./playbill { Act }
@@ -224,7 +224,7 @@ test "timing isn't blamed for what the player lost by waiting a lap, or by windi
 
 // Gives none if the picture can't be sent.
 fn link_from(sender: Sender, lender: Request) -> Request? {
-  dare.send(try free_picture(sender.paint_in(lender))) catch _ { return none }
+  link.send(try free_picture(sender.paint_in(lender))) catch _ { return none }
 }
 
 // `on_time` is a play with each press at its moment, on some lap.

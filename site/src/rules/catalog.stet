@@ -1,12 +1,12 @@
-import ./dare
+import ./link
 import ./playbill { Act }
 import ./request { Request }
 import ./surprise
 
 // Finds any request by its name.
 pub fn find(name: Str) -> Request? {
-  if name.strip_prefix(dare.name_prefix) is some(code) {
-    dare.open(code)
+  if name.strip_prefix(link.name_prefix) is some(code) {
+    link.open(code)
   } else {
     find_built_in(name)
   }

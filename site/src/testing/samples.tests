@@ -1,9 +1,9 @@
 // Kites, galleries and links that several tests begin with.
 import codec
 import ../rules/album { Album, Keepsake }
-import ../rules/dare
 import ../rules/doze { Stare, fully_fresh }
 import ../rules/likeness { Likeness, Percent }
+import ../rules/link
 import ../rules/parade { Streak }
 import ../rules/playbill { Act }
 import ../rules/request { Cue, Request }
@@ -66,13 +66,13 @@ pub fn finished_as_night_sail(round: Round) -> Keepsake {
 }
 
 pub fn code_for(picture: Keepsake) -> Text {
-  Text(dare.send(picture).name[dare.name_prefix.size..])
+  Text(link.send(picture).name[link.name_prefix.size..])
 }
 
-// The link to the night sail, with a part of what it says replaced.
-pub fn forged(part: Str, replacement: Str) -> Text {
+// The link to the night sail, with a piece of what it says replaced.
+pub fn forged(piece: Str, replacement: Str) -> Text {
   said = codec.from_base64(night_sail_code)?.utf8_lossy() else panic("the code isn't base64")
-  codec.base64_url(said.replace(part, replacement))
+  codec.base64_url(said.replace(piece, replacement))
 }
 
 pub const first_cue_json = `{"at":3000,"stare":80}`
@@ -95,7 +95,7 @@ pub fn sent_in(act: Act, moments_ms: [Int]) -> Request {
   Request { ..act.request(), cues: cues_at(moments_ms), borrows_from: act.name }
 }
 
-pub fn sent_from(round: Round) -> Request { dare.send(nonblank_picture(round)) }
+pub fn sent_from(round: Round) -> Request { link.send(nonblank_picture(round)) }
 
 pub fn flower_stares(first: Stare, second: Stare) -> List<Cue> {
   [cue_at(6500, stare: first), cue_at(11_500, stare: second)]

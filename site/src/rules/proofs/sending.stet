@@ -1,5 +1,5 @@
 // What a sender saw is what their friend is asked for, and the friend can paint it.
-part of dare
+part of link
 
 // `seen` is what the sender's last glimpse left, however the picture faded after that. The other
 // conditions are what `free_picture` and `send` claim of their results.

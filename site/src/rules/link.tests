@@ -66,7 +66,7 @@ test "glimpses can begin five minutes apart, and no more" {
 
   (at, stare): (Int, Stare) = each((307_000, 81), (307_001, 82))
   cues = [Cue { at: 7000, stare }, Cue { at, stare: 80 }].list()
-  expect (open(Dare { parade: "boat", title: "Slow", cues }.code()) is none) == (at > 307_000)
+  expect (open(Link { parade: "boat", title: "Slow", cues }.code()) is none) == (at > 307_000)
 }
 
 expect send(keepsake_of(:boat, 50)) fails :impossible
@@ -81,7 +81,7 @@ test "a link that asks for what no sender could is damaged" {
   expect open(forged(last_cue_json, `{"at":14009,"stare":400}`)) is not none
   for code in forgeries() { expect open(code) is none }
 
-  (part, replacement): (Str, Text) = each(
+  (piece, replacement): (Str, Text) = each(
     ("{first_cue_json},{last_cue_json}", Text("")),
     ("{first_cue_json},{last_cue_json}", Text(`{"at":21000,"stare":80}`)),
     ("{first_cue_json},{last_cue_json}", Text(`{"at":9223372036854775800,"stare":80}`)),
@@ -100,7 +100,7 @@ test "a link that asks for what no sender could is damaged" {
     ("boat", "{name_prefix}{night_sail_code}"),
   )
 
-  expect open(forged(part, replacement)) is none
+  expect open(forged(piece, replacement)) is none
 }
 
 const friends_hint = "A friend painted this, and dares you to match it. "

@@ -1,5 +1,5 @@
-// A free picture that's sent as a request. Its link holds only the moments that were caught, and
-// the friend's page acts them out, as it does for any request.
+// The link by which a free picture is sent, and the sent request that it opens. It holds only the
+// moments that were caught, and the friend's page acts them out, as it does for any request.
 import codec
 import json { Json }
 import ./album { Keepsake }
@@ -26,9 +26,9 @@ const hint = "A friend painted this, and dares you to match it. "
   + "Open your eyes as the kites' shadows fill their outlines."
 
 // All that a link says. Links outlive the page that made them, so don't rename these fields.
-pub data Dare { parade: Text, title: Text, cues: List<Cue> }
+pub data Link { parade: Text, title: Text, cues: List<Cue> }
 
-pub Dare is Json
+pub Link is Json
 
 pub table Refusal | reason: Str {
   nothing_clear   | "no kite in it is clear. Catch one well inside the eye, and don't let it fade."
@@ -47,8 +47,8 @@ pub fn send(picture: Keepsake) -> Request fails Refusal {
 
   // The link opens this very request.
   claim if succeeds {
-    dare = Dare { parade: picture.request, title: picture.wish, cues: result.cues }
-    if dare.code() returns code {
+    link = Link { parade: picture.request, title: picture.wish, cues: result.cues }
+    if link.code() returns code {
       result.name == "{name_prefix}{code}"
         and (if open(code) returns opened { identical(opened, some(result)) })
     }
@@ -67,7 +67,7 @@ pub fn send(picture: Keepsake) -> Request fails Refusal {
 
   // Nothing was fading before the first glimpse.
   cues[0].wound_ticks = none
-  Dare { parade: picture.request, title: picture.wish, cues }.request()
+  Link { parade: picture.request, title: picture.wish, cues }.request()
 }
 
 // A sender can wind back for hours, and their friend's page acts out each tick. But once all that
@@ -115,25 +115,25 @@ pub fn open(code: Str) -> Request? {
     every act: playbill.Act { request.name != act.name }
   }
 
-  dare = try Dare.from_code(code)
-  dare.request() catch _ { return none }
+  link = try Link.from_code(code)
+  link.request() catch _ { return none }
 }
 
-pub fn Dare.code(self) -> Text {
-  claim identical(Dare.from_code(result), some(self))
+pub fn Link.code(self) -> Text {
+  claim identical(Link.from_code(result), some(self))
 
   said = json.encode(self)
   proof codec.base64_round_trip(said, codec.base64_url_safe)
   codec.base64_with(said, codec.base64_url_safe)
 }
 
-fn Dare.from_code(code: Str) -> Dare? {
+fn Link.from_code(code: Str) -> Link? {
   said = try codec.from_base64_exact(code, codec.base64_url_safe)
-  json.try_decode<Dare>(try said.utf8())
+  json.try_decode<Link>(try said.utf8())
 }
 
 // Sending and opening both come through here, so a link opens just if it could have been sent.
-fn Dare.request(self) -> Request fails Refusal {
+fn Link.request(self) -> Request fails Refusal {
   claim if succeeds { is_fit_to_play(result) }
 
   lender = catalog.find_built_in(@parade) else fail Refusal.impossible
