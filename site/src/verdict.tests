@@ -1,6 +1,6 @@
 import test_tabs { css, wait }
 import ./testing/parades { whale_twin }
-import ./testing/presses { paint_the_boat, stare, stare_at }
+import ./testing/presses { paint_the_boat, stare, stare_at, wait_ticks }
 import ./testing/readings { glimpses_left, shown_figure, shown_score }
 import ./testing/tabs { open_game }
 
@@ -17,6 +17,20 @@ test "two good glimpses earn three stars" {
   // A third press has nothing to spend, and doesn't wipe the picture.
   stare(tab, 1s)
   expect glimpses_left(tab) == "0 glimpses left" and tab.is_visible("A dream of a likeness")
+}
+
+test "README.md's first picture comes out as it says, and has a tenth of a second to spare" {
+  set_time_limit(120s)
+
+  (slip_ms, score) = each((0, 97), (-100, 82), (100, 81))
+  tab = open_game("/paint/boat")
+  for ticks in [650 + slip_ms / 10, 740] {
+    wait_ticks(tab, ticks)
+    stare(tab, 1s)
+  }
+
+  expect shown_score(tab) == score and tab.name_of(css(".score .stars")) == "3 of 3 stars"
+  expect tab.is_visible("A dream of a likeness") and tab.is_visible("Kept in your gallery")
 }
 
 test "half stares lose on strength alone" {
